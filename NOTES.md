@@ -1,0 +1,23 @@
+# Notes
+
+## Open questions about the spec
+- **What is a duplicate?** The spec doesn't say. Here it's a file with the same bytes as another, or
+  a photo from the same spot, such as a burst or a re-encoded copy. Each survey says how far a spot
+  reaches from the first sharp photo that was taken there. So two photos on either side of a spot's
+  edge can be close together and still count as two viewpoints. Height is ignored.
+- **What is a corrupt file?** Here it's one whose bytes don't match the SHA-256 that the crew listed.
+  The server doesn't decode pictures, so it trusts the sharpness score, and doesn't notice a file
+  that was already broken when the crew hashed it.
+- **How many is "several"?** Each survey chooses, from 2 to 8.
+
+## Rules that must always hold
+1. A photo counts toward coverage only once all of it has arrived, it matches its checksum, and it's
+   above the sharpness limit.
+2. A duplicate photo never counts as a second viewpoint.
+3. We're told to fly over a cell again only when all our remaining usable photos couldn't cover it
+   enough. A bad connection or a fault in the server never costs us a photo.
+4. We're never told that the set is sufficient while a cell is short of viewpoints.
+5. The photo that we're asked for is the one that adds the most missing coverage, and never one that
+   adds nothing.
+6. What the server has confirmed survives a dropped connection, a crash or a power failure.
+7. No other crew can see or change our surveys.
