@@ -1,0 +1,5 @@
+// Why a request was rejected. The client gets "ERR" and the case's name, and nothing has changed.
+pub type Rejection =
+  | unknown   // There's no such command.
+  | args      // An argument is missing, extra, malformed or out of range.
+  | conflict  // It contradicts what the crew said earlier.
