@@ -56,19 +56,27 @@ test "a shutdown doesn't wait for an idle crew" {
 
 test "a survey can be sent again, but not changed, even after a power failure" {
   with_server(() => {
-    expect send(field) == "OK"
+    expect send(field) == "OK 4"
     power_loss()
     start([])
     sign_in("again")
     expect send(field.replace(" 50 ", " 40 "), "again") == "ERR conflict"
-    expect send(field, "again") == "OK"
+    expect send(field, "again") == "OK 4"
   })
 }
 
 test "each crew has its own surveys" {
   with_server(() => {
     sign_in("bo", "bo")
-    expect send(field) == "OK"
-    expect send(field.replace(" 50 ", " 40 "), "bo") == "OK"
+    expect send(field) == "OK 4"
+    expect send(field.replace(" 50 ", " 40 "), "bo") == "OK 4"
+  })
+}
+
+test "a survey's area can be any simple polygon that isn't too large" {
+  with_server(() => {
+    expect send("SURVEY ell 100 2 50 200 0,0 300,0 300,100 100,100 100,201 0,201") == "OK 5"
+    expect send("SURVEY bow 100 2 50 200 0,0 300,0 0,300 300,300") == "ERR outline"
+    expect send("SURVEY big 1 2 50 200 0,0 2000,0 0,2000") == "ERR large"
   })
 }

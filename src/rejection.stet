@@ -2,4 +2,6 @@
 pub type Rejection =
   | unknown   // There's no such command.
   | args      // An argument is missing, extra, malformed or out of range.
+  | outline   // An outline is flat, or it crosses or touches itself.
+  | large     // The survey would have too many cells.
   | conflict  // It contradicts what the crew said earlier.
