@@ -1,29 +1,25 @@
 // These tests run the real main on a simulated network, disk and clock.
 import server/scenarios { checkpoint, power_loss, send_sigterm, start, write_bytes }
+import ./helpers { Sample, field, sample, send, sign_in }
 
 with scenarios
 
-const tokens = "TOKENS=ann:ann-0123456789abcdef,bo:bo-0123456789abcdef"
-
 // Starts the server, with Ann's crew signed in on the connection "ann".
 fn with_server(scenario: fn()) {
-  scenarios.run(main, settings: [tokens, "--listen", "127.0.0.1:8090"], () => {
+  scenarios.run(main, settings: helpers.settings, () => {
     sign_in("ann")
     scenario()
   })
 }
 
-fn sign_in(connection: Str, crew: Str = "ann") {
-  expect send("AUTH {crew}-0123456789abcdef", connection) == "OK"
+// The same, once the crew has set up the field and sent these photos' details.
+fn with_field(samples: [Sample], scenario: fn()) {
+  with_server(() => {
+    expect send(field) == "OK 4"
+    for photo in samples { expect send(photo.line()).starts_with("OK") }
+    scenario()
+  })
 }
-
-// Sends a line on the named connection, which stays open. The reply is empty if there wasn't one.
-fn send(line: Str, connection: Str = "ann") -> Text {
-  write_bytes(connection, "{line}\n", 10s).bytes().utf8_lossy().trim_end()
-}
-
-// Four cells in a row, each 1 m square. Each needs two viewpoints, and a score above 50.
-const field = "SURVEY field 100 2 50 200 0,0 400,0 400,100 0,100"
 
 // ## Connections
 
@@ -66,10 +62,12 @@ test "a survey can be sent again, but not changed, even after a power failure" {
 }
 
 test "each crew has its own surveys" {
-  with_server(() => {
+  with_field([sample("a", 0)], () => {
     sign_in("bo", "bo")
-    expect send(field) == "OK 4"
+    expect send("FILES field", "bo") == "ERR missing"
+    expect send(sample("b", 0).line(), "bo") == "ERR missing"
     expect send(field.replace(" 50 ", " 40 "), "bo") == "OK 4"
+    expect send("FILES field", "bo") == "OK 0"
   })
 }
 
@@ -78,5 +76,42 @@ test "a survey's area can be any simple polygon that isn't too large" {
     expect send("SURVEY ell 100 2 50 200 0,0 300,0 300,100 100,100 100,201 0,201") == "OK 5"
     expect send("SURVEY bow 100 2 50 200 0,0 300,0 0,300 300,300") == "ERR outline"
     expect send("SURVEY big 1 2 50 200 0,0 2000,0 0,2000") == "ERR large"
+  })
+}
+
+// ## Listing photos
+
+test "a photo is sharp only above the limit, and can be listed again" {
+  with_field([], () => {
+    for _ in 0..2 {
+      expect send(Sample { ..sample("b", 0), sharpness: 51 }.line()) == "OK sharp"
+      expect send(Sample { ..sample("A", 0), sharpness: 50 }.line()) == "OK blurry"
+    }
+
+    expect send("FILES field") == "OK 2\nA listed\nb listed"
+  })
+}
+
+test "a name can't be used for other bytes, or again in another case" {
+  with_field([sample("a", 0)], () => {
+    expect send(Sample { ..sample("a", 0), contents: "other" }.line()) == "ERR conflict"
+    expect send(Sample { ..sample("a", 0), name: "A" }.line()) == "ERR conflict"
+  })
+}
+
+test "a copy of a file has to be described as the original was" {
+  with_field([sample("a", 0)], () => {
+    backup = Sample { ..sample("a", 0), name: "backup" }
+    expect send(Sample { ..backup, north: 900 }.line()) == "ERR conflict"
+    expect send(Sample { ..backup, last: 2 }.line()) == "ERR conflict"
+    expect send(Sample { ..backup, sharpness: 99 }.line()) == "ERR conflict"
+    expect send(backup.line()) == "OK sharp"
+  })
+}
+
+test "a photo whose corners are out of order is refused" {
+  with_field([], () => {
+    expect send(sample("a", 0).line().replace("400,0 400,100", "400,100 400,0")) == "ERR outline"
+    expect send("FILES field") == "OK 0"
   })
 }

@@ -1,10 +1,12 @@
 // Parses a line into a request. README.md describes the protocol.
+import codec
 import ./ground { Coordinate, Outline, Point }
+import ./photos { Checksum, Description, Entry, FileName, FileSize }
 import ./rejection { Rejection }
 import ./surveys { CellSize, Requirements, Sharpness, SpotRadius, SurveyName, ViewCount }
 
 pub data Request { survey: SurveyName, command: Command }
-pub type Command = survey(Requirements)
+pub type Command = survey(Requirements) | photo(Entry) | files
 
 // Returns the token in a connection's first line.
 pub fn parse_sign_in(line: [u8]) -> Text? {
@@ -16,8 +18,10 @@ pub fn parse(line: [u8]) -> Request {
   words = (line.utf8() else fail Rejection.unknown).words().list()
   verb = words.first() else fail Rejection.unknown
   args = words[min(2, words.size)..]
-  command = match verb {
+  command: Command? = match verb {
     "SURVEY" => parse_survey(args)
+    "PHOTO" => parse_photo(args)
+    "FILES" => if args.is_empty() { :files } else { none }
     else => fail Rejection.unknown
   }
 
@@ -37,6 +41,26 @@ fn parse_survey(args: [Str]) -> Command? {
     spot_radius: try SpotRadius.of(try spot_radius.to_int()),
     area: try parse_outline(args[4..]),
   })
+}
+
+fn parse_photo(args: [Str]) -> Command? {
+  [name, size, checksum, sharpness, camera, ..] = args else return none
+  description = Description {
+    size: try FileSize.of(try size.to_int()),
+    sharpness: try Sharpness.of(try sharpness.to_int()),
+    camera: try parse_point(camera),
+    outline: try parse_outline(args[5..]),
+  }
+
+  :photo(Entry { name: try FileName.of(name), checksum: try parse_checksum(checksum), description })
+}
+
+fn parse_checksum(word: Str) -> Checksum? {
+  bytes = try codec.from_hex(word)
+  if bytes.size != 32 { return none }
+  var checksum: Checksum = [0; 32]
+  for i in 0..32 { checksum[i] = bytes[i] }
+  checksum
 }
 
 fn parse_outline(words: [Str]) -> Outline? {

@@ -28,6 +28,15 @@ test "a survey's settings have to be in range" {
   )
 }
 
+test "a photo's details have to be in range" {
+  hash = "aB".repeat(32)
+  expect not is_refused("PHOTO a DJI_1.JPG 268435456 {hash} 0 5,5 0,0 9,0 0,9")
+  expect is_refused("PHOTO a {each("../b", ".b", "é", "b".repeat(101))} 9 {hash} 0 5,5 0,0 9,0 0,9")
+  expect is_refused("PHOTO a b {each(0, 268435457)} {hash} 0 5,5 0,0 9,0 0,9")
+  expect is_refused("PHOTO a b 9 {hash}00 0 5,5 0,0 9,0 0,9")
+  expect is_refused("PHOTO a b 9 {hash} 0 0,0 9,0 0,9")
+}
+
 test "any line is parsed or refused" (line: List<u8>) {
   _ = parse(line) catch _ { return }
 }

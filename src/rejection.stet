@@ -2,6 +2,7 @@
 pub type Rejection =
   | unknown   // There's no such command.
   | args      // An argument is missing, extra, malformed or out of range.
+  | missing   // The crew has no such survey.
   | outline   // An outline is flat, or it crosses or touches itself.
-  | large     // The survey would have too many cells.
+  | large     // The survey would have too many cells, files or photographed cells.
   | conflict  // It contradicts what the crew said earlier.

@@ -1,11 +1,25 @@
 // The stored data, and the rules that every change to it has to follow.
 import server/saved_state
 import server/store
+import ./grid { Span }
+import ./photos { Checksum, Entry, File, FileName, Photo }
 import ./rejection { Rejection }
 import ./surveys { Requirements, SurveyId }
 
+// These limit the time and the memory that planning takes. They're totals over a survey's photos.
+const max_footprint_cells = 100_000_000
+const max_footprint_spans = 2_000_000
+
+// The part of a survey that changes.
+pub data Progress { file_count: Size = 0, footprint_cells: Size = 0, footprint_spans: Size = 0 }
+
 // Surveys are kept for good, so the tables are on disk.
-pub type State { surveys: store.Table<SurveyId, Requirements, store.OnDisk> = store.Table() }
+pub type State {
+  surveys: store.Table<SurveyId, Requirements, store.OnDisk> = store.Table(),
+  progress: store.Table<SurveyId, Progress, store.OnDisk> = store.Table(),
+  photos: store.Table<(SurveyId, Checksum), Photo, store.OnDisk> = store.Table(),
+  files: store.Table<(SurveyId, Text), File, store.OnDisk> = store.Table(),
+}
 
 pub State is store.Tables
 
@@ -16,11 +30,69 @@ pub State is saved_state.Stored {
   fn rules(before: State, after: State, edit tx: saved_state.Tx) {
     requirements_are_fixed = after.surveys.all_old_rows(before.surveys, _ => false)
     tx.guard_rule("a survey's requirements never change", requirements_are_fixed)
+
+    photos_are_fixed = after.photos.all_old_rows(before.photos, _ => false)
+    tx.guard_rule("a photo never changes", photos_are_fixed)
   }
+}
+
+// ## Surveys
+
+pub fn State.requirements(self, id: SurveyId) -> Requirements {
+  @surveys.get(id) else fail Rejection.missing
+}
+
+pub fn State.progress_of(self, id: SurveyId) -> Progress {
+  @progress.get(id) else fail Rejection.missing
 }
 
 // Repeating this does nothing, so a crew that missed the reply can send it again.
 pub fn State.add_survey(edit self, id: SurveyId, requirements: Requirements) {
-  existing = @surveys.get(id) else return @surveys.insert(id, requirements)
-  if existing != requirements { fail Rejection.conflict }
+  if @surveys.get(id) is some(existing) {
+    if existing != requirements { fail Rejection.conflict }
+    return
+  }
+
+  @surveys.insert(id, requirements)
+  @progress.insert(id, Progress {})
+}
+
+// ## Listing photos
+
+// Names that differ only in case would be one file on some disks.
+fn file_key(id: SurveyId, name: FileName) -> (SurveyId, Text) { (id, name.lower_ascii()) }
+
+pub fn State.files_of(self, id: SurveyId) -> List<File> {
+  if not @surveys.has(id) { fail Rejection.missing }
+  @files.all().under(id).values()
+}
+
+// Repeating this does nothing. `footprint` is the cells that are inside the entry's outline.
+pub fn State.add_file(edit self, id: SurveyId, entry: Entry, footprint: List<Span>) {
+  // The same bytes can't have been taken in two places, or show two pieces of ground.
+  original = @photos.get((id, entry.checksum))
+  if original is some(photo) and photo.description != entry.description { fail Rejection.conflict }
+
+  if @files.get(file_key(id, entry.name)) is some(file) {
+    if file.name != entry.name or file.checksum != entry.checksum { fail Rejection.conflict }
+    return
+  }
+
+  var progress = @progress_of(id)
+  progress.file_count += 1
+  if original is none {
+    progress.footprint_cells += grid.count_cells(footprint)
+    progress.footprint_spans += footprint.size
+    @photos.insert((id, entry.checksum), Photo { description: entry.description, footprint })
+  }
+
+  if progress.is_over_limits() { fail Rejection.large }
+  @files.insert(file_key(id, entry.name), File { name: entry.name, checksum: entry.checksum })
+  @progress.put(id, progress)
+}
+
+fn Progress.is_over_limits(self) -> Bool {
+  @file_count > photos.max_files
+    or @footprint_cells > max_footprint_cells
+    or @footprint_spans > max_footprint_spans
 }

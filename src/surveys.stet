@@ -10,7 +10,7 @@ pub type ViewCount = Int where 2 <= it <= max_views
 pub type Sharpness = Int where 0 <= it <= 1_000_000_000
 pub type SpotRadius = Int where 1 <= it <= 100_000
 
-fn is_file_name(text: Str) -> Bool {
+pub fn is_file_name(text: Str) -> Bool {
   1 <= text.size <= 100
     and text[0] != '.'
     and text.bytes.all(c => c is 'a'..='z' | 'A'..='Z' | '0'..='9' | '.' | '_' | '-')

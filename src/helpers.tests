@@ -1,0 +1,43 @@
+// What the tests of the whole server share.
+import codec
+import sha256
+import server/scenarios { write_bytes }
+
+pub const settings: List<Str> = [
+  "TOKENS=ann:ann-0123456789abcdef,bo:bo-0123456789abcdef", "--listen", "127.0.0.1:8090",
+]
+
+pub fn sign_in(connection: Str, crew: Str = "ann") {
+  expect send("AUTH {crew}-0123456789abcdef", connection) == "OK"
+}
+
+// Sends a line on the named connection, which stays open. The reply is empty if there wasn't one.
+pub fn send(line: Str, connection: Str = "ann") -> Text {
+  write_bytes(connection, "{line}\n", 10s).bytes().utf8_lossy().trim_end()
+}
+
+// Four cells in a row, each 1 m square. Each needs two viewpoints, and a score above 50.
+pub const field = "SURVEY field 100 2 50 200 0,0 400,0 400,100 0,100"
+
+// A photo of the field's cells from `first` to `last`, taken `north` centimeters north of it.
+pub data Sample {
+  name: Text,
+  contents: Text,
+  north: Int,
+  first: Int = 0,
+  last: Int = 3,
+  sharpness: Int = 90,
+}
+
+// A photo whose bytes are its name.
+pub fn sample(name: Str, north: Int, first: Int = 0, last: Int = 3) -> Sample {
+  Sample { name, contents: name, north, first, last }
+}
+
+pub fn checksum(bytes: [u8]) -> Text { codec.hex(sha256.sha256(bytes)) }
+
+pub fn Sample.line(self) -> Text {
+  (west, east) = (@first * 100, @last * 100 + 100)
+  outline = "{west},0 {east},0 {east},100 {west},100"
+  "PHOTO field {@name} {@contents.size} {checksum(@contents)} {@sharpness} 0,{@north} {outline}"
+}
