@@ -1,6 +1,7 @@
 // What a crew tells the server about its photos, and what has become of each file.
 import ./grid { Span }
 import ./ground { Outline, Point }
+import ./spots { Viewpoint }
 import ./surveys { Sharpness }
 
 pub const max_files = 20_000  // in one survey
@@ -17,6 +18,7 @@ pub data Entry { name: FileName, checksum: Checksum, description: Description }
 // Files that have the same checksum are copies of one Photo.
 pub data Photo {
   description: Description,
+  viewpoint: Viewpoint,
   footprint: List<Span>,  // the cells that are wholly inside its outline
 }
 

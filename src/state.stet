@@ -2,8 +2,9 @@
 import server/saved_state
 import server/store
 import ./grid { Span }
-import ./photos { Checksum, Entry, File, FileName, Photo }
+import ./photos { Checksum, Description, Entry, File, FileName, Photo }
 import ./rejection { Rejection }
+import ./spots { Spot, Viewpoint }
 import ./surveys { Requirements, SurveyId }
 
 // These limit the time and the memory that planning takes. They're totals over a survey's photos.
@@ -19,6 +20,7 @@ pub type State {
   progress: store.Table<SurveyId, Progress, store.OnDisk> = store.Table(),
   photos: store.Table<(SurveyId, Checksum), Photo, store.OnDisk> = store.Table(),
   files: store.Table<(SurveyId, Text), File, store.OnDisk> = store.Table(),
+  spots: store.Table<(SurveyId, Int, Int, Viewpoint), Spot, store.OnDisk> = store.Table(),
 }
 
 pub State is store.Tables
@@ -79,16 +81,48 @@ pub fn State.add_file(edit self, id: SurveyId, entry: Entry, footprint: List<Spa
   }
 
   var progress = @progress_of(id)
-  progress.file_count += 1
   if original is none {
+    viewpoint = @assign_viewpoint(id, entry.description, Viewpoint(progress.file_count))
+    @photos.insert((id, entry.checksum), Photo {
+      description: entry.description,
+      viewpoint,
+      footprint,
+    })
+
     progress.footprint_cells += grid.count_cells(footprint)
     progress.footprint_spans += footprint.size
-    @photos.insert((id, entry.checksum), Photo { description: entry.description, footprint })
   }
 
+  progress.file_count += 1
   if progress.is_over_limits() { fail Rejection.large }
   @files.insert(file_key(id, entry.name), File { name: entry.name, checksum: entry.checksum })
   @progress.put(id, progress)
+}
+
+// Returns the viewpoint of the spot that a new photo was taken from, or else `unused`.
+fn State.assign_viewpoint(
+  edit self,
+  id: SurveyId,
+  photo: Description,
+  unused: Viewpoint,
+) -> Viewpoint {
+  requirements = @requirements(id)
+  (x, y) = spots.square_of(photo.camera, requirements.spot_radius)
+  var nearby = List<Spot>()
+  for column in x - 1..=x + 1 {
+    nearby.append(@spots.all().from((id, column, y - 1)).through((id, column, y + 1)).values())
+  }
+
+  if spots.viewpoint_at(photo.camera, nearby, requirements.spot_radius) is some(found) {
+    return found
+  }
+
+  // A spot around a blurry photo could make one viewpoint of two good ones on either side.
+  if photos.is_sharp(photo.sharpness, requirements.sharpness_limit) {
+    @spots.insert((id, x, y, unused), Spot { viewpoint: unused, center: photo.camera })
+  }
+
+  unused
 }
 
 fn Progress.is_over_limits(self) -> Bool {

@@ -1,0 +1,78 @@
+import sha256
+import ./ground { Coordinate, Outline, Point }
+import ./surveys { Sharpness }
+
+const field = SurveyId { crew: "ann", name: "field" }
+const triangle: Outline = [Point { x: 0, y: 0 }, Point { x: 9, y: 0 }, Point { x: 0, y: 9 }]
+
+// Its spots have a radius of 5, and a sharp photo scores above 50.
+fn state_with_field() -> State {
+  var state = State {}
+  state.add_survey(field, Requirements {
+    cell_size: 1,
+    views: 2,
+    sharpness_limit: 50,
+    spot_radius: 5,
+    area: triangle,
+  })
+
+  state
+}
+
+// Lists a new photo, and returns its viewpoint.
+fn State.add_sample(
+  edit self,
+  x: Coordinate,
+  y: Coordinate,
+  sharpness: Sharpness = 90,
+  footprint: List<Span> = [],
+) -> Viewpoint {
+  name = "photo-{@progress_of(field).file_count}"
+  checksum = sha256.sha256(name)
+  description = Description { size: 1, sharpness, camera: Point { x, y }, outline: triangle }
+  @add_file(field, Entry { name, checksum, description }, footprint)
+  (@photos.get((field, checksum)) else panic("it was just added")).viewpoint
+}
+
+test "a spot reaches as far as its radius, and a line of photos doesn't stretch it" {
+  var state = state_with_field()
+  expect state.add_sample(0, 0) == 0
+  expect state.add_sample(-3, -4) == 0
+  expect state.add_sample(4, 4) == 2
+  expect state.add_sample(-6, -8) == 3
+}
+
+test "a photo from exactly the same place keeps its viewpoint when a nearer spot is started" {
+  var state = state_with_field()
+  expect state.add_sample(0, 0) == 0
+  expect state.add_sample(-5, 0) == 0
+  expect state.add_sample(-6, 0) == 2
+  expect state.add_sample(-5, 0) == 0
+}
+
+test "a blurry photo doesn't tie two sharp ones together" {
+  var state = state_with_field()
+  _ = state.add_sample(0, 0, sharpness: 50)
+  expect state.add_sample(-5, 0) != state.add_sample(5, 0)
+}
+
+type Nearby = Int where -12 <= it <= 12
+
+test "viewpoints agree with a search of every earlier spot" (cameras: List<(Nearby, Nearby)>) {
+  var state = state_with_field(), starters = List<Int>()
+  for number, (x, y) in cameras {
+    earlier = starters.first_where(i => (cameras[i].0 - x).pow(2) + (cameras[i].1 - y).pow(2) <= 25)
+    expected = copy earlier else number
+    if expected == number { starters.push(number) }
+    expect state.add_sample(x, y) == expected
+  }
+}
+
+test "a survey's photos can fill its quota of cells, and no more" {
+  var state = state_with_field()
+  for _ in 0..100 {
+    _ = state.add_sample(0, 0, footprint: [Span { start: 0, end: 1_000_000 }])
+  }
+
+  expect state.add_sample(0, 0, footprint: [Span { start: 0, end: 1 }]) fails :large
+}
