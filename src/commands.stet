@@ -1,11 +1,14 @@
 // Carries out a crew's commands. Each returns its reply, once what it changed is on disk.
+import cores
 import server/rules
 import server/store
-import ./grid { Grid }
+import ./grid
 import ./ground
 import ./photos { Entry }
 import ./protocol { Command }
 import ./rejection { Rejection }
+import ./report
+import ./snapshot
 import ./state { database }
 import ./surveys { Requirements, SurveyId }
 
@@ -13,7 +16,23 @@ pub fn run(id: SurveyId, command: Command) -> Text {
   match command {
     :survey(requirements) => add_survey(id, requirements)
     :photo(entry) => add_photo(id, entry)
+    :listed(count) => {
+      database.change(rules.no_caller(), (state, _) => state.finish_list(id, count))
+      "OK"
+    }
+    :lost(name) => {
+      database.change(rules.no_caller(), (state, _) => state.mark_lost(id, name))
+      "OK"
+    }
+    :retry(name) => {
+      database.change(rules.no_caller(), (state, _) => state.offer_again(id, name))
+      "OK"
+    }
     :files => list_files(id)
+    :report => {
+      survey = store.read_state(database.state(), state => snapshot.read(state, id))
+      cores.compute(() => report.reply(survey)) else fail NoAnswer {}
+    }
   }
 }
 
@@ -24,14 +43,10 @@ fn add_survey(id: SurveyId, requirements: Requirements) -> Text {
   "OK {grid.count_cells(layout.cells(:overlapping, requirements.area))}"
 }
 
-fn grid_of(requirements: Requirements) -> Grid {
-  grid.around(requirements.area, requirements.cell_size) else panic("a saved survey has a grid")
-}
-
 fn add_photo(id: SurveyId, entry: Entry) -> Text {
   requirements = store.read_state(database.state(), state => state.requirements(id))
   if not ground.is_simple(entry.description.outline) { fail Rejection.outline }
-  footprint = grid_of(requirements).cells(:inside, entry.description.outline)
+  footprint = grid.of(requirements).cells(:inside, entry.description.outline)
   database.change(rules.no_caller(), (state, _) => state.add_file(id, entry, footprint))
 
   is_sharp = photos.is_sharp(entry.description.sharpness, requirements.sharpness_limit)

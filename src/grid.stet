@@ -1,6 +1,6 @@
 // Divides a survey's area into square cells, and finds the cells that an outline covers.
 import ./ground { Edge, Outline, Point }
-import ./surveys { CellSize }
+import ./surveys { CellSize, Requirements }
 
 pub const max_cells = 1_000_000
 const max_side = 10_000
@@ -23,6 +23,11 @@ pub fn around(area: Outline, cell_size: CellSize) -> Grid? {
   rows = try Side.of((high.y - low.y).ceil_div(cell_size))
   if columns * rows > max_cells { return none }
   Grid { origin: low, cell_size, columns, rows }
+}
+
+// Returns the grid of a survey that has been accepted.
+pub fn of(requirements: Requirements) -> Grid {
+  around(requirements.area, requirements.cell_size) else panic("a saved survey has a grid")
 }
 
 // Returns the southwest and northeast corners of the box around an outline.

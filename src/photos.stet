@@ -22,7 +22,10 @@ pub data Photo {
   footprint: List<Span>,  // the cells that are wholly inside its outline
 }
 
-pub type Status = listed
+pub type Status =
+  | listed  // The crew has it, and the server doesn't.
+  | lost    // The crew can't read it.
+
 pub data File { name: FileName, checksum: Checksum, status: Status = :listed }
 
 pub fn is_sharp(score: Sharpness, limit: Sharpness) -> Bool { score > limit }

@@ -6,7 +6,15 @@ import ./rejection { Rejection }
 import ./surveys { CellSize, Requirements, Sharpness, SpotRadius, SurveyName, ViewCount }
 
 pub data Request { survey: SurveyName, command: Command }
-pub type Command = survey(Requirements) | photo(Entry) | files
+
+pub type Command =
+  | survey(Requirements)
+  | photo(Entry)
+  | listed(count: Size)
+  | lost(FileName)
+  | retry(FileName)
+  | files
+  | report
 
 // Returns the token in a connection's first line.
 pub fn parse_sign_in(line: [u8]) -> Text? {
@@ -21,7 +29,11 @@ pub fn parse(line: [u8]) -> Request {
   command: Command? = match verb {
     "SURVEY" => parse_survey(args)
     "PHOTO" => parse_photo(args)
+    "LISTED" => parse_count(args).map(count => :listed(count))
+    "LOST" => parse_file_name(args).map(name => :lost(name))
+    "RETRY" => parse_file_name(args).map(name => :retry(name))
     "FILES" => if args.is_empty() { :files } else { none }
+    "REPORT" => if args.is_empty() { :report } else { none }
     else => fail Rejection.unknown
   }
 
@@ -53,6 +65,16 @@ fn parse_photo(args: [Str]) -> Command? {
   }
 
   :photo(Entry { name: try FileName.of(name), checksum: try parse_checksum(checksum), description })
+}
+
+fn parse_count(args: [Str]) -> Size? {
+  [count] = args else return none
+  Size.of(try count.to_int())
+}
+
+fn parse_file_name(args: [Str]) -> FileName? {
+  [name] = args else return none
+  FileName.of(name)
 }
 
 fn parse_checksum(word: Str) -> Checksum? {

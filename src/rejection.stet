@@ -2,7 +2,9 @@
 pub type Rejection =
   | unknown   // There's no such command.
   | args      // An argument is missing, extra, malformed or out of range.
-  | missing   // The crew has no such survey.
+  | missing   // The crew has no such survey, or it has no such file.
   | outline   // An outline is flat, or it crosses or touches itself.
   | large     // The survey would have too many cells, files or photographed cells.
   | conflict  // It contradicts what the crew said earlier.
+  | count     // The server's list has a different number of files than the crew's.
+  | listing   // The crew hasn't said that its list is complete, or has added to it since.

@@ -2,7 +2,7 @@
 import server/saved_state
 import server/store
 import ./grid { Span }
-import ./photos { Checksum, Description, Entry, File, FileName, Photo }
+import ./photos { Checksum, Description, Entry, File, FileName, Photo, Status }
 import ./rejection { Rejection }
 import ./spots { Spot, Viewpoint }
 import ./surveys { Requirements, SurveyId }
@@ -12,7 +12,12 @@ const max_footprint_cells = 100_000_000
 const max_footprint_spans = 2_000_000
 
 // The part of a survey that changes.
-pub data Progress { file_count: Size = 0, footprint_cells: Size = 0, footprint_spans: Size = 0 }
+pub data Progress {
+  is_listed: Bool = false,
+  file_count: Size = 0,
+  footprint_cells: Size = 0,
+  footprint_spans: Size = 0,
+}
 
 // Surveys are kept for good, so the tables are on disk.
 pub type State {
@@ -69,6 +74,16 @@ pub fn State.files_of(self, id: SurveyId) -> List<File> {
   @files.all().under(id).values()
 }
 
+pub fn State.file(self, id: SurveyId, name: FileName) -> File {
+  file = @files.get(file_key(id, name)) else fail Rejection.missing
+  if file.name != name { fail Rejection.missing }
+  file
+}
+
+pub fn State.photo(self, id: SurveyId, file: File) -> Photo {
+  @photos.get((id, file.checksum)) else panic("each file's photo is saved with it")
+}
+
 // Repeating this does nothing. `footprint` is the cells that are inside the entry's outline.
 pub fn State.add_file(edit self, id: SurveyId, entry: Entry, footprint: List<Span>) {
   // The same bytes can't have been taken in two places, or show two pieces of ground.
@@ -94,6 +109,7 @@ pub fn State.add_file(edit self, id: SurveyId, entry: Entry, footprint: List<Spa
   }
 
   progress.file_count += 1
+  progress.is_listed = false
   if progress.is_over_limits() { fail Rejection.large }
   @files.insert(file_key(id, entry.name), File { name: entry.name, checksum: entry.checksum })
   @progress.put(id, progress)
@@ -129,4 +145,25 @@ fn Progress.is_over_limits(self) -> Bool {
   @file_count > photos.max_files
     or @footprint_cells > max_footprint_cells
     or @footprint_spans > max_footprint_spans
+}
+
+// The count shows that no line was lost or refused without the crew noticing.
+pub fn State.finish_list(edit self, id: SurveyId, file_count: Size) {
+  progress = @progress_of(id)
+  if file_count != progress.file_count { fail Rejection.count }
+  @progress.put(id, Progress { ..progress, is_listed: true })
+}
+
+// ## What becomes of a file
+
+pub fn State.mark_lost(edit self, id: SurveyId, name: FileName) {
+  @set_status(id, @file(id, name), :lost)
+}
+
+pub fn State.offer_again(edit self, id: SurveyId, name: FileName) {
+  @set_status(id, @file(id, name), :listed)
+}
+
+fn State.set_status(edit self, id: SurveyId, file: File, status: Status) {
+  @files.put(file_key(id, file.name), File { ..file, status })
 }

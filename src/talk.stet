@@ -32,6 +32,7 @@ pub fn handle_connection(edit connection: listener.Connection, tokens: config.To
           Log.line("can't carry out a request: {failure}")
           return connection.send("ERR down\n")
         }
+        NoAnswer(_) => return connection.send("ERR down\n")
       }
     }
 
