@@ -1,6 +1,6 @@
 // Counts the viewpoints that each cell has been seen from, and those that it still could be.
 import ./grid { CellNumber, Span }
-import ./photos
+import ./photos { FileSize }
 import ./spots { Viewpoint }
 import ./surveys { Sharpness, ViewCount, max_views }
 
@@ -9,9 +9,10 @@ pub type Availability =
   | pending   // The crew still has a file of it to send.
   | gone      // Every file of it is corrupt or lost.
 
-// What coverage depends on in a photo.
+// What coverage and planning depend on in a photo.
 pub data Shot {
   availability: Availability,
+  size: FileSize,
   sharpness: Sharpness,
   viewpoint: Viewpoint,
   footprint: List<Span>,
@@ -29,7 +30,7 @@ pub data Coverage {
 // Which photos to count: those that count today, or all that still could.
 pub type Pool = counted | usable
 
-fn Coverage.includes(self, pool: Pool, shot: Shot) -> Bool {
+pub fn Coverage.includes(self, pool: Pool, shot: Shot) -> Bool {
   photos.is_sharp(shot.sharpness, @sharpness_limit) and match shot.availability {
     :verified => true
     :pending => pool is :usable
@@ -39,10 +40,10 @@ fn Coverage.includes(self, pool: Pool, shot: Shot) -> Bool {
 
 // The different viewpoints that one cell has been seen from. It's an array so that a million cells
 // don't take a million allocations.
-type Seen { size: u8 = 0, viewpoints: [Viewpoint; max_views] = [0; max_views] }
+pub type Seen { size: u8 = 0, viewpoints: [Viewpoint; max_views] = [0; max_views] }
   where size <= max_views
 
-fn Seen.gains_from(self, viewpoint: Viewpoint, needed: ViewCount) -> Bool {
+pub fn Seen.gains_from(self, viewpoint: Viewpoint, needed: ViewCount) -> Bool {
   @size < needed and not @viewpoints[..@size].has(viewpoint)
 }
 
@@ -53,7 +54,7 @@ fn Seen.add(edit self, viewpoint: Viewpoint, needed: ViewCount) {
 }
 
 // Returns each cell's viewpoints, up to the number that it needs.
-fn Coverage.tally(self, pool: Pool) -> List<Seen> {
+pub fn Coverage.tally(self, pool: Pool) -> List<Seen> {
   var cells = List.filled(@cell_count, Seen {})
   for shot in @shots {
     if not @includes(pool, shot) { continue }
@@ -65,6 +66,16 @@ fn Coverage.tally(self, pool: Pool) -> List<Seen> {
   cells
 }
 
+// Returns whether each cell is part of the survey.
+pub fn Coverage.area_mask(self) -> List<Bool> {
+  var in_area = List.filled(@cell_count, false)
+  for span in @area {
+    for cell in span.start..span.end { in_area[cell] = true }
+  }
+
+  in_area
+}
+
 pub type CellState =
   | outside  // It isn't part of the survey.
   | covered  // Verified photos show it from enough viewpoints.
@@ -74,18 +85,15 @@ pub type CellState =
 pub fn Coverage.assess(self) -> List<CellState> {
   counted = @tally(:counted)
   usable = @tally(:usable)
-  var states = List.filled(@cell_count, CellState.outside)
-  for span in @area {
-    for cell in span.start..span.end {
-      states[cell] = if counted[cell].size >= @views {
-        :covered
-      } else if usable[cell].size >= @views {
-        :waiting
-      } else {
-        :hole
-      }
-    }
-  }
+  in_area = @area_mask()
+  List.filled_by(@cell_count, cell => {
+    state_of(in_area[cell], counted[cell].size >= @views, usable[cell].size >= @views)
+  })
+}
 
-  states
+table state_of(in_area: Bool, has_enough: Bool, could_have_enough: Bool) -> CellState {
+  false | _     | _     => :outside
+  true  | true  | _     => :covered
+  true  | false | true  => :waiting
+  true  | false | false => :hole
 }

@@ -1,9 +1,11 @@
+import ./sketches { Needed, Sketch, survey_of, views_of }
+
 fn shot(
   viewpoint: Viewpoint,
   availability: Availability = :verified,
   sharpness: Sharpness = 51,
 ) -> Shot {
-  Shot { availability, sharpness, viewpoint, footprint: [Span { start: 0, end: 1 }] }
+  Shot { availability, size: 1, sharpness, viewpoint, footprint: [Span { start: 0, end: 1 }] }
 }
 
 // The state of a survey's only cell, which needs two viewpoints and a score above 50.
@@ -23,39 +25,6 @@ test "only verified photos above the sharpness limit count" {
 test "a second photo from a viewpoint can stand in for the first, but doesn't add to it" {
   expect state_with([shot(1), shot(1, each(:verified, :pending))]) == :hole
   expect state_with([shot(1, :gone), shot(2), shot(1)]) == :covered
-}
-
-// ## Generated surveys, of six cells
-
-type Few = Int where 0 <= it <= 4
-type Needed = Int where 2 <= it <= 3
-data Sketch { availability: Availability, is_sharp: Bool, viewpoint: Few, shows: [Bool; 6] }
-
-fn spans_of(cells: [Bool]) -> List<Span> {
-  var spans = List<Span>()
-  for cell, is_in in cells {
-    if not is_in { continue }
-    start = if cell > 0 and cells[cell - 1] { spans.remove(spans.size - 1).start } else { cell }
-    spans.push(Span { start, end: cell + 1 })
-  }
-
-  spans
-}
-
-fn survey_of(area: [Bool; 6], views: Needed, sketches: [Sketch]) -> Coverage {
-  shots = sketches.map(sketch => Shot {
-    availability: sketch.availability,
-    sharpness: if sketch.is_sharp { 51 } else { 50 },
-    viewpoint: Viewpoint(sketch.viewpoint),
-    footprint: spans_of(sketch.shows),
-  })
-
-  Coverage { cell_count: 6, area: spans_of(area), views, sharpness_limit: 50, shots }
-}
-
-fn views_of(cell: Int, sketches: [Sketch], allowed: [Availability]) -> Int {
-  showing = sketches.filter(it => it.is_sharp and it.shows[cell] and allowed.has(it.availability))
-  Set.of(showing.map(it => it.viewpoint)).size
 }
 
 test "each cell's state agrees with a plain count" (

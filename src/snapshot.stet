@@ -25,6 +25,7 @@ pub fn read(state: State, id: SurveyId) -> Snapshot {
     photo = state.photo(id, file)
     Shot {
       availability: availability_of(file.status),
+      size: photo.description.size,
       sharpness: photo.description.sharpness,
       viewpoint: photo.viewpoint,
       footprint: take photo.footprint,
