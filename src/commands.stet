@@ -5,12 +5,14 @@ import server/store
 import ./grid
 import ./ground
 import ./photos { Entry }
+import ./planner
 import ./protocol { Command }
 import ./rejection { Rejection }
 import ./report
 import ./snapshot
 import ./state { database }
 import ./surveys { Requirements, SurveyId }
+import ./uploads { Upload }
 
 pub fn run(id: SurveyId, command: Command) -> Text {
   match command {
@@ -20,6 +22,7 @@ pub fn run(id: SurveyId, command: Command) -> Text {
       database.change(rules.no_caller(), (state, _) => state.finish_list(id, count))
       "OK"
     }
+    :next => request_next(id)
     :lost(name) => {
       database.change(rules.no_caller(), (state, _) => state.mark_lost(id, name))
       "OK"
@@ -51,6 +54,29 @@ fn add_photo(id: SurveyId, entry: Entry) -> Text {
 
   is_sharp = photos.is_sharp(entry.description.sharpness, requirements.sharpness_limit)
   if is_sharp { "OK sharp" } else { "OK blurry" }
+}
+
+// Planning is too slow to hold up other crews' changes for, so it works on a snapshot, and starts
+// again if the survey changed meanwhile.
+fn request_next(id: SurveyId) -> Text {
+  loop {
+    saved = database.state()
+    progress = store.read_state(saved, state => state.progress_of(id))
+    if progress.upload is some(upload) { return upload.request() }
+
+    survey = store.read_state(saved, state => snapshot.read(state, id))
+    choice = cores.compute(() => planner.choose(survey.coverage)) else fail NoAnswer {}
+    at = choice else {
+      verdict = cores.compute(() => report.verdict(survey.coverage.assess())) else fail NoAnswer {}
+      return "DONE {verdict.name}"
+    }
+
+    planned = Upload { file: survey.files[at], size: survey.coverage.shots[at].size }
+    database.change(
+      rules.no_caller(),
+      (state, _) => state.start_upload(id, progress.revision, planned),
+    )
+  }
 }
 
 fn list_files(id: SurveyId) -> Text {

@@ -1,4 +1,5 @@
 // These tests run the real main on a simulated network, disk and clock.
+import tasks
 import server/scenarios { checkpoint, power_loss, send_sigterm, start, write_bytes }
 import ./helpers { Sample, field, sample, send, sign_in }
 
@@ -166,5 +167,35 @@ test "a lost file leaves a hole only if there's no copy, and until it's found" {
     expect send("RETRY field a") == "OK"
     expect send("REPORT field") == "OK uploading 0 4 0 0"
     expect send("FILES field") == "OK 3\na listed\nb listed\ncopy lost"
+  })
+}
+
+// ## Planning
+
+test "the photo that shows the most is asked for, and the next best if that's lost" {
+  blurry = Sample { ..sample("blurry", 2700), sharpness: 50 }
+  with_field(
+    [sample("a", 0, last: 0), sample("b", 900, last: 2), sample("c", 1800, last: 1), blurry],
+    () => {
+      expect send("NEXT field") == "ERR listing"
+      expect send("LISTED field 4") == "OK"
+      for name in ["b", "c", "a"] {
+        for _ in 0..2 { expect send("NEXT field") == "SEND {name} 0 1" }
+        expect send("LOST field {name}") == "OK"
+      }
+
+      expect send("NEXT field") == "DONE refly"
+    },
+  )
+}
+
+test "a file that's lost while a plan is being made isn't asked for afterward" {
+  with_list([sample("a", 0), sample("b", 900, last: 2)], () => {
+    sign_in("other")
+    _ = simulate(
+      only: [],
+      () => tasks.all(() => send("NEXT field"), () => send("LOST field a", "other")),
+    )
+    expect send("NEXT field") == "SEND b 0 1"
   })
 }

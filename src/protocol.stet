@@ -11,6 +11,7 @@ pub type Command =
   | survey(Requirements)
   | photo(Entry)
   | listed(count: Size)
+  | next
   | lost(FileName)
   | retry(FileName)
   | files
@@ -30,6 +31,7 @@ pub fn parse(line: [u8]) -> Request {
     "SURVEY" => parse_survey(args)
     "PHOTO" => parse_photo(args)
     "LISTED" => parse_count(args).map(count => :listed(count))
+    "NEXT" => if args.is_empty() { :next } else { none }
     "LOST" => parse_file_name(args).map(name => :lost(name))
     "RETRY" => parse_file_name(args).map(name => :retry(name))
     "FILES" => if args.is_empty() { :files } else { none }

@@ -6,6 +6,7 @@ import ./photos { Checksum, Description, Entry, File, FileName, Photo, Status }
 import ./rejection { Rejection }
 import ./spots { Spot, Viewpoint }
 import ./surveys { Requirements, SurveyId }
+import ./uploads { Upload }
 
 // These limit the time and the memory that planning takes. They're totals over a survey's photos.
 const max_footprint_cells = 100_000_000
@@ -17,6 +18,8 @@ pub data Progress {
   file_count: Size = 0,
   footprint_cells: Size = 0,
   footprint_spans: Size = 0,
+  revision: Size = 0,  // goes up whenever a plan that was made earlier could be wrong
+  upload: Upload? = none,
 }
 
 // Surveys are kept for good, so the tables are on disk.
@@ -110,6 +113,7 @@ pub fn State.add_file(edit self, id: SurveyId, entry: Entry, footprint: List<Spa
 
   progress.file_count += 1
   progress.is_listed = false
+  progress.revision += 1
   if progress.is_over_limits() { fail Rejection.large }
   @files.insert(file_key(id, entry.name), File { name: entry.name, checksum: entry.checksum })
   @progress.put(id, progress)
@@ -161,9 +165,24 @@ pub fn State.mark_lost(edit self, id: SurveyId, name: FileName) {
 }
 
 pub fn State.offer_again(edit self, id: SurveyId, name: FileName) {
-  @set_status(id, @file(id, name), :listed)
+  file = @file(id, name)
+  if file.status is not :listed { @set_status(id, file, :listed) }
 }
 
+// This ends the file's upload, if it has one.
 fn State.set_status(edit self, id: SurveyId, file: File, status: Status) {
   @files.put(file_key(id, file.name), File { ..file, status })
+  var progress = @progress_of(id)
+  progress.revision += 1
+  if progress.upload?.file.name == file.name { progress.upload = none }
+  @progress.put(id, progress)
+}
+
+// ## Uploads
+
+// Starts the upload that was planned at `revision`, unless the survey has changed since.
+pub fn State.start_upload(edit self, id: SurveyId, revision: Size, upload: Upload) {
+  progress = @progress_of(id)
+  if progress.revision != revision { return }
+  @progress.put(id, Progress { ..progress, revision: revision + 1, upload })
 }
