@@ -2,6 +2,7 @@
 import cores
 import server/rules
 import server/store
+import ./archive
 import ./grid
 import ./ground
 import ./photos { Entry }
@@ -12,9 +13,10 @@ import ./report
 import ./snapshot
 import ./state { database }
 import ./surveys { Requirements, SurveyId }
-import ./uploads { Upload }
+import ./uploads { Piece, Upload }
 
-pub fn run(id: SurveyId, command: Command) -> Text {
+// `body` is the bytes that came after the command's line.
+pub fn run(photo_folder: Path, id: SurveyId, command: Command, take body: List<u8>) -> Text {
   match command {
     :survey(requirements) => add_survey(id, requirements)
     :photo(entry) => add_photo(id, entry)
@@ -23,6 +25,7 @@ pub fn run(id: SurveyId, command: Command) -> Text {
       "OK"
     }
     :next => request_next(id)
+    :piece(header) => add_piece(photo_folder, id, header.check(body) else fail Rejection.damaged)
     :lost(name) => {
       database.change(rules.no_caller(), (state, _) => state.mark_lost(id, name))
       "OK"
@@ -71,12 +74,32 @@ fn request_next(id: SurveyId) -> Text {
       return "DONE {verdict.name}"
     }
 
-    planned = Upload { file: survey.files[at], size: survey.coverage.shots[at].size }
-    database.change(
-      rules.no_caller(),
-      (state, _) => state.start_upload(id, progress.revision, planned),
-    )
+    planned = Upload {
+      planned_at: progress.revision,
+      file: survey.files[at],
+      size: survey.coverage.shots[at].size,
+    }
+
+    database.change(rules.no_caller(), (state, _) => state.start_upload(id, planned))
   }
+}
+
+fn add_piece(photo_folder: Path, id: SurveyId, piece: Piece) -> Text {
+  saved = database.state()
+  upload = store.read_state(saved, state => state.upload_wanting(id, piece))
+  if not upload.is_at_last_piece() {
+    database.change(rules.no_caller(), (state, _) => state.add_piece(id, upload, piece))
+    return "OK more"
+  }
+
+  // The file is saved first. After a crash between the two, the last piece is asked for again.
+  verified = archive.save(photo_folder, saved, id, upload, piece) else {
+    database.change(rules.no_caller(), (state, _) => state.mark_corrupt(id, upload))
+    return "OK corrupt"
+  }
+
+  database.change(rules.no_caller(), (state, _) => state.mark_verified(verified))
+  "OK verified"
 }
 
 fn list_files(id: SurveyId) -> Text {

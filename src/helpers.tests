@@ -12,8 +12,10 @@ pub fn sign_in(connection: Str, crew: Str = "ann") {
 }
 
 // Sends a line on the named connection, which stays open. The reply is empty if there wasn't one.
-pub fn send(line: Str, connection: Str = "ann") -> Text {
-  write_bytes(connection, "{line}\n", 10s).bytes().utf8_lossy().trim_end()
+pub fn send(line: Str, connection: Str = "ann") -> Text { send_bytes("{line}\n", connection) }
+
+pub fn send_bytes(bytes: [u8], connection: Str = "ann") -> Text {
+  write_bytes(connection, bytes, 10s).bytes().utf8_lossy().trim_end()
 }
 
 // Four cells in a row, each 1 m square. Each needs two viewpoints, and a score above 50.
@@ -40,4 +42,15 @@ pub fn Sample.line(self) -> Text {
   (west, east) = (@first * 100, @last * 100 + 100)
   outline = "{west},0 {east},0 {east},100 {west},100"
   "PHOTO field {@name} {@contents.size} {checksum(@contents)} {@sharpness} 0,{@north} {outline}"
+}
+
+// The request that sends the piece of the file that starts at `offset`.
+pub fn Sample.piece(self, offset: Int = 0) -> Text {
+  bytes = @contents[offset..min(offset + 65_536, @contents.size)]
+  "PIECE field {@name} {offset} {bytes.size} {checksum(bytes)}\n{bytes}"
+}
+
+// A file of two whole pieces, and a third of 8 bytes.
+pub fn large_sample(name: Str, north: Int) -> Sample {
+  Sample { name, contents: "{name}123456789".repeat(14_000).first_bytes(131_080), north }
 }

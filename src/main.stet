@@ -17,13 +17,13 @@ data Options is cli.Cli {
   data: cli.File?,      // the folder that holds the surveys and photos (data by default)
 }
 
-fn run_listener(address: net.Address, tokens: config.Tokens) {
+fn run_listener(address: net.Address, tokens: config.Tokens, photo_folder: Path) {
   has_listened = listener.serve(
     address.host,
     address.port,
     talk.options,
     port => Console.line("listening on {address.line_with_port(port)}"),
-    connection => talk.handle_connection(edit connection, tokens),
+    connection => talk.handle_connection(edit connection, tokens, photo_folder),
     talk.send_goodbye,
   )
   if not has_listened { tasks.quit(1) }
@@ -35,6 +35,6 @@ fn main() {
   tokens = config.tokens_from_env("TOKENS")
   data: Path = options.data?.path() else "data"
   with saved_state.Store = saved_state_disk.open_in(database, data) {
-    database.upkeep().run(() => run_listener(options.listen, tokens))
+    database.upkeep().run(() => run_listener(options.listen, tokens, "{data}/photos"))
   }
 }

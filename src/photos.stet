@@ -23,8 +23,10 @@ pub data Photo {
 }
 
 pub type Status =
-  | listed  // The crew has it, and the server doesn't.
-  | lost    // The crew can't read it.
+  | listed    // The crew has it, and the server doesn't.
+  | verified  // The server has all of it, and it matches its checksum.
+  | corrupt   // Each piece arrived intact, and together they don't match its checksum.
+  | lost      // The crew can't read it.
 
 pub data File { name: FileName, checksum: Checksum, status: Status = :listed }
 

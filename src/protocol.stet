@@ -4,6 +4,7 @@ import ./ground { Coordinate, Outline, Point }
 import ./photos { Checksum, Description, Entry, FileName, FileSize }
 import ./rejection { Rejection }
 import ./surveys { CellSize, Requirements, Sharpness, SpotRadius, SurveyName, ViewCount }
+import ./uploads { PieceHeader, PieceLength }
 
 pub data Request { survey: SurveyName, command: Command }
 
@@ -12,6 +13,7 @@ pub type Command =
   | photo(Entry)
   | listed(count: Size)
   | next
+  | piece(PieceHeader)
   | lost(FileName)
   | retry(FileName)
   | files
@@ -32,6 +34,7 @@ pub fn parse(line: [u8]) -> Request {
     "PHOTO" => parse_photo(args)
     "LISTED" => parse_count(args).map(count => :listed(count))
     "NEXT" => if args.is_empty() { :next } else { none }
+    "PIECE" => parse_piece(args)
     "LOST" => parse_file_name(args).map(name => :lost(name))
     "RETRY" => parse_file_name(args).map(name => :retry(name))
     "FILES" => if args.is_empty() { :files } else { none }
@@ -39,11 +42,15 @@ pub fn parse(line: [u8]) -> Request {
     else => fail Rejection.unknown
   }
 
-  survey = words.get(1) else fail Rejection.args
-  Request {
-    survey: SurveyName.of(survey) else fail Rejection.args,
-    command: command else fail Rejection.args,
-  }
+  // After a bad PIECE line, there's no telling where its bytes end and the next request begins.
+  refusal: Rejection = if verb == "PIECE" { :unknown } else { :args }
+  survey = words.get(1) else fail refusal
+  Request { survey: SurveyName.of(survey) else fail refusal, command: command else fail refusal }
+}
+
+// The number of bytes that follow the request's line.
+pub fn Request.body_size(self) -> Size {
+  if @command is :piece(header) { header.length } else { 0 }
 }
 
 fn parse_survey(args: [Str]) -> Command? {
@@ -67,6 +74,16 @@ fn parse_photo(args: [Str]) -> Command? {
   }
 
   :photo(Entry { name: try FileName.of(name), checksum: try parse_checksum(checksum), description })
+}
+
+fn parse_piece(args: [Str]) -> Command? {
+  [name, offset, length, checksum] = args else return none
+  :piece(PieceHeader {
+    name: try FileName.of(name),
+    offset: try Size.of(try offset.to_int()),
+    length: try PieceLength.of(try length.to_int()),
+    checksum: try parse_checksum(checksum),
+  })
 }
 
 fn parse_count(args: [Str]) -> Size? {

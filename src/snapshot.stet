@@ -10,8 +10,9 @@ import ./surveys { SurveyId }
 pub data Snapshot { layout: Grid, coverage: Coverage, files: List<File> }
 
 table availability_of(status: Status) -> Availability {
-  :listed => :pending
-  :lost   => :gone
+  :listed           => :pending
+  :verified         => :verified
+  :corrupt or :lost => :gone
 }
 
 pub fn read(state: State, id: SurveyId) -> Snapshot {

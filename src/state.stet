@@ -1,12 +1,13 @@
 // The stored data, and the rules that every change to it has to follow.
 import server/saved_state
 import server/store
+import ./archive { Verified }
 import ./grid { Span }
 import ./photos { Checksum, Description, Entry, File, FileName, Photo, Status }
 import ./rejection { Rejection }
 import ./spots { Spot, Viewpoint }
 import ./surveys { Requirements, SurveyId }
-import ./uploads { Upload }
+import ./uploads { Piece, Upload, piece_size }
 
 // These limit the time and the memory that planning takes. They're totals over a survey's photos.
 const max_footprint_cells = 100_000_000
@@ -22,6 +23,8 @@ pub data Progress {
   upload: Upload? = none,
 }
 
+data SavedPiece { bytes: List<u8> }
+
 // Surveys are kept for good, so the tables are on disk.
 pub type State {
   surveys: store.Table<SurveyId, Requirements, store.OnDisk> = store.Table(),
@@ -29,6 +32,10 @@ pub type State {
   photos: store.Table<(SurveyId, Checksum), Photo, store.OnDisk> = store.Table(),
   files: store.Table<(SurveyId, Text), File, store.OnDisk> = store.Table(),
   spots: store.Table<(SurveyId, Int, Int, Viewpoint), Spot, store.OnDisk> = store.Table(),
+
+  // The pieces of each survey's upload, by offset. They're here and not in a file of their own so
+  // that neither a crash nor a second connection can put them out of step with `progress`.
+  pieces: store.Table<(SurveyId, Int), SavedPiece, store.OnDisk> = store.Table(),
 }
 
 pub State is store.Tables
@@ -43,6 +50,9 @@ pub State is saved_state.Stored {
 
     photos_are_fixed = after.photos.all_old_rows(before.photos, _ => false)
     tx.guard_rule("a photo never changes", photos_are_fixed)
+
+    verified_is_final = after.files.all_old_rows(before.files, file => file.status is not :verified)
+    tx.guard_rule("a verified file stays verified", verified_is_final)
   }
 }
 
@@ -171,18 +181,56 @@ pub fn State.offer_again(edit self, id: SurveyId, name: FileName) {
 
 // This ends the file's upload, if it has one.
 fn State.set_status(edit self, id: SurveyId, file: File, status: Status) {
+  if file.status is :verified { fail Rejection.conflict }
   @files.put(file_key(id, file.name), File { ..file, status })
   var progress = @progress_of(id)
   progress.revision += 1
-  if progress.upload?.file.name == file.name { progress.upload = none }
+  if progress.upload is some(upload) and upload.file.name == file.name {
+    for offset in 0..upload.received by piece_size { @pieces.remove((id, offset)) }
+    progress.upload = none
+  }
+
   @progress.put(id, progress)
 }
 
 // ## Uploads
 
-// Starts the upload that was planned at `revision`, unless the survey has changed since.
-pub fn State.start_upload(edit self, id: SurveyId, revision: Size, upload: Upload) {
+// This does nothing if the survey has changed since the upload was planned.
+pub fn State.start_upload(edit self, id: SurveyId, upload: Upload) {
   progress = @progress_of(id)
-  if progress.revision != revision { return }
-  @progress.put(id, Progress { ..progress, revision: revision + 1, upload })
+  if progress.revision != upload.planned_at { return }
+  @progress.put(id, Progress { ..progress, revision: progress.revision + 1, upload })
+}
+
+pub fn State.upload_wanting(self, id: SurveyId, piece: Piece) -> Upload {
+  upload = @progress_of(id).upload else fail Rejection.unwanted
+  if not upload.wants(piece) { fail Rejection.unwanted }
+  upload
+}
+
+// Another connection may have moved an upload on since it was read.
+fn State.check_is_current(self, id: SurveyId, upload: Upload) {
+  if @progress_of(id).upload != upload { fail Rejection.unwanted }
+}
+
+// Adds the piece that `upload` wants, which isn't its last.
+pub fn State.add_piece(edit self, id: SurveyId, upload: Upload, piece: Piece) {
+  @check_is_current(id, upload)
+  @pieces.insert((id, piece.offset), SavedPiece { bytes: piece.bytes })
+  advanced = Upload { ..upload, received: upload.received + piece.bytes.size }
+  @progress.put(id, Progress { ..@progress_of(id), upload: advanced })
+}
+
+pub fn State.piece_at(self, id: SurveyId, offset: Int) -> List<u8> {
+  (@pieces.get((id, offset)) else panic("a piece is kept until its upload ends")).bytes
+}
+
+pub fn State.mark_verified(edit self, verified: Verified) {
+  @check_is_current(verified.survey, verified.upload)
+  @set_status(verified.survey, verified.upload.file, :verified)
+}
+
+pub fn State.mark_corrupt(edit self, id: SurveyId, upload: Upload) {
+  @check_is_current(id, upload)
+  @set_status(id, upload.file, :corrupt)
 }

@@ -1,5 +1,6 @@
 // Handles one connection: it signs the crew in, and then answers each request in order.
 import error
+import io
 import net
 import server/auth_throttle
 import server/config
@@ -17,27 +18,34 @@ pub const options: listener.Options = listener.Options {
   shutdown_timeout: 10s,
 }
 
-pub fn handle_connection(edit connection: listener.Connection, tokens: config.Tokens) {
+pub fn handle_connection(
+  edit connection: listener.Connection,
+  tokens: config.Tokens,
+  photo_folder: Path,
+) {
   crew = sign_in(edit connection, tokens) else return connection.send("ERR auth\n")
   connection.send("OK\n")
   loop {
     connection.mark_idle()  // A shutdown doesn't wait for a connection that is between requests.
-    line = connection.read_line(max_line_size)
-    reply = respond(crew, line) catch e {
+    reply = respond(edit connection, crew, photo_folder) catch e {
       match e {
-        // The client may be speaking another protocol, so its later lines mustn't run as commands.
+        // What follows may be another protocol or a file's bytes, which mustn't run as commands.
         Rejection(:unknown) => return connection.send("ERR unknown\n")
         Rejection(reason) => "ERR {reason.name}"
-        error.Error(failure) => {
-          Log.line("can't carry out a request: {failure}")
-          return connection.send("ERR down\n")
-        }
-        NoAnswer(_) => return connection.send("ERR down\n")
+        listener.EndReason(reason) => fail reason
+        error.Error(failure) => return give_up(edit connection, "{failure}")
+        io.Error(failure) => return give_up(edit connection, "{failure}")
+        NoAnswer(_) => return give_up(edit connection, "the server is busy or stopping")
       }
     }
 
     connection.send("{reply}\n")
   }
+}
+
+fn give_up(edit connection: listener.Connection, why: LogLine) {
+  Log.line("can't carry out a request: {why}")
+  connection.send("ERR down\n")
 }
 
 // Returns the crew's name.
@@ -50,9 +58,10 @@ fn sign_in(edit connection: listener.Connection, tokens: config.Tokens) -> Text?
   }
 }
 
-fn respond(crew: Str, line: [u8]) -> Text {
-  request = protocol.parse(line)
-  commands.run(SurveyId { crew, name: request.survey }, request.command)
+fn respond(edit connection: listener.Connection, crew: Str, photo_folder: Path) -> Text {
+  request = protocol.parse(connection.read_line(max_line_size))
+  body = connection.read_exact(request.body_size())
+  commands.run(photo_folder, SurveyId { crew, name: request.survey }, request.command, body)
 }
 
 pub fn send_goodbye(socket: net.Conn, reason: listener.EndReason) {
