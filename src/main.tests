@@ -1,6 +1,8 @@
 // These tests run the real main on a simulated network, disk and clock.
 import tasks
-import server/scenarios { checkpoint, power_loss, read_file, send_sigterm, start, write_bytes }
+import server/scenarios {
+  checkpoint, close, power_loss, read_file, send_sigterm, set_disk_fault, start, write_bytes,
+}
 import ./helpers { Sample, field, large_sample, sample, send, send_bytes, sign_in }
 
 with scenarios
@@ -292,5 +294,109 @@ test "a file that was misread once starts again from its first piece" {
     expect send("NEXT field") == "SEND a 0 65536"
     expect send_bytes(a.piece(0) + a.piece(65_536) + a.piece(131_072))
       == "OK more\nOK more\nOK verified"
+  })
+}
+
+// ## Failures and races
+
+test "an upload goes on from its last confirmed piece after a dropped link or a power failure" {
+  a = large_sample("a", 0)
+  with_list([a], () => {
+    expect send("NEXT field") == "SEND a 0 65536"
+    expect send_bytes(a.piece(0) + a.piece(65_536)[..1_000]) == "OK more"
+    close("ann")
+    sign_in("ann")
+    expect send("NEXT field") == "SEND a 65536 65536"
+    expect send_bytes(a.piece(65_536)) == "OK more"
+
+    power_loss()
+    start([])
+    sign_in("again")
+    expect send("NEXT field", "again") == "SEND a 131072 8"
+    expect send_bytes(a.piece(131_072), "again") == "OK verified"
+    power_loss()
+    expect read_file("data/photos/ann/field/a") == a.contents
+  })
+}
+
+test "a full disk isn't blamed on the photo" {
+  a = sample("a", 0)
+  with_list([a], () => {
+    expect send("NEXT field") == "SEND a 0 1"
+    set_disk_fault(:full)
+    expect send_bytes(a.piece()) == "ERR down"
+    set_disk_fault(:ok)
+    sign_in("again")
+    expect send_bytes(a.piece(), "again") == "OK verified"
+  })
+}
+
+// This runs many times, with a crash, a power loss or a disk fault at each write in turn.
+test "whatever fails, a good photo ends up verified and whole, and no confirmed piece is lost" {
+  set_time_limit(120s)
+  a = Sample { ..sample("a", 0), contents: "x".repeat(65_536) + "y" }
+  with_list([a], () => {
+    expect send("NEXT field") == "SEND a 0 65536"
+    replies = simulate(() => send_bytes(a.piece(0) + a.piece(65_536)))
+
+    sign_in("again")
+    requests = ["SEND a 0 65536", "SEND a 65536 1", "DONE refly"]
+    kept =
+      requests.find(send("NEXT field", "again")) else panic("the server asked for something else")
+    expect kept >= replies.count("OK")
+    if kept == 0 { expect send_bytes(a.piece(0), "again") == "OK more" }
+    if kept <= 1 { expect send_bytes(a.piece(65_536), "again") == "OK verified" }
+    expect send("FILES field", "again") == "OK 1\na verified"
+
+    power_loss()
+    expect read_file("data/photos/ann/field/a") == a.contents
+  })
+}
+
+test "when two connections send the same piece at once, it's added once" {
+  a = large_sample("a", 0)
+  with_list([a], () => {
+    sign_in("other")
+    expect send("NEXT field") == "SEND a 0 65536"
+    replies =
+      simulate(only: [], () => tasks.map(["ann", "other"], name => send_bytes(a.piece(), name)))
+    expect replies.sorted() == ["ERR unwanted", "OK more"]
+    expect send("NEXT field") == "SEND a 65536 65536"
+  })
+}
+
+test "when good and bad bytes race to finish a file, the bad ones are never kept" {
+  a = sample("a", 0)
+  with_list([a], () => {
+    sign_in("other")
+    expect send("NEXT field") == "SEND a 0 1"
+    replies = simulate(
+      only: [],
+      () => tasks.all(
+        () => send_bytes(a.piece()),
+        () => send_bytes(Sample { ..a, contents: "?" }.piece(), "other"),
+      ),
+    )
+    if send("FILES field") == "OK 1\na verified" {
+      expect replies == ("OK verified", "ERR unwanted")
+      expect read_file("data/photos/ann/field/a") == "a"
+    } else {
+      expect replies == ("ERR unwanted", "OK corrupt")
+      expect read_file("data/photos/ann/field/a") != "?"
+    }
+  })
+}
+
+test "two photos from one spot that are listed at once share a viewpoint" {
+  with_field([], () => {
+    sign_in("other")
+    replies = simulate(
+      only: [],
+      () => tasks.map(["ann", "other"], name => send(sample(name, 0).line(), name)),
+    )
+    expect replies == ["OK sharp", "OK sharp"]
+    expect send("LISTED field 2") == "OK"
+    expect send("NEXT field") == "SEND ann 0 3"
+    expect send("REPORT field") == "OK refly 0 0 4 1\nstrip 0,0 400,100"
   })
 }

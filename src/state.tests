@@ -76,3 +76,40 @@ test "a survey's photos can fill its quota of cells, and no more" {
 
   expect state.add_sample(0, 0, footprint: [Span { start: 0, end: 1 }]) fails :large
 }
+
+test "a verdict on an earlier try at a file doesn't end a later one" {
+  var state = state_with_field()
+  _ = state.add_sample(0, 0)
+  file = state.file(field, "photo-0")
+  first = Upload { planned_at: state.progress_of(field).revision, file, size: 1 }
+  state.start_upload(field, first)
+  state.mark_lost(field, "photo-0")
+  state.offer_again(field, "photo-0")
+  state.start_upload(field, Upload { ..first, planned_at: state.progress_of(field).revision })
+  expect state.mark_corrupt(field, first) fails :unwanted
+}
+
+// Returns whether the rules allow this edit, in a survey whose only file is verified.
+fn is_allowed(make_edit: fn(edit State, File) fails Rejection) -> Bool {
+  var before = state_with_field()
+  _ = before.add_sample(0, 0)
+  before.set_status(field, before.file(field, "photo-0"), :verified)
+
+  var after = copy before, tx = saved_state.fake_tx("", Moment.epoch())
+  make_edit(edit after, before.file(field, "photo-0"))
+  saved_state.run_rules(before, after, edit tx)
+  tx.broken_rule is none
+}
+
+test "the rules refuse a change to requirements, a photo or a verified file" {
+  expect is_allowed((state, _) => { _ = state.add_sample(9, 9) })
+  expect not is_allowed((state, _) => {
+    _ = state.surveys.update(field, it => { it.views = 3 })
+  })
+
+  expect not is_allowed((state, file) => state.photos.remove((field, file.checksum)))
+  expect not is_allowed((state, file) => state.files.put((field, file.name), File {
+    ..file,
+    status: :lost,
+  }))
+}
