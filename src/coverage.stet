@@ -40,7 +40,7 @@ pub fn Coverage.includes(self, pool: Pool, shot: Shot) -> Bool {
 
 // The different viewpoints that one cell has been seen from. It's an array so that a million cells
 // don't take a million allocations.
-pub type Seen { size: u8 = 0, viewpoints: [Viewpoint; max_views] = [0; max_views] }
+pub type Seen { pub readonly size: u8 = 0, viewpoints: [Viewpoint; max_views] = [0; max_views] }
   where size <= max_views
 
 pub fn Seen.gains_from(self, viewpoint: Viewpoint, needed: ViewCount) -> Bool {

@@ -22,8 +22,9 @@ pub fn read(state: State, id: SurveyId) -> Snapshot {
   requirements = state.requirements(id)
   layout = grid.of(requirements)
   files = best_copies(state.files_of(id))
+  var unclaimed = state.photos_of(id)
   shots = files.map(file => {
-    photo = state.photo(id, file)
+    photo = unclaimed.swap_remove(file.checksum) else panic("each file's photo is saved with it")
     Shot {
       availability: availability_of(file.status),
       size: photo.description.size,

@@ -93,8 +93,10 @@ pub fn State.file(self, id: SurveyId, name: FileName) -> File {
   file
 }
 
-pub fn State.photo(self, id: SurveyId, file: File) -> Photo {
-  @photos.get((id, file.checksum)) else panic("each file's photo is saved with it")
+pub fn State.photos_of(self, id: SurveyId) -> Map<Checksum, Photo> {
+  var found = Map<Checksum, Photo>()
+  for row in @photos.all().under(id) { found[row.key().1] = row.value() }
+  found
 }
 
 // Repeating this does nothing. `footprint` is the cells that are inside the entry's outline.
