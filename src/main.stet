@@ -10,6 +10,7 @@ import server/listener
 import server/saved_state
 import server/saved_state_disk
 import ./state { database }
+import ./surveys
 import ./talk
 
 data Options is cli.Cli {
@@ -33,6 +34,10 @@ fn main() {
   system.private_file_modes()  // so that this machine's other users can't read what it saves
   options = cli.read<Options>("survey")
   tokens = config.tokens_from_env("TOKENS")
+  if not tokens.names().all(name => surveys.is_folder_name(name)) {
+    fail config.exit_error(2, "a crew's name in TOKENS can only have a-z, 0-9, '.', '_' and '-'")
+  }
+
   data: Path = options.data?.path() else "data"
   with saved_state.Store = saved_state_disk.open_in(database, data) {
     database.upkeep().run(() => run_listener(options.listen, tokens, "{data}/photos"))

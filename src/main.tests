@@ -43,6 +43,13 @@ test "nothing is run before a crew has signed in" {
   })
 }
 
+test "the server doesn't start if a crew's name can't be a folder's" {
+  tokens = "TOKENS={each("a/b", "Ann")}:0123456789abcdef"
+  scenarios.run(main, autostart: false, settings: [tokens], () => {
+    expect scenarios.run_command("--listen 127.0.0.1:8090").exit_code == 2
+  })
+}
+
 test "a line that isn't a command closes the connection" {
   with_server(() => {
     reply = write_bytes("ann", "{each("HELLO", "", "x".repeat(9_000))}\n{field}\n", 1s)

@@ -3,8 +3,7 @@ import ./ground { Outline }
 
 pub const max_views = 8
 
-// A name is safe to use as a file's, even where case is ignored.
-pub type SurveyName = Text where is_file_name(it) and it == it.lower_ascii()
+pub type SurveyName = Text where is_folder_name(it)
 pub type CellSize = Int where 1 <= it <= 100_000
 pub type ViewCount = Int where 2 <= it <= max_views
 pub type Sharpness = Int where 0 <= it <= 1_000_000_000
@@ -15,6 +14,9 @@ pub fn is_file_name(text: Str) -> Bool {
     and text[0] != '.'
     and text.bytes.all(c => c is 'a'..='z' | 'A'..='Z' | '0'..='9' | '.' | '_' | '-')
 }
+
+// Crews and surveys each get a folder, which has to be their own even where case is ignored.
+pub fn is_folder_name(text: Str) -> Bool { is_file_name(text) and text == text.lower_ascii() }
 
 // Each crew has its own names for surveys.
 pub data SurveyId is Ordered { crew: Text, name: SurveyName }

@@ -9,13 +9,16 @@ import ./commands
 import ./protocol
 import ./rejection { Rejection }
 import ./surveys { SurveyId }
+import ./uploads
 
 const max_line_size = 8_192
+const planning_memory = 160 << 20  // what a plan or a report of the largest survey takes
 
 pub const options: listener.Options = listener.Options {
   idle_timeout: 5m,
   request_read_timeout: 10m,
   shutdown_timeout: 10s,
+  memory_per_connection: 4 * uploads.piece_size,
 }
 
 pub fn handle_connection(
@@ -61,6 +64,7 @@ fn sign_in(edit connection: listener.Connection, tokens: config.Tokens) -> Text?
 fn respond(edit connection: listener.Connection, crew: Str, photo_folder: Path) -> Text {
   request = protocol.parse(connection.read_line(max_line_size))
   body = connection.read_exact(request.body_size())
+  if request.command is :next | :report { connection.reserve_memory(planning_memory) }
   commands.run(photo_folder, SurveyId { crew, name: request.survey }, request.command, body)
 }
 
