@@ -1,4 +1,6 @@
 // Counts the viewpoints that each cell has been seen from, and those that it still could be.
+part proofs/coverage
+
 import ./grid { CellNumber, Span }
 import ./photos { FileSize }
 import ./spots { Viewpoint }
@@ -30,7 +32,31 @@ pub data Coverage {
 // Which photos to count: those that count today, or all that still could.
 pub type Pool = counted | usable
 
+pub spec fn is_in_pool(survey: Coverage, pool: Pool, shot: Shot) -> Bool {
+  shot.sharpness > survey.sharpness_limit
+    and (shot.availability is :verified or (pool is :usable and shot.availability is :pending))
+}
+
+pub spec fn has_cell(spans: [Span], cell: Int) -> Bool {
+  any span in spans { span.start <= cell < span.end }
+}
+
+pub spec fn is_seen_from(survey: Coverage, pool: Pool, cell: Int, viewpoint: Int) -> Bool {
+  any shot in survey.shots {
+    is_in_pool(survey, pool, shot)
+      and has_cell(shot.footprint, cell)
+      and shot.viewpoint == viewpoint
+  }
+}
+
+// This counts viewpoints and not photos, so a second photo from one adds nothing.
+pub spec fn view_count(survey: Coverage, pool: Pool, cell: Int) -> Int {
+  range_list(0, 1 << 16).count(viewpoint => is_seen_from(survey, pool, cell, viewpoint))
+}
+
 pub fn Coverage.includes(self, pool: Pool, shot: Shot) -> Bool {
+  claim result == is_in_pool(self, pool, shot)
+
   photos.is_sharp(shot.sharpness, @sharpness_limit) and match shot.availability {
     :verified => true
     :pending => pool is :usable
@@ -43,24 +69,64 @@ pub fn Coverage.includes(self, pool: Pool, shot: Shot) -> Bool {
 pub type Seen { pub readonly size: u8 = 0, viewpoints: [Viewpoint; max_views] = [0; max_views] }
   where size <= max_views
 
+pub spec fn Seen.list(self) -> [Viewpoint] { @viewpoints[..@size] }
+
 pub fn Seen.gains_from(self, viewpoint: Viewpoint, needed: ViewCount) -> Bool {
   @size < needed and not @viewpoints[..@size].has(viewpoint)
 }
 
 fn Seen.add(edit self, viewpoint: Viewpoint, needed: ViewCount) {
+  claim @list() == with_viewpoint((old self).list(), viewpoint, needed)
+
   if not @gains_from(viewpoint, needed) { return }
   @viewpoints[@size] = viewpoint
   @size += 1
 }
 
-// Returns each cell's viewpoints, up to the number that it needs.
-pub fn Coverage.tally(self, pool: Pool) -> List<Seen> {
-  var cells = List.filled(@cell_count, Seen {})
-  for shot in @shots {
-    if not @includes(pool, shot) { continue }
-    for span in shot.footprint {
-      for cell in span.start..span.end { cells[cell].add(shot.viewpoint, @views) }
+fn add_shot(edit cells: [Seen], shot: Shot, needed: ViewCount) {
+  claim is_added(old cells, cells, shot, needed, cell => has_cell(shot.footprint, cell))
+
+  for at, span in shot.footprint {
+    invariant is_added(old cells, cells, shot, needed, c => has_cell(shot.footprint[..at], c))
+
+    for cell in span.start..span.end {
+      invariant is_added(
+        old cells,
+        cells,
+        shot,
+        needed,
+        c => has_cell(shot.footprint[..at], c) or span.start <= c < cell,
+      )
+
+      cells[cell].add(shot.viewpoint, needed)
     }
+  }
+}
+
+// Whether `seen` has as many of a cell's viewpoints as it needs, or else all of them.
+pub spec fn is_tally_of(survey: Coverage, pool: Pool, cell: Int, seen: Seen) -> Bool {
+  seen.size == min(view_count(survey, pool, cell), survey.views)
+    and if seen.size < survey.views {
+      every viewpoint: Viewpoint {
+        seen.list().has(viewpoint) == is_seen_from(survey, pool, cell, viewpoint)
+      }
+    }
+}
+
+pub fn Coverage.tally(self, pool: Pool) -> List<Seen> {
+  claim result.size == @cell_count
+  claim every cell, seen in result { is_tally_of(self, pool, cell, seen) }
+
+  var cells = List.filled(@cell_count, Seen {})
+  for at, shot in @shots {
+    invariant cells.size == @cell_count
+    invariant every cell, seen in cells { seen.list() == first_viewpoints(self, pool, cell, at) }
+
+    if @includes(pool, shot) { add_shot(edit cells, shot, @views) }
+  }
+
+  prove every cell, seen in cells { is_tally_of(self, pool, cell, seen) } by {
+    tally_is_right(self, pool, cell, seen)
   }
 
   cells
@@ -68,9 +134,20 @@ pub fn Coverage.tally(self, pool: Pool) -> List<Seen> {
 
 // Returns whether each cell is part of the survey.
 pub fn Coverage.area_mask(self) -> List<Bool> {
+  claim result.size == @cell_count
+  claim every cell, is_in in result { is_in == has_cell(@area, cell) }
+
   var in_area = List.filled(@cell_count, false)
-  for span in @area {
-    for cell in span.start..span.end { in_area[cell] = true }
+  for at, span in @area {
+    invariant every c, is_in in in_area { is_in == has_cell(@area[..at], c) }
+
+    for cell in span.start..span.end {
+      invariant every c, is_in in in_area {
+        is_in == (has_cell(@area[..at], c) or span.start <= c < cell)
+      }
+
+      in_area[cell] = true
+    }
   }
 
   in_area
@@ -83,9 +160,28 @@ pub type CellState =
   | hole     // It needs another flight.
 
 pub fn Coverage.assess(self) -> List<CellState> {
+  claim result.size == @cell_count
+  claim every cell, state in result { (state is :outside) == not has_cell(@area, cell) }
+
+  // **Covered.** Only verified, sharp photos count, and each viewpoint counts once.
+  claim every cell, state in result {
+    (state is :covered) == (has_cell(@area, cell) and view_count(self, :counted, cell) >= @views)
+  }
+
+  // **Holes.** A cell is a hole exactly when all the usable photos couldn't cover it enough.
+  claim every cell, state in result {
+    (state is :hole) == (has_cell(@area, cell) and view_count(self, :usable, cell) < @views)
+  }
+
   counted = @tally(:counted)
   usable = @tally(:usable)
   in_area = @area_mask()
+  prove every cell in 0..@cell_count {
+    view_count(self, :counted, cell) <= view_count(self, :usable, cell)
+  } by {
+    counted_photos_are_usable(self, cell)
+  }
+
   List.filled_by(@cell_count, cell => {
     state_of(in_area[cell], counted[cell].size >= @views, usable[cell].size >= @views)
   })
