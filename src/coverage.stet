@@ -18,7 +18,7 @@ pub data Shot {
   sharpness: Sharpness,
   viewpoint: Viewpoint,
   footprint: List<Span>,
-}
+} where every i in 1..footprint.size { footprint[i - 1].end <= footprint[i].start }
 
 // A survey at one moment. Every span is within `cell_count`.
 pub data Coverage {

@@ -1,24 +1,79 @@
 // Chooses the photo to upload next.
-import ./coverage { Coverage, Seen, Shot }
+part proofs/planner
+
+import ./coverage { Coverage, Seen, Shot, has_cell, is_seen_from, view_count }
+
+spec fn can_be_sent(survey: Coverage, shot: Shot) -> Bool {
+  shot.availability is :pending and shot.sharpness > survey.sharpness_limit
+}
+
+spec fn is_short(survey: Coverage, cell: Int) -> Bool {
+  has_cell(survey.area, cell) and view_count(survey, :counted, cell) < survey.views
+}
+
+spec fn lacks(survey: Coverage, cell: Int, viewpoint: Int) -> Bool {
+  is_short(survey, cell) and not is_seen_from(survey, :counted, cell, viewpoint)
+}
+
+// The missing coverage that a photo would add.
+spec fn worth(survey: Coverage, shot: Shot) -> Int {
+  range_list(0, survey.cell_count)
+    .count(cell => has_cell(shot.footprint, cell) and lacks(survey, cell, shot.viewpoint))
+}
 
 // Returns the position of the usable photo that gives the most cells a viewpoint that they're short
 // of, or none if no photo gives any. A tie goes to the smallest file, and then to the first.
 pub fn choose(survey: Coverage) -> Size? {
+  // **The best photo.** It's sharp, it adds something, and no other would add more.
+  claim if result is some(at) {
+    at < survey.shots.size
+      and can_be_sent(survey, survey.shots[at])
+      and worth(survey, survey.shots[at]) > 0
+      and every shot in survey.shots {
+        if can_be_sent(survey, shot) { worth(survey, shot) <= worth(survey, survey.shots[at]) }
+      }
+  }
+
+  claim if result is none {
+    every shot in survey.shots {
+      if can_be_sent(survey, shot) { worth(survey, shot) == 0 }
+    }
+  }
+
+  // **No early stop.** The crew isn't told that it's done while its photos could cover another
+  // cell.
+  claim if result is none {
+    every cell in 0..survey.cell_count {
+      if is_short(survey, cell) { view_count(survey, :usable, cell) < survey.views }
+    }
+  }
+
   counted = survey.tally(:counted)
   in_area = survey.area_mask()
   short_before = count_short_cells(survey, counted, in_area)
   var best: Choice? = none
   for at, shot in survey.shots {
+    invariant if best is some(choice) {
+      choice.at < at
+        and can_be_sent(survey, survey.shots[choice.at])
+        and choice.gain == worth(survey, survey.shots[choice.at])
+        and choice.gain > 0
+    }
+
+    invariant every earlier in survey.shots[..at] {
+      if can_be_sent(survey, earlier) { worth(survey, earlier) <= (best?.gain else 0) }
+    }
+
     if shot.availability is not :pending or not survey.includes(:usable, shot) { continue }
 
     // Most photos couldn't win even with a new viewpoint, which is quick to find out.
-    at_most = shot.footprint.sum(span => short_before[span.end] - short_before[span.start])
-    if not beats(at_most, shot, best) { continue }
+    if not beats(gain_at_most(survey, shot, short_before), shot, best) { continue }
 
     gain = gain_of(survey, shot, counted, in_area)
     if beats(gain, shot, best) { best = Choice { at, gain, size: shot.size } }
   }
 
+  proof nothing_is_left(survey)
   best?.at
 }
 
@@ -31,21 +86,58 @@ fn beats(gain: Int, shot: Shot, best: Choice?) -> Bool {
 
 // Returns how many of the area's cells are short of viewpoints before each cell, and then in all.
 fn count_short_cells(survey: Coverage, counted: [Seen], in_area: [Bool]) -> List<Int> {
+  proved require describes(survey, counted, in_area)
+  claim result.size == survey.cell_count + 1 and are_running_totals(survey, result)
+
   var totals: List<Int> = [0]
   for cell, seen in counted {
+    invariant totals.size == cell + 1 and are_running_totals(survey, totals)
+
     totals.push(totals[cell] + if in_area[cell] and seen.size < survey.views { 1 } else { 0 })
   }
 
   totals
 }
 
-fn gain_of(survey: Coverage, shot: Shot, counted: [Seen], in_area: [Bool]) -> Int {
-  var gain = 0
-  for span in shot.footprint {
-    for cell in span.start..span.end {
-      if in_area[cell] and counted[cell].gains_from(shot.viewpoint, survey.views) { gain += 1 }
-    }
+fn gain_at_most(survey: Coverage, shot: Shot, short_before: [Int]) -> Int {
+  proved require short_before.size == survey.cell_count + 1
+    and are_running_totals(survey, short_before)
+  claim result >= worth(survey, shot)
+
+  var total = 0
+  for at, span in shot.footprint {
+    invariant end_of(shot, at) <= survey.cell_count
+      and total >= worth_before(survey, shot, end_of(shot, at))
+
+    total += short_before[span.end] - short_before[span.start]
+    proof span_adds_its_cells(survey, shot, at)
+    proof short_cells_bound_gain(survey, shot, span.start, span.end)
   }
 
+  proof no_gain_after_last_span(survey, shot)
+  total
+}
+
+fn gain_of(survey: Coverage, shot: Shot, counted: [Seen], in_area: [Bool]) -> Int {
+  proved require describes(survey, counted, in_area)
+  claim result == worth(survey, shot)
+
+  var gain = 0
+  for at, span in shot.footprint {
+    invariant end_of(shot, at) <= survey.cell_count
+      and gain == worth_before(survey, shot, end_of(shot, at))
+
+    spec before = gain
+    for cell in span.start..span.end {
+      invariant gain == before + lacking_between(survey, shot, span.start, cell)
+      invariant cell == span.start or cell <= survey.cell_count
+
+      if in_area[cell] and counted[cell].gains_from(shot.viewpoint, survey.views) { gain += 1 }
+    }
+
+    proof span_adds_its_cells(survey, shot, at)
+  }
+
+  proof no_gain_after_last_span(survey, shot)
   gain
 }
