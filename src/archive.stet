@@ -20,6 +20,8 @@ pub fn save(
   upload: Upload,
   last: Piece,
 ) -> Verified? {
+  claim if succeeds and result is not none { io.save_with returned _ }
+
   survey_folder: Path = "{folder}/{survey.crew}/{survey.name}"
   io.make_folders(survey_folder)
   io.save_with("{survey_folder}/{upload.file.name}", add => {

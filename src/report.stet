@@ -9,6 +9,9 @@ pub type Verdict =
   | refly       // Some cells need another flight, whatever happens to the other photos.
 
 pub fn verdict(states: [CellState]) -> Verdict {
+  claim (result is :sufficient) == every state in states { state is :covered | :outside }
+  claim (result is :refly) == any state in states { state is :hole }
+
   if states.has(:hole) { :refly } else if states.has(:waiting) { :uploading } else { :sufficient }
 }
 

@@ -29,6 +29,11 @@ pub type Piece {
 }
 
 pub fn PieceHeader.check(self, take bytes: List<u8>) -> Piece? {
+  claim (result is not none) == (sha256.sha256(old bytes) == @checksum)
+  claim if result is some(piece) {
+    piece.bytes == old bytes and piece.offset == @offset and piece.name == @name
+  }
+
   if sha256.sha256(bytes) == @checksum {
     Piece { name: @name, offset: @offset, bytes }
   } else {
@@ -37,6 +42,15 @@ pub fn PieceHeader.check(self, take bytes: List<u8>) -> Piece? {
 }
 
 pub fn Upload.wants(self, piece: Piece) -> Bool {
+  // Pieces leave no gap, and only the last one reaches the end of the file.
+  claim if result {
+    piece.offset == @received and piece.offset + piece.bytes.size <= @size
+  }
+
+  claim if result {
+    @is_at_last_piece() == (piece.offset + piece.bytes.size == @size)
+  }
+
   piece.name == @file.name and piece.offset == @received and piece.bytes.size == @next_length()
 }
 
