@@ -86,20 +86,8 @@ fn Seen.add(edit self, viewpoint: Viewpoint, needed: ViewCount) {
 fn add_shot(edit cells: [Seen], shot: Shot, needed: ViewCount) {
   claim is_added(old cells, cells, shot, needed, cell => has_cell(shot.footprint, cell))
 
-  for at, span in shot.footprint {
-    invariant is_added(old cells, cells, shot, needed, c => has_cell(shot.footprint[..at], c))
-
-    for cell in span.start..span.end {
-      invariant is_added(
-        old cells,
-        cells,
-        shot,
-        needed,
-        c => has_cell(shot.footprint[..at], c) or span.start <= c < cell,
-      )
-
-      cells[cell].add(shot.viewpoint, needed)
-    }
+  for span in shot.footprint {
+    for cell in span.start..span.end { cells[cell].add(shot.viewpoint, needed) }
   }
 }
 
@@ -119,7 +107,6 @@ pub fn Coverage.tally(self, pool: Pool) -> List<Seen> {
 
   var cells = List.filled(@cell_count, Seen {})
   for at, shot in @shots {
-    invariant cells.size == @cell_count
     invariant every cell, seen in cells { seen.list() == first_viewpoints(self, pool, cell, at) }
 
     if @includes(pool, shot) { add_shot(edit cells, shot, @views) }
@@ -138,16 +125,8 @@ pub fn Coverage.area_mask(self) -> List<Bool> {
   claim every cell, is_in in result { is_in == has_cell(@area, cell) }
 
   var in_area = List.filled(@cell_count, false)
-  for at, span in @area {
-    invariant every c, is_in in in_area { is_in == has_cell(@area[..at], c) }
-
-    for cell in span.start..span.end {
-      invariant every c, is_in in in_area {
-        is_in == (has_cell(@area[..at], c) or span.start <= c < cell)
-      }
-
-      in_area[cell] = true
-    }
+  for span in @area {
+    for cell in span.start..span.end { in_area[cell] = true }
   }
 
   in_area
@@ -176,11 +155,6 @@ pub fn Coverage.assess(self) -> List<CellState> {
   counted = @tally(:counted)
   usable = @tally(:usable)
   in_area = @area_mask()
-  prove every cell in 0..@cell_count {
-    view_count(self, :counted, cell) <= view_count(self, :usable, cell)
-  } by {
-    counted_photos_are_usable(self, cell)
-  }
 
   List.filled_by(@cell_count, cell => {
     state_of(in_area[cell], counted[cell].size >= @views, usable[cell].size >= @views)

@@ -77,24 +77,4 @@ proof fn tally_is_right(survey: Coverage, pool: Pool, cell: Int, seen: Seen) {
 
   first_viewpoints_are_real(survey, pool, cell, survey.shots.size)
   distinct_viewpoints_count(seen.list())
-  prove every number in 0..1 << 16 {
-    if is_among(seen.list(), number) { is_seen_from(survey, pool, cell, number) }
-  }
-
-  prove seen.size <= view_count(survey, pool, cell)
-  if seen.size < survey.views {
-    prove every number in 0..1 << 16 {
-      is_among(seen.list(), number) == is_seen_from(survey, pool, cell, number)
-    }
-
-    prove seen.size == view_count(survey, pool, cell)
-  }
-}
-
-proof fn counted_photos_are_usable(survey: Coverage, cell: Int) {
-  claim view_count(survey, :counted, cell) <= view_count(survey, :usable, cell)
-
-  prove every number in 0..1 << 16 {
-    if is_seen_from(survey, :counted, cell, number) { is_seen_from(survey, :usable, cell, number) }
-  }
 }

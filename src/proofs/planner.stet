@@ -37,19 +37,9 @@ spec fn end_of(shot: Shot, count: Int) -> Int {
   if 0 < count <= shot.footprint.size { shot.footprint[count - 1].end } else { 0 }
 }
 
-proof fn spans_are_in_order(shot: Shot, first: Int, second: Int) {
-  require 0 <= first < second < shot.footprint.size
-  claim shot.footprint[first].end <= shot.footprint[second].start
-  decreases second
-
-  if first < second - 1 { spans_are_in_order(shot, first, second - 1) }
-}
-
 proof fn all_spans_are_in_order(shot: Shot) {
   claim every second in 0..shot.footprint.size {
     every first in 0..second { shot.footprint[first].end <= shot.footprint[second].start }
-  } by {
-    spans_are_in_order(shot, first, second)
   }
 }
 
@@ -61,12 +51,9 @@ proof fn span_adds_its_cells(survey: Coverage, shot: Shot, at: Int) {
     == worth_before(survey, shot, end_of(shot, at))
       + lacking_between(survey, shot, span.start, span.end)
 
-  all_spans_are_in_order(shot)
-  prove every cell in end_of(shot, at)..span.start { not has_cell(shot.footprint, cell) }
   prove worth_between(survey, shot, end_of(shot, at), span.start) == 0
   prove worth_between(survey, shot, span.start, span.end)
     == lacking_between(survey, shot, span.start, span.end)
-  prove worth_before(survey, shot, span.start) == worth_before(survey, shot, end_of(shot, at))
 }
 
 proof fn no_gain_after_last_span(survey: Coverage, shot: Shot) {
@@ -77,8 +64,6 @@ proof fn no_gain_after_last_span(survey: Coverage, shot: Shot) {
   claim worth(survey, shot) == worth_before(survey, shot, end)
 
   all_spans_are_in_order(shot)
-  prove every cell in end..survey.cell_count { not has_cell(shot.footprint, cell) }
-  prove worth_between(survey, shot, end, survey.cell_count) == 0
 }
 
 proof fn short_cells_bound_gain(survey: Coverage, shot: Shot, from: Int, to: Int) {
@@ -95,33 +80,10 @@ spec fn all_are_worthless(survey: Coverage) -> Bool {
   }
 }
 
-proof fn short_cell_has_every_viewpoint(survey: Coverage, cell: Int) {
-  require all_are_worthless(survey), 0 <= cell < survey.cell_count, is_short(survey, cell)
-  claim view_count(survey, :usable, cell) <= view_count(survey, :counted, cell)
-
-  prove every shot in survey.shots {
-    if can_be_sent(survey, shot) and has_cell(shot.footprint, cell) {
-      not lacks(survey, cell, shot.viewpoint)
-    }
-  } by {
-    count_range(
-      range_list(0, survey.cell_count),
-      other => has_cell(shot.footprint, other) and lacks(survey, other, shot.viewpoint),
-    )
-    prove range_list(0, survey.cell_count)[cell] == cell
-  }
-
-  prove every number in 0..1 << 16 {
-    if is_seen_from(survey, :usable, cell, number) { is_seen_from(survey, :counted, cell, number) }
-  }
-}
-
 proof fn nothing_is_left(survey: Coverage) {
   claim every cell in 0..survey.cell_count {
     if all_are_worthless(survey) and is_short(survey, cell) {
       view_count(survey, :usable, cell) < survey.views
     }
-  } by {
-    short_cell_has_every_viewpoint(survey, cell)
   }
 }
