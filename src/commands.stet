@@ -66,6 +66,14 @@ fn request_next(id: SurveyId) -> Text {
     saved = database.state()
     progress = store.read_state(saved, state => state.progress_of(id))
     if progress.upload is some(upload) { return upload.request() }
+    if store.read_state(saved, state => state.has_pieces(id)) {
+      database.change(rules.no_caller(), (state, tx) => {
+        tx.allow_when_full()
+        state.discard_old_pieces(id)
+      })
+
+      continue
+    }
 
     survey = store.read_state(saved, state => snapshot.read(state, id))
     choice = cores.compute(() => planner.choose(survey.coverage)) else fail NoAnswer {}

@@ -372,6 +372,20 @@ test "when two connections send the same piece at once, it's added once" {
   })
 }
 
+test "clearing away one upload's pieces never takes the next one's" {
+  (a, b) = (large_sample("a", 0), large_sample("b", 900))
+  with_list([a, b], () => {
+    sign_in("other")
+    expect send("NEXT field") == "SEND a 0 65536"
+    expect send_bytes(a.piece(0) + a.piece(65_536) + "LOST field a\n") == "OK more\nOK more\nOK"
+    _ = simulate(
+      only: [],
+      () => tasks.map(["ann", "other"], name => send_bytes("NEXT field\n{b.piece()}", name)),
+    )
+    expect send_bytes(b.piece(65_536) + b.piece(131_072)) == "OK more\nOK verified"
+  })
+}
+
 test "when good and bad bytes race to finish a file, the bad ones are never kept" {
   a = sample("a", 0)
   with_list([a], () => {

@@ -7,7 +7,7 @@ import ./photos { Checksum, Description, Entry, File, FileName, Photo, Status }
 import ./rejection { Rejection }
 import ./spots { Spot, Viewpoint }
 import ./surveys { Requirements, SurveyId }
-import ./uploads { Piece, Upload, piece_size }
+import ./uploads { Piece, Upload }
 
 // These limit the time and the memory that planning takes. They're totals over a survey's photos.
 const max_footprint_cells = 100_000_000
@@ -33,8 +33,8 @@ pub type State {
   files: store.Table<(SurveyId, Text), File, store.OnDisk> = store.Table(),
   spots: store.Table<(SurveyId, Int, Int, Viewpoint), Spot, store.OnDisk> = store.Table(),
 
-  // The pieces of each survey's upload, by offset. They're here and not in a file of their own so
-  // that neither a crash nor a second connection can put them out of step with `progress`.
+  // The pieces of each survey's latest upload, by offset. They're here and not in a file of their
+  // own so that neither a crash nor a second connection can put them out of step with `progress`.
   pieces: store.Table<(SurveyId, Int), SavedPiece, store.OnDisk> = store.Table(),
 }
 
@@ -187,17 +187,24 @@ fn State.set_status(edit self, id: SurveyId, file: File, status: Status) {
   @files.put(file_key(id, file.name), File { ..file, status })
   var progress = @progress_of(id)
   progress.revision += 1
-  if progress.upload is some(upload) and upload.file.name == file.name {
-    for offset in 0..upload.received by piece_size { @pieces.remove((id, offset)) }
-    progress.upload = none
-  }
-
+  if progress.upload?.file.name == file.name { progress.upload = none }
   @progress.put(id, progress)
 }
 
 // ## Uploads
 
-// This does nothing if the survey has changed since the upload was planned.
+pub fn State.has_pieces(self, id: SurveyId) -> Bool {
+  not @pieces.all().under(id).limit(1).keys().is_empty()
+}
+
+// Removes some of the pieces of an upload that has ended. It's only some, because a change holds
+// what it removes in memory, and other crews wait for it.
+pub fn State.discard_old_pieces(edit self, id: SurveyId) {
+  if @progress_of(id).upload is none { _ = @pieces.remove_range(:under(id), limit: 64) }
+}
+
+// The last upload's pieces have to be gone first. This does nothing if the survey has changed since
+// the upload was planned.
 pub fn State.start_upload(edit self, id: SurveyId, upload: Upload) {
   progress = @progress_of(id)
   if progress.revision != upload.planned_at { return }

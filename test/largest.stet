@@ -48,6 +48,7 @@ fn send_the_largest_file(edit link: Link) {
   }
 
   verify(io.read("data/photos/ann/one/raw") == contents, "the file is kept whole")
+  link.expect_reply("NEXT one", "DONE refly")
 }
 
 fn main() {
