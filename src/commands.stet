@@ -42,6 +42,15 @@ pub fn run(photo_folder: Path, id: SurveyId, command: Command, take body: List<u
   }
 }
 
+// Returns about the most bytes that a plan or a report of this survey takes.
+pub fn planning_memory(id: SurveyId) -> Int {
+  store.read_state(database.state(), state => {
+    progress = state.progress_of(id)
+    cells = grid.of(state.requirements(id)).cell_count()
+    80 * cells + 32 * progress.footprint_spans + 1_000 * progress.file_count
+  })
+}
+
 fn add_survey(id: SurveyId, requirements: Requirements) -> Text {
   if not ground.is_simple(requirements.area) { fail Rejection.outline }
   layout = grid.around(requirements.area, requirements.cell_size) else fail Rejection.large

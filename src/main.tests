@@ -82,7 +82,14 @@ test "a survey can be sent again, but not changed, even after a power failure" {
 test "each crew has its own surveys" {
   with_field([sample("a", 0)], () => {
     sign_in("bo", "bo")
-    expect send("FILES field", "bo") == "ERR missing"
+    for request in [
+      "FILES field", "NEXT field", "REPORT field", "LISTED field 1", "LOST field a",
+      "RETRY field a",
+    ] {
+      expect send(request, "bo") == "ERR missing"
+    }
+
+    expect send_bytes(sample("a", 0).piece(), "bo") == "ERR missing"
     expect send(sample("b", 0).line(), "bo") == "ERR missing"
     expect send(field.replace(" 50 ", " 40 "), "bo") == "OK 4"
     expect send("FILES field", "bo") == "OK 0"

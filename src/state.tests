@@ -77,6 +77,13 @@ test "a survey's photos can fill its quota of cells, and no more" {
   expect state.add_sample(0, 0, footprint: [Span { start: 0, end: 1 }]) fails :large
 }
 
+test "a survey's photos can fill its quota of spans, and no more" {
+  var state = state_with_field()
+  stripes = List.filled_by(500_000, i => Span { start: 2 * i, end: 2 * i + 1 })
+  for _ in 0..4 { _ = state.add_sample(0, 0, footprint: stripes) }
+  expect state.add_sample(0, 0, footprint: [Span { start: 0, end: 1 }]) fails :large
+}
+
 test "a verdict on an earlier try at a file doesn't end a later one" {
   var state = state_with_field()
   _ = state.add_sample(0, 0)

@@ -12,7 +12,6 @@ import ./surveys { SurveyId }
 import ./uploads
 
 const max_line_size = 8_192
-const planning_memory = 160 << 20  // what a plan or a report of the largest survey takes
 
 pub const options: listener.Options = listener.Options {
   idle_timeout: 5m,
@@ -64,8 +63,9 @@ fn sign_in(edit connection: listener.Connection, tokens: config.Tokens) -> Text?
 fn respond(edit connection: listener.Connection, crew: Str, photo_folder: Path) -> Text {
   request = protocol.parse(connection.read_line(max_line_size))
   body = connection.read_exact(request.body_size())
-  if request.command is :next | :report { connection.reserve_memory(planning_memory) }
-  commands.run(photo_folder, SurveyId { crew, name: request.survey }, request.command, body)
+  id = SurveyId { crew, name: request.survey }
+  if request.command is :next | :report { connection.reserve_memory(commands.planning_memory(id)) }
+  commands.run(photo_folder, id, request.command, body)
 }
 
 pub fn send_goodbye(socket: net.Conn, reason: listener.EndReason) {
