@@ -21,3 +21,19 @@
    adds nothing.
 6. What the server has confirmed survives a dropped connection, a crash or a power failure.
 7. No other crew can see or change our surveys.
+
+## Other rules that a crew would notice
+- A survey needs every cell that holds any of its area, and a photo counts only for cells that are
+  wholly inside its outline. Cells start at the southwest corner of the area's bounding box.
+- A file with the same checksum as an earlier one has to have the same details, or it's refused. It's
+  asked for only if the copies before it, by name, are corrupt or lost.
+- A spot stays where it is even if its first photo turns out to be corrupt, and photos on opposite
+  sides of it are one viewpoint. So keep the radius well under the distance between exposures.
+- Between photos that add as much, the smaller file is asked for, and then the first by name.
+- Photos of a hole are still asked for, since they'll count toward it after the next flight.
+- A survey uploads one file at a time, and finishes it even if more photos are listed meanwhile.
+- A name has up to 100 letters, digits, dots, underscores and hyphens, and doesn't start with a dot.
+  A crew's or a survey's is in lower case, and two files' can't differ only in case.
+- A survey's requirements and a photo's details can't be corrected. Start a new survey instead.
+- Surveys and photos are never deleted, and a crew has no quota of disk space.
+- A connection that's silent for five minutes is closed.
