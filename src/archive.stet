@@ -22,8 +22,13 @@ pub fn save(
 ) -> Verified? {
   claim if succeeds and result is not none { io.save_with returned _ }
 
-  survey_folder: Path = "{folder}/{survey.crew}/{survey.name}"
-  io.make_folders(survey_folder)
+  crew_folder: Path = "{folder}/{survey.crew}"
+  survey_folder: Path = "{crew_folder}/{survey.name}"
+
+  // Each is made by itself, since only the deepest is synced if they're already there. A try that
+  // was cut short may have left the others unsynced, to be lost in a power failure.
+  for level in [folder, crew_folder, survey_folder] { io.make_folders(level) }
+
   io.save_with("{survey_folder}/{upload.file.name}", add => {
     var hash = sha256.Sha256.new()
     for offset in 0..upload.received by piece_size {

@@ -345,13 +345,12 @@ test "a full disk isn't blamed on the photo" {
   })
 }
 
-// This runs many times, with a crash, a power loss or a disk fault at each write in turn.
-test "whatever fails, a good photo ends up verified and whole, and no confirmed piece is lost" {
-  set_time_limit(120s)
+// Uploads a file of two pieces with faults, then finishes it without them, and cuts the power.
+fn upload_with_faults(replay: Str = "") {
   a = Sample { ..sample("a", 0), contents: "x".repeat(65_536) + "y" }
   with_list([a], () => {
     expect send("NEXT field") == "SEND a 0 65536"
-    replies = simulate(() => send_bytes(a.piece(0) + a.piece(65_536)))
+    replies = simulate(replay: replay, () => send_bytes(a.piece(0) + a.piece(65_536)))
 
     sign_in("again")
     requests = ["SEND a 0 65536", "SEND a 65536 1", "DONE refly"]
@@ -365,6 +364,16 @@ test "whatever fails, a good photo ends up verified and whole, and no confirmed 
     power_loss()
     expect read_file("data/photos/ann/field/a") == a.contents
   })
+}
+
+// This runs many times, with a crash, a power loss or a disk fault at each write in turn.
+test "whatever fails, a good photo ends up verified and whole, and no confirmed piece is lost" {
+  set_time_limit(120s)
+  upload_with_faults()
+}
+
+test "a photo survives though the try that made its folder didn't sync it" {
+  upload_with_faults(replay: "cancel(Disk.sync_yielding, 3), task_panic(Disk.sync, 1)")
 }
 
 test "when two connections send the same piece at once, it's added once" {
