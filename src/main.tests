@@ -333,6 +333,20 @@ test "an upload goes on from its last confirmed piece after a dropped link or a 
   })
 }
 
+test "a piece that's still being saved when its link drops is added once" {
+  a = large_sample("a", 0)
+  with_list([a], () => {
+    expect send("NEXT field") == "SEND a 0 65536"
+    set_disk_fault(:slow(2s))
+    expect write_bytes("ann", a.piece(0), 100ms).bytes() == ""
+    close("ann")
+    sign_in("again")
+    expect send("NEXT field", "again") == "SEND a 0 65536"
+    expect send_bytes(a.piece(0), "again") == "ERR unwanted"
+    expect send("NEXT field", "again") == "SEND a 65536 65536"
+  })
+}
+
 test "a full disk isn't blamed on the photo" {
   a = sample("a", 0)
   with_list([a], () => {
@@ -351,6 +365,7 @@ fn upload_with_faults(replay: Str = "") {
   with_list([a], () => {
     expect send("NEXT field") == "SEND a 0 65536"
     replies = simulate(replay: replay, () => send_bytes(a.piece(0) + a.piece(65_536)))
+    scenarios.wait(10s)  // A request may still be saving after its connection has gone.
 
     sign_in("again")
     requests = ["SEND a 0 65536", "SEND a 65536 1", "DONE refly"]
