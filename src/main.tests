@@ -419,14 +419,19 @@ test "clearing away one upload's pieces never takes the next one's" {
 
 test "when good and bad bytes race to finish a file, the bad ones are never kept" {
   a = sample("a", 0)
+  head_start = each(0ms, 350ms, 700ms)  // Without one, the bad bytes win, as they aren't synced.
   with_list([a], () => {
     sign_in("other")
     expect send("NEXT field") == "SEND a 0 1"
+    set_disk_fault(:slow(100ms))
     replies = simulate(
       only: [],
       () => tasks.all(
         () => send_bytes(a.piece()),
-        () => send_bytes(Sample { ..a, contents: "?" }.piece(), "other"),
+        () => {
+          scenarios.wait(head_start)
+          send_bytes(Sample { ..a, contents: "?" }.piece(), "other")
+        },
       ),
     )
     if send("FILES field") == "OK 1\na verified" {
