@@ -96,6 +96,22 @@ test "each crew has its own surveys" {
   })
 }
 
+test "another crew's photo with the same names doesn't replace ours" {
+  ours = sample("a", 0)
+  theirs = Sample { ..ours, contents: "?" }
+  with_list([ours], () => {
+    expect send("NEXT field") == "SEND a 0 1"
+    expect send_bytes(ours.piece()) == "OK verified"
+
+    sign_in("bo", "bo")
+    expect send("{field}\n{theirs.line()}\nLISTED field 1\nNEXT field", "bo")
+      == "OK 4\nOK sharp\nOK\nSEND a 0 1"
+    expect send_bytes(theirs.piece(), "bo") == "OK verified"
+    expect read_file("data/photos/ann/field/a") == "a"
+    expect read_file("data/photos/bo/field/a") == "?"
+  })
+}
+
 test "a survey's area can be any simple polygon that isn't too large" {
   with_server(() => {
     expect send("SURVEY ell 100 2 50 200 0,0 300,0 300,100 100,100 100,201 0,201") == "OK 5"
@@ -308,6 +324,20 @@ test "a file that was misread once starts again from its first piece" {
     expect send("NEXT field") == "SEND a 0 65536"
     expect send_bytes(a.piece(0) + a.piece(65_536) + a.piece(131_072))
       == "OK more\nOK more\nOK verified"
+  })
+}
+
+test "an upload keeps its pieces when another file is lost, offered again or listed" {
+  (a, b) = (large_sample("a", 0), sample("b", 900, last: 0))
+  with_list([a, b], () => {
+    expect send("NEXT field") == "SEND a 0 65536"
+    expect send_bytes(a.piece(0)) == "OK more"
+    for request in ["LOST field b", "RETRY field b", "RETRY field a", sample("c", 1800).line()] {
+      expect send(request).starts_with("OK")
+      expect send("NEXT field") == "SEND a 65536 65536"
+    }
+
+    expect send_bytes(a.piece(65_536) + a.piece(131_072)) == "OK more\nOK verified"
   })
 }
 

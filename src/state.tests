@@ -96,6 +96,31 @@ test "a verdict on an earlier try at a file doesn't end a later one" {
   expect state.mark_corrupt(field, first) fails :unwanted
 }
 
+type Meanwhile = nothing | listing | losing | finding
+
+test "a plan starts only if no file has been listed, lost or found since it was made" {
+  var state = state_with_field()
+  for x in [0, 9, 18] { _ = state.add_sample(x, 0) }
+  state.mark_lost(field, "photo-2")
+  state.finish_list(field, 3)
+  file = state.file(field, "photo-0")
+  planned = Upload { planned_at: state.progress_of(field).revision, file, size: 1 }
+
+  meanwhile = each(Meanwhile.all)
+  match meanwhile {
+    :nothing => {}
+    :listing => {
+      _ = state.add_sample(27, 0)
+      state.finish_list(field, 4)
+    }
+    :losing => state.mark_lost(field, "photo-1")
+    :finding => state.offer_again(field, "photo-2")
+  }
+
+  state.start_upload(field, planned)
+  expect state.progress_of(field).upload == if meanwhile is :nothing { planned } else { none }
+}
+
 // Returns whether the rules allow this edit, in a survey whose only file is verified.
 fn is_allowed(make_edit: fn(edit State, File) fails Rejection) -> Bool {
   var before = state_with_field()
