@@ -1,9 +1,11 @@
 // These tests run the real main on a simulated network, disk and clock.
+import random
 import tasks
 import server/scenarios {
   checkpoint, close, power_loss, read_file, send_sigterm, set_disk_fault, start, write_bytes,
 }
 import ./helpers { Sample, field, large_sample, sample, send, send_bytes, sign_in }
+import ./model { Model }
 
 with scenarios
 
@@ -485,5 +487,109 @@ test "two photos from one spot that are listed at once share a viewpoint" {
     expect send("LISTED field 2") == "OK"
     expect send("NEXT field") == "SEND ann 0 3"
     expect send("REPORT field") == "OK refly 0 0 4 1\nstrip 0,0 400,100"
+  })
+}
+
+// ## Against a plain model
+
+type Step = list | lose | find | ask | upload | misread | lose_power
+
+// Most steps move a survey on, so that a run gets as far as a sufficient set.
+const steps: List<Step> = [
+  :list,
+  :list,
+  :list,
+  :list,
+  :ask,
+  :ask,
+  :ask,
+  :ask,
+  :upload,
+  :upload,
+  :upload,
+  :upload,
+  :lose,
+  :find,
+  :find,
+  :misread,
+  :lose_power,
+]
+
+// There are few names and contents, so that surveys share them, and some files are copies.
+fn draw_photo(edit rng: random.Rng, survey: Model) -> Sample {
+  name = "{rng.below(10)}.jpg"
+  if rng.below(4) == 0 and rng.choice(survey.files) is some(original) {
+    return Sample { ..original.photo, name }
+  }
+
+  Sample {
+    name,
+    contents: "{rng.below(10)}".repeat([1, 1, 2, 2, 3, 65_537][rng.below(6)]),
+    north: rng.below(12) * 100,
+    first: rng.below(3) / 2,
+    last: 3 - rng.below(5) / 2,
+    sharpness: [40, 50, 51, 90, 90, 90][rng.below(6)],
+  }
+}
+
+// Sends a request that's written for "field" to this survey.
+fn Model.ask(self, request: Str) -> Text {
+  send_bytes(request.replace(" field", " {@name}"), @crew)
+}
+
+fn take_step(edit survey: Model, step: Step, photo: Sample, is_complete: Bool) {
+  match step {
+    :list => {
+      expect survey.ask("{photo.line()}\n") == survey.add(photo)
+      count = survey.files.size + if is_complete { 0 } else { 1 }
+      expect survey.ask("LISTED field {count}\n") == survey.finish_list(count)
+    }
+    :lose => expect survey.ask("LOST field {photo.name}\n") == survey.set_status(photo.name, "lost")
+    :find =>
+      expect survey.ask("RETRY field {photo.name}\n") == survey.set_status(photo.name, "listed")
+    :ask => expect survey.ask("NEXT field\n") == survey.next()
+    :upload | :misread => {
+      var sent = copy survey.upload?.photo else photo
+      if step is :misread { sent.contents = "?".repeat(sent.contents.size) }
+      expect survey.ask(sent.piece(survey.upload?.received.size else 0)) == survey.receive(sent)
+    }
+    :lose_power => {
+      power_loss()
+      start([])
+      for crew in ["ann", "bo"] {
+        close(crew)
+        sign_in(crew, crew)
+      }
+    }
+  }
+}
+
+// Each survey's model knows nothing of the others, so this also fails if a reply depends on one.
+test "every reply and every saved photo agrees with a plain model of its survey" (seed: u64) {
+  set_time_limit(120s)
+  with_server(() => {
+    sign_in("bo", "bo")
+    var rng = random.new(seed)
+    var fields = [
+      Model { crew: "ann", name: "field", views: 2, limit: 50 },
+      Model { crew: "bo", name: "field", views: 2, limit: 40 },
+      Model { crew: "ann", name: "field2", views: 3, limit: 39 },
+    ]
+    for survey in fields { expect send(survey.line(), survey.crew) == "OK 4" }
+
+    for _ in 0..150 {
+      edit survey = fields[rng.below(5) / 2]
+      photo = draw_photo(edit rng, survey)
+      take_step(edit survey, steps[rng.below(steps.size)], photo, is_complete: rng.below(8) > 0)
+      expect survey.ask("FILES field\nREPORT field\n") == "{survey.list_files()}\n{survey.report()}"
+    }
+
+    power_loss()
+    for survey in fields {
+      for file in survey.files {
+        kept = read_file("data/photos/{survey.crew}/{survey.name}/{file.photo.name}")
+        expect kept == if file.status == "verified" { file.photo.contents } else { none }
+      }
+    }
   })
 }

@@ -1,0 +1,126 @@
+// A slow, plain model of one survey of the field, written from README.md and NOTES.md. Each method
+// returns the reply that the server should give. It shares no code with the server.
+import ./helpers { Sample }
+
+const cells = [0, 1, 2, 3]
+const radius = 200
+
+pub data ModelFile { photo: Sample, viewpoint: Int, status: Text = "listed" }
+
+pub data ModelUpload { photo: Sample, received: Text = "" }
+
+pub data Model {
+  crew: Text,
+  name: Text,
+  views: Int,
+  limit: Int,
+  files: List<ModelFile> = [],  // in order of name
+  spots: List<Int> = [],        // how far north each one is, oldest first
+  is_listed: Bool = false,
+  upload: ModelUpload? = none,
+}
+
+pub fn Model.line(self) -> Text {
+  "SURVEY {@name} 100 {@views} {@limit} {radius} 0,0 400,0 400,100 0,100"
+}
+
+pub fn Model.add(edit self, photo: Sample) -> Text {
+  for file in @files {
+    is_copy = file.photo.contents == photo.contents
+    if is_copy and (Sample { ..file.photo, name: photo.name }) != photo { return "ERR conflict" }
+    if file.photo.name == photo.name and not is_copy { return "ERR conflict" }
+  }
+
+  is_sharp = photo.sharpness > @limit
+  if not @files.any(file => file.photo.name == photo.name) {
+    spot = @spots.find_where(north => (north - photo.north).abs() <= radius)
+    @files.push(ModelFile { photo, viewpoint: spot else @spots.size })
+    @files.sort_by(file => file.photo.name[..])
+    if spot is none and is_sharp { @spots.push(photo.north) }
+    @is_listed = false
+  }
+
+  if is_sharp { "OK sharp" } else { "OK blurry" }
+}
+
+pub fn Model.finish_list(edit self, count: Int) -> Text {
+  if count != @files.size { return "ERR count" }
+  @is_listed = true
+  "OK"
+}
+
+pub fn Model.set_status(edit self, name: Str, status: Str) -> Text {
+  edit file = @files.first_where(file => file.photo.name == name) else return "ERR missing"
+  if file.status == "verified" { return "ERR conflict" }
+  file.status = status
+  if status != "listed" and @upload?.photo.name == name { @upload = none }
+  "OK"
+}
+
+// How many more viewpoints a cell needs, if it has these files.
+fn Model.shortfall(self, cell: Int, files: [ModelFile]) -> Int {
+  showing =
+    files.filter(it => it.photo.sharpness > @limit and it.photo.first <= cell <= it.photo.last)
+  max(@views - Set.of(showing.map(it => it.viewpoint)).size, 0)
+}
+
+pub fn Model.verified(self) -> List<ModelFile> { @files.filter(file => file.status == "verified") }
+
+fn Model.gain(self, file: ModelFile) -> Int {
+  cells.sum(cell => @shortfall(cell, @verified()) - @shortfall(cell, @verified() + [file]))
+}
+
+pub fn Model.next(edit self) -> Text {
+  if @upload is none {
+    if not @is_listed { return "ERR listing" }
+    useful = @files.filter(file => file.status == "listed" and @gain(file) > 0)
+    best = useful.min_by(file => (-@gain(file), file.photo.contents.size))
+    if best is some(file) { @upload = ModelUpload { photo: file.photo } }
+  }
+
+  upload = @upload else return "DONE {@verdict()}"
+  offset = upload.received.size
+  "SEND {upload.photo.name} {offset} {min(upload.photo.contents.size - offset, 65_536)}"
+}
+
+// Takes the next piece of the upload from `sent`, which is the photo as the crew reads it now.
+pub fn Model.receive(edit self, sent: Sample) -> Text {
+  edit upload = @upload else return "ERR unwanted"
+  upload.received += sent.contents[upload.received.size..].first_bytes(65_536)
+  if upload.received.size < sent.contents.size { return "OK more" }
+
+  status = if upload.received == upload.photo.contents { "verified" } else { "corrupt" }
+  _ = @set_status(sent.name, status)
+  "OK {status}"
+}
+
+fn Model.is_covered(self, cell: Int) -> Bool { @shortfall(cell, @verified()) == 0 }
+
+fn Model.is_hole(self, cell: Int) -> Bool {
+  usable = @files.filter(file => file.status == "verified" or file.status == "listed")
+  0 <= cell < cells.size and @shortfall(cell, usable) > 0
+}
+
+fn Model.verdict(self) -> Text {
+  if cells.all(cell => @is_covered(cell)) { return "sufficient" }
+  if cells.any(cell => @is_hole(cell)) { "refly" } else { "uploading" }
+}
+
+pub fn Model.report(self) -> Text {
+  if not @is_listed { return "ERR listing" }
+
+  var lines = List<Text>(), west = 0
+  if @verdict() == "sufficient" { lines = @verified().map(file => "\nphoto {file.photo.name}") }
+  for cell in cells {
+    if not @is_hole(cell) { continue }
+    if not @is_hole(cell - 1) { west = cell * 100 }
+    if not @is_hole(cell + 1) { lines.push("\nstrip {west},0 {cell * 100 + 100},100") }
+  }
+
+  (covered, holes) = (cells.count(cell => @is_covered(cell)), cells.count(cell => @is_hole(cell)))
+  "OK {@verdict()} {covered} {cells.size - covered - holes} {holes} {lines.size}{lines.join("")}"
+}
+
+pub fn Model.list_files(self) -> Text {
+  "OK {@files.size}{@files.map(file => "\n{file.photo.name} {file.status}").join("")}"
+}
