@@ -5,3 +5,6 @@ limits src/main.stet
   may listen on $--listen
   may edit $--data, data
   may read $BACKUP_SENT
+
+  // Only the store, which main opens, and `archive.save` change what's on the disk.
+  only src/main, src/archive may use files except files.read

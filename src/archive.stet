@@ -2,14 +2,47 @@
 import io
 import sha256
 import server/store
+import ./photos { Checksum, FileName }
 import ./state { State }
 import ./surveys { SurveyId }
 import ./uploads { Piece, Upload, piece_size }
 
 // Only `save` can make one, and a file can't be marked as verified without it.
-pub check Verified { pub survey: SurveyId, pub upload: Upload }
+pub check Verified { pub survey: SurveyId, pub upload: Upload, contents: ProofOnly<List<u8>> }
 
 data Mismatch {}
+
+// What has been written to a file so far.
+type Written {
+  hash: sha256.Sha256 = sha256.Sha256.new(),
+  size: Size = 0,
+  contents: ProofOnly<List<u8>> = proof_only([]),
+}
+  claim @size == @contents.size and @hash.has_input(@contents)
+
+// A proof can't see what `write` is given, so this has to be its only caller.
+fn Written.add(edit self, bytes: [u8], write: fn([u8]) fails io.Error) {
+  write(bytes)
+  spec before = @hash
+  @size += bytes.size
+  @hash.add(bytes)
+  proof @hash.add_appends_input(before, @contents, bytes)
+  @contents = proof_only(@contents + bytes)
+}
+
+fn Written.checksum(self) -> Checksum {
+  claim result == sha256.sha256_of(@contents)
+
+  proof @hash.digest_matches_spec(@contents)
+  @hash.digest()
+}
+
+// Only the claim below calls this, so that a slip in `save` can't change both.
+fn place_of(folder: Path, survey: SurveyId, name: FileName) -> Path {
+  of_crew: Path = "{folder}/{survey.crew}"
+  of_survey: Path = "{of_crew}/{survey.name}"
+  "{of_survey}/{name}"
+}
 
 // Returns none, and leaves no file, if the bytes don't match the checksum that the crew listed. So
 // two connections that finish a file at once can only write the same bytes.
@@ -22,6 +55,24 @@ pub fn save(
 ) -> Verified? {
   claim if succeeds and result is not none { io.save_with returned _ }
 
+  // **Verified.** What was written matches the checksum that the crew listed.
+  claim if succeeds and result is some(verified) {
+    verified.survey == survey
+      and verified.upload == upload
+      and sha256.sha256_of(verified.contents) == upload.file.checksum
+  }
+
+  // **Corrupt.** Only the bytes are ever blamed on the file, and not a fault in saving them.
+  claim if succeeds and result is none {
+    any Written.checksum(_) returned found { found != upload.file.checksum }
+  }
+
+  // **Our own folder.** Nothing else is saved, and the save is one that survives a power failure.
+  claim never uses files except [io.make_folders, io.save_with, store.DiskReads.got]
+  claim before io.save_with(path, is_durable, _) {
+    is_durable and path == place_of(folder, survey, upload.file.name)
+  }
+
   crew_folder: Path = "{folder}/{survey.crew}"
   survey_folder: Path = "{crew_folder}/{survey.name}"
 
@@ -29,19 +80,17 @@ pub fn save(
   // was cut short may have left the others unsynced, to be lost in a power failure.
   for level in [folder, crew_folder, survey_folder] { io.make_folders(level) }
 
-  io.save_with("{survey_folder}/{upload.file.name}", add => {
-    var hash = sha256.Sha256.new()
+  var written = Written {}
+  io.save_with("{survey_folder}/{upload.file.name}", write => {
     for offset in 0..upload.received by piece_size {
-      bytes = store.read_state(saved, state => state.piece_at(survey, offset))
-      hash.add(bytes)
-      add(bytes)
+      written.add(store.read_state(saved, state => state.piece_at(survey, offset)), write)
     }
 
-    if hash.digest_with(last.bytes) != upload.file.checksum { fail Mismatch {} }
-    add(last.bytes)
+    written.add(last.bytes, write)
+    if written.checksum() != upload.file.checksum { fail Mismatch {} }
   }) catch Mismatch(_) {
     return none
   }
 
-  Verified { survey, upload }
+  Verified { survey, upload, contents: written.contents }
 }
