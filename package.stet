@@ -8,3 +8,4 @@ limits src/main.stet
 
   // Only the store, which main opens, and `archive.save` change what's on the disk.
   only src/main, src/archive may use files except files.read
+  nobody may use saved_state.Tx.skip_proof

@@ -1,4 +1,6 @@
-// The stored data, and the rules that every change to it has to follow.
+// The stored data, and the changes to it. state_rules.stet has the rules that they all follow.
+part state_rules
+
 import server/saved_state
 import server/store
 import ./archive { Verified }
@@ -41,20 +43,6 @@ pub type State {
 pub State is store.Tables
 
 pub const database = saved_state.Database<State>.new()
-
-pub State is saved_state.Stored {
-  // This runs after every change, and nothing is saved if a rule is broken.
-  fn rules(before: State, after: State, edit tx: saved_state.Tx) {
-    requirements_are_fixed = after.surveys.all_old_rows(before.surveys, _ => false)
-    tx.guard_rule("a survey's requirements never change", requirements_are_fixed)
-
-    photos_are_fixed = after.photos.all_old_rows(before.photos, _ => false)
-    tx.guard_rule("a photo never changes", photos_are_fixed)
-
-    verified_is_final = after.files.all_old_rows(before.files, file => file.status is not :verified)
-    tx.guard_rule("a verified file stays verified", verified_is_final)
-  }
-}
 
 // ## Surveys
 
@@ -235,11 +223,17 @@ pub fn State.piece_at(self, id: SurveyId, offset: Int) -> List<u8> {
 }
 
 pub fn State.mark_verified(edit self, verified: Verified) {
-  @check_is_current(verified.survey, verified.upload)
-  @set_status(verified.survey, verified.upload.file, :verified)
+  @end_upload(verified.survey, verified.upload, :verified)
 }
 
 pub fn State.mark_corrupt(edit self, id: SurveyId, upload: Upload) {
+  @end_upload(id, upload, :corrupt)
+}
+
+fn State.end_upload(edit self, id: SurveyId, upload: Upload, status: Status) {
+  require upload.is_at_last_piece()
+
   @check_is_current(id, upload)
-  @set_status(id, upload.file, :corrupt)
+  if @file(id, upload.file.name) != upload.file { panic("an upload ends when its file changes") }
+  @set_status(id, upload.file, status)
 }

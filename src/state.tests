@@ -145,3 +145,48 @@ test "the rules refuse a change to requirements, a photo or a verified file" {
     status: :lost,
   }))
 }
+
+// Returns the rule that this edit breaks, or "" if there's none. The survey has two photos, and
+// the server has the first `received` bytes of "photo-0", whose third piece is its last.
+fn rule_broken_by(received: Size, make_edit: fn(edit State) fails Rejection) -> Text {
+  var before = state_with_field()
+  for x in [0, 9] { _ = before.add_sample(x, 0) }
+  file = before.file(field, "photo-0")
+  before.start_upload(field, Upload { planned_at: 2, file, size: 131_073, received })
+  for offset in 0..received by 65_536 {
+    before.pieces.put((field, offset), SavedPiece { bytes: List.filled(65_536, u8(0)) })
+  }
+
+  var after = copy before, tx = saved_state.fake_tx("", Moment.epoch())
+  make_edit(edit after)
+  saved_state.run_rules(before, after, edit tx)
+  if tx.broken_rule is some(rule) { rule.text() } else { "" }
+}
+
+const last_piece = 131_072
+
+test "the rules let only the last piece of its own upload make a file verified or corrupt" {
+  status = each(Status.verified, :corrupt)
+  too_soon = "only its last piece makes a file verified or corrupt"
+  expect rule_broken_by(last_piece, state => state.judge("photo-0", status)) == ""
+  expect rule_broken_by(65_536, state => state.judge("photo-0", status)) == too_soon
+  expect rule_broken_by(last_piece, state => state.judge("photo-1", status)) == too_soon
+}
+
+fn State.judge(edit self, name: FileName, status: Status) {
+  @set_status(field, @file(field, name), status)
+}
+
+test "the rules refuse to move a spot, or to remove, swap or invent a file" {
+  expect rule_broken_by(0, state => state.spots.remove((field, 0, 0, 0))) == "a spot never changes"
+
+  as_listed = "a file starts as listed, and keeps its name and checksum"
+  expect rule_broken_by(0, state => state.files.remove((field, "photo-1"))) == as_listed
+  expect rule_broken_by(0, state => {
+    state.files.put((field, "photo-1"), File { name: "photo-1", checksum: [0; 32] })
+  }) == as_listed
+
+  expect rule_broken_by(0, state => {
+    state.files.put((field, "new"), File { name: "new", checksum: [0; 32], status: :verified })
+  }) == as_listed
+}
