@@ -194,8 +194,11 @@ pub fn State.discard_old_pieces(edit self, id: SurveyId) {
 // The last upload's pieces have to be gone first. This does nothing if the survey has changed since
 // the upload was planned.
 pub fn State.start_upload(edit self, id: SurveyId, upload: Upload) {
+  require upload.received == 0
+
   progress = @progress_of(id)
   if progress.revision != upload.planned_at { return }
+  if progress.upload is not none { panic("a plan is only made between uploads") }
   @progress.put(id, Progress { ..progress, revision: progress.revision + 1, upload })
 }
 
@@ -212,6 +215,8 @@ fn State.check_is_current(self, id: SurveyId, upload: Upload) {
 
 // Adds the piece that `upload` wants, which isn't its last.
 pub fn State.add_piece(edit self, id: SurveyId, upload: Upload, piece: Piece) {
+  require upload.wants(piece)
+
   @check_is_current(id, upload)
   @pieces.insert((id, piece.offset), SavedPiece { bytes: piece.bytes })
   advanced = Upload { ..upload, received: upload.received + piece.bytes.size }

@@ -152,7 +152,8 @@ fn rule_broken_by(received: Size, make_edit: fn(edit State) fails Rejection) -> 
   var before = state_with_field()
   for x in [0, 9] { _ = before.add_sample(x, 0) }
   file = before.file(field, "photo-0")
-  before.start_upload(field, Upload { planned_at: 2, file, size: 131_073, received })
+  before.start_upload(field, Upload { planned_at: 2, file, size: 131_073 })
+  before.set_received(received)
   for offset in 0..received by 65_536 {
     before.pieces.put((field, offset), SavedPiece { bytes: List.filled(65_536, u8(0)) })
   }
@@ -161,6 +162,16 @@ fn rule_broken_by(received: Size, make_edit: fn(edit State) fails Rejection) -> 
   make_edit(edit after)
   saved_state.run_rules(before, after, edit tx)
   if tx.broken_rule is some(rule) { rule.text() } else { "" }
+}
+
+fn State.edit_progress(edit self, make_edit: fn(edit Progress)) {
+  _ = @progress.update(field, it => make_edit(edit it))
+}
+
+fn State.set_received(edit self, received: Size) {
+  @edit_progress(it => {
+    it.upload = it.upload.map(upload => Upload { ..upload, received })
+  })
 }
 
 const last_piece = 131_072
@@ -189,4 +200,42 @@ test "the rules refuse to move a spot, or to remove, swap or invent a file" {
   expect rule_broken_by(0, state => {
     state.files.put((field, "new"), File { name: "new", checksum: [0; 32], status: :verified })
   }) == as_listed
+}
+
+test "the rules refuse a change to the files that a plan or a report wouldn't notice" {
+  expect rule_broken_by(0, state => { _ = state.add_sample(18, 0) }) == ""
+  expect rule_broken_by(0, state => {
+    _ = state.add_sample(18, 0)
+    state.finish_list(field, 3)
+  }) == "a new file makes the list incomplete"
+
+  expect rule_broken_by(0, state => {
+    state.mark_lost(field, "photo-1")
+    state.edit_progress(it => { it.revision -= 1 })
+  }) == "a change to a file puts earlier plans out of date"
+
+  expect rule_broken_by(0, state => state.edit_progress(it => { it.revision -= 1 }))
+    == "an upload starts only from a plan that's up to date"
+}
+
+test "the rules refuse an upload from an old plan" {
+  var before = state_with_field()
+  _ = before.add_sample(0, 0)
+  planned_at = each(0, 1)
+  upload = Upload { planned_at, file: before.file(field, "photo-0"), size: 1 }
+
+  var after = copy before, tx = saved_state.fake_tx("", Moment.epoch())
+  after.progress.put(field, Progress { ..before.progress_of(field), revision: 2, upload })
+  saved_state.run_rules(before, after, edit tx)
+  expect (tx.broken_rule is none) == (planned_at == 1)
+}
+
+test "the rules refuse to lose a confirmed piece, or to confirm one that isn't saved" {
+  expect rule_broken_by(65_536, state => state.mark_lost(field, each("photo-0", "photo-1"))) == ""
+  expect rule_broken_by(65_536, state => state.pieces.remove((field, 0)))
+    == "a piece is kept until its upload has ended"
+
+  forward = "an upload only goes forward, until its own file ends it"
+  expect rule_broken_by(65_536, state => state.set_received(each(0, 131_072))) == forward
+  expect rule_broken_by(65_536, state => state.edit_progress(it => { it.upload = none })) == forward
 }

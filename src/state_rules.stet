@@ -5,6 +5,7 @@ part of state
 
 pub State is saved_state.Stored {
   fn rules(before: State, after: State, edit tx: saved_state.Tx) {
+    // **What a crew listed.**
     requirements_are_fixed = after.surveys.all_old_rows(before.surveys, _ => false)
     kept_requirements =
       tx.keeps_rule("a survey's requirements never change", requirements_are_fixed)
@@ -18,6 +19,7 @@ pub State is saved_state.Stored {
     kept_spots = tx.keeps_rule("a spot never changes", spots_are_fixed)
     proved require kept_spots
 
+    // **What becomes of a file.**
     verified_is_final = after.files.all_old_rows(before.files, file => file.status is not :verified)
     kept_verified = tx.keeps_rule("a verified file stays verified", verified_is_final)
     proved require kept_verified
@@ -38,6 +40,48 @@ pub State is saved_state.Stored {
     kept_judged =
       tx.keeps_rule("only its last piece makes a file verified or corrupt", judged_when_whole)
     proved require kept_judged
+
+    // **Plans.** One is made on a snapshot, while other connections go on making changes.
+    list_is_reopened = after.files.all_changes(before.files, (key, was, _) => {
+      was is not none or after.progress.get(key.0)?.is_listed == false
+    })
+
+    kept_reopened = tx.keeps_rule("a new file makes the list incomplete", list_is_reopened)
+    proved require kept_reopened
+
+    plans_expire = after.files.all_changes(before.files, (key, _, _) => {
+      has_higher_revision(before.progress.get(key.0), after.progress.get(key.0))
+    })
+
+    kept_expiry = tx.keeps_rule("a change to a file puts earlier plans out of date", plans_expire)
+    proved require kept_expiry
+
+    plans_are_fresh =
+      after.progress.all_changes(before.progress, (_, was, now) => follows_plan(was, now))
+    kept_fresh =
+      tx.keeps_rule("an upload starts only from a plan that's up to date", plans_are_fresh)
+    proved require kept_fresh
+
+    // **Confirmed pieces.**
+    uploads_go_on = after.progress.all_changes(before.progress, (id, was, now) => {
+      upload = was?.upload else return true
+      if now?.upload is some(later) {
+        later == upload or after.has_next_piece(id, upload, later)
+      } else {
+        not (before.is_waiting_for(id, upload.file) and after.is_waiting_for(id, upload.file))
+      }
+    })
+
+    kept_uploads =
+      tx.keeps_rule("an upload only goes forward, until its own file ends it", uploads_go_on)
+    proved require kept_uploads
+
+    pieces_are_kept = after.pieces.all_changes(before.pieces, (key, was, _) => {
+      was is none or before.progress.get(key.0)?.upload is none
+    })
+
+    kept_pieces = tx.keeps_rule("a piece is kept until its upload has ended", pieces_are_kept)
+    proved require kept_pieces
   }
 }
 
@@ -52,4 +96,34 @@ fn State.is_at_last_piece_of(self, id: SurveyId, file: File) -> Bool {
   upload.file.name == file.name
     and upload.file.checksum == file.checksum
     and upload.size - upload.received <= uploads.piece_size
+}
+
+fn has_higher_revision(was: Progress?, now: Progress?) -> Bool {
+  was is some(earlier) and now is some(later) and later.revision > earlier.revision
+}
+
+// A revision never comes round again, and two uploads never start from the same one.
+fn follows_plan(was: Progress?, now: Progress?) -> Bool {
+  later = now else return false
+  earlier = was else return later.upload is none
+  if earlier.upload is none and later.upload is some(upload) {
+    upload.planned_at == earlier.revision
+      and upload.received == 0
+      and later.revision > earlier.revision
+  } else {
+    later.revision >= earlier.revision
+  }
+}
+
+// Whether `later` is `upload` with one more piece, which is saved here.
+fn State.has_next_piece(self, id: SurveyId, upload: Upload, later: Upload) -> Bool {
+  piece = @pieces.get((id, upload.received)) else return false
+  later.planned_at == upload.planned_at
+    and later.file == upload.file
+    and later.size == upload.size
+    and later.received == upload.received + piece.bytes.size
+}
+
+fn State.is_waiting_for(self, id: SurveyId, file: File) -> Bool {
+  @files.get(file_key(id, file.name))?.status == :listed
 }
