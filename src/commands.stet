@@ -11,12 +11,40 @@ import ./protocol { Command }
 import ./rejection { Rejection }
 import ./report
 import ./snapshot
-import ./state { database }
+import ./state { State, database }
 import ./surveys { Requirements, SurveyId }
 import ./uploads { Piece, Upload }
 
 // `body` is the bytes that came after the command's line.
 pub fn run(photo_folder: Path, id: SurveyId, command: Command, take body: List<u8>) -> Text {
+  // **Our own survey.** Each change is to the survey that was named, with what the crew sent.
+  claim before State.add_survey(_, survey, saved) {
+    survey == id and command is :survey(sent) and saved == sent
+  }
+
+  claim before State.add_file(_, survey, saved, _) {
+    survey == id and command is :photo(sent) and saved == sent
+  }
+
+  claim before State.finish_list(_, survey, count) { survey == id and command == :listed(count) }
+  claim before State.mark_lost(_, survey, name) { survey == id and command == :lost(name) }
+  claim before State.offer_again(_, survey, name) { survey == id and command == :retry(name) }
+  claim before State.discard_old_pieces(_, survey) { survey == id }
+  claim before State.start_upload(_, survey, _) { survey == id }
+  claim before State.add_piece(_, survey, _, _) { survey == id }
+  claim before State.mark_verified(_, verified) { verified.survey == id }
+  claim before State.mark_corrupt(_, survey, _) { survey == id }
+  claim before archive.save(folder, _, survey, _, _) { folder == photo_folder and survey == id }
+
+  // **Verified or corrupt.** Only the check of a whole file decides that.
+  claim before State.set_status(_, survey, file, status) {
+    if status is :verified | :corrupt {
+      any archive.save(_, _, checked, upload, _) returned outcome {
+        checked == survey and upload.file == file and (outcome is none) == (status is :corrupt)
+      }
+    }
+  }
+
   match command {
     :survey(requirements) => add_survey(id, requirements)
     :photo(entry) => add_photo(id, entry)

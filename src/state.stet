@@ -44,6 +44,27 @@ pub State is store.Tables
 
 pub const database = saved_state.Database<State>.new()
 
+// Whether every other survey, of this crew or another, is just as it was.
+spec fn State.differs_only_in(self, was: State, id: SurveyId) -> Bool {
+  (every key: SurveyId {
+    key == id
+      or (identical(@surveys.row(key), was.surveys.row(key))
+        and identical(@progress.row(key), was.progress.row(key)))
+  })
+    and (every key: (SurveyId, Checksum) {
+      key.0 == id or identical(@photos.row(key), was.photos.row(key))
+    })
+    and (every key: (SurveyId, Text) {
+      key.0 == id or identical(@files.row(key), was.files.row(key))
+    })
+    and (every key: (SurveyId, Int, Int, Viewpoint) {
+      key.0 == id or identical(@spots.row(key), was.spots.row(key))
+    })
+    and (every key: (SurveyId, Int) {
+      key.0 == id or identical(@pieces.row(key), was.pieces.row(key))
+    })
+}
+
 // ## Surveys
 
 pub fn State.requirements(self, id: SurveyId) -> Requirements {
@@ -56,6 +77,8 @@ pub fn State.progress_of(self, id: SurveyId) -> Progress {
 
 // Repeating this does nothing, so a crew that missed the reply can send it again.
 pub fn State.add_survey(edit self, id: SurveyId, requirements: Requirements) {
+  claim @differs_only_in(old self, id)
+
   if @surveys.get(id) is some(existing) {
     if existing != requirements { fail Rejection.conflict }
     return
@@ -89,6 +112,8 @@ pub fn State.photos_of(self, id: SurveyId) -> Map<Checksum, Photo> {
 
 // Repeating this does nothing. `footprint` is the cells that are inside the entry's outline.
 pub fn State.add_file(edit self, id: SurveyId, entry: Entry, footprint: List<Span>) {
+  claim @differs_only_in(old self, id)
+
   // The same bytes can't have been taken in two places, or show two pieces of ground.
   original = @photos.get((id, entry.checksum))
   if original is some(photo) and photo.description != entry.description { fail Rejection.conflict }
@@ -153,6 +178,8 @@ fn Progress.is_over_limits(self) -> Bool {
 
 // The count shows that no line was lost or refused without the crew noticing.
 pub fn State.finish_list(edit self, id: SurveyId, file_count: Size) {
+  claim @differs_only_in(old self, id)
+
   progress = @progress_of(id)
   if file_count != progress.file_count { fail Rejection.count }
   @progress.put(id, Progress { ..progress, is_listed: true })
@@ -160,11 +187,33 @@ pub fn State.finish_list(edit self, id: SurveyId, file_count: Size) {
 
 // ## What becomes of a file
 
+// Whether this file has this status now, and every other file is just as it was.
+spec fn State.has_set_status(
+  self,
+  was: State,
+  id: SurveyId,
+  name: FileName,
+  status: Status,
+) -> Bool {
+  @files.row(file_key(id, name)) is some(file)
+    and file.name == name
+    and file.status == status
+    and every key: (SurveyId, Text) {
+      key == file_key(id, name) or identical(@files.row(key), was.files.row(key))
+    }
+}
+
 pub fn State.mark_lost(edit self, id: SurveyId, name: FileName) {
+  claim @differs_only_in(old self, id)
+  claim if succeeds { @has_set_status(old self, id, name, :lost) }
+
   @set_status(id, @file(id, name), :lost)
 }
 
 pub fn State.offer_again(edit self, id: SurveyId, name: FileName) {
+  claim @differs_only_in(old self, id)
+  claim if succeeds { @has_set_status(old self, id, name, :listed) }
+
   file = @file(id, name)
   if file.status is not :listed { @set_status(id, file, :listed) }
 }
@@ -188,6 +237,8 @@ pub fn State.has_pieces(self, id: SurveyId) -> Bool {
 // Removes some of the pieces of an upload that has ended. It's only some, because a change holds
 // what it removes in memory, and other crews wait for it.
 pub fn State.discard_old_pieces(edit self, id: SurveyId) {
+  claim @differs_only_in(old self, id)
+
   if @progress_of(id).upload is none { _ = @pieces.remove_range(:under(id), limit: 64) }
 }
 
@@ -195,6 +246,7 @@ pub fn State.discard_old_pieces(edit self, id: SurveyId) {
 // the upload was planned.
 pub fn State.start_upload(edit self, id: SurveyId, upload: Upload) {
   require upload.received == 0
+  claim @differs_only_in(old self, id)
 
   progress = @progress_of(id)
   if progress.revision != upload.planned_at { return }
@@ -216,6 +268,7 @@ fn State.check_is_current(self, id: SurveyId, upload: Upload) {
 // Adds the piece that `upload` wants, which isn't its last.
 pub fn State.add_piece(edit self, id: SurveyId, upload: Upload, piece: Piece) {
   require upload.wants(piece)
+  claim @differs_only_in(old self, id)
 
   @check_is_current(id, upload)
   @pieces.insert((id, piece.offset), SavedPiece { bytes: piece.bytes })
@@ -228,10 +281,18 @@ pub fn State.piece_at(self, id: SurveyId, offset: Int) -> List<u8> {
 }
 
 pub fn State.mark_verified(edit self, verified: Verified) {
+  claim @differs_only_in(old self, verified.survey)
+  claim if succeeds {
+    @has_set_status(old self, verified.survey, verified.upload.file.name, :verified)
+  }
+
   @end_upload(verified.survey, verified.upload, :verified)
 }
 
 pub fn State.mark_corrupt(edit self, id: SurveyId, upload: Upload) {
+  claim @differs_only_in(old self, id)
+  claim if succeeds { @has_set_status(old self, id, upload.file.name, :corrupt) }
+
   @end_upload(id, upload, :corrupt)
 }
 

@@ -25,6 +25,12 @@ pub fn handle_connection(
   tokens: config.Tokens,
   photo_folder: Path,
 ) {
+  claim before commands.run(folder, id, _, _) {
+    folder == photo_folder and any auth_throttle.verify_token_text(_, _, _) returned answer {
+      answer is :valid(signed_in) and id.crew == signed_in
+    }
+  }
+
   crew = sign_in(edit connection, tokens) else return connection.send("ERR auth\n")
   connection.send("OK\n")
   loop {
