@@ -87,6 +87,15 @@ fn add_survey(id: SurveyId, requirements: Requirements) -> Text {
 }
 
 fn add_photo(id: SurveyId, entry: Entry) -> Text {
+  // A photo counts only for the cells that it shows whole.
+  claim before State.add_file(_, survey, listed, footprint) {
+    survey == id
+      and listed == entry
+      and any State.requirements(_, asked) returned saved {
+        asked == id and footprint == grid.of(saved).cells(:inside, entry.description.outline)
+      }
+  }
+
   requirements = store.read_state(database.state(), state => state.requirements(id))
   if not ground.is_simple(entry.description.outline) { fail Rejection.outline }
   footprint = grid.of(requirements).cells(:inside, entry.description.outline)

@@ -1,7 +1,7 @@
 // Counts the viewpoints that each cell has been seen from, and those that it still could be.
 part proofs/coverage
 
-import ./grid { CellNumber, Span }
+import ./grid { CellNumber, Span, has_cell }
 import ./photos { FileSize }
 import ./spots { Viewpoint }
 import ./surveys { Sharpness, ViewCount, max_views }
@@ -35,10 +35,6 @@ pub type Pool = counted | usable
 pub spec fn is_in_pool(survey: Coverage, pool: Pool, shot: Shot) -> Bool {
   shot.sharpness > survey.sharpness_limit
     and (shot.availability is :verified or (pool is :usable and shot.availability is :pending))
-}
-
-pub spec fn has_cell(spans: [Span], cell: Int) -> Bool {
-  any span in spans { span.start <= cell < span.end }
 }
 
 pub spec fn is_seen_from(survey: Coverage, pool: Pool, cell: Int, viewpoint: Int) -> Bool {

@@ -1,7 +1,8 @@
 // Chooses the photo to upload next.
 part proofs/planner
 
-import ./coverage { Coverage, Seen, Shot, has_cell, is_seen_from, view_count }
+import ./coverage { Coverage, Seen, Shot, is_seen_from, view_count }
+import ./grid { has_cell }
 
 spec fn can_be_sent(survey: Coverage, shot: Shot) -> Bool {
   shot.availability is :pending and shot.sharpness > survey.sharpness_limit
