@@ -4,29 +4,102 @@ import ./grid { Grid }
 
 // The cells in some columns of some rows. Each end is one past the last.
 pub data Strip { column: Size, end_column: Size, row: Size, end_row: Size }
+  where column < end_column and row < end_row
+
+pub spec fn Strip.has(self, column: Int, row: Int) -> Bool {
+  @column <= column < @end_column and @row <= row < @end_row
+}
+
+pub spec fn has_square(strips: [Strip], column: Int, row: Int) -> Bool {
+  any strip in strips { strip.has(column, row) }
+}
+
+// Whether the strips hold every hole in the first `rows` rows, and no other ground.
+pub spec fn are_the_holes(
+  strips: [Strip],
+  states: [CellState],
+  columns: grid.Side,
+  rows: Int,
+) -> Bool {
+  every row: Size {
+    every column: Size {
+      has_square(strips, column, row)
+        == (row < rows and column < columns and states.get(row * columns + column) == :hole)
+    }
+  }
+}
 
 // Every hole is in exactly one strip, and no other cell is in any. A run of holes in one row
 // lengthens the strip below it, if that has the same columns.
 pub fn find(states: [CellState], columns: grid.Side) -> List<Strip> {
+  claim are_the_holes(result, states, columns, states.size / columns)
+
   var strips = List<Strip>()
   var latest = Map<(Int, Int), Size>()  // the position of the last strip to have these columns
   for row in 0..states.size / columns {
-    for (column, end_column) in runs_of_holes(states[row * columns..(row + 1) * columns]) {
-      if latest.get((column, end_column)) is some(at) and strips[at].end_row == row {
-        strips[at].end_row = row + 1
-      } else {
-        latest[(column, end_column)] = strips.size
-        strips.push(Strip { column, end_column, row, end_row: row + 1 })
+    invariant are_the_holes(strips, states, columns, row) and is_index_of(latest, strips)
+
+    spec before = strips
+    runs = runs_of_holes(states[row * columns..(row + 1) * columns])
+    for done, (column, end_column) in runs {
+      invariant is_index_of(latest, strips)
+      invariant every y: Size {
+        every x: Size {
+          has_square(strips, x, y)
+            == (has_square(before, x, y) or (y == row and is_in_a_run(runs[..done], x)))
+        }
       }
+
+      add_run(edit strips, edit latest, Strip { column, end_column, row, end_row: row + 1 })
+    }
+
+    prove every x: Size {
+      is_in_a_run(runs, x) == (x < columns and states.get(row * columns + x) == :hole)
     }
   }
 
   strips
 }
 
+spec fn is_index_of(latest: Map<(Int, Int), Size>, strips: [Strip]) -> Bool {
+  every columns, at in latest {
+    at < strips.size and strips[at].column == columns.0 and strips[at].end_column == columns.1
+  }
+}
+
+fn add_run(edit strips: List<Strip>, edit latest: Map<(Int, Int), Size>, run: Strip) {
+  proved require is_index_of(latest, strips)
+  claim is_index_of(latest, strips)
+  claim every y: Size {
+    every x: Size {
+      has_square(strips, x, y) == (has_square(old strips, x, y) or run.has(x, y))
+    }
+  }
+
+  if latest.get((run.column, run.end_column)) is some(at) and strips[at].end_row == run.row {
+    strips[at].end_row = run.end_row
+  } else {
+    latest[(run.column, run.end_column)] = strips.size
+    strips.push(run)
+  }
+}
+
+spec fn is_in_a_run(runs: [(Size, Size)], column: Int) -> Bool {
+  any run in runs { run.0 <= column < run.1 }
+}
+
 fn runs_of_holes(row: [CellState]) -> List<(Size, Size)> {
+  claim every run in result { run.0 < run.1 <= row.size }
+  claim every column, state in row { is_in_a_run(result, column) == (state is :hole) }
+
   var runs = List<(Size, Size)>()
   for column, state in row {
+    invariant every run in runs { run.0 < run.1 <= column }
+    invariant every x in 0..column { is_in_a_run(runs, x) == (row[x] is :hole) }
+    invariant if column > 0 and row[column - 1] is :hole {
+      runs.size > 0 and runs[runs.size - 1].1 == column
+    }
+
     if state is not :hole { continue }
     if column > 0 and row[column - 1] is :hole {
       runs[runs.size - 1].1 = column + 1
@@ -40,6 +113,10 @@ fn runs_of_holes(row: [CellState]) -> List<(Size, Size)> {
 
 // Returns its southwest and northeast corners, as "x,y x,y".
 pub fn Strip.corners(self, layout: Grid) -> Text {
+  spec first = layout.square(@column, @row)
+  spec last = layout.square(@end_column - 1, @end_row - 1)
+  claim result == "{first.west},{first.south} {last.east},{last.north}"
+
   "{corner(layout, @column, @row)} {corner(layout, @end_column, @end_row)}"
 }
 
