@@ -1,10 +1,11 @@
 // A survey as it stood at one moment, read into memory for a report or a plan.
 import ./coverage { Availability, Coverage, Shot }
 import ./grid { Grid }
-import ./photos { Checksum, File, FileName, Status }
+import ./ground
+import ./photos { Checksum, File, FileName, Photo, Status }
 import ./rejection { Rejection }
 import ./state { State }
-import ./surveys { SurveyId }
+import ./surveys { Requirements, SurveyId }
 
 // `files` has the file that stands for each of the coverage's shots, in order of name.
 pub data Snapshot { layout: Grid, coverage: Coverage, files: List<File> }
@@ -15,24 +16,71 @@ table availability_of(status: Status) -> Availability {
   :corrupt or :lost => :gone
 }
 
+// How much a file is worth having: verified is best, then one that's still to be sent.
+pub spec fn rank(status: Status) -> Int {
+  match status {
+    :verified => 2
+    :listed => 1
+    :corrupt | :lost => 0
+  }
+}
+
+pub spec fn is_shot_of(shot: Shot, file: File, photo: Photo) -> Bool {
+  (shot.availability is :verified) == (file.status is :verified)
+    and (shot.availability is :pending) == (file.status is :listed)
+    and shot.size == photo.description.size
+    and shot.sharpness == photo.description.sharpness
+    and shot.viewpoint == photo.viewpoint
+    and shot.footprint == photo.footprint
+}
+
+// Whether each shot is one of the survey's files, and each file has a copy among them that's as
+// good.
+pub spec fn Snapshot.has_the_photos_of(self, state: State, id: SurveyId) -> Bool {
+  @coverage.shots.size == @files.size
+    and (every at, file in @files {
+      state.has_file(id, file)
+        and state.saved_photo(id, file.checksum) is some(photo)
+        and is_shot_of(@coverage.shots[at], file, photo)
+    })
+    and every file: File {
+      if state.has_file(id, file) { has_as_good_a_copy(@files, file) }
+    }
+}
+
+pub spec fn has_as_good_a_copy(files: [File], file: File) -> Bool {
+  any other in files {
+    other.checksum == file.checksum and rank(other.status) >= rank(file.status)
+  }
+}
+
+pub spec fn Snapshot.has_the_area_of(self, requirements: Requirements) -> Bool {
+  @coverage.views == requirements.views
+    and @coverage.sharpness_limit == requirements.sharpness_limit
+    and @layout == grid.of(requirements)
+    and @coverage.cell_count == @layout.columns * @layout.rows
+    and every cell in 0..@coverage.cell_count {
+      grid.has_cell(@coverage.area, cell)
+        == ground.holds_some_of(ground.edges(requirements.area), @layout.square_of(cell))
+    }
+}
+
 pub fn read(state: State, id: SurveyId) -> Snapshot {
+  // **As saved.** It has the survey's complete list, and nothing of any other survey's.
+  claim if succeeds { state.saved_progress(id)?.is_listed == true }
+  claim if succeeds {
+    state.saved_survey(id) is some(requirements) and result.has_the_area_of(requirements)
+  }
+
+  claim if succeeds { result.has_the_photos_of(state, id) }
+
   // A gap in half a list isn't a hole.
   if not state.progress_of(id).is_listed { fail Rejection.listing }
 
   requirements = state.requirements(id)
   layout = grid.of(requirements)
   files = best_copies(state.files_of(id))
-  var unclaimed = state.photos_of(id)
-  shots = files.map(file => {
-    photo = unclaimed.swap_remove(file.checksum) else panic("each file's photo is saved with it")
-    Shot {
-      availability: availability_of(file.status),
-      size: photo.description.size,
-      sharpness: photo.description.sharpness,
-      viewpoint: photo.viewpoint,
-      footprint: take photo.footprint,
-    }
-  })
+  shots = shots_of(files, state.photos_of(id))
 
   coverage = Coverage {
     cell_count: layout.cell_count(),
@@ -45,6 +93,35 @@ pub fn read(state: State, id: SurveyId) -> Snapshot {
   Snapshot { layout, coverage, files }
 }
 
+// Moves each file's photo into a shot, so that no footprint is copied.
+fn shots_of(files: [File], take unclaimed: Map<Checksum, Photo>) -> List<Shot> {
+  claim result.size == files.size
+  claim every at, file in files {
+    (old unclaimed).get(file.checksum) is some(photo) and is_shot_of(result[at], file, photo)
+  }
+
+  var shots = List<Shot>()
+  for done, file in files {
+    invariant shots.size == done
+    invariant every checksum, photo in unclaimed { (old unclaimed).get(checksum) == photo }
+    invariant every at in 0..done {
+      (old unclaimed).get(files[at].checksum) is some(photo)
+        and is_shot_of(shots[at], files[at], photo)
+    }
+
+    photo = unclaimed.swap_remove(file.checksum) else panic("each file's photo is saved with it")
+    shots.push(Shot {
+      availability: availability_of(file.status),
+      size: photo.description.size,
+      sharpness: photo.description.sharpness,
+      viewpoint: photo.viewpoint,
+      footprint: take photo.footprint,
+    })
+  }
+
+  shots
+}
+
 table preference(availability: Availability) -> Int {
   :verified => 2
   :pending  => 1
@@ -53,8 +130,16 @@ table preference(availability: Availability) -> Int {
 
 // Returns one file for each photo, which is the first of its copies that's most available.
 fn best_copies(files: [File]) -> List<File> {
+  claim every file in result { files.has(file) }
+  claim every file in files { has_as_good_a_copy(result, file) }
+
   var best = Map<Checksum, File>()
-  for file in files {
+  for done, file in files {
+    invariant every checksum, chosen in best { chosen.checksum == checksum and files.has(chosen) }
+    invariant every earlier in files[..done] {
+      best.get(earlier.checksum) is some(chosen) and rank(chosen.status) >= rank(earlier.status)
+    }
+
     edit chosen = best.get_or_insert(file.checksum, file)
     if preference(availability_of(file.status)) > preference(availability_of(chosen.status)) {
       chosen = file

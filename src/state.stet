@@ -65,6 +65,18 @@ spec fn State.differs_only_in(self, was: State, id: SurveyId) -> Bool {
     })
 }
 
+// Other modules' claims read the rows through these.
+pub spec fn State.saved_survey(self, id: SurveyId) -> Requirements? { @surveys.row(id) }
+pub spec fn State.saved_progress(self, id: SurveyId) -> Progress? { @progress.row(id) }
+
+pub spec fn State.saved_photo(self, id: SurveyId, checksum: Checksum) -> Photo? {
+  @photos.row((id, checksum))
+}
+
+pub spec fn State.has_file(self, id: SurveyId, file: File) -> Bool {
+  any key: (SurveyId, Text) { key.0 == id and @files.row(key) == file }
+}
+
 // ## Surveys
 
 pub fn State.requirements(self, id: SurveyId) -> Requirements {
@@ -94,6 +106,10 @@ pub fn State.add_survey(edit self, id: SurveyId, requirements: Requirements) {
 fn file_key(id: SurveyId, name: FileName) -> (SurveyId, Text) { (id, name.lower_ascii()) }
 
 pub fn State.files_of(self, id: SurveyId) -> List<File> {
+  claim if succeeds {
+    every file: File { result.has(file) == @has_file(id, file) }
+  }
+
   if not @surveys.has(id) { fail Rejection.missing }
   @files.all().under(id).values()
 }
@@ -105,6 +121,8 @@ pub fn State.file(self, id: SurveyId, name: FileName) -> File {
 }
 
 pub fn State.photos_of(self, id: SurveyId) -> Map<Checksum, Photo> {
+  claim every checksum, photo in result { @saved_photo(id, checksum) == photo }
+
   var found = Map<Checksum, Photo>()
   for row in @photos.all().under(id) { found[row.key().1] = row.value() }
   found
