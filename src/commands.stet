@@ -63,10 +63,7 @@ pub fn run(photo_folder: Path, id: SurveyId, command: Command, take body: List<u
       "OK"
     }
     :files => list_files(id)
-    :report => {
-      survey = store.read_state(database.state(), state => snapshot.read(state, id))
-      cores.compute(() => report.reply(survey)) else fail NoAnswer {}
-    }
+    :report => make_report(id)
   }
 }
 
@@ -161,4 +158,16 @@ fn list_files(id: SurveyId) -> Text {
   var reply = "OK {files.size}"
   for file in files { reply.add("\n{file.name} {file.status.name}") }
   reply
+}
+
+fn make_report(id: SurveyId) -> Text {
+  claim if succeeds {
+    any snapshot.read(_, asked) returned survey {
+      asked == id
+        and any report.reply(about) returned reply { identical(about, survey) and reply == result }
+    }
+  }
+
+  survey = store.read_state(database.state(), state => snapshot.read(state, id))
+  cores.compute(() => report.reply(survey)) else fail NoAnswer {}
 }

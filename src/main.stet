@@ -9,6 +9,7 @@ import server/config
 import server/listener
 import server/saved_state
 import server/saved_state_disk
+import ./promises
 import ./state { database }
 import ./surveys
 import ./talk

@@ -1,7 +1,9 @@
 // Tells a crew whether it has a sufficient set of photos, or which strips to fly again.
-import ./coverage { CellState }
+import ./coverage { CellState, Coverage, Pool }
+import ./grid
+import ./photos { FileName }
 import ./snapshot { Snapshot }
-import ./strips
+import ./strips { Strip }
 
 pub type Verdict =
   | sufficient  // Every cell is covered.
@@ -15,17 +17,80 @@ pub fn verdict(states: [CellState]) -> Verdict {
   if states.has(:hole) { :refly } else if states.has(:waiting) { :uploading } else { :sufficient }
 }
 
-pub fn reply(survey: Snapshot) -> Text {
-  states = survey.coverage.assess()
-  outcome = verdict(states)
-  lines: List<Text> = match outcome {
-    :sufficient => survey.verified_names().map(name => "\nphoto {name}")
-    :uploading => []
-    :refly => strips.find(states, survey.layout.columns)
-      .map(strip => "\nstrip {strip.corners(survey.layout)}")
+// `set` is empty unless it's sufficient, and `strips` unless there's a hole.
+pub data Report {
+  verdict: Verdict,
+  covered: Size,
+  waiting: Size,
+  holes: Size,
+  set: List<FileName>,
+  strips: List<Strip>,
+}
+
+pub spec fn is_short(survey: Coverage, pool: Pool, cell: Int) -> Bool {
+  0 <= cell < survey.cell_count
+    and grid.has_cell(survey.area, cell)
+    and coverage.view_count(survey, pool, cell) < survey.views
+}
+
+pub fn of(survey: Snapshot) -> Report {
+  spec shots = survey.coverage
+  spec columns = survey.layout.columns
+  require survey.coverage.cell_count == survey.layout.cell_count()
+
+  claim (result.verdict is :sufficient)
+    == every cell in 0..shots.cell_count { not is_short(shots, :counted, cell) }
+  claim (result.verdict is :refly)
+    == any cell in 0..shots.cell_count { is_short(shots, :usable, cell) }
+  claim every row: Size {
+    every column: Size {
+      strips.has_square(result.strips, column, row)
+        == (column < columns and is_short(shots, :usable, row * columns + column))
+    }
   }
 
-  counts =
-    [CellState.covered, :waiting, :hole].map(kind => "{states.count(state => state == kind)}")
-  "OK {outcome.name} {counts.join(" ")} {lines.size}{lines.join("")}"
+  claim result.holes
+    == range_list(0, shots.cell_count).count(cell => is_short(shots, :usable, cell))
+  claim every name in result.set {
+    any file in survey.files { file.name == name and file.status is :verified }
+  }
+
+  claim if result.verdict is :sufficient {
+    every file in survey.files {
+      if file.status is :verified { result.set.has(file.name) }
+    }
+  }
+
+  cells = survey.coverage.assess()
+  prove every cell, state in cells {
+    (state is :hole) == is_short(shots, :usable, cell)
+      and (state is :covered | :outside) == not is_short(shots, :counted, cell)
+  }
+
+  prove cells.size / columns == survey.layout.rows
+  prove every row: Size {
+    every column: Size {
+      if column < columns {
+        (row < survey.layout.rows) == (row * columns + column < cells.size)
+      }
+    }
+  }
+
+  outcome = verdict(cells)
+  Report {
+    verdict: outcome,
+    covered: cells.count(cell => cell is :covered),
+    waiting: cells.count(cell => cell is :waiting),
+    holes: cells.count(cell => cell is :hole),
+    set: if outcome is :sufficient { survey.verified_names() } else { [] },
+    strips: if outcome is :refly { strips.find(cells, survey.layout.columns) } else { [] },
+  }
+}
+
+pub fn reply(survey: Snapshot) -> Text {
+  report = of(survey)
+  lines = report.set.map(name => "\nphoto {name}")
+    + report.strips.map(strip => "\nstrip {strip.corners(survey.layout)}")
+  counts = "{report.covered} {report.waiting} {report.holes}"
+  "OK {report.verdict.name} {counts} {lines.size}{lines.join("")}"
 }

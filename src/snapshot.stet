@@ -65,14 +65,16 @@ pub spec fn Snapshot.has_the_area_of(self, requirements: Requirements) -> Bool {
     }
 }
 
+pub spec fn Snapshot.is_of(self, state: State, id: SurveyId) -> Bool {
+  state.saved_progress(id)?.is_listed == true
+    and state.saved_survey(id) is some(requirements)
+    and @has_the_area_of(requirements)
+    and @has_the_photos_of(state, id)
+}
+
 pub fn read(state: State, id: SurveyId) -> Snapshot {
   // **As saved.** It has the survey's complete list, and nothing of any other survey's.
-  claim if succeeds { state.saved_progress(id)?.is_listed == true }
-  claim if succeeds {
-    state.saved_survey(id) is some(requirements) and result.has_the_area_of(requirements)
-  }
-
-  claim if succeeds { result.has_the_photos_of(state, id) }
+  claim if succeeds { result.is_of(state, id) }
 
   // A gap in half a list isn't a hole.
   if not state.progress_of(id).is_listed { fail Rejection.listing }

@@ -1,0 +1,97 @@
+// What a report and a plan say about a survey, in terms of its saved files and its outline. Nothing
+// calls this code. It joins the claims on `snapshot.read` to those on the report and the planner.
+part proofs/promises
+
+import ./coverage { Pool }
+import ./grid { has_cell }
+import ./ground
+import ./photos { File, Photo }
+import ./report
+import ./snapshot { Snapshot }
+import ./state { State }
+import ./strips
+import ./surveys { Requirements, SurveyId }
+
+// One survey, as it's saved.
+pub spec data Saved { state: State, id: SurveyId, requirements: Requirements, layout: grid.Grid }
+
+spec fn Saved.is_read_as(self, survey: Snapshot) -> Bool {
+  survey.is_of(@state, @id)
+    and @state.saved_survey(@id) == @requirements
+    and survey.layout == @layout
+}
+
+spec fn Saved.needs(self, cell: Int) -> Bool {
+  0 <= cell < @layout.columns * @layout.rows
+    and ground.holds_some_of(ground.edges(@requirements.area), @layout.square_of(cell))
+}
+
+spec fn Saved.shows(self, file: File, cell: Int, viewpoint: Int) -> Bool {
+  @state.has_file(@id, file)
+    and @state.saved_photo(@id, file.checksum) is some(photo)
+    and photo.description.sharpness > @requirements.sharpness_limit
+    and has_cell(photo.footprint, cell)
+    and photo.viewpoint == viewpoint
+}
+
+spec fn is_in(pool: Pool, file: File) -> Bool {
+  file.status is :verified or (pool is :usable and file.status is :listed)
+}
+
+spec fn Saved.is_seen_from(self, pool: Pool, cell: Int, viewpoint: Int) -> Bool {
+  any file: File { is_in(pool, file) and @shows(file, cell, viewpoint) }
+}
+
+spec fn Saved.is_short(self, pool: Pool, cell: Int) -> Bool {
+  @needs(cell)
+    and range_list(0, 1 << 16).count(viewpoint => @is_seen_from(pool, cell, viewpoint))
+      < @requirements.views
+}
+
+pub proof fn report_is_true(saved: Saved, survey: Snapshot) {
+  require saved.is_read_as(survey)
+
+  spec columns = saved.layout.columns
+  spec cells = columns * saved.layout.rows
+
+  // **The verdict.**
+  claim if report.of(survey) returns told {
+    (told.verdict is :sufficient) == (every cell in 0..cells { not saved.is_short(:counted, cell) })
+      and (told.verdict is :refly) == any cell in 0..cells { saved.is_short(:usable, cell) }
+  }
+
+  // **The strips.** They're the cells that all the usable files couldn't cover enough.
+  claim if report.of(survey) returns told {
+    every row: Size {
+      every column: Size {
+        strips.has_square(told.strips, column, row)
+          == (column < columns and saved.is_short(:usable, row * columns + column))
+      }
+    }
+  }
+
+  // **The set.** It has only verified files, and by itself it has every view that was counted.
+  claim if report.of(survey) returns told {
+    every name in told.set {
+      any file: File {
+        saved.state.has_file(saved.id, file) and file.name == name and file.status is :verified
+      }
+    }
+  }
+
+  claim if report.of(survey) returns told {
+    every cell in 0..cells {
+      every viewpoint in 0..1 << 16 {
+        if told.verdict is :sufficient and saved.is_seen_from(:counted, cell, viewpoint) {
+          any file: File {
+            told.set.has(file.name)
+              and file.status is :verified
+              and saved.shows(file, cell, viewpoint)
+          }
+        }
+      }
+    }
+  }
+
+  same_coverage(saved, survey)
+}
