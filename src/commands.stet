@@ -105,6 +105,21 @@ fn add_photo(id: SurveyId, entry: Entry) -> Text {
 // Planning is too slow to hold up other crews' changes for, so it works on a snapshot, and starts
 // again if the survey changed meanwhile.
 fn request_next(id: SurveyId) -> Text {
+  claim before State.discard_old_pieces(_, survey) { survey == id }
+
+  // An upload is the planner's choice, and has the revision of the state that it was chosen in.
+  claim before State.start_upload(_, survey_id, upload) {
+    survey_id == id and any snapshot.read(_, asked) returned survey {
+      asked == id
+        and survey.revision == upload.planned_at
+        and any planner.choose(coverage) returned some(at) {
+          identical(coverage, survey.coverage)
+            and survey.files.get(at) == upload.file
+            and coverage.shots.get(at)?.size == upload.size
+        }
+    }
+  }
+
   loop {
     saved = database.state()
     progress = store.read_state(saved, state => state.progress_of(id))
@@ -126,7 +141,7 @@ fn request_next(id: SurveyId) -> Text {
     }
 
     planned = Upload {
-      planned_at: progress.revision,
+      planned_at: survey.revision,
       file: survey.files[at],
       size: survey.coverage.shots[at].size,
     }

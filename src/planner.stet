@@ -4,20 +4,20 @@ part proofs/planner
 import ./coverage { Coverage, Seen, Shot, is_seen_from, view_count }
 import ./grid { has_cell }
 
-spec fn can_be_sent(survey: Coverage, shot: Shot) -> Bool {
+pub spec fn can_be_sent(survey: Coverage, shot: Shot) -> Bool {
   shot.availability is :pending and shot.sharpness > survey.sharpness_limit
 }
 
-spec fn is_short(survey: Coverage, cell: Int) -> Bool {
+pub spec fn is_short(survey: Coverage, cell: Int) -> Bool {
   has_cell(survey.area, cell) and view_count(survey, :counted, cell) < survey.views
 }
 
-spec fn lacks(survey: Coverage, cell: Int, viewpoint: Int) -> Bool {
+pub spec fn lacks(survey: Coverage, cell: Int, viewpoint: Int) -> Bool {
   is_short(survey, cell) and not is_seen_from(survey, :counted, cell, viewpoint)
 }
 
 // The missing coverage that a photo would add.
-spec fn worth(survey: Coverage, shot: Shot) -> Int {
+pub spec fn worth(survey: Coverage, shot: Shot) -> Int {
   range_list(0, survey.cell_count)
     .count(cell => has_cell(shot.footprint, cell) and lacks(survey, cell, shot.viewpoint))
 }

@@ -6,6 +6,7 @@ import ./coverage { Pool }
 import ./grid { has_cell }
 import ./ground
 import ./photos { File, Photo }
+import ./planner
 import ./report
 import ./snapshot { Snapshot }
 import ./state { State }
@@ -94,4 +95,63 @@ pub proof fn report_is_true(saved: Saved, survey: Snapshot) {
   }
 
   same_coverage(saved, survey)
+}
+
+spec fn Saved.can_be_sent(self, file: File) -> Bool {
+  @state.has_file(@id, file)
+    and file.status is :listed
+    and @state.saved_photo(@id, file.checksum) is some(photo)
+    and photo.description.sharpness > @requirements.sharpness_limit
+}
+
+spec fn Saved.gains_from(self, photo: Photo, cell: Int) -> Bool {
+  has_cell(photo.footprint, cell)
+    and @is_short(:counted, cell)
+    and not @is_seen_from(:counted, cell, photo.viewpoint)
+}
+
+// The missing coverage that a file would add.
+spec fn Saved.worth(self, file: File) -> Int {
+  photo = @state.saved_photo(@id, file.checksum) else return 0
+  range_list(0, @layout.columns * @layout.rows).count(cell => @gains_from(photo, cell))
+}
+
+pub proof fn choice_is_best(saved: Saved, survey: Snapshot) {
+  require saved.is_read_as(survey)
+
+  // **The best file.** It adds something, and no other that the crew could send would add more.
+  claim if planner.choose(survey.coverage) returns some(at) {
+    at < survey.files.size
+      and saved.can_be_sent(survey.files[at])
+      and saved.worth(survey.files[at]) > 0
+      and every file: File {
+        if saved.can_be_sent(file) { saved.worth(file) <= saved.worth(survey.files[at]) }
+      }
+  }
+
+  // **No early stop.** Once nothing is asked for, every cell is covered or a hole.
+  claim if planner.choose(survey.coverage) returns none {
+    every cell in 0..saved.layout.columns * saved.layout.rows {
+      if saved.is_short(:counted, cell) { saved.is_short(:usable, cell) }
+    }
+  }
+
+  same_coverage(saved, survey)
+  prove every at in 0..survey.files.size {
+    saved.worth(survey.files[at]) == planner.worth(survey.coverage, survey.coverage.shots[at])
+      and saved.can_be_sent(survey.files[at])
+        == planner.can_be_sent(survey.coverage, survey.coverage.shots[at])
+  } by {
+    same_worth(saved, survey, at)
+  }
+
+  prove every file: File {
+    if saved.can_be_sent(file) and saved.worth(file) > 0 {
+      any at in 0..survey.files.size {
+        saved.can_be_sent(survey.files[at]) and saved.worth(survey.files[at]) == saved.worth(file)
+      }
+    }
+  } by {
+    a_copy_stands_in(saved, survey, file)
+  }
 }

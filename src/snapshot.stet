@@ -8,7 +8,7 @@ import ./state { State }
 import ./surveys { Requirements, SurveyId }
 
 // `files` has the file that stands for each of the coverage's shots, in order of name.
-pub data Snapshot { layout: Grid, coverage: Coverage, files: List<File> }
+pub data Snapshot { layout: Grid, coverage: Coverage, files: List<File>, revision: Size }
 
 table availability_of(status: Status) -> Availability {
   :listed           => :pending
@@ -66,7 +66,9 @@ pub spec fn Snapshot.has_the_area_of(self, requirements: Requirements) -> Bool {
 }
 
 pub spec fn Snapshot.is_of(self, state: State, id: SurveyId) -> Bool {
-  state.saved_progress(id)?.is_listed == true
+  state.saved_progress(id) is some(progress)
+    and progress.is_listed
+    and progress.revision == @revision
     and state.saved_survey(id) is some(requirements)
     and @has_the_area_of(requirements)
     and @has_the_photos_of(state, id)
@@ -77,7 +79,8 @@ pub fn read(state: State, id: SurveyId) -> Snapshot {
   claim if succeeds { result.is_of(state, id) }
 
   // A gap in half a list isn't a hole.
-  if not state.progress_of(id).is_listed { fail Rejection.listing }
+  progress = state.progress_of(id)
+  if not progress.is_listed { fail Rejection.listing }
 
   requirements = state.requirements(id)
   layout = grid.of(requirements)
@@ -92,7 +95,7 @@ pub fn read(state: State, id: SurveyId) -> Snapshot {
     shots,
   }
 
-  Snapshot { layout, coverage, files }
+  Snapshot { layout, coverage, files, revision: progress.revision }
 }
 
 // Moves each file's photo into a shot, so that no footprint is copied.

@@ -50,3 +50,42 @@ proof fn same_coverage(saved: Saved, survey: Snapshot) {
     same_viewpoints(saved, survey, :counted, cell, viewpoint)
   }
 }
+
+proof fn same_worth(saved: Saved, survey: Snapshot, at: Int) {
+  require saved.is_read_as(survey) and 0 <= at < survey.files.size
+
+  spec shot = survey.coverage.shots[at]
+  claim saved.worth(survey.files[at]) == planner.worth(survey.coverage, shot)
+  claim saved.can_be_sent(survey.files[at]) == planner.can_be_sent(survey.coverage, shot)
+
+  if saved.state.saved_photo(saved.id, survey.files[at].checksum) is some(photo) {
+    prove every cell in 0..survey.coverage.cell_count {
+      saved.gains_from(photo, cell)
+        == (has_cell(shot.footprint, cell) and planner.lacks(survey.coverage, cell, shot.viewpoint))
+    } by {
+      same_count(saved, survey, :counted, cell)
+      same_viewpoints(saved, survey, :counted, cell, shot.viewpoint)
+    }
+  }
+}
+
+// A file that isn't in the snapshot has a copy there, which is verified or is worth as much.
+proof fn a_copy_stands_in(saved: Saved, survey: Snapshot, file: File) {
+  require saved.is_read_as(survey) and saved.can_be_sent(file) and saved.worth(file) > 0
+  claim any at in 0..survey.files.size {
+    saved.can_be_sent(survey.files[at]) and saved.worth(survey.files[at]) == saved.worth(file)
+  }
+
+  prove snapshot.has_as_good_a_copy(survey.files, file)
+
+  if survey.files.find_where(
+    other => other.checksum == file.checksum and snapshot.rank(other.status) >= 1
+  ) is some(at) and saved.state.saved_photo(saved.id, file.checksum) is some(photo) {
+    prove saved.state.has_file(saved.id, survey.files[at])
+    prove if survey.files[at].status is :verified {
+      every cell in 0..survey.coverage.cell_count { not saved.gains_from(photo, cell) }
+    }
+
+    prove saved.can_be_sent(survey.files[at]) and saved.worth(survey.files[at]) == saved.worth(file)
+  }
+}
