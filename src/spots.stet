@@ -8,7 +8,7 @@ pub type Viewpoint = u16
 
 pub data Spot { viewpoint: Viewpoint, center: Point }
 
-spec fn is_within(radius: Int, a: Point, b: Point) -> Bool {
+pub spec fn is_within(radius: Int, a: Point, b: Point) -> Bool {
   (a.x - b.x) * (a.x - b.x) + (a.y - b.y) * (a.y - b.y) <= radius * radius
 }
 

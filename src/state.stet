@@ -1,14 +1,15 @@
 // The stored data, and the changes to it. state_rules.stet has the rules that they all follow.
-part state_rules
+part state_rules, state_spots
 
 import server/saved_state
 import server/store
 import ./archive { Verified }
 import ./grid { Span }
+import ./ground { Point }
 import ./photos { Checksum, Description, Entry, File, FileName, Photo, Status }
 import ./rejection { Rejection }
-import ./spots { Spot, Viewpoint }
-import ./surveys { Requirements, SurveyId }
+import ./spots { Spot, Viewpoint, is_within }
+import ./surveys { Requirements, SpotRadius, SurveyId }
 import ./uploads { Piece, Upload }
 
 // These limit the time and the memory that planning takes. They're totals over a survey's photos.
@@ -131,6 +132,7 @@ pub fn State.photos_of(self, id: SurveyId) -> Map<Checksum, Photo> {
 // Repeating this does nothing. `footprint` is the cells that are inside the entry's outline.
 pub fn State.add_file(edit self, id: SurveyId, entry: Entry, footprint: List<Span>) {
   claim @differs_only_in(old self, id)
+  claim if succeeds and (old self).has_sound_viewpoints() { @has_sound_viewpoints() }
 
   // The same bytes can't have been taken in two places, or show two pieces of ground.
   original = @photos.get((id, entry.checksum))
@@ -160,32 +162,6 @@ pub fn State.add_file(edit self, id: SurveyId, entry: Entry, footprint: List<Spa
   if progress.is_over_limits() { fail Rejection.large }
   @files.insert(file_key(id, entry.name), File { name: entry.name, checksum: entry.checksum })
   @progress.put(id, progress)
-}
-
-// Returns the viewpoint of the spot that a new photo was taken from, or else `unused`.
-fn State.assign_viewpoint(
-  edit self,
-  id: SurveyId,
-  photo: Description,
-  unused: Viewpoint,
-) -> Viewpoint {
-  requirements = @requirements(id)
-  (x, y) = spots.square_of(photo.camera, requirements.spot_radius)
-  var nearby = List<Spot>()
-  for column in x - 1..=x + 1 {
-    nearby.append(@spots.all().from((id, column, y - 1)).through((id, column, y + 1)).values())
-  }
-
-  if spots.viewpoint_at(photo.camera, nearby, requirements.spot_radius) is some(found) {
-    return found
-  }
-
-  // A spot around a blurry photo could make one viewpoint of two good ones on either side.
-  if photos.is_sharp(photo.sharpness, requirements.sharpness_limit) {
-    @spots.insert((id, x, y, unused), Spot { viewpoint: unused, center: photo.camera })
-  }
-
-  unused
 }
 
 fn Progress.is_over_limits(self) -> Bool {
