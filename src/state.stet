@@ -91,6 +91,8 @@ pub fn State.progress_of(self, id: SurveyId) -> Progress {
 // Repeating this does nothing, so a crew that missed the reply can send it again.
 pub fn State.add_survey(edit self, id: SurveyId, requirements: Requirements) {
   claim @differs_only_in(old self, id)
+  claim if succeeds { @saved_survey(id) == requirements }
+  claim if (old self).saved_survey(id) is none { never fails }
 
   if @surveys.get(id) is some(existing) {
     if existing != requirements { fail Rejection.conflict }
@@ -134,6 +136,19 @@ pub fn State.add_file(edit self, id: SurveyId, entry: Entry, footprint: List<Spa
   claim @differs_only_in(old self, id)
   claim if succeeds and (old self).has_sound_viewpoints() { @has_sound_viewpoints() }
 
+  // **As listed.** The file is on the list, and a new photo has the details that came with it.
+  claim if succeeds {
+    @files.row(file_key(id, entry.name)) is some(file)
+      and file.name == entry.name
+      and file.checksum == entry.checksum
+  }
+
+  claim if succeeds and (old self).files.row(file_key(id, entry.name)) is none {
+    @saved_photo(id, entry.checksum) is some(photo)
+      and photo.description == entry.description
+      and photo.footprint == ((old self).saved_photo(id, entry.checksum)?.footprint else footprint)
+  }
+
   // The same bytes can't have been taken in two places, or show two pieces of ground.
   original = @photos.get((id, entry.checksum))
   if original is some(photo) and photo.description != entry.description { fail Rejection.conflict }
@@ -173,6 +188,8 @@ fn Progress.is_over_limits(self) -> Bool {
 // The count shows that no line was lost or refused without the crew noticing.
 pub fn State.finish_list(edit self, id: SurveyId, file_count: Size) {
   claim @differs_only_in(old self, id)
+  claim succeeds == ((old self).saved_progress(id)?.file_count == file_count)
+  claim if succeeds { @saved_progress(id)?.is_listed == true }
 
   progress = @progress_of(id)
   if file_count != progress.file_count { fail Rejection.count }
@@ -241,6 +258,9 @@ pub fn State.discard_old_pieces(edit self, id: SurveyId) {
 pub fn State.start_upload(edit self, id: SurveyId, upload: Upload) {
   require upload.received == 0
   claim @differs_only_in(old self, id)
+  claim if (old self).saved_progress(id)?.revision == upload.planned_at {
+    succeeds and @saved_progress(id)?.upload == upload
+  }
 
   progress = @progress_of(id)
   if progress.revision != upload.planned_at { return }
@@ -263,6 +283,8 @@ fn State.check_is_current(self, id: SurveyId, upload: Upload) {
 pub fn State.add_piece(edit self, id: SurveyId, upload: Upload, piece: Piece) {
   require upload.wants(piece)
   claim @differs_only_in(old self, id)
+  claim succeeds == ((old self).saved_progress(id)?.upload == upload)
+  claim if succeeds { @pieces.row((id, piece.offset))?.bytes == piece.bytes }
 
   @check_is_current(id, upload)
   @pieces.insert((id, piece.offset), SavedPiece { bytes: piece.bytes })
