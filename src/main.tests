@@ -52,6 +52,13 @@ test "the server doesn't start if a crew's name can't be a folder's" {
   })
 }
 
+test "the server doesn't start if two crews have the same token" {
+  tokens = "TOKENS=ann:0123456789abcdef,bo:0123456789abcdef"
+  scenarios.run(main, autostart: false, settings: [tokens], () => {
+    expect scenarios.run_command("--listen 127.0.0.1:8090").exit_code == 2
+  })
+}
+
 test "a line that isn't a command closes the connection" {
   with_server(() => {
     reply = write_bytes("ann", "{each("HELLO", "", "x".repeat(9_000))}\n{field}\n", 1s)
@@ -180,6 +187,16 @@ test "holes that the list shows are reported before anything is uploaded" {
   blurry = Sample { ..sample("blurry", 1800), sharpness: 50 }
   with_list([sample("a", 0), sample("b", 900, first: 1, last: 1), blurry], () => {
     expect send("REPORT field") == "OK refly 0 1 3 2\nstrip 0,0 100,100\nstrip 200,0 400,100"
+  })
+}
+
+test "a sliver of the area needs its whole cell, and a photo of part of a cell doesn't count" {
+  with_server(() => {
+    expect send("SURVEY field 100 2 50 200 0,0 301,0 301,100 0,100") == "OK 4"
+    expect send(sample("a", 0).line()) == "OK sharp"
+    expect send(sample("b", 900).line().replace("400,", "399,")) == "OK sharp"
+    expect send("LISTED field 2") == "OK"
+    expect send("REPORT field") == "OK refly 0 3 1 1\nstrip 300,0 400,100"
   })
 }
 
@@ -446,6 +463,23 @@ test "clearing away one upload's pieces never takes the next one's" {
       () => tasks.map(["ann", "other"], name => send_bytes("NEXT field\n{b.piece()}", name)),
     )
     expect send_bytes(b.piece(65_536) + b.piece(131_072)) == "OK more\nOK verified"
+  })
+}
+
+test "clearing away our pieces, while another crew uploads the same file, leaves theirs" {
+  a = large_sample("a", 0)
+  with_list([a], () => {
+    sign_in("bo", "bo")
+    expect send("{field}\n{a.line()}\nLISTED field 1", "bo") == "OK 4\nOK sharp\nOK"
+    for crew in ["ann", "bo"] {
+      expect send_bytes("NEXT field\n{a.piece(0)}", crew) == "SEND a 0 65536\nOK more"
+    }
+
+    replies =
+      tasks.all(() => send("LOST field a\nNEXT field"), () => send_bytes(a.piece(65_536), "bo"))
+    expect replies == ("OK\nDONE refly", "OK more")
+    expect send_bytes(a.piece(131_072), "bo") == "OK verified"
+    expect read_file("data/photos/bo/field/a") == a.contents
   })
 }
 
