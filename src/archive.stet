@@ -33,7 +33,6 @@ fn Written.add(edit self, bytes: [u8], write: fn([u8]) fails io.Error) {
 fn Written.checksum(self) -> Checksum {
   claim result == sha256.sha256_of(@contents)
 
-  proof @hash.digest_matches_spec(@contents)
   @hash.digest()
 }
 

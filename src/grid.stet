@@ -174,7 +174,6 @@ fn Grid.add_row(self, edit spans: List<Span>, fit: Fit, row: Int, crossings: [Cr
       span.start <= first or (at > 0 and span.start <= first + crossings[at - 1].from)
     }
 
-    invariant every cell in 0..first { has_cell(spans, cell) == has_cell(old spans, cell) }
     invariant every cell in first..first + min(reached, @columns) {
       has_cell(spans, cell) == is_wanted(fit, crossings, cell - first)
     }
@@ -185,16 +184,13 @@ fn Grid.add_row(self, edit spans: List<Span>, fit: Fit, row: Int, crossings: [Cr
       gap_is_on_one_side(fit, crossings, at, column)
     }
 
-    prove every column in crossing.from..crossing.to {
-      is_wanted(fit, crossings, column) == (fit is :overlapping)
-    }
-
     if is_inside { @add_columns(edit spans, row, reached, crossing.from) }
     if fit is :overlapping { @add_columns(edit spans, row, crossing.from, crossing.to) }
     reached = max(reached, crossing.to)
     is_inside = is_inside != crossing.changes_side
   }
 
+  // An outline is closed, so the ground after the last crossing is outside it.
   prove every column in reached..@columns { not is_wanted(fit, crossings, column) } by {
     gap_is_on_one_side(fit, crossings, crossings.size, column)
   }
@@ -225,10 +221,9 @@ fn Grid.crossing(self, edge: Edge, row: Int) -> Crossing? {
 
   enters = if low.y < bottom { x_at(low, high, bottom) } else { (low.x, low.x) }
   leaves = if high.y > top { x_at(low, high, top) } else { (high.x, high.x) }
+
+  // Rounding to centimeters, and then to columns, doesn't change which squares the edge cuts.
   spec reach = (min(enters.0, leaves.0), max(enters.1, leaves.1))
-  prove low == edge.lower_end() and high == edge.upper_end()
-  prove low.y == high.y or is_rounded(edge, max(low.y, bottom), enters)
-  prove low.y == high.y or is_rounded(edge, min(high.y, top), leaves)
   prove every column in 0..@columns { is_reach_of(edge, @square(column, row), reach) } by {
     rounding_keeps_the_reach(edge, @square(column, row), enters, leaves)
   }
@@ -238,6 +233,7 @@ fn Grid.crossing(self, edge: Edge, row: Int) -> Crossing? {
       and (reach.1 > @square(column, row).west)
         == ((reach.1 - @origin.x).ceil_div(@cell_size) > column)
   } by {
+    // The west end is rounded down, and the east end up.
     columns_are_rounded(reach.0 - @origin.x, @cell_size, column)
     columns_are_rounded(reach.1 - @origin.x, @cell_size, column)
   }

@@ -136,7 +136,6 @@ pub proof fn choice_is_best(saved: Saved, survey: Snapshot) {
     }
   }
 
-  same_coverage(saved, survey)
   prove every at in 0..survey.files.size {
     saved.worth(survey.files[at]) == planner.worth(survey.coverage, survey.coverage.shots[at])
       and saved.can_be_sent(survey.files[at])

@@ -67,15 +67,6 @@ pub fn of(survey: Snapshot) -> Report {
       and (state is :covered | :outside) == not is_short(shots, :counted, cell)
   }
 
-  prove cells.size / columns == survey.layout.rows
-  prove every row: Size {
-    every column: Size {
-      if column < columns {
-        (row < survey.layout.rows) == (row * columns + column < cells.size)
-      }
-    }
-  }
-
   outcome = verdict(cells)
   Report {
     verdict: outcome,

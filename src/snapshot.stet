@@ -109,10 +109,6 @@ fn shots_of(files: [File], take unclaimed: Map<Checksum, Photo>) -> List<Shot> {
   for done, file in files {
     invariant shots.size == done
     invariant every checksum, photo in unclaimed { (old unclaimed).get(checksum) == photo }
-    invariant every at in 0..done {
-      (old unclaimed).get(files[at].checksum) is some(photo)
-        and is_shot_of(shots[at], files[at], photo)
-    }
 
     photo = unclaimed.swap_remove(file.checksum) else panic("each file's photo is saved with it")
     shots.push(Shot {

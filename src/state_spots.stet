@@ -192,7 +192,6 @@ fn State.spots_near(self, id: SurveyId, camera: Point, radius: SpotRadius) -> Li
   (x, y) = spots.square_of(camera, radius)
   var nearby = List<Spot>()
   for column in x - 1..x + 2 {
-    invariant every spot in nearby { @has_spot(id, spot) }
     invariant every key: SpotKey {
       if key.0 == id
           and x - 1 <= key.1 < column

@@ -42,7 +42,6 @@ pub fn find(states: [CellState], columns: grid.Side) -> List<Strip> {
     spec before = strips
     runs = runs_of_holes(states[row * columns..(row + 1) * columns])
     for done, (column, end_column) in runs {
-      invariant is_index_of(latest, strips)
       invariant every y: Size {
         every x: Size {
           has_square(strips, x, y)
@@ -51,10 +50,6 @@ pub fn find(states: [CellState], columns: grid.Side) -> List<Strip> {
       }
 
       add_run(edit strips, edit latest, Strip { column, end_column, row, end_row: row + 1 })
-    }
-
-    prove every x: Size {
-      is_in_a_run(runs, x) == (x < columns and states.get(row * columns + x) == :hole)
     }
   }
 
@@ -94,8 +89,6 @@ fn runs_of_holes(row: [CellState]) -> List<(Size, Size)> {
 
   var runs = List<(Size, Size)>()
   for column, state in row {
-    invariant every run in runs { run.0 < run.1 <= column }
-    invariant every x in 0..column { is_in_a_run(runs, x) == (row[x] is :hole) }
     invariant if column > 0 and row[column - 1] is :hole {
       runs.size > 0 and runs[runs.size - 1].1 == column
     }

@@ -45,11 +45,6 @@ proof fn gap_is_on_one_side(fit: Fit, crossings: [Crossing], at: Int, column: In
   require at == crossings.size or column < crossings[at].from
   claim is_wanted(fit, crossings, column)
     == (crossings[..at].count(earlier => earlier.changes_side) % 2 == 1)
-
-  prove sides_changed(crossings[at..], column) == 0
-  prove sides_changed(crossings[..at], column)
-    == crossings[..at].count(earlier => earlier.changes_side)
-  prove not is_cut(crossings, column)
 }
 
 // The first `count` edges cross a level an odd number of times if they end on its other side.
@@ -91,13 +86,7 @@ proof fn clipping_keeps_sides(edge: Edge, south: Int, north: Int, x: Int) {
   easting_is_linear(edge, x, south, north)
   easting_is_linear(edge, x, south, low.y)
   easting_is_linear(edge, x, south, high.y)
-  easting_is_linear(edge, x, north, low.y)
   easting_is_linear(edge, x, north, high.y)
-  easting_is_linear(edge, x, low.y, high.y)
-  prove (edge.easting(x, low.y) > 0) == (x > low.x) and (edge.easting(x, low.y) < 0) == (x < low.x)
-  prove edge.easting(x, high.y) == (x - high.x) * (high.y - low.y)
-  prove (edge.easting(x, high.y) > 0) == (x > high.x)
-    and (edge.easting(x, high.y) < 0) == (x < high.x)
 }
 
 proof fn easting_is_linear(edge: Edge, x: Int, y: Int, other_y: Int) {

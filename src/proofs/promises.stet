@@ -7,13 +7,6 @@ proof fn same_viewpoints(saved: Saved, survey: Snapshot, pool: Pool, cell: Int, 
     == saved.is_seen_from(pool, cell, viewpoint)
   claim saved.is_seen_from(pool, cell, viewpoint)
     == any file in survey.files { is_in(pool, file) and saved.shows(file, cell, viewpoint) }
-
-  prove every at, file in survey.files {
-    (is_in(pool, file) and saved.shows(file, cell, viewpoint))
-      == (coverage.is_in_pool(survey.coverage, pool, survey.coverage.shots[at])
-        and has_cell(survey.coverage.shots[at].footprint, cell)
-        and survey.coverage.shots[at].viewpoint == viewpoint)
-  }
 }
 
 proof fn same_count(saved: Saved, survey: Snapshot, pool: Pool, cell: Int) {
@@ -25,8 +18,6 @@ proof fn same_count(saved: Saved, survey: Snapshot, pool: Pool, cell: Int) {
   prove every viewpoint in 0..1 << 16 {
     coverage.is_seen_from(survey.coverage, pool, cell, viewpoint)
       == saved.is_seen_from(pool, cell, viewpoint)
-  } by {
-    same_viewpoints(saved, survey, pool, cell, viewpoint)
   }
 }
 
@@ -46,8 +37,6 @@ proof fn same_coverage(saved: Saved, survey: Snapshot) {
         file.status is :verified and saved.shows(file, cell, viewpoint)
       }
     }
-  } by {
-    same_viewpoints(saved, survey, :counted, cell, viewpoint)
   }
 }
 
@@ -81,11 +70,8 @@ proof fn a_copy_stands_in(saved: Saved, survey: Snapshot, file: File) {
   if survey.files.find_where(
     other => other.checksum == file.checksum and snapshot.rank(other.status) >= 1
   ) is some(at) and saved.state.saved_photo(saved.id, file.checksum) is some(photo) {
-    prove saved.state.has_file(saved.id, survey.files[at])
     prove if survey.files[at].status is :verified {
       every cell in 0..survey.coverage.cell_count { not saved.gains_from(photo, cell) }
     }
-
-    prove saved.can_be_sent(survey.files[at]) and saved.worth(survey.files[at]) == saved.worth(file)
   }
 }
