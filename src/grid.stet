@@ -43,6 +43,9 @@ pub spec fn Grid.holds(self, point: Point) -> Bool {
 
 // Returns the grid of a survey that has been accepted.
 pub fn of(requirements: Requirements) -> Grid {
+  claim result.cell_size == requirements.cell_size
+  claim every corner in requirements.area { result.holds(corner) }
+
   around(requirements.area, requirements.cell_size) else panic("a saved survey has a grid")
 }
 

@@ -90,7 +90,7 @@ pub fn State.progress_of(self, id: SurveyId) -> Progress {
 
 // Repeating this does nothing, so a crew that missed the reply can send it again.
 pub fn State.add_survey(edit self, id: SurveyId, requirements: Requirements) {
-  claim @differs_only_in(old self, id)
+  claim @differs_only_in(old self, id) and identical(@files, old @files)
   claim if succeeds { @saved_survey(id) == requirements }
   claim if (old self).saved_survey(id) is none { never fails }
 
@@ -135,6 +135,10 @@ pub fn State.photos_of(self, id: SurveyId) -> Map<Checksum, Photo> {
 pub fn State.add_file(edit self, id: SurveyId, entry: Entry, footprint: List<Span>) {
   claim @differs_only_in(old self, id)
   claim if succeeds and (old self).has_sound_viewpoints() { @has_sound_viewpoints() }
+
+  claim every key: (SurveyId, Text) {
+    if (old @files).row(key) is some(file) { @files.row(key) == file }
+  }
 
   // **As listed.** The file is on the list, and a new photo has the details that came with it.
   claim if succeeds {
@@ -187,7 +191,7 @@ fn Progress.is_over_limits(self) -> Bool {
 
 // The count shows that no line was lost or refused without the crew noticing.
 pub fn State.finish_list(edit self, id: SurveyId, file_count: Size) {
-  claim @differs_only_in(old self, id)
+  claim @differs_only_in(old self, id) and identical(@files, old @files)
   claim succeeds == ((old self).saved_progress(id)?.file_count == file_count)
   claim if succeeds { @saved_progress(id)?.is_listed == true }
 
@@ -248,7 +252,7 @@ pub fn State.has_pieces(self, id: SurveyId) -> Bool {
 // Removes some of the pieces of an upload that has ended. It's only some, because a change holds
 // what it removes in memory, and other crews wait for it.
 pub fn State.discard_old_pieces(edit self, id: SurveyId) {
-  claim @differs_only_in(old self, id)
+  claim @differs_only_in(old self, id) and identical(@files, old @files)
 
   if @progress_of(id).upload is none { _ = @pieces.remove_range(:under(id), limit: 64) }
 }
@@ -257,7 +261,7 @@ pub fn State.discard_old_pieces(edit self, id: SurveyId) {
 // the upload was planned.
 pub fn State.start_upload(edit self, id: SurveyId, upload: Upload) {
   require upload.received == 0
-  claim @differs_only_in(old self, id)
+  claim @differs_only_in(old self, id) and identical(@files, old @files)
   claim if (old self).saved_progress(id)?.revision == upload.planned_at {
     succeeds and @saved_progress(id)?.upload == upload
   }
@@ -282,7 +286,7 @@ fn State.check_is_current(self, id: SurveyId, upload: Upload) {
 // Adds the piece that `upload` wants, which isn't its last.
 pub fn State.add_piece(edit self, id: SurveyId, upload: Upload, piece: Piece) {
   require upload.wants(piece)
-  claim @differs_only_in(old self, id)
+  claim @differs_only_in(old self, id) and identical(@files, old @files)
   claim succeeds == ((old self).saved_progress(id)?.upload == upload)
   claim if succeeds { @pieces.row((id, piece.offset))?.bytes == piece.bytes }
 

@@ -67,6 +67,12 @@ fn sign_in(edit connection: listener.Connection, tokens: config.Tokens) -> Text?
 }
 
 fn respond(edit connection: listener.Connection, crew: Str, photo_folder: Path) -> Text {
+  claim before commands.run(folder, id, command, _) {
+    folder == photo_folder and id.crew == crew and any protocol.parse(_) returned request {
+      id.name == request.survey and command == request.command
+    }
+  }
+
   request = protocol.parse(connection.read_line(max_line_size))
   body = connection.read_exact(request.body_size())
   id = SurveyId { crew, name: request.survey }
