@@ -72,24 +72,66 @@ limits.
 
 ## What's proved
 
-These take each photo's cells, viewpoint and status as given.
-- A cell is covered exactly when verified photos above the sharpness limit show it from enough
-  different viewpoints. Two photos with one viewpoint count once.
-- A cell is a hole exactly when those photos and all the sharp ones still to be sent would be too few.
-- The verdict is `sufficient` exactly when every cell is covered, and `refly` exactly when there's a hole.
-- The planner picks a sharp photo that adds missing coverage, and no other would add more. It stops
-  only when every cell is covered or a hole.
+The numbers are those of the rules in NOTES.md. Proofs about saved data take the store's word for
+what its tables do.
 
-It's also proved that a camera gets the viewpoint of the earliest spot that reaches it, among those
-that were looked up, and that a piece is accepted only if it matches its checksum and continues the
-file with no gap.
+**From an outline to its cells** (src/grid.stet)
+- The grid holds all of a survey's area. A survey needs exactly the cells that hold some of it, and
+  a new photo is saved with its listed details and exactly the cells that are wholly inside its
+  outline. What an outline holds is defined in src/ground.stet.
 
-## What's checked at run time, or only tested
+**From a camera to its viewpoint** (rule 2, src/state_spots.stet)
+- A sharp photo has the viewpoint of the earliest of its survey's spots to reach it. If there's none,
+  it starts one.
+- Whatever commands have been run, two sharp photos from the same point have one viewpoint, and two
+  have the same viewpoint only if both are within the radius of one point.
 
-Each whole file is checked against its checksum as it's saved, and can't be marked as verified
-otherwise. Each change to the data is checked, so that it can't alter a survey's requirements, a
-photo's details or a verified file's status.
+**From the saved files to a report or a plan** (rules 1 to 5, src/promises.stet). Only files above
+the sharpness limit count, and copies of a file, or photos with one viewpoint, count once.
+- There's no report or plan unless the list is marked complete, and a new file clears that mark.
+- The verdict is `sufficient` exactly when verified files show every cell from enough viewpoints. The
+  set then has only verified files, and is enough by itself.
+- The strips hold exactly the cells that the verified files, and all those still to be sent, couldn't
+  cover enough. The verdict is `refly` exactly when there's such a cell.
+- An upload is of the planner's choice. That's a file that adds missing coverage, and no other that
+  the crew could send would add more. The planner stops only when every cell is covered or a hole.
 
-The rest is only tested: which cells an outline holds, looking up spots, treating copies of a file
-as one photo, reading a survey for the planner, joining holes into strips, the protocol, keeping
-crews apart, and recovering from crashes, disk faults and races.
+**How saved data may change** (rules 1, 3, 5 and 6, src/state_rules.stet). These hold for every
+command, including any that's added later, and are also checked before each change is saved.
+- Requirements, photos, spots and verified files never change. A file starts as `listed`, keeps its
+  name and checksum, and becomes `verified` or `corrupt` only at the last piece of its own upload.
+- An upload starts only if no file has been listed or has changed its status since it was planned.
+- An upload only goes forward, by a piece that's saved in the same change. It ends only when its own
+  file stops being `listed`, and its pieces are kept until then.
+
+**What each command does** (rules 1, 3 and 7, src/commands.stet). A new kind of change needs claims
+of its own for these.
+- A command changes only the survey that it names, of the crew whose token was accepted. Its report
+  or plan is made from that survey's rows alone, and its photo is saved in that crew's folder.
+- A file is marked `verified` or `corrupt` only by the check of its whole contents, and as lost only
+  by a `LOST` that names it. A fault in saving a file doesn't make it `corrupt`.
+
+## What's checked at run time
+
+Each piece is checked against its checksum as it arrives, and has to continue its file with no gap.
+Each whole file is checked against its listed checksum as it's saved. It's proved that this compares
+the SHA-256 of all that was hashed, and that the file isn't verified otherwise. That those are the
+pieces that were sent, in order, and are the bytes that reach the disk, is only tested.
+
+A few assumptions are checked where they're used, and a request that broke one would change nothing.
+For example, a file's upload is at its last piece when it's judged, and its file hasn't changed.
+
+## What's only tested
+
+- Reading requests, refusing an outline that crosses itself, and the text of every reply, including
+  the verdict after `DONE`, the piece that `SEND` names and the numbers of covered and waiting cells.
+- That only `LISTED` marks a list complete, and that losing a file ends its upload.
+- Which file wins a tie, that strips don't overlap, and the limits on a survey's size.
+- That valid requests are accepted, from the first line to a sufficient set.
+- That no reply depends on another crew's surveys, apart from the reports and plans above, and that
+  two crews' folders are never the same. Crews share the server's time, memory and disk, and nothing
+  hides how busy it is.
+- That what was confirmed survives a dropped connection, a crash, a power failure or a race.
+
+src/main.tests compares every reply and saved photo with a plain model (src/model.tests), as two
+crews take random steps through power failures.
