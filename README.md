@@ -81,18 +81,18 @@ what its tables do.
   outline. What an outline holds is defined in src/ground.stet.
 
 **From a camera to its viewpoint** (rule 2, src/state_spots.stet)
-- A sharp photo has the viewpoint of the earliest of its survey's spots to reach it. If there's none,
-  it starts one.
+- A sharp photo has the viewpoint of the earliest of its survey's spots to reach it. If there's
+  none, it starts one.
 - Whatever commands have been run, two sharp photos from the same point have one viewpoint, and two
   have the same viewpoint only if both are within the radius of one point.
 
 **From the saved files to a report or a plan** (rules 1 to 5, src/promises.stet). Only files above
 the sharpness limit count, and copies of a file, or photos with one viewpoint, count once.
 - There's no report or plan unless the list is marked complete, and a new file clears that mark.
-- The verdict is `sufficient` exactly when verified files show every cell from enough viewpoints. The
-  set then has only verified files, and is enough by itself.
-- The strips hold exactly the cells that the verified files, and all those still to be sent, couldn't
-  cover enough. The verdict is `refly` exactly when there's such a cell.
+- The verdict is `sufficient` exactly when verified files show every cell from enough viewpoints.
+  The set then has only verified files, and is enough by itself.
+- The strips hold exactly the cells that the verified files, and all those still to be sent,
+  couldn't cover enough. The verdict is `refly` exactly when there's such a cell.
 - An upload is of the planner's choice. That's a file that adds missing coverage, and no other that
   the crew could send would add more. The planner stops only when every cell is covered or a hole.
 
@@ -124,7 +124,8 @@ For example, a file's upload is at its last piece when it's judged, and its file
 ## What's only tested
 
 - Reading requests, refusing an outline that crosses itself, and the text of every reply, including
-  the verdict after `DONE`, the piece that `SEND` names and the numbers of covered and waiting cells.
+  the verdict after `DONE`, the piece that `SEND` names and the numbers of covered and waiting
+  cells.
 - That only `LISTED` marks a list complete, and that losing a file ends its upload.
 - Which file wins a tie, that strips don't overlap, and the limits on a survey's size.
 - That valid requests are accepted, from the first line to a sufficient set.
