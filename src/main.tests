@@ -452,6 +452,20 @@ test "when two connections send the same piece at once, it's added once" {
   })
 }
 
+test "a last piece that's sent on many connections at once isn't saved once for each" {
+  a = Sample { ..sample("a", 0), contents: "the bytes of a photo" }
+  with_list([a], () => {
+    connections = List.filled_by(8, number => "ann-{number}")
+    for name in connections { sign_in(name) }
+    expect send("NEXT field") == "SEND a 0 20"
+    set_disk_fault(:slow(100ms))
+    replies = tasks.map(connections, name => send_bytes(a.piece(), name))
+    expect replies.count(reply => reply == "OK verified") == 1
+    expect replies.count(reply => reply == "ERR unwanted") == 7
+    expect scenarios.count_writes_containing(a.contents) <= 2
+  })
+}
+
 test "clearing away one upload's pieces never takes the next one's" {
   (a, b) = (large_sample("a", 0), large_sample("b", 900))
   with_list([a, b], () => {

@@ -6,36 +6,44 @@ import settings
 import sha256
 
 pub fn verify(holds: Bool, what: Str) {
-  if not holds { panic("this didn't hold: {what}") }
+  if holds { return }
+  Console.print("this didn't hold: {what}")  // A panic's message would leave the text out.
+  panic("a check failed")
 }
 
 pub fn checksum(bytes: [u8]) -> Text { codec.hex(sha256.sha256(bytes)) }
 
-// Dropping this kills the server.
-pub type Link { server: exec.Child, socket: net.Conn, unread: List<u8> = [] }
+fn server_port() -> net.Port { settings.port("PORT") else panic("PORT isn't set") }
 
-pub fn start() -> Link {
+// Dropping this kills it.
+pub type Server { process: exec.Child }
+
+pub fn start() -> Server {
   program = Env.get("PROGRAM") else panic("PROGRAM isn't set")
-  port = settings.port("PORT") else panic("PORT isn't set")
-  command = exec.any_program(program, ["--listen", "127.0.0.1:{port}"])
-  tokens = exec.EnvVar { name: "TOKENS", value: "ann:ann-0123456789abcdef" }
-  :started(server) = exec.start(command, exec.Start {
+  command = exec.any_program(program, ["--listen", "127.0.0.1:{server_port()}"])
+  tokens = exec.EnvVar { name: "TOKENS", value: "ann:ann-0123456789abcdef,bo:bo-0123456789abcdef" }
+  :started(process) = exec.start(command, exec.Start {
     output: :pipe,
     error: :inherit,
     settings: [tokens],
   }) else panic("the server didn't start")
 
-  verify(Exec.stream(server, :output)?.next() is not none, "the server listens")
-
-  var link = Link { server, socket: net.connect("127.0.0.1", port) }
-  link.expect_reply("AUTH ann-0123456789abcdef", "OK")
-  link
+  verify(Exec.stream(process, :output)?.next() is not none, "the server listens")
+  Server { process }
 }
 
-pub fn Link.kill(take self) { _ = exec.stop(@server, :kill, 10s) }
+pub fn Server.kill(take self) { _ = exec.stop(@process, :kill, 10s) }
 
-pub fn Link.stop(take self) {
-  verify(exec.stop(@server, :term, 30s) is :exited(0), "the server stops cleanly")
+pub fn Server.stop(take self) {
+  verify(exec.stop(@process, :term, 30s) is :exited(0), "the server stops cleanly")
+}
+
+pub type Link { socket: net.Conn, unread: List<u8> = [] }
+
+pub fn sign_in(crew: Str) -> Link {
+  var link = Link { socket: net.connect("127.0.0.1", server_port()) }
+  link.expect_reply("AUTH {crew}-0123456789abcdef", "OK")
+  link
 }
 
 pub fn Link.read_line(edit self) -> Text {
@@ -50,8 +58,10 @@ pub fn Link.read_line(edit self) -> Text {
   }
 }
 
+pub fn Link.send(self, line: Str) { @socket.add("{line}\n") }
+
 pub fn Link.ask(edit self, line: Str) -> Text {
-  @socket.add("{line}\n")
+  @send(line)
   @read_line()
 }
 

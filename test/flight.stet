@@ -110,7 +110,7 @@ fn verify_strips(edit link: Link, usable: [Photo]) {
 }
 
 fn main() {
-  var link = crew.start(), photos = first_flight()
+  var server = crew.start(), link = crew.sign_in("ann"), photos = first_flight()
   link.expect_reply(
     "SURVEY farm {cell} {views} 50 200 0,0 100000,0 100000,100000 0,100000",
     "OK 40000",
@@ -119,8 +119,9 @@ fn main() {
   verify_strips(edit link, photos.filter(photo => photo.is_sharp))
 
   upload(edit link, photos, 300)
-  link.kill()
-  link = crew.start()
+  server.kill()
+  server = crew.start()
+  link = crew.sign_in("ann")
   upload(edit link, photos, photos.size)
   link.expect_reply("NEXT farm", "DONE refly")
   verify_strips(edit link, photos.filter(photo => photo.is_sharp and not photo.is_corrupt))
@@ -145,5 +146,5 @@ fn main() {
   }
 
   Console.print("{chosen.size} of {photos.size} photos were enough")
-  link.stop()
+  server.stop()
 }

@@ -52,8 +52,9 @@ fn send_the_largest_file(edit link: Link) {
 }
 
 fn main() {
-  var link = crew.start()
+  server = crew.start()
+  var link = crew.sign_in("ann")
   fill_a_survey(edit link)
   send_the_largest_file(edit link)
-  link.stop()
+  server.stop()
 }
