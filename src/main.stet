@@ -9,10 +9,20 @@ import server/config
 import server/listener
 import server/saved_state
 import server/saved_state_disk
+import server/slots
+import server/store
+import ./archive
+import ./grid
 import ./promises
 import ./state { database }
 import ./surveys
 import ./talk
+
+// **Sharing the server.** Whatever reads a survey, finds an outline's cells or saves a photo waits
+// for its turn, since a short request can make any of those costly.
+claim before store.read_state inside slots.run_when_free { true }
+claim before grid.Grid.cells inside slots.run_when_free { true }
+claim before archive.save inside slots.run_when_free { true }
 
 data Options is cli.Cli {
   listen: net.Address,  // where crews connect
