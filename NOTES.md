@@ -36,4 +36,5 @@
   A crew's or a survey's is in lower case, and two files' can't differ only in case.
 - A survey's requirements and a photo's details can't be corrected. Start a new survey instead.
 - Surveys and photos are never deleted, and a crew has no quota of disk space.
+- Two of a crew's requests run at a time, however many connections it has. The rest wait their turn.
 - A connection that's silent for five minutes is closed.

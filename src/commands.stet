@@ -79,8 +79,9 @@ pub fn planning_memory(id: SurveyId) -> Int {
 fn add_survey(id: SurveyId, requirements: Requirements) -> Text {
   if not ground.is_simple(requirements.area) { fail Rejection.outline }
   layout = grid.around(requirements.area, requirements.cell_size) else fail Rejection.large
+  area = cores.compute(() => layout.cells(:overlapping, requirements.area)) else fail NoAnswer {}
   database.change(rules.no_caller(), (state, _) => state.add_survey(id, requirements))
-  "OK {grid.count_cells(layout.cells(:overlapping, requirements.area))}"
+  "OK {grid.count_cells(area)}"
 }
 
 fn add_photo(id: SurveyId, entry: Entry) -> Text {
@@ -89,13 +90,19 @@ fn add_photo(id: SurveyId, entry: Entry) -> Text {
     survey == id
       and listed == entry
       and any State.requirements(_, asked) returned saved {
-        asked == id and footprint == grid.of(saved).cells(:inside, entry.description.outline)
+        asked == id and any grid.Grid.cells(layout, fit, outline) returned cells {
+          layout == grid.of(saved)
+            and fit is :inside
+            and outline == entry.description.outline
+            and footprint == cells
+        }
       }
   }
 
   requirements = store.read_state(database.state(), state => state.requirements(id))
   if not ground.is_simple(entry.description.outline) { fail Rejection.outline }
-  footprint = grid.of(requirements).cells(:inside, entry.description.outline)
+  footprint = cores.compute(() => grid.of(requirements).cells(:inside, entry.description.outline))
+    else fail NoAnswer {}
   database.change(rules.no_caller(), (state, _) => state.add_file(id, entry, footprint))
 
   is_sharp = photos.is_sharp(entry.description.sharpness, requirements.sharpness_limit)

@@ -5,6 +5,7 @@ import net
 import server/auth_throttle
 import server/config
 import server/listener
+import server/slots
 import ./commands
 import ./protocol
 import ./rejection { Rejection }
@@ -12,6 +13,9 @@ import ./surveys { SurveyId }
 import ./uploads
 
 const max_line_size = 8_192
+
+// How many of a crew's requests run at once. With two, a report needn't wait for a photo's save.
+const turns_per_crew = 2
 
 pub const options: listener.Options = listener.Options {
   idle_timeout: 5m,
@@ -76,8 +80,15 @@ fn respond(edit connection: listener.Connection, crew: Str, photo_folder: Path) 
   request = protocol.parse(connection.read_line(max_line_size))
   body = connection.read_exact(request.body_size())
   id = SurveyId { crew, name: request.survey }
-  if request.command is :next | :report { connection.reserve_memory(commands.planning_memory(id)) }
-  commands.run(photo_folder, id, request.command, body)
+
+  // A turn never waits for the network, so a slow or dead link can't keep one.
+  slots.run_when_free("crew {crew}", () => turns_per_crew, forever, () => {
+    if request.command is :next | :report {
+      connection.reserve_memory(commands.planning_memory(id))
+    }
+
+    commands.run(photo_folder, id, request.command, body)
+  }) else fail NoAnswer {}
 }
 
 pub fn send_goodbye(socket: net.Conn, reason: listener.EndReason) {
