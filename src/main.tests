@@ -221,6 +221,44 @@ test "a lost file leaves a hole only if there's no copy, and until it's found" {
   })
 }
 
+// ## Long replies
+
+// Sets up a survey with thousands of strips, and returns its report, which is more than a
+// connection can hold unread.
+fn add_comb(crew: Str) -> Text {
+  far = 900_000_000
+  teeth = List.filled_by(81, i => "{far + 4 * i + i % 2 * 100},{far + 1 + i % 2 * 100}").join(" ")
+  outline = "{teeth} {far + 320},{far} {far},{far}"
+  expect send("SURVEY comb 1 2 50 200 {outline}", crew).starts_with("OK")
+  expect send("LISTED comb 0", crew) == "OK"
+  report = send("REPORT comb", crew)
+  expect report.size > 2 * 65_536
+  report
+}
+
+fn ask_without_reading(line: Str, connection: Str) {
+  expect scenarios.write_bytes_until(connection, "{line}\n", 0s, _ => true).bytes() == ""
+}
+
+test "a crew can leave only eight long replies unread, and other crews still get theirs" {
+  with_server(() => {
+    sign_in("bo", "bo")
+    report = add_comb("ann")
+    stalled = List.filled_by(8, number => "ann-{number}")
+    for name in stalled {
+      sign_in(name)
+      ask_without_reading("REPORT comb", name)
+    }
+
+    expect send("NEXT comb") == "DONE refly"
+    expect send("REPORT comb") == "ERR down"
+    expect add_comb("bo") == report
+
+    for name in stalled { expect send_bytes("", name) == report }
+    expect send("REPORT comb", "ann-0") == report
+  })
+}
+
 // ## Planning
 
 test "the photo that shows the most is asked for, and the next best if that's lost" {
