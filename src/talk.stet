@@ -17,6 +17,9 @@ const max_line_size = 8_192
 // How many of a crew's requests run at once. With two, a report needn't wait for a photo's save.
 const turns_per_crew = 2
 
+// A reply stays in memory until the crew reads it. Each connection has room for one of this size.
+const max_short_reply = 64 << 10
+
 pub const options: listener.Options = listener.Options {
   idle_timeout: 5m,
   request_read_timeout: 10m,
@@ -35,14 +38,16 @@ pub fn handle_connection(
     }
   }
 
-  crew = sign_in(edit connection, tokens) else return connection.send("ERR auth\n")
-  connection.send("OK\n")
+  claim never uses listener.Connection.send except [send_short]
+
+  crew = sign_in(edit connection, tokens) else return send_short(edit connection, "ERR auth\n")
+  send_short(edit connection, "OK\n")
   loop {
     connection.mark_idle()  // A shutdown doesn't wait for a connection that is between requests.
     reply = respond(edit connection, crew, photo_folder) catch e {
       match e {
         // What follows may be another protocol or a file's bytes, which mustn't run as commands.
-        Rejection(:unknown) => return connection.send("ERR unknown\n")
+        Rejection(:unknown) => return send_short(edit connection, "ERR unknown\n")
         Rejection(reason) => "ERR {reason.name}"
         listener.EndReason(reason) => fail reason
         error.Error(failure) => return give_up(edit connection, "{failure}")
@@ -51,13 +56,19 @@ pub fn handle_connection(
       }
     }
 
-    connection.send("{reply}\n")
+    send_short(edit connection, "{reply}\n")
   }
+}
+
+fn send_short(edit connection: listener.Connection, reply: Str) {
+  proved require reply.size <= max_short_reply
+
+  connection.send(reply)
 }
 
 fn give_up(edit connection: listener.Connection, why: LogLine) {
   Log.line("can't carry out a request: {why}")
-  connection.send("ERR down\n")
+  send_short(edit connection, "ERR down\n")
 }
 
 // Returns the crew's name.
