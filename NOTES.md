@@ -37,4 +37,5 @@
 - A survey's requirements and a photo's details can't be corrected. Start a new survey instead.
 - Surveys and photos are never deleted, and a crew has no quota of disk space.
 - Two of a crew's requests run at a time, however many connections it has. The rest wait their turn.
+- A crew may have eight replies of over 64 KiB on their way at once. A ninth gets `ERR down`.
 - A connection that's silent for five minutes is closed.

@@ -19,6 +19,7 @@ const turns_per_crew = 2
 
 // A reply stays in memory until the crew reads it. Each connection has room for one of this size.
 const max_short_reply = 64 << 10
+const long_replies = slots.Limit { name: "a crew's long replies", max_per_key: 8 }
 
 pub const options: listener.Options = listener.Options {
   idle_timeout: 5m,
@@ -38,7 +39,7 @@ pub fn handle_connection(
     }
   }
 
-  claim never uses listener.Connection.send except [send_short]
+  claim never uses listener.Connection.send except [send_short, send_long]
 
   crew = sign_in(edit connection, tokens) else return send_short(edit connection, "ERR auth\n")
   send_short(edit connection, "OK\n")
@@ -56,7 +57,12 @@ pub fn handle_connection(
       }
     }
 
-    send_short(edit connection, "{reply}\n")
+    lines = reply + "\n"
+    if lines.size <= max_short_reply {
+      send_short(edit connection, lines)
+    } else if not send_long(edit connection, crew, lines) {
+      return give_up(edit connection, "the crew has too many long replies unread")
+    }
   }
 }
 
@@ -64,6 +70,11 @@ fn send_short(edit connection: listener.Connection, reply: Str) {
   proved require reply.size <= max_short_reply
 
   connection.send(reply)
+}
+
+// Returns false if the crew has too many on their way. Waiting would keep this one in memory too.
+fn send_long(edit connection: listener.Connection, crew: Str, reply: Str) -> Bool {
+  slots.try_run(long_replies, crew, () => connection.send(reply)) is not none
 }
 
 fn give_up(edit connection: listener.Connection, why: LogLine) {
