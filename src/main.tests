@@ -236,8 +236,8 @@ fn add_comb(crew: Str) -> Text {
   report
 }
 
-fn ask_without_reading(line: Str, connection: Str) {
-  expect scenarios.write_bytes_until(connection, "{line}\n", 0s, _ => true).bytes() == ""
+fn send_without_reading(bytes: [u8], connection: Str) {
+  expect scenarios.write_bytes_until(connection, bytes, 0s, _ => true).bytes() == ""
 }
 
 test "a crew can leave only eight long replies unread, and other crews still get theirs" {
@@ -247,7 +247,7 @@ test "a crew can leave only eight long replies unread, and other crews still get
     stalled = List.filled_by(8, number => "ann-{number}")
     for name in stalled {
       sign_in(name)
-      ask_without_reading("REPORT comb", name)
+      send_without_reading("REPORT comb\n", name)
     }
 
     expect send("NEXT comb") == "DONE refly"
@@ -417,6 +417,32 @@ test "an upload goes on from its last confirmed piece after a dropped link or a 
     expect send_bytes(a.piece(131_072), "again") == "OK verified"
     power_loss()
     expect read_file("data/photos/ann/field/a") == a.contents
+  })
+}
+
+type Outage = between_requests | in_a_line | in_a_piece | in_a_reply
+
+test "a link may go quiet for five minutes at any point, and no longer" {
+  a = sample("a", 0)
+  (outage, length) = (each(Outage.all), each(290s, 310s))
+  with_list([a], () => {
+    expect send("NEXT field") == "SEND a 0 1"
+    (request, reply) = if outage is :in_a_reply {
+      ("REPORT comb\n", add_comb("ann"))
+    } else {
+      (a.piece(), "OK verified")
+    }
+
+    sent = match outage {
+      :between_requests => 0
+      :in_a_line => 9
+      :in_a_piece => request.size - 1
+      :in_a_reply => request.size
+    }
+
+    send_without_reading(request[..sent], "ann")
+    scenarios.wait(length)
+    expect (send_bytes(request[sent..]) == reply) == (length < 5m)
   })
 }
 
