@@ -23,6 +23,7 @@ const long_replies = slots.Limit { name: "a crew's long replies", max_per_key: 8
 
 pub const options: listener.Options = listener.Options {
   idle_timeout: 5m,
+  write_timeout: 5m,
   request_read_timeout: 10m,
   shutdown_timeout: 10s,
   memory_per_connection: 4 * uploads.piece_size,
