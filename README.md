@@ -95,6 +95,7 @@ the sharpness limit count, and copies of a file, or photos with one viewpoint, c
   couldn't cover enough. The verdict is `refly` exactly when there's such a cell.
 - An upload is of the planner's choice. That's a file that adds missing coverage, and no other that
   the crew could send would add more. The planner stops only when every cell is covered or a hole.
+- `NEXT` says `DONE` only once the planner has stopped, and with the verdict that a report gives.
 
 **How saved data may change** (rules 1, 3, 5 and 6, src/state_rules.stet). These hold for every
 command, including any that's added later, and are also checked before each change is saved.
@@ -124,8 +125,7 @@ For example, a file's upload is at its last piece when it's judged, and its file
 ## What's only tested
 
 - Reading requests, refusing an outline that crosses itself, and the text of every reply, including
-  the verdict after `DONE`, the piece that `SEND` names and the numbers of covered and waiting
-  cells.
+  the piece that `SEND` names and the numbers of covered and waiting cells.
 - That only `LISTED` marks a list complete, and that losing a file ends its upload.
 - Which file wins a tie, that strips don't overlap, and the limits on a survey's size.
 - That valid requests are accepted, from the first line to a sufficient set.

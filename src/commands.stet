@@ -127,6 +127,18 @@ fn request_next(id: SurveyId) -> Text {
     }
   }
 
+  // **Done.** A crew is told that only once the planner has stopped, and with a report's verdict.
+  claim if succeeds {
+    (any Upload.request(_) returned request { request == result })
+      or any snapshot.read(_, asked) returned survey {
+        asked == id
+          and (any planner.choose(coverage) returned none { identical(coverage, survey.coverage) })
+          and any report.verdict_of(coverage) returned verdict {
+            identical(coverage, survey.coverage) and result == "DONE {verdict.name}"
+          }
+      }
+  }
+
   loop {
     saved = database.state()
     progress = store.read_state(saved, state => state.progress_of(id))
@@ -143,7 +155,7 @@ fn request_next(id: SurveyId) -> Text {
     survey = store.read_state(saved, state => snapshot.read(state, id))
     choice = cores.compute(() => planner.choose(survey.coverage)) else fail NoAnswer {}
     at = choice else {
-      verdict = cores.compute(() => report.verdict(survey.coverage.assess())) else fail NoAnswer {}
+      verdict = cores.compute(() => report.verdict_of(survey.coverage)) else fail NoAnswer {}
       return "DONE {verdict.name}"
     }
 

@@ -10,7 +10,7 @@ pub type Verdict =
   | uploading   // There's no hole so far, but a photo that's still needed could be corrupt.
   | refly       // Some cells need another flight, whatever happens to the other photos.
 
-pub fn verdict(states: [CellState]) -> Verdict {
+fn verdict(states: [CellState]) -> Verdict {
   claim (result is :sufficient) == every state in states { state is :covered | :outside }
   claim (result is :refly) == any state in states { state is :hole }
 
@@ -31,6 +31,21 @@ pub spec fn is_short(survey: Coverage, pool: Pool, cell: Int) -> Bool {
   0 <= cell < survey.cell_count
     and grid.has_cell(survey.area, cell)
     and coverage.view_count(survey, pool, cell) < survey.views
+}
+
+// Returns a report's verdict, without finding its strips or its set.
+pub fn verdict_of(survey: Coverage) -> Verdict {
+  claim (result is :sufficient)
+    == every cell in 0..survey.cell_count { not is_short(survey, :counted, cell) }
+  claim (result is :refly) == any cell in 0..survey.cell_count { is_short(survey, :usable, cell) }
+
+  cells = survey.assess()
+  prove every cell, state in cells {
+    (state is :hole) == is_short(survey, :usable, cell)
+      and (state is :covered | :outside) == not is_short(survey, :counted, cell)
+  }
+
+  verdict(cells)
 }
 
 pub fn of(survey: Snapshot) -> Report {
