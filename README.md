@@ -62,8 +62,11 @@ A report can be asked for at any time once the list is complete. Its verdict is 
   are waiting, more may follow. After the next flight, list its photos and send `LISTED` again.
 
 A refusal is `ERR word`, and changes nothing. src/rejection.stet explains the words, apart from
-`auth`, for a failed sign-in, and `down`, for a fault in the server, after which the request may or
-may not have been carried out. Those two and `unknown` close the connection.
+`auth`, for a failed sign-in, and `down`, for a server that's busy or failing, after which the
+request may or may not have been carried out. Those two and `unknown` close the connection.
+
+A coordinate is within 1,000,000,000 of zero, and a score is a whole number from 0 to that. A cell's
+size and a radius are from 1 to 100,000.
 
 A survey's bounding box may have a million cells, and 10,000 on a side. It may list 20,000 files of
 up to 256 MiB, whose outlines hold 100 million cells in all, in 2 million runs along the rows. On
@@ -85,6 +88,7 @@ what its tables do.
   none, it starts one.
 - Whatever commands have been run, two sharp photos from the same point have one viewpoint, and two
   have the same viewpoint only if both are within the radius of one point.
+- Two photos that are merely close together may be two viewpoints. NOTES.md asks about that.
 
 **From the saved files to a report or a plan** (rules 1 to 5, src/promises.stet). Only files above
 the sharpness limit count, and copies of a file, or photos with one viewpoint, count once.
@@ -112,6 +116,10 @@ of its own for these.
 - A file is marked `verified` or `corrupt` only by the check of its whole contents, and as lost only
   by a `LOST` that names it. A fault in saving a file doesn't make it `corrupt`.
 
+**Sharing the server** (src/main.stet, src/talk.stet)
+- Reading a survey for a reply, finding an outline's cells and saving a photo all wait for a turn.
+- A reply of over 64 KiB is only sent by the one function that counts such replies.
+
 ## What's checked at run time
 
 Each piece is checked against its checksum as it arrives, and has to continue its file with no gap.
@@ -132,6 +140,8 @@ For example, a file's upload is at its last piece when it's judged, and its file
 - That no reply depends on another crew's surveys, apart from the reports and plans above, and that
   two crews' folders are never the same. Crews share the server's time, memory and disk, and nothing
   hides how busy it is.
+- That each crew has its own two turns and eight long replies, so that it can't hold up the others
+  with those, and that a link may go quiet for five minutes.
 - That what was confirmed survives a dropped connection, a crash, a power failure or a race.
 
 src/main.tests compares every reply and saved photo with a plain model (src/model.tests), as two

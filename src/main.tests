@@ -207,6 +207,17 @@ test "a copy of a photo, or another from the same spot, isn't a second viewpoint
   })
 }
 
+// This is the first open question in NOTES.md. It shows what's built, which may not be what's
+// wanted.
+test "a lost photo's spot still parts two photos at its edge, and joins two across it" {
+  (north, report) =
+    each((201, "OK uploading 0 4 0 0"), (-200, "OK refly 0 0 4 1\nstrip 0,0 400,100"))
+  with_list([sample("lost", 0), sample("a", 200), sample("b", north)], () => {
+    expect send("LOST field lost") == "OK"
+    expect send("REPORT field") == report
+  })
+}
+
 test "a lost file leaves a hole only if there's no copy, and until it's found" {
   copied = Sample { ..sample("a", 0), name: "copy" }
   with_list([sample("a", 0), copied, sample("b", 201)], () => {
