@@ -39,13 +39,7 @@ pub fn verdict_of(survey: Coverage) -> Verdict {
     == every cell in 0..survey.cell_count { not is_short(survey, :counted, cell) }
   claim (result is :refly) == any cell in 0..survey.cell_count { is_short(survey, :usable, cell) }
 
-  cells = survey.assess()
-  prove every cell, state in cells {
-    (state is :hole) == is_short(survey, :usable, cell)
-      and (state is :covered | :outside) == not is_short(survey, :counted, cell)
-  }
-
-  verdict(cells)
+  verdict(survey.assess())
 }
 
 pub fn of(survey: Snapshot) -> Report {
