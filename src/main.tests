@@ -207,17 +207,6 @@ test "a copy of a photo, or another from the same spot, isn't a second viewpoint
   })
 }
 
-// This is the first open question in NOTES.md. It shows what's built, which may not be what's
-// wanted.
-test "a lost photo's spot still parts two photos at its edge, and joins two across it" {
-  (north, report) =
-    each((201, "OK uploading 0 4 0 0"), (-200, "OK refly 0 0 4 1\nstrip 0,0 400,100"))
-  with_list([sample("lost", 0), sample("a", 200), sample("b", north)], () => {
-    expect send("LOST field lost") == "OK"
-    expect send("REPORT field") == report
-  })
-}
-
 test "a lost file leaves a hole only if there's no copy, and until it's found" {
   copied = Sample { ..sample("a", 0), name: "copy" }
   with_list([sample("a", 0), copied, sample("b", 201)], () => {
@@ -229,6 +218,145 @@ test "a lost file leaves a hole only if there's no copy, and until it's found" {
     expect send("RETRY field a") == "OK"
     expect send("REPORT field") == "OK uploading 0 4 0 0"
     expect send("FILES field") == "OK 3\na listed\nb listed\ncopy lost"
+  })
+}
+
+// ## Viewpoints
+
+// One cell, which needs two viewpoints. The radius is 200.
+fn with_one_cell(scenario: fn()) {
+  with_server(() => {
+    expect send("SURVEY s 100 2 50 200 0,0 100,0 100,100 0,100") == "OK 1"
+    scenario()
+  })
+}
+
+// Lists a photo of that cell. Its one byte is its name, unless another is given.
+fn list_photo(name: Str, camera: Str, score: Int = 90, byte: Str? = none) -> Text {
+  checksum = helpers.checksum(byte else name)
+  send("PHOTO s {name} 1 {checksum} {score} {camera} 0,0 100,0 100,100 0,100")
+}
+
+fn upload_next(name: Str) {
+  expect send("NEXT s") == "SEND {name} 0 1"
+  expect send_bytes("PIECE s {name} 0 1 {helpers.checksum(name)}\n{name}") == "OK verified"
+}
+
+test "a photo just past the edge of a viewpoint isn't a second one" {
+  with_one_cell(() => {
+    expect list_photo("a", "0,0") == "OK sharp"
+    expect list_photo("b", "200,0") == "OK sharp"
+    expect list_photo("c", "201,0") == "ERR ambiguous"
+    expect send("FILES s") == "OK 2\na listed\nb listed"
+    expect send("LISTED s 3") == "ERR count"
+    expect send("LISTED s 2") == "OK"
+    expect send("LOST s a") == "OK"
+    upload_next("b")
+    expect send("NEXT s") == "DONE refly"
+    expect send("REPORT s") == "OK refly 0 0 1 1\nstrip 0,0 100,100"
+  })
+}
+
+test "photos on opposite sides of an earlier one aren't made one viewpoint" {
+  with_one_cell(() => {
+    expect list_photo("a", "0,0") == "OK sharp"
+    expect list_photo("b", "-200,0") == "OK sharp"
+    expect list_photo("c", "200,0") == "ERR ambiguous"
+  })
+}
+
+test "without the photo between them, they're two viewpoints" {
+  with_one_cell(() => {
+    expect list_photo("b", "-200,0") == "OK sharp"
+    expect list_photo("c", "200,0") == "OK sharp"
+    expect send("LISTED s 2") == "OK"
+    for name in ["b", "c"] { upload_next(name) }
+    expect send("REPORT s") == "OK sufficient 1 0 0 2\nphoto b\nphoto c"
+  })
+}
+
+test "a photo between two viewpoints is refused, and the list stays complete" {
+  with_one_cell(() => {
+    expect list_photo("a", "-200,0") == "OK sharp"
+    expect list_photo("b", "200,0") == "OK sharp"
+    expect send("LISTED s 2") == "OK"
+    expect list_photo("c", "0,0") == "ERR ambiguous"
+    expect send("REPORT s") == "OK uploading 0 1 0 0"
+  })
+}
+
+test "a photo has to be within the radius of every photo of its viewpoint" {
+  with_one_cell(() => {
+    expect list_photo("a", "0,0") == "OK sharp"
+    expect list_photo("b", "120,160") == "OK sharp"
+    expect list_photo("c", "60,80") == "OK sharp"
+    expect list_photo("d", "-1,0") == "ERR ambiguous"
+    expect list_photo("e", "121,160") == "ERR ambiguous"
+    expect send("LISTED s 3") == "OK"
+    expect send("REPORT s") == "OK refly 0 0 1 1\nstrip 0,0 100,100"
+  })
+}
+
+test "a blurry photo, a repeat, a copy or a conflict is never ambiguous" {
+  with_one_cell(() => {
+    expect list_photo("a", "0,0") == "OK sharp"
+    expect list_photo("b", "400,0") == "OK sharp"
+    expect list_photo("c", "200,0", score: 50) == "OK blurry"
+    expect list_photo("d", "100,0") == "OK sharp"
+    expect list_photo("a", "0,0") == "OK sharp"
+    expect list_photo("a2", "0,0", byte: "a") == "OK sharp"
+    expect list_photo("a", "200,0", byte: "?") == "ERR conflict"
+  })
+}
+
+test "in a line of close photos, only those that would stretch a viewpoint are refused" {
+  with_one_cell(() => {
+    for step, name in ["a", "b", "c", "d", "e", "f"] {
+      expected = if name is "c" | "f" { "ERR ambiguous" } else { "OK sharp" }
+      expect list_photo(name, "{step * 150},0") == expected
+    }
+
+    expect send("LISTED s 4") == "OK"
+    for name in ["a", "d"] { upload_next(name) }
+    expect send("NEXT s") == "DONE sufficient"
+  })
+}
+
+test "lost photos still make another ambiguous, even after a restart" {
+  with_one_cell(() => {
+    expect list_photo("a", "0,0") == "OK sharp"
+    expect list_photo("b", "200,0") == "OK sharp"
+    expect send("LOST s a\nLOST s b") == "OK\nOK"
+    power_loss()
+    start([])
+    close("ann")
+    sign_in("ann")
+    expect list_photo("c", "201,0") == "ERR ambiguous"
+    expect list_photo("d", "401,0") == "OK sharp"
+    expect send("RETRY s b\nLISTED s 3\nREPORT s") == "OK\nOK\nOK uploading 0 1 0 0"
+  })
+}
+
+// A store that was saved by a build that had no ERR ambiguous. Ann's survey of one cell has a at
+// 0,0 and b at 200,0 as one viewpoint, and c at 201,0 as another, and its list is complete.
+const old_data = embed "../test/old-data/"
+
+fn with_old_data(scenario: fn()) {
+  scenarios.run(main, autostart: false, settings: helpers.settings, () => {
+    for (name, bytes) in old_data { scenarios.write_file("data/{name}", bytes) }
+    start([])
+    sign_in("ann")
+    scenario()
+  })
+}
+
+test "an older survey keeps its viewpoints, and new photos are checked against all of them" {
+  with_old_data(() => {
+    expect send("REPORT s") == "OK uploading 0 1 0 0"
+    expect list_photo("d", "100,0") == "ERR ambiguous"
+    expect list_photo("e", "-100,0") == "ERR ambiguous"
+    expect send("REPORT s") == "OK uploading 0 1 0 0"
+    expect list_photo("f", "401,0") == "OK sharp"
   })
 }
 
