@@ -15,13 +15,26 @@ pub data Model {
   views: Int,
   limit: Int,
   files: List<ModelFile> = [],  // in order of name
-  spots: List<Int> = [],        // how far north each one is, oldest first
   is_listed: Bool = false,
   upload: ModelUpload? = none,
 }
 
 pub fn Model.line(self) -> Text {
   "SURVEY {@name} 100 {@views} {@limit} {radius} 0,0 400,0 400,100 0,100"
+}
+
+fn is_near(a: Sample, b: Sample) -> Bool { (a.north - b.north).abs() <= radius }
+
+// Returns none if a new sharp photo would be ambiguous.
+fn Model.viewpoint_for(self, photo: Sample) -> Int? {
+  sharp = @files.filter(file => file.photo.sharpness > @limit)
+  near = sharp.filter(file => is_near(file.photo, photo))
+  first = near.first() else return @files.size
+  if near == sharp.filter(file => file.viewpoint == first.viewpoint) {
+    first.viewpoint
+  } else {
+    none
+  }
 }
 
 pub fn Model.add(edit self, photo: Sample) -> Text {
@@ -33,10 +46,10 @@ pub fn Model.add(edit self, photo: Sample) -> Text {
 
   is_sharp = photo.sharpness > @limit
   if not @files.any(file => file.photo.name == photo.name) {
-    spot = @spots.find_where(north => (north - photo.north).abs() <= radius)
-    @files.push(ModelFile { photo, viewpoint: spot else @spots.size })
+    viewpoint =
+      (if is_sharp { @viewpoint_for(photo) } else { @files.size }) else return "ERR ambiguous"
+    @files.push(ModelFile { photo, viewpoint })
     @files.sort_by(file => file.photo.name[..])
-    if spot is none and is_sharp { @spots.push(photo.north) }
     @is_listed = false
   }
 
@@ -57,11 +70,17 @@ pub fn Model.set_status(edit self, name: Str, status: Str) -> Text {
   "OK"
 }
 
-// How many more viewpoints a cell needs, if it has these files.
+// How many more viewpoints a cell needs, if it has these files. This goes only by the distances
+// between their cameras, and not by the viewpoints that they were given.
 fn Model.shortfall(self, cell: Int, files: [ModelFile]) -> Int {
   showing =
     files.filter(it => it.photo.sharpness > @limit and it.photo.first <= cell <= it.photo.last)
-  max(@views - Set.of(showing.map(it => it.viewpoint)).size, 0)
+  var apart = List<Sample>()
+  for file in showing.sorted_by(it => it.photo.north) {
+    if not apart.any(other => is_near(other, file.photo)) { apart.push(file.photo) }
+  }
+
+  max(@views - apart.size, 0)
 }
 
 pub fn Model.verified(self) -> List<ModelFile> { @files.filter(file => file.status == "verified") }

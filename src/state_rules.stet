@@ -83,9 +83,11 @@ pub State is saved_state.Stored {
     kept_pieces = tx.keeps_rule("a piece is kept until its upload has ended", pieces_are_kept)
     proved require kept_pieces
 
-    // This one is about rows that a change doesn't touch, so it's proved and never run.
+    // **Viewpoints.** These are about rows that a change doesn't touch, so they're proved and never
+    // run.
     if not tx.skips_proof {
       proved require if before.has_sound_viewpoints() { after.has_sound_viewpoints() }
+      proved require if before.has_sound_viewpoints() { after.has_right_viewpoints_since(before) }
     }
   }
 }

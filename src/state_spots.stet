@@ -1,6 +1,7 @@
 // Gives each photo its viewpoint, from the spots that its survey has so far.
 part of state
 
+type PhotoKey = (SurveyId, Checksum)
 type SpotKey = (SurveyId, Int, Int, Viewpoint)
 
 spec fn State.has_spot(self, id: SurveyId, spot: Spot) -> Bool {
@@ -72,6 +73,33 @@ spec fn State.has_sound_viewpoints(self) -> Bool {
           }
       }
     }
+}
+
+// The photo that's saved under this key, if it's sharp. What has become of its files doesn't
+// matter.
+spec fn State.sharp_photo(self, key: PhotoKey) -> Photo? {
+  photo = try @photos.row(key)
+  if photo.description.sharpness > (try @surveys.row(key.0)).sharpness_limit { photo } else { none }
+}
+
+// Whether a photo from `camera` that had this viewpoint would share it with just those of the
+// survey's sharp photos that are within the radius.
+spec fn State.is_right_viewpoint(self, id: SurveyId, camera: Point, viewpoint: Viewpoint) -> Bool {
+  every key: PhotoKey {
+    if key.0 == id and @sharp_photo(key) is some(other) and @surveys.row(id) is some(saved) {
+      (other.viewpoint == viewpoint)
+        == is_within(saved.spot_radius, other.description.camera, camera)
+    }
+  }
+}
+
+// Whether that's so of every sharp photo that has been listed since `was`.
+spec fn State.has_right_viewpoints_since(self, was: State) -> Bool {
+  every key: PhotoKey {
+    if was.photos.row(key) is none and @sharp_photo(key) is some(photo) {
+      @is_right_viewpoint(key.0, photo.description.camera, photo.viewpoint)
+    }
+  }
 }
 
 pub proof fn new_state_is_sound() { claim State {}.has_sound_viewpoints() }
