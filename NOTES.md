@@ -1,18 +1,6 @@
 # Notes
 
 ## Open questions about the spec
-- **What is a duplicate?** The spec doesn't say. Here it's a file with the same bytes as another, or
-  a photo from the same spot, such as a burst or a re-encoded copy. Each survey says how far a spot
-  reaches from the first sharp photo that was taken there. Height is ignored. Rules 2 to 4 hold for
-  spots, and not for the distance between two photos. With a radius of 2 m, and a first photo at 0
-  that has since been lost:
-  - Photos at 2 m and 2.01 m are two viewpoints, so one burst can be called sufficient.
-  - Photos at -2 m and 2 m are one viewpoint, so their cells are flown again.
-
-  Either pair gets the opposite answer if it's listed first, and a second flight along the same line
-  makes such pairs likelier. Any way of grouping photos has one of these faults. The alternative is
-  to require that a cell's photos are each more than the radius from all the others. That takes a
-  search for each cell, and rule 5 would have to allow a photo that only helps along with another.
 - **What is a corrupt file?** Here it's one whose bytes don't match the SHA-256 that the crew listed.
   The server doesn't decode pictures, so it trusts the sharpness score. A file that was all zeros
   when the crew hashed it is verified and counts, and the crew can't withdraw it. The alternatives
@@ -33,14 +21,18 @@
    adds nothing.
 6. What the server has confirmed survives a dropped connection, a crash or a power failure.
 7. No other crew can see or change our surveys.
+8. Two of our photos taken within the radius of each other never count as two viewpoints, whatever
+   we list, lose or offer again, and in whatever order.
+9. Two of our listed sharp photos taken farther apart than the radius always count as two
+   viewpoints.
+
+Rules 8 and 9 leave out a pair of photos that were both saved before `ERR ambiguous` existed.
 
 ## Other rules that a crew would notice
 - A survey needs every cell that holds any of its area, and a photo counts only for cells that are
   wholly inside its outline. Cells start at the southwest corner of the area's bounding box.
 - A file with the same checksum as an earlier one has to have the same details, or it's refused.
   It's asked for only if the copies before it, by name, are corrupt or lost.
-- A spot stays where it is even if its first photo turns out to be corrupt, and photos on opposite
-  sides of it are one viewpoint. So keep the radius well under the distance between exposures.
 - Between photos that add as much, the smaller file is asked for, and then the first by name.
 - Photos of a hole are still asked for, since they'll count toward it after the next flight.
 - A survey uploads one file at a time, and finishes it even if more photos are listed meanwhile.

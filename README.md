@@ -41,7 +41,7 @@ either direction, without repeating the first. A checksum is a SHA-256 in hex.
 | Request | Reply | What it does |
 |-|-|-|
 | `AUTH token` | `OK` | Signs the crew in. It has to be the first line. |
-| `SURVEY survey cell views limit radius outline` | `OK cells` | Divides the outline into squares of size `cell`. Each needs `views` viewpoints, from photos that score above `limit`. Photos within `radius` of an earlier spot share its viewpoint. |
+| `SURVEY survey cell views limit radius outline` | `OK cells` | Divides the outline into squares of size `cell`. Each needs `views` viewpoints, from photos that score above `limit`. Photos taken within `radius` of each other are one viewpoint. |
 | `PHOTO survey file size checksum score camera outline` | `OK sharp`, `OK blurry` | Lists a file. `camera` is the point that it was taken above. |
 | `LISTED survey count` | `OK` | Says that the list is complete, with `count` files in all. |
 | `NEXT survey` | `SEND file offset length`, `DONE sufficient`, `DONE refly` | Asks which piece to send. |
@@ -73,6 +73,27 @@ up to 256 MiB, whose outlines hold 100 million cells in all, in 2 million runs a
 the development machine, choosing a photo took about 7 ms among 3,000, and 0.2 s and 140 MB at those
 limits.
 
+## Duplicates
+
+Two sharp photos are duplicates, and count as one viewpoint, when they have the same bytes or their
+cameras are at most the radius apart. Height is ignored.
+- A new sharp photo within the radius of none of its survey's sharp photos is a new viewpoint.
+- One within the radius of every sharp photo of one viewpoint, and of no other, shares it.
+- Any other gets `ERR ambiguous`, unless another refusal fits. It isn't listed, so leave it out of
+  `LISTED`'s count. Sending it again gets the same answer.
+
+Every listed sharp photo takes part, even if it's lost or corrupt, since it can be offered again.
+Blurry photos take no part. They're never ambiguous, and nor is a repeat or a copy of a listed file.
+
+**A refused photo isn't one of the survey's usable photos,** so a cell that only it could have
+covered is flown again. The order of the list decides which is refused. A crew that needs that photo
+can start a new survey, with a smaller radius or without its neighbors.
+
+**Photos saved before this rule keep their viewpoints.** Two of them may still be close together and
+count twice, or be up to twice the radius apart and count once. Photos added to their survey follow
+the rule. A build from before the rule can't open a data folder that this one has opened, so copy the
+folder first if you may want to go back.
+
 ## What's proved
 
 The numbers are those of the rules in NOTES.md. Proofs about saved data take the store's word for
@@ -83,12 +104,13 @@ what its tables do.
   a new photo is saved with its listed details and exactly the cells that are wholly inside its
   outline. What an outline holds is defined in src/ground.stet.
 
-**From a camera to its viewpoint** (rule 2, src/state_spots.stet)
-- A sharp photo has the viewpoint of the earliest of its survey's spots to reach it. If there's
-  none, it starts one.
-- Whatever commands have been run, two sharp photos from the same point have one viewpoint, and two
-  have the same viewpoint only if both are within the radius of one point.
-- Two photos that are merely close together may be two viewpoints. NOTES.md asks about that.
+**From a camera to its viewpoint** (rules 2, 8 and 9, src/state_spots.stet)
+- A new sharp photo shares its viewpoint with exactly those of its survey's sharp photos that are
+  within the radius. That holds for every command, including any that's added later.
+- Only a new sharp photo is refused as ambiguous, and only if no viewpoint would do that.
+- Even among photos saved before the rule, two sharp ones from the same point have one viewpoint,
+  and two have the same viewpoint only if both are within the radius of one point. These proofs take
+  that for granted of an older build's data, and that its viewpoints are positions in its list.
 
 **From the saved files to a report or a plan** (rules 1 to 5, src/promises.stet). Only files above
 the sharpness limit count, and copies of a file, or photos with one viewpoint, count once.

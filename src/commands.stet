@@ -26,6 +26,7 @@ pub fn run(photo_folder: Path, id: SurveyId, command: Command, take body: List<u
     survey == id and command is :photo(sent) and saved == sent
   }
 
+  claim before State.restore_spots(_, survey) { survey == id }
   claim before State.finish_list(_, survey, count) { survey == id and command == :listed(count) }
   claim before State.mark_lost(_, survey, name) { survey == id and command == :lost(name) }
   claim before State.offer_again(_, survey, name) { survey == id and command == :retry(name) }
@@ -103,6 +104,12 @@ fn add_photo(id: SurveyId, entry: Entry) -> Text {
   if not ground.is_simple(entry.description.outline) { fail Rejection.outline }
   footprint = cores.compute(() => grid.of(requirements).cells(:inside, entry.description.outline))
     else fail NoAnswer {}
+
+  // This is a change of its own, or each ambiguous photo would undo it and the next repeat it.
+  if not store.read_state(database.state(), state => state.progress_of(id).has_spots) {
+    database.change(rules.no_caller(), (state, _) => state.restore_spots(id))
+  }
+
   database.change(rules.no_caller(), (state, _) => state.add_file(id, entry, footprint))
 
   is_sharp = photos.is_sharp(entry.description.sharpness, requirements.sharpness_limit)

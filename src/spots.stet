@@ -1,50 +1,96 @@
-// Decides which photos were taken from the same place. A survey's first sharp photo at a place
-// starts a spot there, and each later photo within the spot's radius shares its viewpoint.
-import ./ground { Point }
+// Decides which photos are duplicates, from the spots that a survey's sharp photos were taken at.
+import ./ground { Coordinate, Point }
 import ./surveys { SpotRadius }
 
-// The position in the crew's list of the photo that started the spot.
+// The position in the crew's list of the first photo to have it.
 pub type Viewpoint = u16
 
+// Where a sharp photo's camera was, and the viewpoint that it was given.
 pub data Spot { viewpoint: Viewpoint, center: Point }
 
 pub spec fn is_within(radius: Int, a: Point, b: Point) -> Bool {
   (a.x - b.x) * (a.x - b.x) + (a.y - b.y) * (a.y - b.y) <= radius * radius
 }
 
+pub spec fn are_one_place(radius: Int, a: Point, b: Point) -> Bool {
+  any center: Point {
+    is_within(radius, center, a) and is_within(radius, center, b)
+  }
+}
+
 fn Spot.reaches(self, camera: Point, radius: SpotRadius) -> Bool {
+  claim result == is_within(radius, @center, camera)
+
   (east, north) = (camera.x - @center.x, camera.y - @center.y)
   east * east + north * north <= radius * radius
 }
 
-// Returns the viewpoint of the earliest spot that reaches the camera. It isn't the nearest, because
-// then a spot that's started later could part a photo from its duplicate.
-pub fn viewpoint_at(camera: Point, spots: [Spot], radius: SpotRadius) -> Viewpoint? {
-  claim (result is none) == every spot in spots { not is_within(radius, spot.center, camera) }
+pub spec fn is_viewpoint_of(
+  camera: Point,
+  spots: [Spot],
+  radius: Int,
+  viewpoint: Viewpoint,
+) -> Bool {
+  every spot in spots {
+    (spot.viewpoint == viewpoint) == is_within(radius, spot.center, camera)
+  }
+}
+
+// Returns the viewpoint whose spots are just those that reach the camera, which is `unused` if none
+// do. Returns none if they're only part of a viewpoint, or belong to several.
+pub fn viewpoint_at(
+  camera: Point,
+  spots: [Spot],
+  radius: SpotRadius,
+  unused: Viewpoint,
+) -> Viewpoint? {
   claim if result is some(found) {
-    any spot in spots {
-      spot.viewpoint == found and is_within(radius, spot.center, camera)
-    }
+    is_viewpoint_of(camera, spots, radius, found)
+      and (found == unused or any spot in spots { spot.viewpoint == found })
   }
 
-  claim every spot in spots {
-    if is_within(radius, spot.center, camera) { result is some(found) and found <= spot.viewpoint }
+  claim if result is none and every spot in spots { spot.viewpoint != unused } {
+    every viewpoint: Viewpoint { not is_viewpoint_of(camera, spots, radius, viewpoint) }
   }
 
-  spots.filter(spot => spot.reaches(camera, radius)).min_by(spot => spot.viewpoint)?.viewpoint
+  viewpoint = spots.first_where(spot => spot.reaches(camera, radius))?.viewpoint else unused
+  is_clear = spots.all(spot => (spot.viewpoint == viewpoint) == spot.reaches(camera, radius))
+  if is_clear { viewpoint } else { none }
 }
 
-// Spots are looked up by the square that their center is in.
+// Spots are looked up by the square that their center is in. One that reaches a camera may share
+// its viewpoint with another that's two radii farther off, if an older build gave it out.
 pub fn square_of(point: Point, radius: SpotRadius) -> (Int, Int) {
-  (point.x.floor_div(radius), point.y.floor_div(radius))
+  (point.x.floor_div(3 * radius), point.y.floor_div(3 * radius))
 }
 
-// A spot that reaches a camera is in the camera's own square, or one of the eight around it.
-pub proof fn nearby_squares_suffice(center: Point, camera: Point, radius: SpotRadius) {
-  require is_within(radius, center, camera)
-  claim (square_of(center, radius).0 - square_of(camera, radius).0).abs() <= 1
-  claim (square_of(center, radius).1 - square_of(camera, radius).1).abs() <= 1
+// If a spot reaches a camera, every spot of its viewpoint is in the camera's own square, or one of
+// the eight around it.
+pub proof fn nearby_squares_suffice(camera: Point, near: Point, far: Point, radius: SpotRadius) {
+  require is_within(radius, near, camera), near == far or are_one_place(radius, near, far)
+  claim (square_of(far, radius).0 - square_of(camera, radius).0).abs() <= 1
+  claim (square_of(far, radius).1 - square_of(camera, radius).1).abs() <= 1
 
-  prove -radius <= center.x - camera.x <= radius
-  prove -radius <= center.y - camera.y <= radius
+  each_axis_is_within(radius, near, camera)
+  prove every center: Point {
+    if is_within(radius, center, near) and is_within(radius, center, far) {
+      (far.x - near.x).abs() <= 2 * radius and (far.y - near.y).abs() <= 2 * radius
+    }
+  } by {
+    each_axis_is_within(radius, center, near)
+    each_axis_is_within(radius, center, far)
+  }
+
+  squares_adjoin(far.x, camera.x, 3 * radius)
+  squares_adjoin(far.y, camera.y, 3 * radius)
+}
+
+proof fn each_axis_is_within(radius: SpotRadius, a: Point, b: Point) {
+  require is_within(radius, a, b)
+  claim (a.x - b.x).abs() <= radius and (a.y - b.y).abs() <= radius
+}
+
+proof fn squares_adjoin(a: Coordinate, b: Coordinate, side: Int) {
+  require side > 0 and (a - b).abs() <= side
+  claim (a.floor_div(side) - b.floor_div(side)).abs() <= 1
 }

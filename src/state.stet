@@ -8,7 +8,7 @@ import ./grid { Span }
 import ./ground { Point }
 import ./photos { Checksum, Description, Entry, File, FileName, Photo, Status }
 import ./rejection { Rejection }
-import ./spots { Spot, Viewpoint, is_within }
+import ./spots { Spot, Viewpoint, are_one_place, is_within }
 import ./surveys { Requirements, SpotRadius, SurveyId }
 import ./uploads { Piece, Upload }
 
@@ -24,6 +24,7 @@ pub data Progress {
   footprint_spans: Size = 0,
   revision: Size = 0,  // goes up whenever a plan that was made earlier could be wrong
   upload: Upload? = none,
+  has_spots: Bool = false,  // false in a survey from an older build, until `restore_spots` has run
 }
 
 data SavedPiece { bytes: List<u8> }
@@ -34,14 +35,18 @@ pub type State {
   progress: store.Table<SurveyId, Progress, store.OnDisk> = store.Table(),
   photos: store.Table<(SurveyId, Checksum), Photo, store.OnDisk> = store.Table(),
   files: store.Table<(SurveyId, Text), File, store.OnDisk> = store.Table(),
-  spots: store.Table<(SurveyId, Int, Int, Viewpoint), Spot, store.OnDisk> = store.Table(),
+  spots: store.Table<SpotKey, Spot, store.OnDisk> = store.Table(),
 
   // The pieces of each survey's latest upload, by offset. They're here and not in a file of their
   // own so that neither a crash nor a second connection can put them out of step with `progress`.
   pieces: store.Table<(SurveyId, Int), SavedPiece, store.OnDisk> = store.Table(),
 }
 
-pub State is store.Tables
+// An older build saved only the first spot of each viewpoint, in squares of another size.
+pub State is store.Tables {
+  removed = ["spots"]
+  spots as "all_spots"
+}
 
 pub const database = saved_state.Database<State>.new()
 
@@ -58,7 +63,7 @@ spec fn State.differs_only_in(self, was: State, id: SurveyId) -> Bool {
     and (every key: (SurveyId, Text) {
       key.0 == id or identical(@files.row(key), was.files.row(key))
     })
-    and (every key: (SurveyId, Int, Int, Viewpoint) {
+    and (every key: SpotKey {
       key.0 == id or identical(@spots.row(key), was.spots.row(key))
     })
     and (every key: (SurveyId, Int) {
@@ -100,7 +105,7 @@ pub fn State.add_survey(edit self, id: SurveyId, requirements: Requirements) {
   }
 
   @surveys.insert(id, requirements)
-  @progress.insert(id, Progress {})
+  @progress.insert(id, Progress { has_spots: true })
 }
 
 // ## Listing photos
@@ -134,7 +139,9 @@ pub fn State.photos_of(self, id: SurveyId) -> Map<Checksum, Photo> {
 // Repeating this does nothing. `footprint` is the cells that are inside the entry's outline.
 pub fn State.add_file(edit self, id: SurveyId, entry: Entry, footprint: List<Span>) {
   claim @differs_only_in(old self, id)
-  claim if succeeds and (old self).has_sound_viewpoints() { @has_sound_viewpoints() }
+  claim if succeeds and (old self).has_sound_viewpoints() {
+    @has_sound_viewpoints() and @has_right_viewpoints_since(old self)
+  }
 
   claim every key: (SurveyId, Text) {
     if (old @files).row(key) is some(file) { @files.row(key) == file }
@@ -153,6 +160,16 @@ pub fn State.add_file(edit self, id: SurveyId, entry: Entry, footprint: List<Spa
       and photo.footprint == ((old self).saved_photo(id, entry.checksum)?.footprint else footprint)
   }
 
+  // **Ambiguous.** That's said only of a new sharp photo for which no viewpoint would be right.
+  claim if fails Rejection.ambiguous and (old self).has_sound_viewpoints() {
+    (old self).saved_photo(id, entry.checksum) is none
+      and @saved_survey(id) is some(saved)
+      and entry.description.sharpness > saved.sharpness_limit
+      and every viewpoint: Viewpoint {
+        not (old self).is_right_viewpoint(id, entry.description.camera, viewpoint)
+      }
+  }
+
   // The same bytes can't have been taken in two places, or show two pieces of ground.
   original = @photos.get((id, entry.checksum))
   if original is some(photo) and photo.description != entry.description { fail Rejection.conflict }
@@ -163,14 +180,8 @@ pub fn State.add_file(edit self, id: SurveyId, entry: Entry, footprint: List<Spa
   }
 
   var progress = @progress_of(id)
+  position = Viewpoint(progress.file_count)
   if original is none {
-    viewpoint = @assign_viewpoint(id, entry.description, Viewpoint(progress.file_count))
-    @photos.insert((id, entry.checksum), Photo {
-      description: entry.description,
-      viewpoint,
-      footprint,
-    })
-
     progress.footprint_cells += grid.count_cells(footprint)
     progress.footprint_spans += footprint.size
   }
@@ -179,6 +190,17 @@ pub fn State.add_file(edit self, id: SurveyId, entry: Entry, footprint: List<Spa
   progress.is_listed = false
   progress.revision += 1
   if progress.is_over_limits() { fail Rejection.large }
+
+  // This comes last, so that a photo is ambiguous only if nothing else is wrong with it.
+  if original is none {
+    viewpoint = @assign_viewpoint(id, entry.description, position)
+    @photos.insert((id, entry.checksum), Photo {
+      description: entry.description,
+      viewpoint,
+      footprint,
+    })
+  }
+
   @files.insert(file_key(id, entry.name), File { name: entry.name, checksum: entry.checksum })
   @progress.put(id, progress)
 }

@@ -34,19 +34,19 @@ fn State.add_sample(
   (@photos.get((field, checksum)) else panic("it was just added")).viewpoint
 }
 
-test "a spot reaches as far as its radius, and a line of photos doesn't stretch it" {
+test "a viewpoint reaches as far as the radius, and a line of photos doesn't stretch it" {
   var state = state_with_field()
   expect state.add_sample(0, 0) == 0
   expect state.add_sample(-3, -4) == 0
   expect state.add_sample(4, 4) == 2
-  expect state.add_sample(-6, -8) == 3
+  expect state.add_sample(-6, -8) fails :ambiguous
 }
 
-test "a photo from exactly the same place keeps its viewpoint when a nearer spot is started" {
+test "a photo from exactly the same place keeps its viewpoint when another is started nearby" {
   var state = state_with_field()
   expect state.add_sample(0, 0) == 0
   expect state.add_sample(-5, 0) == 0
-  expect state.add_sample(-6, 0) == 2
+  expect state.add_sample(-11, 0) == 2
   expect state.add_sample(-5, 0) == 0
 }
 
@@ -58,14 +58,71 @@ test "a blurry photo doesn't tie two sharp ones together" {
 
 type Nearby = Int where -12 <= it <= 12
 
-test "viewpoints agree with a search of every earlier spot" (cameras: List<(Nearby, Nearby)>) {
-  var state = state_with_field(), starters = List<Int>()
-  for number, (x, y) in cameras {
-    earlier = starters.first_where(i => (cameras[i].0 - x).pow(2) + (cameras[i].1 - y).pow(2) <= 25)
-    expected = copy earlier else number
-    if expected == number { starters.push(number) }
-    expect state.add_sample(x, y) == expected
+fn is_near(a: Point, b: Point) -> Bool { (a.x - b.x).pow(2) + (a.y - b.y).pow(2) <= 25 }
+
+// Saves photos as an older build did, where each sharp one had the viewpoint of the earliest
+// viewpoint's first photo to be near it. Returns the sharp ones.
+fn State.add_old_samples(edit self, cameras: [(Point, Bool)]) -> List<Spot> {
+  var firsts = List<Spot>(), sharp = List<Spot>()
+  for number, (camera, is_sharp) in cameras {
+    earlier = copy firsts.first_where(first => is_near(first.center, camera))?.viewpoint
+    spot = Spot { viewpoint: earlier else Viewpoint(number), center: camera }
+    if is_sharp and earlier is none { firsts.push(spot) }
+    if is_sharp { sharp.push(spot) }
+
+    description = Description {
+      size: 1,
+      sharpness: if is_sharp { 51 } else { 50 },
+      camera,
+      outline: triangle,
+    }
+
+    @photos.insert((field, sha256.sha256("old-{number}")), Photo {
+      description,
+      viewpoint: spot.viewpoint,
+      footprint: [],
+    })
   }
+
+  @progress.put(field, Progress { file_count: cameras.size })
+  sharp
+}
+
+test "viewpoints and refusals agree with a search of every earlier photo, old or new" (
+  older: List<(Nearby, Nearby, Bool)>,
+  cameras: List<(Nearby, Nearby)>,
+) {
+  var state = state_with_field()
+  var listed = state.add_old_samples(older.map(((x, y, is_sharp)) => (Point { x, y }, is_sharp)))
+  state.restore_spots(field)
+  for (x, y) in cameras {
+    center = Point { x, y }
+    near = listed.filter(spot => is_near(spot.center, center))
+    viewpoint = near.first()?.viewpoint else Viewpoint(state.progress_of(field).file_count)
+    if near == listed.filter(spot => spot.viewpoint == viewpoint) {
+      expect state.add_sample(x, y) == viewpoint
+      listed.push(Spot { viewpoint, center })
+    } else {
+      expect state.add_sample(x, y) fails :ambiguous
+    }
+  }
+}
+
+test "an older viewpoint's farthest photo is found, three radii away in any direction" {
+  (at, (east, north)) = (each(0..15), each((1, 0), (-1, 0), (0, 1), (0, -1)))
+  var state = state_with_field()
+  _ = state.add_old_samples(
+    [10, 15, 5].map(far => (Point { x: at + far * east, y: at + far * north }, true))
+  )
+  state.restore_spots(field)
+  expect state.add_sample(at, at) fails :ambiguous
+}
+
+test "a photo that's both ambiguous and over a quota is too large" {
+  var state = state_with_field()
+  for x in [-5, 5] { _ = state.add_sample(x, 0) }
+  state.edit_progress(it => { it.file_count = photos.max_files })
+  expect state.add_sample(0, 0) fails :large
 }
 
 test "a survey's photos can fill its quota of cells, and no more" {
@@ -189,7 +246,8 @@ fn State.judge(edit self, name: FileName, status: Status) {
 }
 
 test "the rules refuse to move a spot, or to remove, swap or invent a file" {
-  expect rule_broken_by(0, state => state.spots.remove((field, 0, 0, 0))) == "a spot never changes"
+  expect rule_broken_by(0, state => state.spots.remove((field, 0, 0, 0, 0)))
+    == "a spot never changes"
 
   as_listed = "a file starts as listed, and keeps its name and checksum"
   expect rule_broken_by(0, state => state.files.remove((field, "photo-1"))) == as_listed

@@ -2,77 +2,21 @@
 part of state
 
 type PhotoKey = (SurveyId, Checksum)
-type SpotKey = (SurveyId, Int, Int, Viewpoint)
+
+// The square that a spot is in, and then its center. Photos from one point have one spot.
+type SpotKey = (SurveyId, Int, Int, Int, Int)
+
+fn spot_key(id: SurveyId, center: Point, radius: SpotRadius) -> SpotKey {
+  (column, row) = spots.square_of(center, radius)
+  (id, column, row, center.x, center.y)
+}
+
+fn spot_of(photo: Photo) -> Spot {
+  Spot { viewpoint: photo.viewpoint, center: photo.description.camera }
+}
 
 spec fn State.has_spot(self, id: SurveyId, spot: Spot) -> Bool {
   any key: SpotKey { key.0 == id and @spots.row(key) == spot }
-}
-
-// Whether each spot is saved under the square that it's in, and a viewpoint that has been given
-// out.
-spec fn State.are_spots_filed(self) -> Bool {
-  every key: SpotKey {
-    if @spots.row(key) is some(spot) {
-      @surveys.row(key.0) is some(requirements)
-        and @progress.row(key.0) is some(progress)
-        and (key.1, key.2) == spots.square_of(spot.center, requirements.spot_radius)
-        and key.3 == spot.viewpoint
-        and spot.viewpoint < progress.file_count
-    }
-  }
-}
-
-spec fn State.has_new_spot(self, was: State, id: SurveyId, spot: Spot, radius: SpotRadius) -> Bool {
-  (x, y) = spots.square_of(spot.center, radius)
-  was.spots.row((id, x, y, spot.viewpoint)) is none
-    and @spots.row((id, x, y, spot.viewpoint)) == spot
-    and @spots.differs_only_at(was.spots, (id, x, y, spot.viewpoint))
-}
-
-// Whether this is the viewpoint of the earliest of the survey's spots to reach the camera.
-spec fn State.is_earliest_spot(
-  self,
-  id: SurveyId,
-  camera: Point,
-  radius: Int,
-  viewpoint: Viewpoint,
-) -> Bool {
-  (any key: SpotKey {
-    key.0 == id
-      and @spots.row(key) is some(spot)
-      and spot.viewpoint == viewpoint
-      and is_within(radius, spot.center, camera)
-  })
-    and every key: SpotKey {
-      if key.0 == id and @spots.row(key) is some(spot) and is_within(radius, spot.center, camera) {
-        viewpoint <= spot.viewpoint
-      }
-    }
-}
-
-// This is true of a new server, and `State.rules` proves that every change keeps it true.
-spec fn State.has_sound_viewpoints(self) -> Bool {
-  @are_spots_filed()
-    and (every key: SpotKey {
-      every other: SpotKey {
-        if @spots.row(key) is not none
-            and @spots.row(other) is not none
-            and key.0 == other.0
-            and key.3 == other.3 {
-          key == other
-        }
-      }
-    })
-    and every key: (SurveyId, Checksum) {
-      if @photos.row(key) is some(photo) {
-        @surveys.row(key.0) is some(requirements)
-          and if photo.description.sharpness > requirements.sharpness_limit {
-            @is_earliest_spot(
-              key.0, photo.description.camera, requirements.spot_radius, photo.viewpoint,
-            )
-          }
-      }
-    }
 }
 
 // The photo that's saved under this key, if it's sharp. What has become of its files doesn't
@@ -102,6 +46,63 @@ spec fn State.has_right_viewpoints_since(self, was: State) -> Bool {
   }
 }
 
+spec fn State.has_photo_from(self, id: SurveyId, spot: Spot) -> Bool {
+  any key: PhotoKey {
+    key.0 == id and @sharp_photo(key) is some(photo) and spot_of(photo) == spot
+  }
+}
+
+// Whether each spot is a sharp photo's, and is saved under the square that it's in.
+spec fn State.are_spots_filed(self) -> Bool {
+  every key: SpotKey {
+    if @spots.row(key) is some(spot) {
+      @has_photo_from(key.0, spot)
+        and @surveys.row(key.0) is some(saved)
+        and key == spot_key(key.0, spot.center, saved.spot_radius)
+    }
+  }
+}
+
+spec fn State.has_spot_of(self, id: SurveyId, photo: Photo) -> Bool {
+  @surveys.row(id) is some(saved)
+    and @spots.row(spot_key(id, photo.description.camera, saved.spot_radius)) == spot_of(photo)
+}
+
+// What holds even of two sharp photos that an older build listed.
+spec fn are_roughly_right(radius: Int, a: Spot, b: Spot) -> Bool {
+  if a.viewpoint == b.viewpoint {
+    are_one_place(radius, a.center, b.center)
+  } else {
+    a.center != b.center
+  }
+}
+
+// This is true of a new server and of an older build's data, and `State.rules` proves that every
+// change keeps it true.
+spec fn State.has_sound_viewpoints(self) -> Bool {
+  @are_spots_filed()
+    and (every key: PhotoKey {
+      if @photos.row(key) is not none { @surveys.row(key.0) is not none }
+    })
+    and (every key: PhotoKey {
+      if @sharp_photo(key) is some(photo) {
+        @progress.row(key.0) is some(progress)
+          and photo.viewpoint < progress.file_count
+          and if progress.has_spots { @has_spot_of(key.0, photo) }
+      }
+    })
+    and every key: PhotoKey {
+      every other: PhotoKey {
+        if key.0 == other.0
+            and @surveys.row(key.0) is some(saved)
+            and @sharp_photo(key) is some(a)
+            and @sharp_photo(other) is some(b) {
+          are_roughly_right(saved.spot_radius, spot_of(a), spot_of(b))
+        }
+      }
+    }
+}
+
 pub proof fn new_state_is_sound() { claim State {}.has_sound_viewpoints() }
 
 pub proof fn viewpoints_are_places(
@@ -124,7 +125,7 @@ pub proof fn viewpoints_are_places(
     first.viewpoint == second.viewpoint
   }
 
-  // **Different places.** Two sharp photos share a viewpoint only if one spot reaches them both.
+  // **Different places.** Two sharp photos share a viewpoint only if both are near one point.
   claim if first.viewpoint == second.viewpoint {
     any center: Point {
       is_within(requirements.spot_radius, center, first.description.camera)
@@ -133,75 +134,153 @@ pub proof fn viewpoints_are_places(
   }
 }
 
-// Returns the viewpoint of the spot that a new photo was taken from, or else `unused`.
+// Returns the viewpoint of the sharp photos that a new one duplicates, or else `unused`. Returns
+// none if the new one is ambiguous.
+fn State.viewpoint_for(
+  self,
+  id: SurveyId,
+  camera: Point,
+  radius: SpotRadius,
+  unused: Viewpoint,
+) -> Viewpoint? {
+  spec is_ready = @has_sound_viewpoints()
+    and @saved_survey(id)?.spot_radius == radius
+    and @saved_progress(id) is some(progress)
+    and progress.has_spots
+    and unused == progress.file_count
+
+  // **The viewpoint.** It's right for all of the survey's photos, and there's none only if none is.
+  claim if is_ready and result is some(found) {
+    @is_right_viewpoint(id, camera, found) and found <= unused
+  }
+
+  claim if is_ready and result is none {
+    every viewpoint: Viewpoint { not @is_right_viewpoint(id, camera, viewpoint) }
+  }
+
+  nearby = @spots_near(id, camera, radius)
+  prove every spot in nearby {
+    if is_ready { @has_photo_from(id, spot) and spot.viewpoint < unused }
+  }
+
+  prove every key: PhotoKey {
+    if is_ready
+        and key.0 == id
+        and @sharp_photo(key) is some(photo)
+        and is_within(radius, photo.description.camera, camera) {
+      nearby.has(spot_of(photo))
+    }
+  } by {
+    if @sharp_photo(key) is some(photo) {
+      spots.nearby_squares_suffice(
+        camera, photo.description.camera, photo.description.camera, radius,
+      )
+    }
+  }
+
+  prove every key: PhotoKey {
+    every spot in nearby {
+      if is_ready
+          and key.0 == id
+          and @sharp_photo(key) is some(photo)
+          and photo.viewpoint == spot.viewpoint
+          and is_within(radius, spot.center, camera) {
+        nearby.has(spot_of(photo))
+      }
+    }
+  } by {
+    if @sharp_photo(key) is some(photo) {
+      prove are_one_place(radius, spot.center, photo.description.camera)
+      spots.nearby_squares_suffice(camera, spot.center, photo.description.camera, radius)
+    }
+  }
+
+  spots.viewpoint_at(camera, nearby, radius, unused)
+}
+
+// Returns a new photo's viewpoint, and saves its spot. A blurry one has no spot, so it never makes
+// another photo a duplicate or ambiguous.
 fn State.assign_viewpoint(
   edit self,
   id: SurveyId,
   photo: Description,
   unused: Viewpoint,
 ) -> Viewpoint {
-  claim identical(self, State { ..old self, spots: @spots })
-
-  // **The viewpoint.** It's that of the earliest spot to reach the camera, of all the survey's.
-  claim if succeeds and (old self).are_spots_filed() and @saved_survey(id) is some(saved) {
-    if every spot: Spot {
-      not ((old self).has_spot(id, spot)
-        and is_within(saved.spot_radius, spot.center, photo.camera))
-    } {
-      result == unused
-        and if photo.sharpness > saved.sharpness_limit {
-          @has_new_spot(
-            old self,
-            id,
-            Spot { viewpoint: unused, center: photo.camera },
-            saved.spot_radius,
-          )
-        } else {
-          identical(@spots, old @spots)
-        }
-    } else {
-      @is_earliest_spot(id, photo.camera, saved.spot_radius, result)
-        and identical(@spots, old @spots)
-    }
-  }
-
   requirements = @requirements(id)
-  (x, y) = spots.square_of(photo.camera, requirements.spot_radius)
-  nearby = @spots_near(id, photo.camera, requirements.spot_radius)
-  prove every spot: Spot {
-    if @are_spots_filed()
-        and @has_spot(id, spot)
-        and is_within(requirements.spot_radius, spot.center, photo.camera) {
-      nearby.has(spot)
-    }
-  } by {
-    spots.nearby_squares_suffice(spot.center, photo.camera, requirements.spot_radius)
+  if not photos.is_sharp(photo.sharpness, requirements.sharpness_limit) { return unused }
+  if not @progress_of(id).has_spots {
+    panic("a survey's spots are restored before a photo is added")
   }
 
-  if spots.viewpoint_at(photo.camera, nearby, requirements.spot_radius) is some(found) {
-    prove every key: SpotKey {
-      if key.0 == id and @spots.row(key) is some(spot) { @has_spot(id, spot) }
+  radius = requirements.spot_radius
+  viewpoint = @viewpoint_for(id, photo.camera, radius, unused) else fail Rejection.ambiguous
+  @add_spot(id, Spot { viewpoint, center: photo.camera }, radius)
+  viewpoint
+}
+
+fn State.add_spot(edit self, id: SurveyId, spot: Spot, radius: SpotRadius) {
+  key = spot_key(id, spot.center, radius)
+  if not @spots.has(key) { @spots.insert(key, spot) }
+}
+
+// Saves the spots of the photos that an older build listed, with the viewpoints that it gave them.
+pub fn State.restore_spots(edit self, id: SurveyId) {
+  claim @differs_only_in(old self, id)
+  claim identical(self, State { ..old self, spots: @spots, progress: @progress })
+  claim if succeeds and (old self).has_sound_viewpoints() { @has_sound_viewpoints() }
+
+  radius = @requirements(id).spot_radius
+  found = @spots_of_photos(id)
+  for done, spot in found {
+    invariant every key: SpotKey {
+      identical(@spots.row(key), (old @spots).row(key))
+        or ((old @spots).row(key) is none
+          and @spots.row(key) is some(added)
+          and found.has(added)
+          and key == spot_key(id, added.center, radius))
     }
 
-    prove any spot in nearby {
-      @has_spot(id, spot)
-        and spot.viewpoint == found
-        and is_within(requirements.spot_radius, spot.center, photo.camera)
+    invariant every earlier in found[..done] {
+      @spots.row(spot_key(id, earlier.center, radius)) is not none
     }
 
-    prove if @are_spots_filed() {
-      @is_earliest_spot(id, photo.camera, requirements.spot_radius, found)
-    }
-
-    return found
+    @add_spot(id, spot, radius)
   }
 
-  // A spot around a blurry photo could make one viewpoint of two good ones on either side.
-  if photos.is_sharp(photo.sharpness, requirements.sharpness_limit) {
-    @spots.insert((id, x, y, unused), Spot { viewpoint: unused, center: photo.camera })
+  @progress.put(id, Progress { ..@progress_of(id), has_spots: true })
+}
+
+// The photos are read one at a time, since their outlines and footprints can be large.
+fn State.spots_of_photos(self, id: SurveyId) -> List<Spot> {
+  claim if succeeds {
+    every spot in result { @has_photo_from(id, spot) }
   }
 
-  unused
+  claim if succeeds {
+    every key: PhotoKey {
+      if key.0 == id and @sharp_photo(key) is some(photo) { result.has(spot_of(photo)) }
+    }
+  }
+
+  limit = @requirements(id).sharpness_limit
+  var found = List<Spot>()
+  for row in @photos.all().under(id) {
+    invariant every key: PhotoKey {
+      if _rest.rows_left().get(key) is some(photo) { key.0 == id and @photos.row(key) == photo }
+    }
+
+    invariant every spot in found { @has_photo_from(id, spot) }
+    invariant every key: PhotoKey {
+      if key.0 == id and @sharp_photo(key) is some(photo) {
+        _rest.rows_left().has(key) or found.has(spot_of(photo))
+      }
+    }
+
+    photo = row.value()
+    if photos.is_sharp(photo.description.sharpness, limit) { found.push(spot_of(photo)) }
+  }
+
+  found
 }
 
 // Returns the spots in a camera's square and the eight around it.

@@ -25,6 +25,6 @@ pub data Requirements {
   cell_size: CellSize,
   views: ViewCount,            // how many viewpoints each cell has to be seen from
   sharpness_limit: Sharpness,  // what a photo's score has to be above
-  spot_radius: SpotRadius,     // how far a camera can move and still be at the same viewpoint
+  spot_radius: SpotRadius,     // how far apart two cameras can be and still be one viewpoint
   area: Outline,
 }
