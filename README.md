@@ -106,7 +106,8 @@ what its tables do.
 
 **From a camera to its viewpoint** (rules 2, 8 and 9, src/state_spots.stet)
 - A new sharp photo shares its viewpoint with exactly those of its survey's sharp photos that are
-  within the radius. That holds for every command, including any that's added later.
+  within the radius. That holds for every command, including any that's added later, and stays true
+  whatever is listed, lost or offered again afterward.
 - Only a new sharp photo is refused as ambiguous, and only if no viewpoint would do that.
 - Even among photos saved before the rule, two sharp ones from the same point have one viewpoint,
   and two have the same viewpoint only if both are within the radius of one point. These proofs take

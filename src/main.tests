@@ -232,9 +232,9 @@ fn with_one_cell(scenario: fn()) {
 }
 
 // Lists a photo of that cell. Its one byte is its name, unless another is given.
-fn list_photo(name: Str, camera: Str, score: Int = 90, byte: Str? = none) -> Text {
+fn list_photo(name: Str, camera: Str, score: Int = 90, byte: Str? = none, on: Str = "ann") -> Text {
   checksum = helpers.checksum(byte else name)
-  send("PHOTO s {name} 1 {checksum} {score} {camera} 0,0 100,0 100,100 0,100")
+  send("PHOTO s {name} 1 {checksum} {score} {camera} 0,0 100,0 100,100 0,100", on)
 }
 
 fn upload_next(name: Str) {
@@ -738,6 +738,40 @@ test "two photos from one spot that are listed at once share a viewpoint" {
     expect send("LISTED field 2") == "OK"
     expect send("NEXT field") == "SEND ann 0 3"
     expect send("REPORT field") == "OK refly 0 0 4 1\nstrip 0,0 400,100"
+  })
+}
+
+test "when two photos that can't both be listed arrive at once, one is refused" {
+  with_field([sample("a", 0)], () => {
+    sign_in("other")
+    replies = simulate(
+      only: [],
+      () => tasks.all(
+        () => send(sample("b", -200).line()),
+        () => send(sample("c", 200).line(), "other"),
+      ),
+    )
+    kept = if replies.0 == "OK sharp" { "b" } else { "c" }
+    expect [replies.0, replies.1].sorted() == ["ERR ambiguous", "OK sharp"]
+    expect send("FILES field") == "OK 2\na listed\n{kept} listed"
+  })
+}
+
+test "whatever fails as two photos are added to an older survey, its old photos still take part" {
+  set_time_limit(120s)
+  with_old_data(() => {
+    sign_in("other")
+    replies = simulate(
+      () => tasks.all(() => list_photo("e", "-100,0"), () => list_photo("f", "401,0", on: "other"))
+    )
+    scenarios.wait(10s)  // A request may still be saving after its connection has gone.
+    expect not replies.0.starts_with("OK") and replies.1 != "ERR ambiguous"
+
+    sign_in("again")
+    expect list_photo("e", "-100,0", on: "again") == "ERR ambiguous"
+    expect list_photo("f", "401,0", on: "again") == "OK sharp"
+    expect list_photo("g", "402,0", on: "again") == "ERR ambiguous"
+    expect send("LISTED s 4\nREPORT s", "again") == "OK\nOK uploading 0 1 0 0"
   })
 }
 

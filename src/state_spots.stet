@@ -105,6 +105,24 @@ spec fn State.has_sound_viewpoints(self) -> Bool {
 
 pub proof fn new_state_is_sound() { claim State {}.has_sound_viewpoints() }
 
+// Whether `was` could be an earlier state, as `State.rules` never lets these rows change.
+spec fn State.keeps_photos_of(self, was: State) -> Bool {
+  (every id: SurveyId {
+    if was.surveys.row(id) is some(saved) { @surveys.row(id) == saved }
+  })
+    and every key: PhotoKey {
+      if was.photos.row(key) is some(photo) { @photos.row(key) == photo }
+    }
+}
+
+// `State.rules` only compares a change with the state just before it. This carries that through any
+// number of changes, from a new server or from an older build's data.
+pub proof fn viewpoints_stay_right(first: State, before: State, after: State) {
+  require before.has_sound_viewpoints() and before.has_right_viewpoints_since(first)
+  require after.keeps_photos_of(before) and after.has_right_viewpoints_since(before)
+  claim after.has_right_viewpoints_since(first)
+}
+
 pub proof fn viewpoints_are_places(
   state: State,
   id: SurveyId,
