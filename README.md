@@ -71,7 +71,8 @@ size and a radius are from 1 to 100,000.
 A survey's bounding box may have a million cells, and 10,000 on a side. It may list 20,000 files of
 up to 256 MiB, whose outlines hold 100 million cells in all, in 2 million runs along the rows. On
 the development machine, choosing a photo took about 7 ms among 3,000, and 0.2 s and 140 MB at those
-limits.
+limits. A `PHOTO` took about 10 ms with 20,000 others in its viewpoint. The first to be sent to a
+survey that an older build saved reads all of that survey's photos, which took up to 0.5 s.
 
 ## Duplicates
 
@@ -126,8 +127,9 @@ the sharpness limit count, and copies of a file, or photos with one viewpoint, c
 
 **How saved data may change** (rules 1, 3, 5 and 6, src/state_rules.stet). These hold for every
 command, including any that's added later, and are also checked before each change is saved.
-- Requirements, photos, spots and verified files never change. A file starts as `listed`, keeps its
-  name and checksum, and becomes `verified` or `corrupt` only at the last piece of its own upload.
+- Requirements, photos, viewpoints and verified files never change. A file starts as `listed`, keeps
+  its name and checksum, and becomes `verified` or `corrupt` only at the last piece of its own
+  upload.
 - An upload starts only if no file has been listed or has changed its status since it was planned.
 - An upload only goes forward, by a piece that's saved in the same change. It ends only when its own
   file stops being `listed`, and its pieces are kept until then.
@@ -151,13 +153,16 @@ the SHA-256 of all that was hashed, and that the file isn't verified otherwise. 
 pieces that were sent, in order, and are the bytes that reach the disk, is only tested.
 
 A few assumptions are checked where they're used, and a request that broke one would change nothing.
-For example, a file's upload is at its last piece when it's judged, and its file hasn't changed.
+For example, a file's upload is at its last piece when it's judged, and its file hasn't changed, and
+an older survey's photos have been read before a new one is compared with them.
 
 ## What's only tested
 
 - Reading requests, refusing an outline that crosses itself, and the text of every reply, including
   the piece that `SEND` names and the numbers of covered and waiting cells.
 - That only `LISTED` marks a list complete, and that losing a file ends its upload.
+- That another refusal comes before `ERR ambiguous`, that an older build's data opens, and that a
+  `PHOTO` takes under a second.
 - Which file wins a tie, that strips don't overlap, and the limits on a survey's size.
 - That valid requests are accepted, from the first line to a sufficient set.
 - That no reply depends on another crew's surveys, apart from the reports and plans above, and that
