@@ -1,14 +1,7 @@
 # Notes
 
 ## Open questions about the spec
-- **What is a corrupt file?** Here it's one whose bytes don't match the SHA-256 that the crew listed.
-  The server doesn't decode pictures, so it trusts the sharpness score. A file that was all zeros
-  when the crew hashed it is verified and counts, and the crew can't withdraw it. The alternatives
-  are to decode agreed formats, or to let a crew take back a verified file.
-- **How much may one crew use?** There's no quota of disk space or of connections, so a crew with a
-  token can use up either for everyone. One `PHOTO` line of 2 KB can store 4 MB. A quota needs to
-  know the largest real crew.
-- **How many is "several"?** Each survey chooses, from 2 to 8.
+None.
 
 ## Rules that must always hold
 1. A photo counts toward coverage only once all of it has arrived, it matches its checksum, and it's

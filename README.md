@@ -15,6 +15,7 @@ reported before a single photo is sent.
 
 `TOKENS` is `crew:token` pairs, separated by commas. Verified photos are saved as
 `data/photos/CREW/SURVEY/FILE`. The connection isn't encrypted, so use a VPN or a tunnel.
+There's no quota of disk or connections. Tokens are for crews that are trusted to share the server.
 
 This bash script plays a crew. Its field is 40 m by 10 m, and only one photo shows the east end.
 
@@ -55,6 +56,9 @@ Every piece but a file's last is 65,536 bytes, so after a `SEND` a crew can stre
 file without waiting for replies. After `ERR damaged`, `ERR unwanted` or a lost connection, `NEXT`
 says where to go on from. `SURVEY` and `PHOTO` are safe to repeat.
 
+A corrupt file is one that doesn't match its listed checksum. The server doesn't decode pictures, so
+a crew must score the same bytes that it hashes.
+
 A report can be asked for at any time once the list is complete. Its verdict is one of these:
 - `sufficient`: every cell is covered. The lines are the set, as `photo file`.
 - `uploading`: there's no hole so far, but the waiting cells depend on photos that could be corrupt.
@@ -66,7 +70,8 @@ A refusal is `ERR word`, and changes nothing. src/rejection.stet explains the wo
 request may or may not have been carried out. Those two and `unknown` close the connection.
 
 A coordinate is within 1,000,000,000 of zero, and a score is a whole number from 0 to that. A cell's
-size and a radius are from 1 to 100,000.
+size and a radius are from 1 to 100,000. Every cell has to be seen from several viewpoints, and
+"several" is 2 to 8, as each survey chooses with `views`.
 
 A survey's bounding box may have a million cells, and 10,000 on a side. It may list 20,000 files of
 up to 256 MiB, whose outlines hold 100 million cells in all, in 2 million runs along the rows. On
