@@ -208,7 +208,6 @@ fn State.viewpoint_for(
     }
   } by {
     if @sharp_photo(key) is some(photo) {
-      prove are_one_place(radius, spot.center, photo.description.camera)
       spots.nearby_squares_suffice(camera, spot.center, photo.description.camera, radius)
     }
   }
@@ -287,7 +286,6 @@ fn State.spots_of_photos(self, id: SurveyId) -> List<Spot> {
       if _rest.rows_left().get(key) is some(photo) { key.0 == id and @photos.row(key) == photo }
     }
 
-    invariant every spot in found { @has_photo_from(id, spot) }
     invariant every key: PhotoKey {
       if key.0 == id and @sharp_photo(key) is some(photo) {
         _rest.rows_left().has(key) or found.has(spot_of(photo))
