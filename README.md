@@ -97,8 +97,8 @@ can start a new survey, with a smaller radius or without its neighbors.
 
 **Photos saved before this rule keep their viewpoints.** Two of them may still be close together and
 count twice, or be up to twice the radius apart and count once. Photos added to their survey follow
-the rule. A build from before the rule can't open a data folder that this one has opened, so copy the
-folder first if you may want to go back.
+the rule. A build from before the rule can't open a data folder that this one has opened, so copy
+the folder first if you may want to go back.
 
 ## What's proved
 
