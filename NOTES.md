@@ -11,13 +11,19 @@ None.
    enough. A bad connection or a fault in the server never costs us a photo.
 4. We're never told that the set is sufficient while a cell is short of viewpoints.
 5. The photo that we're asked for is the one that adds the most missing coverage, and never one that
-   adds nothing.
+   adds nothing. The one exception to "the most" is `NEXT` with a margin, which asks for the photo
+   that helps the most cells at risk.
 6. What the server has confirmed survives a dropped connection, a crash or a power failure.
 7. No other crew can see or change our surveys.
 8. Two of our photos taken within the radius of each other never count as two viewpoints, whatever
    we list, lose or offer again, and in whatever order.
 9. Two of our listed sharp photos taken farther apart than the radius always count as two
    viewpoints.
+10. Once we're told `leave` or `fly`, no new hole opens unless more files fail than our margin,
+    whichever they are.
+11. We're told `wait` only if that many failures, or fewer, really could open one.
+12. If we follow `NEXT` with the same margin, and nothing fails or is listed or offered again, `wait`
+    ends within the files and bytes that `RISK` gave.
 
 Rules 8 and 9 leave out a pair of photos that were both saved before `ERR ambiguous` existed.
 
@@ -28,6 +34,8 @@ Rules 8 and 9 leave out a pair of photos that were both saved before `ERR ambigu
   It's asked for only if the copies before it, by name, are corrupt or lost.
 - Between photos that add as much, the smaller file is asked for, and then the first by name.
 - Photos of a hole are still asked for, since they'll count toward it after the next flight.
+- Advice is about the cells that aren't holes when it's given. A hole that later photos, or a
+  `RETRY`, turn into a waiting cell may be at risk, so ask `RISK` again after the next flight.
 - A survey uploads one file at a time, and finishes it even if more photos are listed meanwhile.
 - A name has up to 100 letters, digits, dots, underscores and hyphens, and doesn't start with a dot.
   A crew's or a survey's is in lower case, and two files' can't differ only in case.
