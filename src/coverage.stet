@@ -14,11 +14,14 @@ pub type Availability =
 // What coverage and planning depend on in a photo.
 pub data Shot {
   availability: Availability,
+  listed_files: Size,  // how many of its copies the crew still has to send
   size: FileSize,
   sharpness: Sharpness,
   viewpoint: Viewpoint,
   footprint: List<Span>,
-} where every i in 1..footprint.size { footprint[i - 1].end <= footprint[i].start }
+}
+  where every i in 1..footprint.size { footprint[i - 1].end <= footprint[i].start },
+    availability is not :pending or listed_files > 0
 
 // A survey at one moment. Every span is within `cell_count`.
 pub data Coverage {

@@ -5,7 +5,8 @@ fn shot(
   availability: Availability = :verified,
   sharpness: Sharpness = 51,
 ) -> Shot {
-  Shot { availability, size: 1, sharpness, viewpoint, footprint: [Span { start: 0, end: 1 }] }
+  footprint = [Span { start: 0, end: 1 }]
+  Shot { availability, listed_files: 1, size: 1, sharpness, viewpoint, footprint }
 }
 
 // The state of a survey's only cell, which needs two viewpoints and a score above 50.

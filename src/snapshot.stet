@@ -84,8 +84,9 @@ pub fn read(state: State, id: SurveyId) -> Snapshot {
 
   requirements = state.requirements(id)
   layout = grid.of(requirements)
-  files = best_copies(state.files_of(id))
-  shots = shots_of(files, state.photos_of(id))
+  all_files = state.files_of(id)
+  files = best_copies(all_files)
+  shots = shots_of(files, count_listed(all_files), state.photos_of(id))
 
   coverage = Coverage {
     cell_count: layout.cell_count(),
@@ -99,7 +100,11 @@ pub fn read(state: State, id: SurveyId) -> Snapshot {
 }
 
 // Moves each file's photo into a shot, so that no footprint is copied.
-fn shots_of(files: [File], take unclaimed: Map<Checksum, Photo>) -> List<Shot> {
+fn shots_of(
+  files: [File],
+  listed: Map<Checksum, Size>,
+  take unclaimed: Map<Checksum, Photo>,
+) -> List<Shot> {
   claim result.size == files.size
   claim every at, file in files {
     (old unclaimed).get(file.checksum) is some(photo) and is_shot_of(result[at], file, photo)
@@ -113,6 +118,7 @@ fn shots_of(files: [File], take unclaimed: Map<Checksum, Photo>) -> List<Shot> {
     photo = unclaimed.swap_remove(file.checksum) else panic("each file's photo is saved with it")
     shots.push(Shot {
       availability: availability_of(file.status),
+      listed_files: listed.get(file.checksum) else 0,
       size: photo.description.size,
       sharpness: photo.description.sharpness,
       viewpoint: photo.viewpoint,
@@ -121,6 +127,16 @@ fn shots_of(files: [File], take unclaimed: Map<Checksum, Photo>) -> List<Shot> {
   }
 
   shots
+}
+
+// Returns how many files are still to be sent, for each photo that has any.
+fn count_listed(files: [File]) -> Map<Checksum, Size> {
+  var counts = Map<Checksum, Size>()
+  for file in files {
+    if file.status is :listed { counts.get_or_insert(file.checksum, 0) += 1 }
+  }
+
+  counts
 }
 
 table preference(availability: Availability) -> Int {

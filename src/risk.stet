@@ -1,0 +1,78 @@
+// Finds the cells that a few failed files could turn into holes.
+import ./coverage { Coverage, Shot }
+import ./surveys { ViewCount, max_views }
+
+const max_margin = 8
+
+// How many more files a crew allows to fail, by turning out corrupt or lost.
+pub type Margin = Int where 1 <= it <= max_margin
+
+// A number of files. Counting stops at the first number that no margin reaches.
+const too_many = max_margin + 1
+type Failures = u8 where it <= too_many
+
+// Item `n` is the fewest files that would have to fail to leave a cell `n` viewpoints or fewer.
+type Fewest = [Failures; max_views]
+
+// Returns whether each cell is waiting now, and would be a hole if some `margin` files failed.
+pub fn cells_at_risk(survey: Coverage, margin: Margin) -> List<Bool> {
+  cells = fewest_failures(survey)
+  in_area = survey.area_mask()
+
+  // A cell that takes no failures is a hole already, and one that's covered takes too many.
+  List.filled_by(survey.cell_count, cell => {
+    in_area[cell] and 1 <= cells[cell][survey.views - 1] <= margin
+  })
+}
+
+// A cell loses a viewpoint only if all the files that show it from there fail, so this adds those
+// up for one viewpoint at a time.
+fn fewest_failures(survey: Coverage) -> List<Fewest> {
+  var cells = List<Fewest>.filled(survey.cell_count, [0; max_views])
+  var files = List<Failures>.filled(survey.cell_count, 0)
+  for group in by_viewpoint(survey) {
+    for at in group { add_files(edit files, survey.shots[at]) }
+    for at in group { move_files(edit files, edit cells, survey.shots[at]) }
+  }
+
+  cells
+}
+
+// Returns the positions of the usable photos from each viewpoint.
+fn by_viewpoint(survey: Coverage) -> List<List<Size>> {
+  var groups = List<List<Size>>()
+  for at, shot in survey.shots {
+    groups.grow_to(shot.viewpoint + 1, [])
+    if survey.includes(:usable, shot) { groups[shot.viewpoint].push(at) }
+  }
+
+  groups
+}
+
+// Counts a usable photo's files in each cell that it shows. No failure takes a verified one away.
+fn add_files(edit files: [Failures], shot: Shot) {
+  count =
+    u8(if shot.availability is :verified { too_many } else { min(shot.listed_files, too_many) })
+  for span in shot.footprint {
+    for cell in span.start..span.end { files[cell] = min(files[cell] + count, too_many) }
+  }
+}
+
+// Gives each of a photo's cells the viewpoint whose files were counted, unless another photo has.
+fn move_files(edit files: [Failures], edit cells: [Fewest], shot: Shot) {
+  for span in shot.footprint {
+    for cell in span.start..span.end {
+      if files[cell] == 0 { continue }
+      cells[cell] = with_viewpoint(cells[cell], files[cell])
+      files[cell] = 0
+    }
+  }
+}
+
+// Either all of the new viewpoint's files fail, or it takes one of the `n` places that are left.
+fn with_viewpoint(fewest: Fewest, files: Failures) -> Fewest {
+  var after = fewest
+  after[0] = min(fewest[0] + files, too_many)
+  for n in 1..max_views { after[n] = min(fewest[n] + files, fewest[n - 1]) }
+  after
+}
