@@ -77,13 +77,14 @@ pub fn of(survey: Snapshot) -> Report {
   }
 
   outcome = verdict(cells)
+  holes = cells.map(cell => cell is :hole)
   Report {
     verdict: outcome,
     covered: cells.count(cell => cell is :covered),
     waiting: cells.count(cell => cell is :waiting),
     holes: cells.count(cell => cell is :hole),
     set: if outcome is :sufficient { survey.verified_names() } else { [] },
-    strips: if outcome is :refly { strips.find(cells, survey.layout.columns) } else { [] },
+    strips: if outcome is :refly { strips.find(holes, survey.layout.columns) } else { [] },
   }
 }
 

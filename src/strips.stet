@@ -1,5 +1,4 @@
-// Joins the cells that need another flight into rectangles on the ground.
-import ./coverage { CellState }
+// Joins marked cells, such as those that need another flight, into rectangles on the ground.
 import ./grid { Grid }
 
 // The cells in some columns of some rows. Each end is one past the last.
@@ -14,33 +13,28 @@ pub spec fn has_square(strips: [Strip], column: Int, row: Int) -> Bool {
   any strip in strips { strip.has(column, row) }
 }
 
-// Whether the strips hold every hole in the first `rows` rows, and no other ground.
-pub spec fn are_the_holes(
-  strips: [Strip],
-  states: [CellState],
-  columns: grid.Side,
-  rows: Int,
-) -> Bool {
+// Whether the strips hold every marked cell in the first `rows` rows, and no other ground.
+pub spec fn are_the_marked(strips: [Strip], marks: [Bool], columns: grid.Side, rows: Int) -> Bool {
   every row: Size {
     every column: Size {
       has_square(strips, column, row)
-        == (row < rows and column < columns and states.get(row * columns + column) == :hole)
+        == (row < rows and column < columns and marks.get(row * columns + column) == true)
     }
   }
 }
 
-// Every hole is in exactly one strip, and no other cell is in any. A run of holes in one row
+// Every marked cell is in exactly one strip, and no other is in any. A run of them in one row
 // lengthens the strip below it, if that has the same columns.
-pub fn find(states: [CellState], columns: grid.Side) -> List<Strip> {
-  claim are_the_holes(result, states, columns, states.size / columns)
+pub fn find(marks: [Bool], columns: grid.Side) -> List<Strip> {
+  claim are_the_marked(result, marks, columns, marks.size / columns)
 
   var strips = List<Strip>()
   var latest = Map<(Int, Int), Size>()  // the position of the last strip to have these columns
-  for row in 0..states.size / columns {
-    invariant are_the_holes(strips, states, columns, row) and is_index_of(latest, strips)
+  for row in 0..marks.size / columns {
+    invariant are_the_marked(strips, marks, columns, row) and is_index_of(latest, strips)
 
     spec before = strips
-    runs = runs_of_holes(states[row * columns..(row + 1) * columns])
+    runs = marked_runs(marks[row * columns..(row + 1) * columns])
     for done, (column, end_column) in runs {
       invariant every y: Size {
         every x: Size {
@@ -83,18 +77,18 @@ spec fn is_in_a_run(runs: [(Size, Size)], column: Int) -> Bool {
   any run in runs { run.0 <= column < run.1 }
 }
 
-fn runs_of_holes(row: [CellState]) -> List<(Size, Size)> {
+fn marked_runs(row: [Bool]) -> List<(Size, Size)> {
   claim every run in result { run.0 < run.1 <= row.size }
-  claim every column, state in row { is_in_a_run(result, column) == (state is :hole) }
+  claim every column, is_marked in row { is_in_a_run(result, column) == is_marked }
 
   var runs = List<(Size, Size)>()
-  for column, state in row {
-    invariant if column > 0 and row[column - 1] is :hole {
+  for column, is_marked in row {
+    invariant if column > 0 and row[column - 1] {
       runs.size > 0 and runs[runs.size - 1].1 == column
     }
 
-    if state is not :hole { continue }
-    if column > 0 and row[column - 1] is :hole {
+    if not is_marked { continue }
+    if column > 0 and row[column - 1] {
       runs[runs.size - 1].1 = column + 1
     } else {
       runs.push((column, column + 1))
