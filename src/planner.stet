@@ -50,8 +50,7 @@ pub fn choose(survey: Coverage) -> Size? {
   }
 
   counted = survey.tally(:counted)
-  in_area = survey.area_mask()
-  short_before = count_short_cells(survey, counted, in_area)
+  short = Goal(short_cells(survey, counted))
   var best: Choice? = none
   for at, shot in survey.shots {
     invariant if best is some(choice) {
@@ -68,9 +67,9 @@ pub fn choose(survey: Coverage) -> Size? {
     if shot.availability is not :pending or not survey.includes(:usable, shot) { continue }
 
     // Most photos couldn't win even with a new viewpoint, which is quick to find out.
-    if not beats(gain_at_most(survey, shot, short_before), shot, best) { continue }
+    if not beats(short.gain_at_most(survey, shot), shot, best) { continue }
 
-    gain = gain_of(survey, shot, counted, in_area)
+    gain = short.gain_of(survey, shot, counted)
     if beats(gain, shot, best) { best = Choice { at, gain, size: shot.size } }
   }
 
@@ -85,60 +84,70 @@ fn beats(gain: Int, shot: Shot, best: Choice?) -> Bool {
   gain > other.gain or (gain == other.gain and shot.size < other.size)
 }
 
-// Returns how many of the area's cells are short of viewpoints before each cell, and then in all.
-fn count_short_cells(survey: Coverage, counted: [Seen], in_area: [Bool]) -> List<Int> {
-  proved require describes(survey, counted, in_area)
-  claim result.size == survey.cell_count + 1 and are_running_totals(survey, result)
+// Some cells that are short of viewpoints, with how many come before each cell, and then in all.
+type Goal { cells: List<Bool>, totals: List<Int> }
+
+fn Goal.new(take cells: List<Bool>) -> Goal {
+  claim result.cells == old cells and result.is_totaled()
 
   var totals: List<Int> = [0]
-  for cell, seen in counted {
-    invariant totals.size == cell + 1 and are_running_totals(survey, totals)
+  for cell, is_in in cells {
+    invariant totals.size == cell + 1 and are_running_totals(cells, totals)
 
-    totals.push(totals[cell] + if in_area[cell] and seen.size < survey.views { 1 } else { 0 })
+    totals.push(totals[cell] + Int(is_in))
   }
 
-  totals
+  Goal { cells, totals }
 }
 
-fn gain_at_most(survey: Coverage, shot: Shot, short_before: [Int]) -> Int {
-  proved require short_before.size == survey.cell_count + 1
-    and are_running_totals(survey, short_before)
-  claim result >= worth(survey, shot)
+fn short_cells(survey: Coverage, counted: [Seen]) -> List<Bool> {
+  proved require describes(survey, counted)
+  claim result.size == survey.cell_count
+  claim every cell, is_in in result { is_in == is_short(survey, cell) }
+
+  in_area = survey.area_mask()
+  List.filled_by(survey.cell_count, cell => in_area[cell] and counted[cell].size < survey.views)
+}
+
+fn Goal.gain_at_most(self, survey: Coverage, shot: Shot) -> Int {
+  proved require @cells.size == survey.cell_count and @is_totaled()
+  claim result >= gain_in(survey, @cells, shot)
 
   var total = 0
   for at, span in shot.footprint {
     invariant end_of(shot, at) <= survey.cell_count
-      and total >= worth_before(survey, shot, end_of(shot, at))
+      and total >= gain_between(survey, @cells, shot, 0, end_of(shot, at))
 
-    total += short_before[span.end] - short_before[span.start]
-    proof span_adds_its_cells(survey, shot, at)
-    proof short_cells_bound_gain(survey, shot, span.start, span.end)
+    total += @totals[span.end] - @totals[span.start]
+    proof span_adds_its_cells(survey, @cells, shot, at)
+    proof goal_bounds_gain(survey, @cells, shot, span.start, span.end)
   }
 
-  proof no_gain_after_last_span(survey, shot)
+  proof no_gain_after_last_span(survey, @cells, shot)
   total
 }
 
-fn gain_of(survey: Coverage, shot: Shot, counted: [Seen], in_area: [Bool]) -> Int {
-  proved require describes(survey, counted, in_area)
-  claim result == worth(survey, shot)
+// Returns how many of the goal's cells a photo would give a new viewpoint.
+fn Goal.gain_of(self, survey: Coverage, shot: Shot, counted: [Seen]) -> Int {
+  proved require describes(survey, counted) and are_short(survey, @cells)
+  claim result == gain_in(survey, @cells, shot)
 
   var gain = 0
   for at, span in shot.footprint {
     invariant end_of(shot, at) <= survey.cell_count
-      and gain == worth_before(survey, shot, end_of(shot, at))
+      and gain == gain_between(survey, @cells, shot, 0, end_of(shot, at))
 
     spec before = gain
     for cell in span.start..span.end {
-      invariant gain == before + lacking_between(survey, shot, span.start, cell)
+      invariant gain == before + lacking_between(survey, @cells, shot, span.start, cell)
       invariant cell == span.start or cell <= survey.cell_count
 
-      if in_area[cell] and counted[cell].gains_from(shot.viewpoint, survey.views) { gain += 1 }
+      if @cells[cell] and counted[cell].gains_from(shot.viewpoint, survey.views) { gain += 1 }
     }
 
-    proof span_adds_its_cells(survey, shot, at)
+    proof span_adds_its_cells(survey, @cells, shot, at)
   }
 
-  proof no_gain_after_last_span(survey, shot)
+  proof no_gain_after_last_span(survey, @cells, shot)
   gain
 }

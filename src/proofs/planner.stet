@@ -2,34 +2,46 @@
 // early.
 part of planner
 
-spec fn describes(survey: Coverage, counted: [Seen], in_area: [Bool]) -> Bool {
-  counted.size == survey.cell_count
-    and in_area.size == survey.cell_count
-    and every cell in 0..survey.cell_count {
-      coverage.is_tally_of(survey, :counted, cell, counted[cell])
-        and in_area[cell] == has_cell(survey.area, cell)
-    }
+spec fn describes(survey: Coverage, counted: [Seen]) -> Bool {
+  counted.size == survey.cell_count and every cell in 0..survey.cell_count {
+    coverage.is_tally_of(survey, :counted, cell, counted[cell])
+  }
 }
 
-spec fn short_between(survey: Coverage, from: Int, to: Int) -> Int {
-  range_list(from, to).count(cell => is_short(survey, cell))
+spec fn is_marked(cells: [Bool], cell: Int) -> Bool { 0 <= cell < cells.size and cells[cell] }
+
+spec fn are_short(survey: Coverage, cells: [Bool]) -> Bool {
+  cells.size == survey.cell_count and every cell, is_in in cells {
+    if is_in { is_short(survey, cell) }
+  }
 }
 
-spec fn are_running_totals(survey: Coverage, totals: [Int]) -> Bool {
-  every cell, total in totals { total == short_between(survey, 0, cell) }
+spec fn marked_between(cells: [Bool], from: Int, to: Int) -> Int {
+  range_list(from, to).count(cell => is_marked(cells, cell))
 }
 
-spec fn lacking_between(survey: Coverage, shot: Shot, from: Int, to: Int) -> Int {
-  range_list(from, to).count(cell => lacks(survey, cell, shot.viewpoint))
+spec fn are_running_totals(cells: [Bool], totals: [Int]) -> Bool {
+  every cell, total in totals { total == marked_between(cells, 0, cell) }
 }
 
-spec fn worth_between(survey: Coverage, shot: Shot, from: Int, to: Int) -> Int {
-  range_list(from, to)
-    .count(cell => has_cell(shot.footprint, cell) and lacks(survey, cell, shot.viewpoint))
+spec fn Goal.is_totaled(self) -> Bool {
+  @totals.size == @cells.size + 1 and are_running_totals(@cells, @totals)
 }
 
-spec fn worth_before(survey: Coverage, shot: Shot, end: Int) -> Int {
-  worth_between(survey, shot, 0, end)
+spec fn lacking_between(survey: Coverage, cells: [Bool], shot: Shot, from: Int, to: Int) -> Int {
+  range_list(from, to).count(cell => is_marked(cells, cell) and lacks(survey, cell, shot.viewpoint))
+}
+
+spec fn gain_between(survey: Coverage, cells: [Bool], shot: Shot, from: Int, to: Int) -> Int {
+  range_list(from, to).count(cell => {
+    is_marked(cells, cell)
+      and has_cell(shot.footprint, cell)
+      and lacks(survey, cell, shot.viewpoint)
+  })
+}
+
+spec fn gain_in(survey: Coverage, cells: [Bool], shot: Shot) -> Int {
+  gain_between(survey, cells, shot, 0, survey.cell_count)
 }
 
 // Where the first `count` spans of a footprint end.
@@ -43,35 +55,35 @@ proof fn all_spans_are_in_order(shot: Shot) {
   }
 }
 
-proof fn span_adds_its_cells(survey: Coverage, shot: Shot, at: Int) {
+proof fn span_adds_its_cells(survey: Coverage, cells: [Bool], shot: Shot, at: Int) {
   require 0 <= at < shot.footprint.size
 
   spec span = shot.footprint[at]
-  claim worth_before(survey, shot, span.end)
-    == worth_before(survey, shot, end_of(shot, at))
-      + lacking_between(survey, shot, span.start, span.end)
+  claim gain_between(survey, cells, shot, 0, span.end)
+    == gain_between(survey, cells, shot, 0, end_of(shot, at))
+      + lacking_between(survey, cells, shot, span.start, span.end)
 
-  prove worth_between(survey, shot, end_of(shot, at), span.start) == 0
-  prove worth_between(survey, shot, span.start, span.end)
-    == lacking_between(survey, shot, span.start, span.end)
+  prove gain_between(survey, cells, shot, end_of(shot, at), span.start) == 0
+  prove gain_between(survey, cells, shot, span.start, span.end)
+    == lacking_between(survey, cells, shot, span.start, span.end)
 }
 
-proof fn no_gain_after_last_span(survey: Coverage, shot: Shot) {
+proof fn no_gain_after_last_span(survey: Coverage, cells: [Bool], shot: Shot) {
   spec end = end_of(shot, shot.footprint.size)
 
   require end <= survey.cell_count
 
-  claim worth(survey, shot) == worth_before(survey, shot, end)
+  claim gain_in(survey, cells, shot) == gain_between(survey, cells, shot, 0, end)
 
   all_spans_are_in_order(shot)
 }
 
-proof fn short_cells_bound_gain(survey: Coverage, shot: Shot, from: Int, to: Int) {
+proof fn goal_bounds_gain(survey: Coverage, cells: [Bool], shot: Shot, from: Int, to: Int) {
   require 0 <= from <= to
-  claim lacking_between(survey, shot, from, to)
-    <= short_between(survey, 0, to) - short_between(survey, 0, from)
+  claim lacking_between(survey, cells, shot, from, to)
+    <= marked_between(cells, 0, to) - marked_between(cells, 0, from)
 
-  prove lacking_between(survey, shot, from, to) <= short_between(survey, from, to)
+  prove lacking_between(survey, cells, shot, from, to) <= marked_between(cells, from, to)
 }
 
 spec fn all_are_worthless(survey: Coverage) -> Bool {
