@@ -2,6 +2,7 @@
 import cores
 import server/rules
 import server/store
+import ./advice
 import ./archive
 import ./grid
 import ./ground
@@ -10,6 +11,7 @@ import ./planner
 import ./protocol { Command }
 import ./rejection { Rejection }
 import ./report
+import ./risk { Margin }
 import ./snapshot
 import ./state { State, database }
 import ./surveys { Requirements, SurveyId }
@@ -65,10 +67,11 @@ pub fn run(photo_folder: Path, id: SurveyId, command: Command, take body: List<u
     }
     :files => list_files(id)
     :report => make_report(id)
+    :risk(margin) => give_advice(id, margin)
   }
 }
 
-// Returns about the most bytes that a plan or a report of this survey takes.
+// Returns about the most bytes that a plan, a report or advice for this survey takes.
 pub fn planning_memory(id: SurveyId) -> Int {
   store.read_state(database.state(), state => {
     progress = state.progress_of(id)
@@ -211,4 +214,9 @@ fn make_report(id: SurveyId) -> Text {
 
   survey = store.read_state(database.state(), state => snapshot.read(state, id))
   cores.compute(() => report.reply(survey)) else fail NoAnswer {}
+}
+
+fn give_advice(id: SurveyId, margin: Margin) -> Text {
+  survey = store.read_state(database.state(), state => snapshot.read(state, id))
+  cores.compute(() => advice.reply(survey, margin)) else fail NoAnswer {}
 }

@@ -93,7 +93,7 @@ test "each crew has its own surveys" {
     sign_in("bo", "bo")
     for request in [
       "FILES field", "NEXT field", "REPORT field", "LISTED field 1", "LOST field a",
-      "RETRY field a",
+      "RETRY field a", "RISK field 1",
     ] {
       expect send(request, "bo") == "ERR missing"
     }
@@ -537,6 +537,92 @@ test "an upload keeps its pieces when another file is lost, offered again or lis
   })
 }
 
+// ## When to leave
+
+// Photos a, b and c show the three western cells, and d and e the last.
+fn usual_list() -> List<Sample> {
+  [
+    sample("a", 0, last: 2),
+    sample("b", 1000, last: 2),
+    sample("c", 2000, last: 2),
+    sample("d", 3000, first: 3),
+    sample("e", 4000, first: 3),
+  ]
+}
+
+// Expects `request` to ask for each of these photos in turn, and sends them.
+fn upload_each(request: Str, photos: [Sample]) {
+  for photo in photos {
+    expect send(request) == "SEND {photo.name} 0 {photo.contents.size}"
+    expect send_bytes(photo.piece()) == "OK verified"
+  }
+}
+
+test "a larger margin puts more cells at risk, and asking changes no plan" {
+  with_list(usual_list(), () => {
+    expect send("RISK field 2") == "OK wait 4 5 5 1\nwatch 0,0 400,100"
+    expect send("RISK field 1") == "OK wait 1 2 2 1\nwatch 300,0 400,100"
+    expect send("NEXT field") == "SEND a 0 1"
+  })
+}
+
+test "a margin is one whole number from 1 to 8" {
+  with_list(usual_list(), () => {
+    for args in ["", " 0", " 9", " -1", " 1.5", " 1 1", " x"] {
+      expect send("RISK field{args}") == "ERR args"
+    }
+  })
+}
+
+test "the last photo that shows a cell from a second viewpoint decides whether to fly" {
+  (a, c) = (sample("a", 0, last: 2), sample("c", 2000))
+  with_list([a, sample("b", 100, first: 2), c, sample("d", 3000, last: 2)], () => {
+    upload_each("NEXT field", [c, a])
+    expect send("RISK field 1") == "OK wait 1 1 1 1\nwatch 300,0 400,100"
+    expect send("LOST field b") == "OK"
+    expect send("RISK field 1") == "OK fly 0 0 0 0"
+  })
+}
+
+test "a photo that's being uploaded counts once, even if an earlier copy is offered again" {
+  a = large_sample("a", 0)
+  copied = Sample { ..a, name: "copy" }
+  with_list([a, copied, sample("b", 900, last: 0)], () => {
+    expect send("LOST field a\nNEXT field") == "OK\nSEND copy 0 65536"
+    expect send_bytes(copied.piece(0)) == "OK more"
+    expect send("RETRY field a") == "OK"
+    expect send("RISK field 1") == "OK wait 1 2 65545 1\nwatch 0,0 100,100"
+  })
+}
+
+test "an older survey's risk goes by the viewpoints that it was saved with" {
+  with_old_data(() => {
+    expect send("RISK s 1") == "OK wait 1 3 3 1\nwatch 0,0 100,100"
+    expect send("LOST s c\nRISK s 1") == "OK\nOK fly 0 0 0 0"
+  })
+}
+
+test "a long list of cells to watch counts among a crew's eight long replies" {
+  with_server(() => {
+    strips = add_comb("ann").lines()[1..].join("\n")
+    for name, camera in Map.of_pairs([("a", "0,0"), ("b", "900,0")]) {
+      outline = "0,0 1000000000,0 1000000000,1000000000 0,1000000000"
+      expect send("PHOTO comb {name} 1 {helpers.checksum(name)} 90 {camera} {outline}")
+        == "OK sharp"
+    }
+
+    expect send("LISTED comb 2") == "OK"
+    expect send("RISK comb 1").cut('\n').1 == strips.replace("strip", "watch")
+    for number in 0..8 {
+      sign_in("ann-{number}")
+      send_without_reading("RISK comb 1\n", "ann-{number}")
+    }
+
+    expect send("REPORT comb").starts_with("OK uploading")
+    expect send("RISK comb 1") == "ERR down"
+  })
+}
+
 // ## Failures and races
 
 test "an upload goes on from its last confirmed piece after a dropped link or a power failure" {
@@ -867,6 +953,8 @@ test "every reply and every saved photo agrees with a plain model of its survey"
       photo = draw_photo(edit rng, survey)
       take_step(edit survey, steps[rng.below(steps.size)], photo, is_complete: rng.below(8) > 0)
       expect survey.ask("FILES field\nREPORT field\n") == "{survey.list_files()}\n{survey.report()}"
+      margin = [1, 1, 2, 2, 3, 8][rng.below(6)]
+      expect survey.ask("RISK field {margin}\n") == survey.risk(margin)
     }
 
     power_loss()

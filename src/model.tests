@@ -115,29 +115,71 @@ pub fn Model.receive(edit self, sent: Sample) -> Text {
 
 fn Model.is_covered(self, cell: Int) -> Bool { @shortfall(cell, @verified()) == 0 }
 
-fn Model.is_hole(self, cell: Int) -> Bool {
-  usable = @files.filter(file => file.status == "verified" or file.status == "listed")
-  0 <= cell < cells.size and @shortfall(cell, usable) > 0
+fn Model.usable(self) -> List<ModelFile> {
+  @files.filter(file => file.status == "verified" or file.status == "listed")
 }
+
+fn Model.is_hole(self, cell: Int) -> Bool { @shortfall(cell, @usable()) > 0 }
 
 fn Model.verdict(self) -> Text {
   if cells.all(cell => @is_covered(cell)) { return "sufficient" }
   if cells.any(cell => @is_hole(cell)) { "refly" } else { "uploading" }
 }
 
+fn rectangles(word: Str, marked: [Int]) -> List<Text> {
+  var lines = List<Text>(), west = 0
+  for cell in marked {
+    if not marked.has(cell - 1) { west = cell * 100 }
+    if not marked.has(cell + 1) { lines.push("\n{word} {west},0 {cell * 100 + 100},100") }
+  }
+
+  lines
+}
+
 pub fn Model.report(self) -> Text {
   if not @is_listed { return "ERR listing" }
 
-  var lines = List<Text>(), west = 0
+  var lines = rectangles("strip", cells.filter(cell => @is_hole(cell)))
   if @verdict() == "sufficient" { lines = @verified().map(file => "\nphoto {file.photo.name}") }
-  for cell in cells {
-    if not @is_hole(cell) { continue }
-    if not @is_hole(cell - 1) { west = cell * 100 }
-    if not @is_hole(cell + 1) { lines.push("\nstrip {west},0 {cell * 100 + 100},100") }
-  }
 
   (covered, holes) = (cells.count(cell => @is_covered(cell)), cells.count(cell => @is_hole(cell)))
   "OK {@verdict()} {covered} {cells.size - covered - holes} {holes} {lines.size}{lines.join("")}"
+}
+
+// Tries each choice of at most `margin` listed files, from `from` on.
+fn Model.could_open(self, cell: Int, files: [ModelFile], margin: Int, from: Int = 0) -> Bool {
+  if @shortfall(cell, files) > 0 { return true }
+  for at in from..files.size {
+    if margin == 0 or files[at].status != "listed" { continue }
+    if @could_open(cell, files[..at] + files[at + 1..], margin - 1, at) { return true }
+  }
+
+  false
+}
+
+fn Model.at_risk(self, margin: Int) -> List<Int> {
+  waiting = cells.filter(cell => not @is_covered(cell) and not @is_hole(cell))
+  waiting.filter(cell => @could_open(cell, @usable(), margin))
+}
+
+fn Model.cells_helped(self, file: ModelFile, at_risk: [Int]) -> Int {
+  if file.status != "listed" { return 0 }
+  at_risk.count(cell => @shortfall(cell, @verified() + [file]) < @shortfall(cell, @verified()))
+}
+
+pub fn Model.risk(self, margin: Int) -> Text {
+  if not @is_listed { return "ERR listing" }
+  at_risk = @at_risk(margin)
+  if at_risk.is_empty() {
+    return "OK {if @verdict() == "refly" { "fly" } else { "leave" }} 0 0 0 0"
+  }
+
+  helpers = @files.filter(file => @cells_helped(file, at_risk) > 0)
+  var photos = Set.of(helpers.map(file => file.photo.contents))
+  if @upload is some(upload) { photos.add(upload.photo.contents) }
+  bytes = photos.keys().sum(contents => contents.size) - (@upload?.received.size else 0)
+  lines = rectangles("watch", at_risk)
+  "OK wait {at_risk.size} {photos.size} {bytes} {lines.size}{lines.join("")}"
 }
 
 pub fn Model.list_files(self) -> Text {

@@ -64,7 +64,7 @@ pub fn choose(survey: Coverage) -> Size? {
       if can_be_sent(survey, earlier) { worth(survey, earlier) <= (best?.gain else 0) }
     }
 
-    if shot.availability is not :pending or not survey.includes(:usable, shot) { continue }
+    if not is_candidate(survey, shot) { continue }
 
     // Most photos couldn't win even with a new viewpoint, which is quick to find out.
     if not beats(short.gain_at_most(survey, shot), shot, best) { continue }
@@ -75,6 +75,17 @@ pub fn choose(survey: Coverage) -> Size? {
 
   proof nothing_is_left(survey)
   best?.at
+}
+
+// Returns whether each photo can be sent, and would give one of these short cells a new viewpoint.
+pub fn helpers(survey: Coverage, cells: List<Bool>) -> List<Bool> {
+  counted = survey.tally(:counted)
+  goal = Goal(cells)
+  survey.shots.map(shot => is_candidate(survey, shot) and goal.gain_of(survey, shot, counted) > 0)
+}
+
+fn is_candidate(survey: Coverage, shot: Shot) -> Bool {
+  shot.availability is :pending and survey.includes(:usable, shot)
 }
 
 data Choice { at: Size, gain: Int, size: Int }

@@ -3,6 +3,7 @@ import codec
 import ./ground { Coordinate, Outline, Point }
 import ./photos { Checksum, Description, Entry, FileName, FileSize }
 import ./rejection { Rejection }
+import ./risk { Margin }
 import ./surveys { CellSize, Requirements, Sharpness, SpotRadius, SurveyName, ViewCount }
 import ./uploads { PieceHeader, PieceLength }
 
@@ -18,6 +19,7 @@ pub type Command =
   | retry(FileName)
   | files
   | report
+  | risk(Margin)
 
 // Returns the token in a connection's first line.
 pub fn parse_sign_in(line: [u8]) -> Text? {
@@ -39,6 +41,7 @@ pub fn parse(line: [u8]) -> Request {
     "RETRY" => parse_file_name(args).map(name => :retry(name))
     "FILES" => if args.is_empty() { :files } else { none }
     "REPORT" => if args.is_empty() { :report } else { none }
+    "RISK" => parse_margin(args).map(margin => :risk(margin))
     else => fail Rejection.unknown
   }
 
@@ -90,6 +93,8 @@ fn parse_count(args: [Str]) -> Size? {
   [count] = args else return none
   Size.of(try count.to_int())
 }
+
+fn parse_margin(args: [Str]) -> Margin? { Margin.of(try parse_count(args)) }
 
 fn parse_file_name(args: [Str]) -> FileName? {
   [name] = args else return none

@@ -6,9 +6,16 @@ import ./photos { Checksum, File, FileName, Photo, Status }
 import ./rejection { Rejection }
 import ./state { State }
 import ./surveys { Requirements, SurveyId }
+import ./uploads { Upload }
 
 // `files` has the file that stands for each of the coverage's shots, in order of name.
-pub data Snapshot { layout: Grid, coverage: Coverage, files: List<File>, revision: Size }
+pub data Snapshot {
+  layout: Grid,
+  coverage: Coverage,
+  files: List<File>,
+  upload: Upload?,
+  revision: Size,
+}
 
 table availability_of(status: Status) -> Availability {
   :listed           => :pending
@@ -68,6 +75,7 @@ pub spec fn Snapshot.has_the_area_of(self, requirements: Requirements) -> Bool {
 pub spec fn Snapshot.is_of(self, state: State, id: SurveyId) -> Bool {
   state.saved_progress(id) is some(progress)
     and progress.is_listed
+    and progress.upload == @upload
     and progress.revision == @revision
     and state.saved_survey(id) is some(requirements)
     and @has_the_area_of(requirements)
@@ -96,7 +104,7 @@ pub fn read(state: State, id: SurveyId) -> Snapshot {
     shots,
   }
 
-  Snapshot { layout, coverage, files, revision: progress.revision }
+  Snapshot { layout, coverage, files, upload: progress.upload, revision: progress.revision }
 }
 
 // Moves each file's photo into a shot, so that no footprint is copied.
