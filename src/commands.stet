@@ -55,7 +55,7 @@ pub fn run(photo_folder: Path, id: SurveyId, command: Command, take body: List<u
       database.change(rules.no_caller(), (state, _) => state.finish_list(id, count))
       "OK"
     }
-    :next => request_next(id)
+    :next(margin) => request_next(id, margin)
     :piece(header) => add_piece(photo_folder, id, header.check(body) else fail Rejection.damaged)
     :lost(name) => {
       database.change(rules.no_caller(), (state, _) => state.mark_lost(id, name))
@@ -121,7 +121,7 @@ fn add_photo(id: SurveyId, entry: Entry) -> Text {
 
 // Planning is too slow to hold up other crews' changes for, so it works on a snapshot, and starts
 // again if the survey changed meanwhile.
-fn request_next(id: SurveyId) -> Text {
+fn request_next(id: SurveyId, margin: Margin?) -> Text {
   claim before State.discard_old_pieces(_, survey) { survey == id }
 
   // An upload is the planner's choice, and has the revision of the state that it was chosen in.
@@ -129,8 +129,9 @@ fn request_next(id: SurveyId) -> Text {
     survey_id == id and any snapshot.read(_, asked) returned survey {
       asked == id
         and survey.revision == upload.planned_at
-        and any planner.choose(coverage) returned some(at) {
+        and any planner.choose(coverage, allowed) returned some(at) {
           identical(coverage, survey.coverage)
+            and allowed == margin
             and survey.files.get(at) == upload.file
             and coverage.shots.get(at)?.size == upload.size
         }
@@ -142,7 +143,9 @@ fn request_next(id: SurveyId) -> Text {
     (any Upload.request(_) returned request { request == result })
       or any snapshot.read(_, asked) returned survey {
         asked == id
-          and (any planner.choose(coverage) returned none { identical(coverage, survey.coverage) })
+          and (any planner.choose(coverage, _) returned none {
+            identical(coverage, survey.coverage)
+          })
           and any report.verdict_of(coverage) returned verdict {
             identical(coverage, survey.coverage) and result == "DONE {verdict.name}"
           }
@@ -163,7 +166,7 @@ fn request_next(id: SurveyId) -> Text {
     }
 
     survey = store.read_state(saved, state => snapshot.read(state, id))
-    choice = cores.compute(() => planner.choose(survey.coverage)) else fail NoAnswer {}
+    choice = cores.compute(() => planner.choose(survey.coverage, margin)) else fail NoAnswer {}
     at = choice else {
       verdict = cores.compute(() => report.verdict_of(survey.coverage)) else fail NoAnswer {}
       return "DONE {verdict.name}"

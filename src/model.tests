@@ -89,11 +89,13 @@ fn Model.gain(self, file: ModelFile) -> Int {
   cells.sum(cell => @shortfall(cell, @verified()) - @shortfall(cell, @verified() + [file]))
 }
 
-pub fn Model.next(edit self) -> Text {
+pub fn Model.next(edit self, margin: Int? = none) -> Text {
   if @upload is none {
     if not @is_listed { return "ERR listing" }
     useful = @files.filter(file => file.status == "listed" and @gain(file) > 0)
-    best = useful.min_by(file => (-@gain(file), file.photo.contents.size))
+    at_risk = if margin is some(allowed) { @at_risk(allowed) } else { [] }
+    best =
+      useful.min_by(file => (-@cells_helped(file, at_risk), -@gain(file), file.photo.contents.size))
     if best is some(file) { @upload = ModelUpload { photo: file.photo } }
   }
 

@@ -3,6 +3,7 @@ part proofs/planner
 
 import ./coverage { Coverage, Seen, Shot, is_seen_from, view_count }
 import ./grid { has_cell }
+import ./risk { Margin }
 
 pub spec fn can_be_sent(survey: Coverage, shot: Shot) -> Bool {
   shot.availability is :pending and shot.sharpness > survey.sharpness_limit
@@ -22,16 +23,36 @@ pub spec fn worth(survey: Coverage, shot: Shot) -> Int {
     .count(cell => has_cell(shot.footprint, cell) and lacks(survey, cell, shot.viewpoint))
 }
 
+// How many cells at risk a photo would give a viewpoint that no verified photo gives them.
+pub spec fn cells_helped(survey: Coverage, margin: Margin, shot: Shot) -> Int {
+  range_list(0, survey.cell_count).count(cell => {
+    risk.is_at_risk(survey, margin, cell)
+      and has_cell(shot.footprint, cell)
+      and not is_seen_from(survey, :counted, cell, shot.viewpoint)
+  })
+}
+
+// Photos are compared by the first of these, and then by the second.
+pub spec fn merit(survey: Coverage, margin: Margin?, shot: Shot) -> (Int, Int) {
+  (
+    if margin is some(allowed) { cells_helped(survey, allowed, shot) } else { 0 },
+    worth(survey, shot),
+  )
+}
+
 // Returns the position of the usable photo that gives the most cells a viewpoint that they're short
-// of, or none if no photo gives any. A tie goes to the smallest file, and then to the first.
-pub fn choose(survey: Coverage) -> Size? {
+// of, or none if no photo gives any. With a margin, the cells at risk come before all the others. A
+// tie goes to the smallest file, and then to the first.
+pub fn choose(survey: Coverage, margin: Margin?) -> Size? {
   // **The best photo.** It's sharp, it adds something, and no other would add more.
   claim if result is some(at) {
     at < survey.shots.size
       and can_be_sent(survey, survey.shots[at])
       and worth(survey, survey.shots[at]) > 0
       and every shot in survey.shots {
-        if can_be_sent(survey, shot) { worth(survey, shot) <= worth(survey, survey.shots[at]) }
+        if can_be_sent(survey, shot) {
+          merit(survey, margin, shot) <= merit(survey, margin, survey.shots[at])
+        }
       }
   }
 
@@ -51,26 +72,41 @@ pub fn choose(survey: Coverage) -> Size? {
 
   counted = survey.tally(:counted)
   short = Goal(short_cells(survey, counted))
+  at_risk = margin.map(allowed => Goal(risk.cells_at_risk(survey, allowed)))
   var best: Choice? = none
   for at, shot in survey.shots {
     invariant if best is some(choice) {
       choice.at < at
         and can_be_sent(survey, survey.shots[choice.at])
-        and choice.gain == worth(survey, survey.shots[choice.at])
+        and (choice.helped, choice.gain) == merit(survey, margin, survey.shots[choice.at])
         and choice.gain > 0
     }
 
     invariant every earlier in survey.shots[..at] {
-      if can_be_sent(survey, earlier) { worth(survey, earlier) <= (best?.gain else 0) }
+      if can_be_sent(survey, earlier) {
+        merit(survey, margin, earlier) <= (best?.helped else 0, best?.gain else 0)
+      }
     }
 
     if not is_candidate(survey, shot) { continue }
 
     // Most photos couldn't win even with a new viewpoint, which is quick to find out.
-    if not beats(short.gain_at_most(survey, shot), shot, best) { continue }
+    hope = Choice {
+      at,
+      helped: at_risk?.gain_at_most(survey, shot) else 0,
+      gain: short.gain_at_most(survey, shot),
+      size: shot.size,
+    }
 
-    gain = short.gain_of(survey, shot, counted)
-    if beats(gain, shot, best) { best = Choice { at, gain, size: shot.size } }
+    if not hope.beats(best) { continue }
+
+    choice = Choice {
+      ..hope,
+      helped: at_risk?.gain_of(survey, shot, counted) else 0,
+      gain: short.gain_of(survey, shot, counted),
+    }
+
+    if choice.beats(best) { best = choice }
   }
 
   proof nothing_is_left(survey)
@@ -88,11 +124,11 @@ fn is_candidate(survey: Coverage, shot: Shot) -> Bool {
   shot.availability is :pending and survey.includes(:usable, shot)
 }
 
-data Choice { at: Size, gain: Int, size: Int }
+data Choice { at: Size, helped: Int, gain: Int, size: Int }
 
-fn beats(gain: Int, shot: Shot, best: Choice?) -> Bool {
-  other = best else return gain > 0
-  gain > other.gain or (gain == other.gain and shot.size < other.size)
+fn Choice.beats(self, best: Choice?) -> Bool {
+  other = best else return @gain > 0
+  (@helped, @gain, -@size) > (other.helped, other.gain, -other.size)
 }
 
 // Some cells that are short of viewpoints, with how many come before each cell, and then in all.

@@ -1,3 +1,4 @@
+import arrays
 import ./sketches { Needed, Sketch, survey_of, views_of }
 
 // The viewpoints that the area's cells are short of, added up.
@@ -14,20 +15,26 @@ test "each choice is the best, until only holes are left" (
   area: [Bool; 6],
   views: Needed,
   listed: List<Sketch>,
+  margin: Margin?,
   arrivals: u64,
 ) {
   var photos = copy listed
   for turn in 0..=photos.size {
-    var ranking = List<(Int, Int, Int)>()
+    at_risk = arrays.map([0, 1, 2, 3, 4, 5], cell => {
+      area[cell] and margin is some(allowed) and sketches.is_at_risk(cell, photos, views, allowed)
+    })
+
+    var ranking = List<(Int, Int, Int, Int)>()
     for at, photo in photos {
       if photo.availability is not :pending { continue }
-      change = shortfall(area, views, photos + [Sketch { ..photo, availability: :verified }])
-        - shortfall(area, views, photos)
-      if change < 0 { ranking.push((change, photo.size, at)) }
+      after = photos + [Sketch { ..photo, availability: :verified }]
+      change = shortfall(area, views, after) - shortfall(area, views, photos)
+      change_at_risk = shortfall(at_risk, views, after) - shortfall(at_risk, views, photos)
+      if change < 0 { ranking.push((change_at_risk, change, photo.size, at)) }
     }
 
-    choice = choose(survey_of(area, views, photos))
-    expect choice == ranking.min().map(best => best.2)
+    choice = choose(survey_of(area, views, photos), margin)
+    expect choice == ranking.min().map(best => best.3)
     at = choice else break
     photos[at].availability = if ((arrivals >> (turn % 64)) & 1) == 0 { :verified } else { :gone }
   }

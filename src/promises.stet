@@ -120,7 +120,7 @@ pub proof fn choice_is_best(saved: Saved, survey: Snapshot) {
   require saved.is_read_as(survey)
 
   // **The best file.** It adds something, and no other that the crew could send would add more.
-  claim if planner.choose(survey.coverage) returns some(at) {
+  claim if planner.choose(survey.coverage, none) returns some(at) {
     at < survey.files.size
       and saved.can_be_sent(survey.files[at])
       and saved.worth(survey.files[at]) > 0
@@ -130,7 +130,7 @@ pub proof fn choice_is_best(saved: Saved, survey: Snapshot) {
   }
 
   // **No early stop.** Once nothing is asked for, every cell is covered or a hole.
-  claim if planner.choose(survey.coverage) returns none {
+  claim if planner.choose(survey.coverage, none) returns none {
     every cell in 0..saved.layout.columns * saved.layout.rows {
       if saved.is_short(:counted, cell) { saved.is_short(:usable, cell) }
     }

@@ -13,7 +13,7 @@ pub type Command =
   | survey(Requirements)
   | photo(Entry)
   | listed(count: Size)
-  | next
+  | next(Margin?)
   | piece(PieceHeader)
   | lost(FileName)
   | retry(FileName)
@@ -35,7 +35,11 @@ pub fn parse(line: [u8]) -> Request {
     "SURVEY" => parse_survey(args)
     "PHOTO" => parse_photo(args)
     "LISTED" => parse_count(args).map(count => :listed(count))
-    "NEXT" => if args.is_empty() { :next } else { none }
+    "NEXT" => if args.is_empty() {
+      :next(none)
+    } else {
+      parse_margin(args).map(margin => :next(margin))
+    }
     "PIECE" => parse_piece(args)
     "LOST" => parse_file_name(args).map(name => :lost(name))
     "RETRY" => parse_file_name(args).map(name => :retry(name))

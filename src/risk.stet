@@ -1,5 +1,6 @@
 // Finds the cells that a few failed files could turn into holes.
-import ./coverage { Coverage, Shot }
+import ./coverage { Coverage, Shot, is_in_pool, view_count }
+import ./grid { has_cell }
 import ./surveys { ViewCount, max_views }
 
 const max_margin = 8
@@ -13,6 +14,38 @@ type Failures = u8 where it <= too_many
 
 // Item `n` is the fewest files that would have to fail to leave a cell `n` viewpoints or fewer.
 type Fewest = [Failures; max_views]
+
+// A choice of files to fail: how many of each shot's listed files do.
+pub spec data Mishap { failed: List<Int> }
+
+pub spec fn Mishap.is_within(self, survey: Coverage, margin: Int) -> Bool {
+  @failed.size == survey.shots.size
+    and (every at, count in @failed { 0 <= count <= survey.shots[at].listed_files })
+    and @failed.sum() <= margin
+}
+
+// Whether a photo that's verified, or still has a file to send, shows the cell from there.
+pub spec fn Mishap.spares(self, survey: Coverage, cell: Int, viewpoint: Int) -> Bool {
+  any at, shot in survey.shots {
+    is_in_pool(survey, :usable, shot)
+      and (shot.availability is :verified or (@failed.get(at) else 0) < shot.listed_files)
+      and has_cell(shot.footprint, cell)
+      and shot.viewpoint == viewpoint
+  }
+}
+
+// Whether a cell that isn't a hole now would be one.
+pub spec fn Mishap.opens(self, survey: Coverage, cell: Int) -> Bool {
+  has_cell(survey.area, cell)
+    and view_count(survey, :usable, cell) >= survey.views
+    and range_list(0, 1 << 16).count(viewpoint => @spares(survey, cell, viewpoint)) < survey.views
+}
+
+pub spec fn is_at_risk(survey: Coverage, margin: Int, cell: Int) -> Bool {
+  any mishap: Mishap {
+    mishap.is_within(survey, margin) and mishap.opens(survey, cell)
+  }
+}
 
 // Returns whether each cell is waiting now, and would be a hole if some `margin` files failed.
 pub fn cells_at_risk(survey: Coverage, margin: Margin) -> List<Bool> {

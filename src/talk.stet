@@ -106,7 +106,7 @@ fn respond(edit connection: listener.Connection, crew: Str, photo_folder: Path) 
 
   // A turn never waits for the network, so a slow or dead link can't keep one.
   slots.run_when_free("crew {crew}", () => turns_per_crew, forever, () => {
-    if request.command is :next | :report | :risk(_) {
+    if request.command is :next(_) | :report | :risk(_) {
       connection.reserve_memory(commands.planning_memory(id))
     }
 
