@@ -91,21 +91,17 @@ pub fn choose(survey: Coverage, margin: Margin?) -> Size? {
     if not is_candidate(survey, shot) { continue }
 
     // Most photos couldn't win even with a new viewpoint, which is quick to find out.
-    hope = Choice {
+    var choice = Choice {
       at,
       helped: at_risk?.gain_at_most(survey, shot) else 0,
       gain: short.gain_at_most(survey, shot),
       size: shot.size,
     }
 
-    if not hope.beats(best) { continue }
-
-    choice = Choice {
-      ..hope,
-      helped: at_risk?.gain_of(survey, shot, counted) else 0,
-      gain: short.gain_of(survey, shot, counted),
-    }
-
+    if not choice.beats(best) { continue }
+    choice.helped = at_risk?.gain_of(survey, shot, counted) else 0
+    if not choice.beats(best) { continue }
+    choice.gain = short.gain_of(survey, shot, counted)
     if choice.beats(best) { best = choice }
   }
 
