@@ -75,11 +75,35 @@ pub fn Link.send_piece(edit self, survey: Str, name: Str, offset: Int, bytes: [u
   @read_line()
 }
 
-// Returns the report's first line, and the lines after it.
-pub fn Link.report(edit self, survey: Str) -> (Text, List<Text>) {
-  summary = @ask("REPORT {survey}")
-  count = summary.words().last()?.to_int() else panic("no report: {summary}")
+// Returns the first line of a report or of advice, and the lines after it.
+pub fn Link.ask_for_lines(edit self, request: Str) -> (Text, List<Text>) {
+  summary = @ask(request)
+  count = summary.words().last()?.to_int() else panic("no lines: {summary}")
   var lines = List<Text>()
   for _ in 0..count { lines.push(@read_line()) }
   (summary, lines)
+}
+
+pub fn Link.report(edit self, survey: Str) -> (Text, List<Text>) {
+  @ask_for_lines("REPORT {survey}")
+}
+
+// Returns the reply's first line, which has to come within `limit`. Other scripts run at the same
+// time, so it gets three tries. Any upload that it starts is ended, so that each try makes a plan.
+pub fn Link.ask_in_time(edit self, request: Str, limit: Duration) -> Text {
+  [verb, survey, ..] = request.words().list() else panic("not a request: {request}")
+  for _ in 0..3 {
+    began = Clock.monotonic()
+    reply = if verb == "NEXT" { @ask(request) } else { @ask_for_lines(request).0 }
+    took = Clock.monotonic() - began
+    Console.print("{request} took {took}")
+    if reply.words().list() is ["SEND", name, ..] {
+      @expect_reply("LOST {survey} {name}", "OK")
+      @expect_reply("RETRY {survey} {name}", "OK")
+    }
+
+    if took < limit { return reply }
+  }
+
+  panic("a request was too slow")
 }

@@ -8,6 +8,7 @@ import ./crew { Link, verify }
 const cell = 500
 const side = 200  // in cells
 const views = 3
+const survey = "SURVEY farm {cell} {views} 50 200 0,0 100000,0 100000,100000 0,100000"
 
 // A photo's outline is a rectangle around its camera.
 const half_width = 4_000
@@ -46,15 +47,22 @@ fn first_flight() -> List<Photo> {
   photos
 }
 
+fn cells_under(x: Int, y: Int) -> List<(Int, Int)> {
+  var cells = List<(Int, Int)>()
+  for column in (x - half_width).ceil_div(cell)..(x + half_width).floor_div(cell) {
+    for row in (y - half_length).ceil_div(cell)..(y + half_length).floor_div(cell) {
+      cells.push((column, row))
+    }
+  }
+
+  cells
+}
+
 // Returns the cells that these photos show from too few places.
 fn short_cells(photos: [Photo]) -> Set<(Int, Int)> {
   var counts = Map<(Int, Int), Int>(), short = Set<(Int, Int)>()
   for (x, y) in Set.of(photos.map(photo => (photo.x, photo.y))) {
-    for column in (x - half_width).ceil_div(cell)..(x + half_width).floor_div(cell) {
-      for row in (y - half_length).ceil_div(cell)..(y + half_length).floor_div(cell) {
-        counts.increment((column, row))
-      }
-    }
+    for place in cells_under(x, y) { counts.increment(place) }
   }
 
   for column in 0..side {
@@ -64,6 +72,25 @@ fn short_cells(photos: [Photo]) -> Set<(Int, Int)> {
   }
 
   short
+}
+
+// Returns the cells that would become short if one of these photos were lost.
+fn thin_cells(photos: [Photo]) -> Set<(Int, Int)> {
+  var cameras = Map<(Int, Int), List<(Int, Int)>>(), thin = Set<(Int, Int)>()
+  for photo in photos {
+    for place in cells_under(photo.x, photo.y) {
+      cameras.get_or_insert(place, []).push((photo.x, photo.y))
+    }
+  }
+
+  for (column, row), seen_from in cameras {
+    if not (0 <= column < side and 0 <= row < side) or Set.of(seen_from).size != views { continue }
+    if seen_from.any(camera => seen_from.count(other => other == camera) == 1) {
+      thin.add((column, row))
+    }
+  }
+
+  thin
 }
 
 fn cells_in(strips: [Text]) -> Set<(Int, Int)> {
@@ -109,12 +136,39 @@ fn verify_strips(edit link: Link, usable: [Photo]) {
   verify(cells_in(strips) == short_cells(usable), "the strips are what the photos can't cover")
 }
 
+// Another crew has the same photos, none of them corrupt, and sends only those that decide whether
+// it can leave.
+fn leave_early(flown: [Photo]) {
+  var link = crew.sign_in("bo"), photos = flown.map(photo => Photo { ..photo, is_corrupt: false })
+  link.expect_reply(survey, "OK 40000")
+  list(edit link, photos)
+  verify(link.ask_in_time("RISK farm 8", 100ms).starts_with("OK wait"), "some cells are at risk")
+  verify(link.ask_in_time("NEXT farm 8", 100ms).starts_with("SEND"), "a photo is asked for")
+
+  (summary, watched) = link.ask_for_lines("RISK farm 1")
+  [cells, files, bytes, _] =
+    summary.words().filter_map(word => word.to_int()) else panic("{summary}")
+  sharp = photos.filter(photo => photo.is_sharp)
+  verify(cells_in(watched) == thin_cells(sharp), "the watched cells are those with none to spare")
+  verify(cells_in(watched).size == cells, "the watched cells are counted")
+
+  var sent = List<Photo>()
+  while link.ask_for_lines("RISK farm 1").0 != "OK fly 0 0 0 0" {
+    request = link.ask("NEXT farm 1")
+    photo = photos.first_where(photo => request.starts_with("SEND {photo.name} 0"))
+      else panic("{request}")
+    verify(link.send_piece("farm", photo.name, 0, photo.contents()) == "OK verified", request)
+    sent.push(photo)
+  }
+
+  verify(sent.size <= files and sent.sum(photo => photo.contents().size) <= bytes, summary)
+  Console.print("{sent.size} photos decided that the crew could go")
+}
+
 fn main() {
   var server = crew.start(), link = crew.sign_in("ann"), photos = first_flight()
-  link.expect_reply(
-    "SURVEY farm {cell} {views} 50 200 0,0 100000,0 100000,100000 0,100000",
-    "OK 40000",
-  )
+  leave_early(photos)
+  link.expect_reply(survey, "OK 40000")
   list(edit link, photos)
   verify_strips(edit link, photos.filter(photo => photo.is_sharp))
 
