@@ -1,4 +1,6 @@
 // Finds the cells that a few failed files could turn into holes.
+part proofs/risk
+
 import ./coverage { Coverage, Shot, is_in_pool, view_count }
 import ./grid { has_cell }
 import ./surveys { ViewCount, max_views }
@@ -49,6 +51,20 @@ pub spec fn is_at_risk(survey: Coverage, margin: Int, cell: Int) -> Bool {
 
 // Returns whether each cell is waiting now, and would be a hole if some `margin` files failed.
 pub fn cells_at_risk(survey: Coverage, margin: Margin) -> List<Bool> {
+  // **At risk.** They're exactly the cells that some choice of that many files would make holes.
+  claim result.size == survey.cell_count
+  claim every cell, is_in in result { is_in == is_at_risk(survey, margin, cell) } by {
+    count_decides(survey, margin, cell)
+  }
+
+  // A covered cell never is.
+  claim every cell, is_in in result {
+    if is_in { view_count(survey, :counted, cell) < survey.views }
+  } by {
+    count_decides(survey, margin, cell)
+    verified_photos_are_spared(survey, margin, cell)
+  }
+
   cells = fewest_failures(survey)
   in_area = survey.area_mask()
 
@@ -61,31 +77,97 @@ pub fn cells_at_risk(survey: Coverage, margin: Margin) -> List<Bool> {
 // A cell loses a viewpoint only if all the files that show it from there fail, so this adds those
 // up for one viewpoint at a time.
 fn fewest_failures(survey: Coverage) -> List<Fewest> {
+  claim result.size == survey.cell_count
+  claim every cell, fewest in result { is_count_of(survey, cell, 1 << 16, fewest) }
+
   var cells = List<Fewest>.filled(survey.cell_count, [0; max_views])
   var files = List<Failures>.filled(survey.cell_count, 0)
-  for group in by_viewpoint(survey) {
-    for at in group { add_files(edit files, survey.shots[at]) }
-    for at in group { move_files(edit files, edit cells, survey.shots[at]) }
+  groups = by_viewpoint(survey)
+  for viewpoint, group in groups {
+    invariant files.size == survey.cell_count and every count in files { count == 0 }
+    invariant cells.size == survey.cell_count
+    invariant every cell, fewest in cells { is_count_of(survey, cell, viewpoint, fewest) }
+
+    spec before = cells
+    add_viewpoint(edit files, edit cells, survey, group)
+    prove every cell, fewest in cells { is_count_of(survey, cell, viewpoint + 1, fewest) } by {
+      group_has_the_files(survey, cell, viewpoint)
+      count_goes_on(survey, cell, viewpoint, before[cell], fewest)
+    }
+  }
+
+  prove every cell, fewest in cells { is_count_of(survey, cell, 1 << 16, fewest) } by {
+    prove every n in 0..max_views {
+      least(survey, cell, 1 << 16, n) == least(survey, cell, groups.size, n)
+    } by {
+      unused_viewpoints_cost_nothing(survey, cell, groups.size, 1 << 16, n)
+    }
   }
 
   cells
 }
 
 // Returns the positions of the usable photos from each viewpoint.
-fn by_viewpoint(survey: Coverage) -> List<List<Size>> {
-  var groups = List<List<Size>>()
+fn by_viewpoint(survey: Coverage) -> List<List<Int>> {
+  claim result.size <= 1 << 16 and every shot in survey.shots { shot.viewpoint < result.size }
+  claim every viewpoint, group in result { group == group_of(survey, viewpoint, survey.shots.size) }
+
+  var groups = List<List<Int>>()
   for at, shot in survey.shots {
+    invariant groups.size <= 1 << 16
+      and every earlier in survey.shots[..at] { earlier.viewpoint < groups.size }
+    invariant every viewpoint, group in groups { group == group_of(survey, viewpoint, at) }
+
     groups.grow_to(shot.viewpoint + 1, [])
+    prove every viewpoint, group in groups { group == group_of(survey, viewpoint, at) }
     if survey.includes(:usable, shot) { groups[shot.viewpoint].push(at) }
   }
 
   groups
 }
 
+// `files` is only room to count in, so it starts and ends as zeros.
+fn add_viewpoint(edit files: [Failures], edit cells: [Fewest], survey: Coverage, group: [Int]) {
+  proved require files.size == cells.size and every count in files { count == 0 }
+  proved require every at in group {
+    survey.shots.get(at) is some(shot) and is_in_pool(survey, :usable, shot)
+  }
+
+  claim every count in files { count == 0 }
+  claim every cell, fewest in cells {
+    count = min(shares(survey, cell, group), too_many)
+    if count > 0 { is_step((old cells)[cell], count, fewest) } else { fewest == (old cells)[cell] }
+  }
+
+  for done, at in group {
+    invariant every cell, count in files {
+      count == min(shares(survey, cell, group[..done]), too_many)
+    }
+
+    add_files(edit files, survey.shots[at])
+  }
+
+  spec counted = files
+  for done, at in group {
+    invariant is_moved(
+      counted,
+      old cells,
+      files,
+      cells,
+      cell => shares(survey, cell, group[..done]) > 0,
+    )
+
+    move_files(edit files, edit cells, survey.shots[at])
+  }
+}
+
 // Counts a usable photo's files in each cell that it shows. No failure takes a verified one away.
 fn add_files(edit files: [Failures], shot: Shot) {
+  claim is_counted(old files, files, shot, cell => has_cell(shot.footprint, cell))
+
   count =
     u8(if shot.availability is :verified { too_many } else { min(shot.listed_files, too_many) })
+  proof coverage.all_spans_are_in_order(shot)
   for span in shot.footprint {
     for cell in span.start..span.end { files[cell] = min(files[cell] + count, too_many) }
   }
@@ -93,6 +175,9 @@ fn add_files(edit files: [Failures], shot: Shot) {
 
 // Gives each of a photo's cells the viewpoint whose files were counted, unless another photo has.
 fn move_files(edit files: [Failures], edit cells: [Fewest], shot: Shot) {
+  proved require files.size == cells.size
+  claim is_moved(old files, old cells, files, cells, cell => has_cell(shot.footprint, cell))
+
   for span in shot.footprint {
     for cell in span.start..span.end {
       if files[cell] == 0 { continue }
@@ -104,6 +189,8 @@ fn move_files(edit files: [Failures], edit cells: [Fewest], shot: Shot) {
 
 // Either all of the new viewpoint's files fail, or it takes one of the `n` places that are left.
 fn with_viewpoint(fewest: Fewest, files: Failures) -> Fewest {
+  claim is_step(fewest, files, result)
+
   var after = fewest
   after[0] = min(fewest[0] + files, too_many)
   for n in 1..max_views { after[n] = min(fewest[n] + files, fewest[n - 1]) }

@@ -49,12 +49,6 @@ spec fn end_of(shot: Shot, count: Int) -> Int {
   if 0 < count <= shot.footprint.size { shot.footprint[count - 1].end } else { 0 }
 }
 
-proof fn all_spans_are_in_order(shot: Shot) {
-  claim every second in 0..shot.footprint.size {
-    every first in 0..second { shot.footprint[first].end <= shot.footprint[second].start }
-  }
-}
-
 proof fn span_adds_its_cells(survey: Coverage, cells: [Bool], shot: Shot, at: Int) {
   require 0 <= at < shot.footprint.size
 
@@ -75,7 +69,7 @@ proof fn no_gain_after_last_span(survey: Coverage, cells: [Bool], shot: Shot) {
 
   claim gain_in(survey, cells, shot) == gain_between(survey, cells, shot, 0, end)
 
-  all_spans_are_in_order(shot)
+  coverage.all_spans_are_in_order(shot)
 }
 
 proof fn goal_bounds_gain(survey: Coverage, cells: [Bool], shot: Shot, from: Int, to: Int) {
