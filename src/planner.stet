@@ -32,6 +32,10 @@ pub spec fn cells_helped(survey: Coverage, margin: Margin, shot: Shot) -> Int {
   })
 }
 
+pub spec fn helps(survey: Coverage, margin: Margin, shot: Shot) -> Bool {
+  can_be_sent(survey, shot) and cells_helped(survey, margin, shot) > 0
+}
+
 // Photos are compared by the first of these, and then by the second.
 pub spec fn merit(survey: Coverage, margin: Margin?, shot: Shot) -> (Int, Int) {
   (
@@ -44,7 +48,7 @@ pub spec fn merit(survey: Coverage, margin: Margin?, shot: Shot) -> (Int, Int) {
 // of, or none if no photo gives any. With a margin, the cells at risk come before all the others. A
 // tie goes to the smallest file, and then to the first.
 pub fn choose(survey: Coverage, margin: Margin?) -> Size? {
-  // **The best photo.** It's sharp, it adds something, and no other would add more.
+  // **The best photo.** It's sharp, it adds something, and no other has more merit.
   claim if result is some(at) {
     at < survey.shots.size
       and can_be_sent(survey, survey.shots[at])
@@ -89,6 +93,10 @@ pub fn choose(survey: Coverage, margin: Margin?) -> Size? {
     }
 
     if not is_candidate(survey, shot) { continue }
+    proof short_gain_is_worth(survey, short.cells, shot)
+    proof if margin is some(allowed) and at_risk is some(goal) {
+      risky_gain_is_help(survey, allowed, goal.cells, shot)
+    }
 
     // Most photos couldn't win even with a new viewpoint, which is quick to find out.
     var choice = Choice {
@@ -111,12 +119,24 @@ pub fn choose(survey: Coverage, margin: Margin?) -> Size? {
 
 // Returns whether each photo can be sent, and would give one of these short cells a new viewpoint.
 pub fn helpers(survey: Coverage, cells: List<Bool>) -> List<Bool> {
+  proved require are_short(survey, cells)
+  claim result.size == survey.shots.size
+  claim every margin: Margin {
+    every at, shot in survey.shots {
+      if risk.are_at_risk(survey, margin, cells) { result[at] == helps(survey, margin, shot) }
+    }
+  } by {
+    if risk.are_at_risk(survey, margin, cells) { risky_gain_is_help(survey, margin, cells, shot) }
+  }
+
   counted = survey.tally(:counted)
   goal = Goal(cells)
   survey.shots.map(shot => is_candidate(survey, shot) and goal.gain_of(survey, shot, counted) > 0)
 }
 
 fn is_candidate(survey: Coverage, shot: Shot) -> Bool {
+  claim result == can_be_sent(survey, shot)
+
   shot.availability is :pending and survey.includes(:usable, shot)
 }
 

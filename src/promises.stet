@@ -8,6 +8,7 @@ import ./ground
 import ./photos { File, Photo }
 import ./planner
 import ./report
+import ./risk { Margin }
 import ./snapshot { Snapshot }
 import ./state { State }
 import ./strips
@@ -116,21 +117,24 @@ spec fn Saved.worth(self, file: File) -> Int {
   range_list(0, @layout.columns * @layout.rows).count(cell => @gains_from(photo, cell))
 }
 
-pub proof fn choice_is_best(saved: Saved, survey: Snapshot) {
+pub proof fn choice_is_best(saved: Saved, survey: Snapshot, margin: Margin?) {
   require saved.is_read_as(survey)
 
-  // **The best file.** It adds something, and no other that the crew could send would add more.
-  claim if planner.choose(survey.coverage, none) returns some(at) {
+  // **The best file.** It adds something. Without a margin, no other that the crew could send would
+  // add more.
+  claim if planner.choose(survey.coverage, margin) returns some(at) {
     at < survey.files.size
       and saved.can_be_sent(survey.files[at])
       and saved.worth(survey.files[at]) > 0
       and every file: File {
-        if saved.can_be_sent(file) { saved.worth(file) <= saved.worth(survey.files[at]) }
+        if margin is none and saved.can_be_sent(file) {
+          saved.worth(file) <= saved.worth(survey.files[at])
+        }
       }
   }
 
   // **No early stop.** Once nothing is asked for, every cell is covered or a hole.
-  claim if planner.choose(survey.coverage, none) returns none {
+  claim if planner.choose(survey.coverage, margin) returns none {
     every cell in 0..saved.layout.columns * saved.layout.rows {
       if saved.is_short(:counted, cell) { saved.is_short(:usable, cell) }
     }

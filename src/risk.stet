@@ -49,17 +49,25 @@ pub spec fn is_at_risk(survey: Coverage, margin: Int, cell: Int) -> Bool {
   }
 }
 
+pub spec fn are_at_risk(survey: Coverage, margin: Int, cells: [Bool]) -> Bool {
+  cells.size == survey.cell_count
+    and every cell, is_in in cells { is_in == is_at_risk(survey, margin, cell) }
+}
+
 // Returns whether each cell is waiting now, and would be a hole if some `margin` files failed.
 pub fn cells_at_risk(survey: Coverage, margin: Margin) -> List<Bool> {
   // **At risk.** They're exactly the cells that some choice of that many files would make holes.
-  claim result.size == survey.cell_count
-  claim every cell, is_in in result { is_in == is_at_risk(survey, margin, cell) } by {
-    count_decides(survey, margin, cell)
+  claim are_at_risk(survey, margin, result) by {
+    prove every cell, is_in in result { is_in == is_at_risk(survey, margin, cell) } by {
+      count_decides(survey, margin, cell)
+    }
   }
 
-  // A covered cell never is.
+  // A covered cell never is, and nor is one outside the area.
   claim every cell, is_in in result {
-    if is_in { view_count(survey, :counted, cell) < survey.views }
+    if is_in {
+      has_cell(survey.area, cell) and view_count(survey, :counted, cell) < survey.views
+    }
   } by {
     count_decides(survey, margin, cell)
     verified_photos_are_spared(survey, margin, cell)

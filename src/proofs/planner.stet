@@ -80,6 +80,18 @@ proof fn goal_bounds_gain(survey: Coverage, cells: [Bool], shot: Shot, from: Int
   prove lacking_between(survey, cells, shot, from, to) <= marked_between(cells, from, to)
 }
 
+proof fn short_gain_is_worth(survey: Coverage, cells: [Bool], shot: Shot) {
+  require cells.size == survey.cell_count
+  require every cell, is_in in cells { is_in == is_short(survey, cell) }
+  claim gain_in(survey, cells, shot) == worth(survey, shot)
+}
+
+proof fn risky_gain_is_help(survey: Coverage, margin: Margin, cells: [Bool], shot: Shot) {
+  require are_short(survey, cells) and risk.are_at_risk(survey, margin, cells)
+  claim gain_in(survey, cells, shot) == cells_helped(survey, margin, shot)
+  claim gain_in(survey, cells, shot) <= worth(survey, shot)
+}
+
 spec fn all_are_worthless(survey: Coverage) -> Bool {
   every shot in survey.shots {
     if can_be_sent(survey, shot) { worth(survey, shot) == 0 }
