@@ -1,7 +1,7 @@
 // Tells a crew whether it can leave the airfield, if it allows for a few files to fail.
 import ./planner
 import ./report
-import ./risk { Margin }
+import ./risk { Margin, is_at_risk }
 import ./snapshot { Snapshot }
 import ./strips { Strip }
 
@@ -19,8 +19,67 @@ pub data Outlook {
   watch: List<Strip> = [],
 }
 
+// Whether the photo at `at` helps, and isn't the one that's being uploaded.
+spec fn is_still_needed(survey: Snapshot, helps: [Bool], at: Int) -> Bool {
+  helps.get(at) == true and survey.upload?.file.checksum != survey.files.get(at)?.checksum
+}
+
+spec fn files_needed(survey: Snapshot, helps: [Bool], end: Int) -> Int {
+  Int(survey.upload is not none)
+    + range_list(0, end).count(at => is_still_needed(survey, helps, at))
+}
+
+spec fn bytes_needed(survey: Snapshot, helps: [Bool], end: Int) -> Int {
+  (if survey.upload is some(upload) { upload.size - upload.received } else { 0 })
+    + range_list(0, end).sum(at => {
+      if is_still_needed(survey, helps, at) {
+        survey.coverage.shots.get(at)?.size else 0
+      } else {
+        0
+      }
+    })
+}
+
 pub fn of(survey: Snapshot, margin: Margin) -> Outlook {
+  spec shots = survey.coverage
+  spec columns = survey.layout.columns
+  spec helps = shots.shots.map(shot => planner.helps(shots, margin, shot))
   require survey.coverage.cell_count == survey.layout.cell_count()
+
+  // **Safe to go.** After `leave` or `fly`, no choice of that many files opens a hole.
+  claim if result.advice is not :wait {
+    every mishap: risk.Mishap {
+      every cell in 0..shots.cell_count {
+        not (mishap.is_within(shots, margin) and mishap.opens(shots, cell))
+      }
+    }
+  }
+
+  // **No needless wait.** Some choice would.
+  claim if result.advice is :wait {
+    any cell in 0..shots.cell_count { is_at_risk(shots, margin, cell) }
+  }
+
+  claim if result.advice is not :wait {
+    (result.advice is :fly)
+      == any cell in 0..shots.cell_count { report.is_short(shots, :usable, cell) }
+  }
+
+  claim result.cells
+    == range_list(0, shots.cell_count).count(cell => is_at_risk(shots, margin, cell))
+  claim every row: Size {
+    every column: Size {
+      strips.has_square(result.watch, column, row)
+        == (column < columns
+          and row * columns + column < shots.cell_count
+          and is_at_risk(shots, margin, row * columns + column))
+    }
+  }
+
+  claim result.files
+    == if result.advice is :wait { files_needed(survey, helps, helps.size) } else { 0 }
+  claim result.bytes
+    == if result.advice is :wait { bytes_needed(survey, helps, helps.size) } else { 0 }
 
   at_risk = risk.cells_at_risk(survey.coverage, margin)
   if not at_risk.has(true) {
@@ -28,7 +87,9 @@ pub fn of(survey: Snapshot, margin: Margin) -> Outlook {
     return Outlook { advice: if has_hole { :fly } else { :leave } }
   }
 
-  unsent = unsent_sizes(survey, planner.helpers(survey.coverage, at_risk))
+  helpers = planner.helpers(survey.coverage, at_risk)
+  prove helpers == helps
+  unsent = unsent_sizes(survey, helpers)
   Outlook {
     advice: :wait,
     cells: at_risk.count(is_at_risk => is_at_risk),
@@ -40,9 +101,15 @@ pub fn of(survey: Snapshot, margin: Margin) -> Outlook {
 
 // Returns the bytes that are left of the upload under way, and of each other photo that helps.
 fn unsent_sizes(survey: Snapshot, helps: [Bool]) -> List<Int> {
+  claim result.size == files_needed(survey, helps, survey.coverage.shots.size)
+  claim result.sum() == bytes_needed(survey, helps, survey.coverage.shots.size)
+
   var sizes = List<Int>()
   if survey.upload is some(upload) { sizes.push(upload.size - upload.received) }
   for at, shot in survey.coverage.shots {
+    invariant sizes.size == files_needed(survey, helps, at)
+      and sizes.sum() == bytes_needed(survey, helps, at)
+
     // The upload may be of another copy than the one that stands for its photo.
     is_under_way = survey.upload?.file.checksum == survey.files[at].checksum
     if helps[at] and not is_under_way { sizes.push(shot.size) }

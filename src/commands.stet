@@ -1,6 +1,7 @@
 // Carries out a crew's commands. Each returns its reply, once what it changed is on disk.
 import cores
 import server/rules
+import server/saved_state
 import server/store
 import ./advice
 import ./archive
@@ -38,6 +39,10 @@ pub fn run(photo_folder: Path, id: SurveyId, command: Command, take body: List<u
   claim before State.mark_verified(_, verified) { verified.survey == id }
   claim before State.mark_corrupt(_, survey, _) { survey == id }
   claim before archive.save(folder, _, survey, _, _) { folder == photo_folder and survey == id }
+
+  // **Our own margin.**
+  claim before request_next(survey, margin) { survey == id and command == :next(margin) }
+  claim before give_advice(survey, margin) { survey == id and command == :risk(margin) }
 
   // **Verified or corrupt.** Only the check of a whole file decides that.
   claim before State.set_status(_, survey, file, status) {
@@ -220,6 +225,15 @@ fn make_report(id: SurveyId) -> Text {
 }
 
 fn give_advice(id: SurveyId, margin: Margin) -> Text {
+  claim saved_state.Database.change never called
+  claim if succeeds {
+    any snapshot.read(_, asked) returned survey {
+      asked == id and any advice.reply(about, allowed) returned reply {
+        identical(about, survey) and allowed == margin and reply == result
+      }
+    }
+  }
+
   survey = store.read_state(database.state(), state => snapshot.read(state, id))
   cores.compute(() => advice.reply(survey, margin)) else fail NoAnswer {}
 }

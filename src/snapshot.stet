@@ -61,6 +61,10 @@ pub spec fn has_as_good_a_copy(files: [File], file: File) -> Bool {
   }
 }
 
+spec fn listed_copies(files: [File], checksum: Checksum) -> Int {
+  files.count(file => file.checksum == checksum and file.status is :listed)
+}
+
 pub spec fn Snapshot.has_the_area_of(self, requirements: Requirements) -> Bool {
   @coverage.views == requirements.views
     and @coverage.sharpness_limit == requirements.sharpness_limit
@@ -85,6 +89,15 @@ pub spec fn Snapshot.is_of(self, state: State, id: SurveyId) -> Bool {
 pub fn read(state: State, id: SurveyId) -> Snapshot {
   // **As saved.** It has the survey's complete list, and nothing of any other survey's.
   claim if succeeds { result.is_of(state, id) }
+
+  // **Copies.** Each shot counts all the listed files of its photo, and no others.
+  claim if succeeds {
+    any State.files_of(_, asked) returned saved {
+      asked == id and every at, file in result.files {
+        result.coverage.shots[at].listed_files == listed_copies(saved, file.checksum)
+      }
+    }
+  }
 
   // A gap in half a list isn't a hole.
   progress = state.progress_of(id)
@@ -118,6 +131,10 @@ fn shots_of(
     (old unclaimed).get(file.checksum) is some(photo) and is_shot_of(result[at], file, photo)
   }
 
+  claim every at, file in files {
+    result[at].listed_files == (listed.get(file.checksum) else 0)
+  }
+
   var shots = List<Shot>()
   for done, file in files {
     invariant shots.size == done
@@ -139,8 +156,16 @@ fn shots_of(
 
 // Returns how many files are still to be sent, for each photo that has any.
 fn count_listed(files: [File]) -> Map<Checksum, Size> {
+  claim every checksum: Checksum {
+    (result.get(checksum) else 0) == listed_copies(files, checksum)
+  }
+
   var counts = Map<Checksum, Size>()
-  for file in files {
+  for done, file in files {
+    invariant every checksum: Checksum {
+      (counts.get(checksum) else 0) == listed_copies(files[..done], checksum)
+    }
+
     if file.status is :listed { counts.get_or_insert(file.checksum, 0) += 1 }
   }
 
