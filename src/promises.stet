@@ -2,7 +2,7 @@
 // calls this code. It joins the claims on `snapshot.read` to those on the report and the planner.
 part proofs/promises
 
-import ./coverage { Pool }
+import ./coverage { Coverage, Pool, Shot }
 import ./grid { has_cell }
 import ./ground
 import ./photos { File, Photo }
@@ -156,5 +156,53 @@ pub proof fn choice_is_best(saved: Saved, survey: Snapshot, margin: Margin?) {
     }
   } by {
     a_copy_stands_in(saved, survey, file)
+  }
+}
+
+// ## Why a wait ends
+
+// **A helper comes next.** While any cell is at risk, the planner asks for a photo that helps.
+pub proof fn choice_helps(survey: Coverage, margin: Margin, cell: Int) {
+  require 0 <= cell < survey.cell_count and risk.is_at_risk(survey, margin, cell)
+  claim if planner.choose(survey, margin) returns choice {
+    choice is some(at) and planner.helps(survey, margin, survey.shots[at])
+  }
+
+  some_photo_helps(survey, margin, cell)
+}
+
+// Whether one file of the photo at `at` has been verified, and nothing else has changed.
+spec fn has_arrived(before: Coverage, after: Coverage, at: Int) -> Bool {
+  identical(after, Coverage { ..before, shots: after.shots })
+    and after.shots.size == before.shots.size
+    and before.shots.get(at) is some(sent)
+    and sent.availability is :pending
+    and every other, shot in before.shots {
+      after.shots[other]
+        == if other == at {
+          Shot { ..sent, availability: :verified, listed_files: sent.listed_files - 1 }
+        } else {
+          shot
+        }
+    }
+}
+
+// **The helpers run out.** A photo that arrives no longer helps, and no other starts to.
+pub proof fn arrival_needs_no_more(before: Coverage, after: Coverage, margin: Margin, at: Int) {
+  require has_arrived(before, after, at)
+  claim every other, shot in after.shots {
+    if planner.helps(after, margin, shot) {
+      other != at and planner.helps(before, margin, before.shots[other])
+    }
+  }
+
+  prove every cell in 0..after.cell_count {
+    if risk.is_at_risk(after, margin, cell) { risk.is_at_risk(before, margin, cell) }
+  } by {
+    arrival_adds_no_risk(before, after, margin, at, cell)
+  }
+
+  prove every shot in after.shots {
+    planner.cells_helped(after, margin, shot) <= planner.cells_helped(before, margin, shot)
   }
 }

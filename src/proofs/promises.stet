@@ -75,3 +75,58 @@ proof fn a_copy_stands_in(saved: Saved, survey: Snapshot, file: File) {
     }
   }
 }
+
+spec fn offers(survey: Coverage, shot: Shot, cell: Int) -> Bool {
+  planner.can_be_sent(survey, shot)
+    and has_cell(shot.footprint, cell)
+    and not coverage.is_seen_from(survey, :counted, cell, shot.viewpoint)
+}
+
+// A cell at risk has more usable viewpoints than verified ones.
+proof fn some_photo_helps(survey: Coverage, margin: Margin, cell: Int) {
+  require 0 <= cell < survey.cell_count and risk.is_at_risk(survey, margin, cell)
+  claim any shot in survey.shots {
+    planner.helps(survey, margin, shot) and planner.worth(survey, shot) > 0
+  }
+
+  risk.verified_photos_are_spared(survey, margin, cell)
+  prove any viewpoint in 0..1 << 16 {
+    coverage.is_seen_from(survey, :usable, cell, viewpoint)
+      and not coverage.is_seen_from(survey, :counted, cell, viewpoint)
+  }
+
+  prove any shot in survey.shots { offers(survey, shot, cell) }
+  if survey.shots.first_where(shot => offers(survey, shot, cell)) is some(shot) {
+    prove range_list(0, survey.cell_count)[cell] == cell
+    prove planner.lacks(survey, cell, shot.viewpoint)
+    prove planner.cells_helped(survey, margin, shot) > 0
+    prove planner.worth(survey, shot) > 0
+  }
+}
+
+// The same files could have failed before it arrived, and would have done at least as much harm.
+proof fn arrival_adds_no_risk(
+  before: Coverage,
+  after: Coverage,
+  margin: Margin,
+  at: Int,
+  cell: Int,
+) {
+  require has_arrived(before, after, at) and risk.is_at_risk(after, margin, cell)
+  claim risk.is_at_risk(before, margin, cell)
+
+  prove every viewpoint in 0..1 << 16 {
+    coverage.is_seen_from(after, :usable, cell, viewpoint)
+      == coverage.is_seen_from(before, :usable, cell, viewpoint)
+  }
+
+  prove every mishap: risk.Mishap {
+    if mishap.is_within(after, margin) and mishap.opens(after, cell) {
+      mishap.is_within(before, margin) and mishap.opens(before, cell)
+    }
+  } by {
+    prove every viewpoint in 0..1 << 16 {
+      if mishap.spares(before, cell, viewpoint) { mishap.spares(after, cell, viewpoint) }
+    }
+  }
+}

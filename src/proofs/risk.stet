@@ -308,7 +308,7 @@ proof fn count_decides(survey: Coverage, margin: Margin, cell: Int) {
   }
 }
 
-proof fn verified_photos_are_spared(survey: Coverage, margin: Int, cell: Int) {
+pub proof fn verified_photos_are_spared(survey: Coverage, margin: Int, cell: Int) {
   require is_at_risk(survey, margin, cell)
   claim view_count(survey, :counted, cell) < survey.views
 
