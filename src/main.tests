@@ -1075,3 +1075,48 @@ test "every reply and every saved photo agrees with a plain model of its survey"
     }
   })
 }
+
+// Sends the piece that `request` names, and returns the server's reply and the piece's size.
+fn send_piece(survey: Model, request: Str) -> (Text, Int) {
+  ["SEND", name, offset, length] = request.words().list() else panic("nothing was asked for")
+  file = survey.files.first_where(file => file.photo.name == name) else panic("it isn't listed")
+  (send_bytes(file.photo.piece(number_in(offset, 0))), number_in(length, 0))
+}
+
+fn number_in(reply: Str, at: Int) -> Int {
+  reply.words().get(at)?.to_int() else panic("that word isn't a number")
+}
+
+// This goes only by what the server itself says, and not by the model's idea of risk.
+test "a wait ends within RISK's files and bytes, and then the margin opens no hole" (seed: u64) {
+  set_time_limit(120s)
+  with_field([], () => {
+    var rng = random.new(seed), survey = Model { crew: "ann", name: "field", views: 2, limit: 50 }
+    margin = 1 + rng.below(3)
+    for _ in 0..12 {
+      take_step(edit survey, :list, draw_photo(edit rng, survey), margin, is_complete: true)
+    }
+
+    for _ in 0..rng.below(3) {
+      request = send("NEXT field")
+      if request.starts_with("SEND") { _ = send_piece(survey, request) }
+    }
+
+    advice = send("RISK field {margin}")
+    var files = number_in(advice, 3), bytes = number_in(advice, 4)
+    while send("RISK field {margin}").starts_with("OK wait") {
+      (reply, size) = send_piece(survey, send("NEXT field {margin}"))
+      files -= Int(reply == "OK verified")
+      bytes -= size
+      expect files >= 0 and bytes >= 0
+    }
+
+    holes = number_in(send("REPORT field"), 4)
+    var listed = send("FILES field")
+      .lines()
+      .filter_map(line => line.strip_suffix(" listed").map(name => "{name}"))
+    rng.shuffle(edit listed)
+    for name in listed.first_items(margin) { expect send("LOST field {name}") == "OK" }
+    expect number_in(send("REPORT field"), 4) == holes
+  })
+}
