@@ -6,7 +6,8 @@ its coverage before it leaves the airfield.
 The crew sends each photo's ground outline and sharpness score first. The server then asks for the
 photos that add the most missing coverage, in checked pieces, and plans around corrupt files. It
 reports either a sufficient set or the strips to fly again. Holes that the list already shows are
-reported before a single photo is sent.
+reported before a single photo is sent. It can also say when the crew may leave, and ask first for
+the photos that decide that.
 
 ## Running it
 
@@ -46,10 +47,12 @@ either direction, without repeating the first. A checksum is a SHA-256 in hex.
 | `PHOTO survey file size checksum score camera outline` | `OK sharp`, `OK blurry` | Lists a file. `camera` is the point that it was taken above. |
 | `LISTED survey count` | `OK` | Says that the list is complete, with `count` files in all. |
 | `NEXT survey` | `SEND file offset length`, `DONE sufficient`, `DONE refly` | Asks which piece to send. |
+| `NEXT survey margin` | The same | Asks first for the photos that help cells at risk. |
 | `PIECE survey file offset length checksum`, then the bytes | `OK more`, `OK verified`, `OK corrupt` | Sends a piece, with its own checksum. |
 | `LOST survey file` | `OK` | Says that the crew can't read a file. |
 | `RETRY survey file` | `OK` | Offers a lost or corrupt file again. |
 | `REPORT survey` | `OK verdict covered waiting holes n`, then n lines | Counts the cells, and gives the verdict. |
+| `RISK survey margin` | `OK advice cells files bytes n`, then n lines | Says whether the crew can leave. |
 | `FILES survey` | `OK n`, then n lines of `file status` | A status is `listed`, `verified`, `corrupt` or `lost`. |
 
 Every piece but a file's last is 65,536 bytes, so after a `SEND` a crew can stream the rest of that
@@ -78,6 +81,52 @@ up to 256 MiB, whose outlines hold 100 million cells in all, in 2 million runs a
 the development machine, choosing a photo took about 7 ms among 3,000, and 0.2 s and 140 MB at those
 limits. A `PHOTO` took about 10 ms with 20,000 others in its viewpoint. The first to be sent to a
 survey that an older build saved reads all of that survey's photos, which took up to 0.5 s.
+With a margin of 8, `RISK` and `NEXT` each took about 10 ms among 3,000 photos, and 0.3 to 1.7 s and
+150 MB at the limits.
+
+## When to leave
+
+A margin is how many more files the crew allows to fail, by turning out corrupt or lost. It's from 1
+to 8, and is given with each request. A cell is at risk if it's waiting now, and would be a hole if
+some choice of at most that many `listed` files failed. A copy, or another photo of the cell from
+the same viewpoint, adds no viewpoint, but is one more file that would have to fail. A photo helps
+if it's sharp, has a `listed` file, and would give a cell at risk a viewpoint that no verified photo
+gives it.
+
+`RISK` changes nothing, and is refused whenever `REPORT` would be. Its advice is one of these:
+- `wait`: `cells` cells are at risk, and the lines are rectangles that hold just those, as
+  `watch west,south east,north`. They aren't marked for another flight. `files` counts the photos
+  that help and any that's being uploaded, each once, and `bytes` is what's left to send of them. If
+  the crew follows `NEXT` with the same margin, and nothing fails or is listed or offered again, the
+  wait ends within both.
+- `fly`: no cell is at risk, but there's a hole. `REPORT` has the strips.
+- `leave`: no cell is at risk, and there's no hole.
+
+**`leave` isn't `sufficient`.** Keep your files, and go on uploading until `NEXT` says `DONE`. More
+failures than the margin can still open a hole.
+
+`NEXT` with a margin asks for the photo that helps the most cells at risk, and between those for the
+one that adds the most missing coverage. With no cell at risk, it acts as plain `NEXT` does. Either
+form first finishes an upload that's under way.
+
+Here the crew above starts another survey. Three photos show its west end, and only two its east.
+
+    photo() { ask "PHOTO farm $1 1 $(sum $1) 90 $2,500 $3,0 $4,0 $4,1000 $3,1000"; }
+    upload() { ask "PIECE farm $1 0 1 $(sum $1)" $1; }
+
+    ask "SURVEY farm 1000 2 50 200 0,0 4000,0 4000,1000 0,1000"    # OK 4
+    photo a 1000 0 3000; photo b 1500 0 3000; photo c 2000 0 3000  # OK sharp, for each
+    photo d 3000 3000 4000; photo e 3500 3000 4000                 # OK sharp, for each
+    ask "LISTED farm 5"                                            # OK
+    ask "RISK farm 1"                                              # OK wait 1 2 2 1
+    read -r line <&3; echo "$line"                                 # watch 3000,0 4000,1000
+    ask "NEXT farm 1"                                              # SEND d 0 1
+    upload d                                                       # OK verified
+    ask "NEXT farm 1"                                              # SEND e 0 1
+    upload e                                                       # OK verified
+    ask "RISK farm 1"                                              # OK leave 0 0 0 0
+    ask "REPORT farm"                                              # OK uploading 1 3 0 0
+    ask "NEXT farm 1"                                              # SEND a 0 1
 
 ## Duplicates
 
@@ -126,9 +175,23 @@ the sharpness limit count, and copies of a file, or photos with one viewpoint, c
   The set then has only verified files, and is enough by itself.
 - The strips hold exactly the cells that the verified files, and all those still to be sent,
   couldn't cover enough. The verdict is `refly` exactly when there's such a cell.
-- An upload is of the planner's choice. That's a file that adds missing coverage, and no other that
-  the crew could send would add more. The planner stops only when every cell is covered or a hole.
+- An upload is of the planner's choice. That's a file that adds missing coverage, and without a
+  margin, no other that the crew could send would add more. The planner stops only when every cell
+  is covered or a hole.
 - `NEXT` says `DONE` only once the planner has stopped, and with the verdict that a report gives.
+
+**From a survey to advice** (rules 5 and 10 to 12, src/risk.stet, src/advice.stet). These are about
+the survey as it's read: each photo, with its number of listed files. A failure takes one away.
+- After `leave` or `fly`, no choice of failures within the margin opens a new hole. `wait` is said
+  only if some choice would, and `fly` rather than `leave` exactly when there's a hole.
+- `cells` and the rectangles are exactly the cells at risk. `files` and `bytes` are exactly the rest
+  of the upload under way, and the other photos that help.
+- With a margin, no photo helps more cells at risk than the planner's choice, and none that helps as
+  many adds more. While a cell is at risk, the choice is a photo that helps.
+- A photo that's verified no longer helps, and makes no other photo start to.
+- A photo's number counts just its listed files, among those that were read. That none is read twice
+  is only tested.
+- `RISK` saves nothing.
 
 **How saved data may change** (rules 1, 3, 5 and 6, src/state_rules.stet). These hold for every
 command, including any that's added later, and are also checked before each change is saved.
@@ -141,8 +204,9 @@ command, including any that's added later, and are also checked before each chan
 
 **What each command does** (rules 1, 3 and 7, src/commands.stet). A new kind of change needs claims
 of its own for these.
-- A command changes only the survey that it names, of the crew whose token was accepted. Its report
-  or plan is made from that survey's rows alone, and its photo is saved in that crew's folder.
+- A command changes only the survey that it names, of the crew whose token was accepted. Its
+  report, plan or advice is made from that survey's rows alone, and its photo is saved in that
+  crew's folder.
 - A file is marked `verified` or `corrupt` only by the check of its whole contents, and as lost only
   by a `LOST` that names it. A fault in saving a file doesn't make it `corrupt`.
 
@@ -168,11 +232,15 @@ an older survey's photos have been read before a new one is compared with them.
 - That only `LISTED` marks a list complete, and that losing a file ends its upload.
 - That another refusal comes before `ERR ambiguous`, that an older build's data opens, and that a
   `PHOTO` takes under a second.
-- Which file wins a tie, that strips don't overlap, and the limits on a survey's size.
+- Rules 10 and 12 from one request to the next: that each `LOST` or corrupt file takes just one file
+  from its photo, and that a whole wait fits in the files and bytes that `RISK` gave.
+- That `RISK`, and `NEXT` with a margin, take under 3 s at the limits and 0.1 s among 3,000 photos.
+- Which file wins a tie, that rectangles don't overlap, their order, and the limits on a survey's
+  size.
 - That valid requests are accepted, from the first line to a sufficient set.
-- That no reply depends on another crew's surveys, apart from the reports and plans above, and that
-  two crews' folders are never the same. Crews share the server's time, memory and disk, and nothing
-  hides how busy it is.
+- That no reply depends on another crew's surveys, apart from the reports, plans and advice above,
+  and that two crews' folders are never the same. Crews share the server's time, memory and disk,
+  and nothing hides how busy it is.
 - That each crew has its own two turns and eight long replies, so that it can't hold up the others
   with those, and that a link may go quiet for five minutes.
 - That what was confirmed survives a dropped connection, a crash, a power failure or a race.
