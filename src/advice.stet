@@ -88,7 +88,6 @@ pub fn of(survey: Snapshot, margin: Margin) -> Outlook {
   }
 
   helpers = planner.helpers(survey.coverage, at_risk)
-  prove helpers == helps
   unsent = unsent_sizes(survey, helpers)
   Outlook {
     advice: :wait,

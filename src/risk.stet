@@ -68,9 +68,6 @@ pub fn cells_at_risk(survey: Coverage, margin: Margin) -> List<Bool> {
     if is_in {
       has_cell(survey.area, cell) and view_count(survey, :counted, cell) < survey.views
     }
-  } by {
-    count_decides(survey, margin, cell)
-    verified_photos_are_spared(survey, margin, cell)
   }
 
   cells = fewest_failures(survey)
@@ -92,8 +89,6 @@ fn fewest_failures(survey: Coverage) -> List<Fewest> {
   var files = List<Failures>.filled(survey.cell_count, 0)
   groups = by_viewpoint(survey)
   for viewpoint, group in groups {
-    invariant files.size == survey.cell_count and every count in files { count == 0 }
-    invariant cells.size == survey.cell_count
     invariant every cell, fewest in cells { is_count_of(survey, cell, viewpoint, fewest) }
 
     spec before = cells
@@ -175,7 +170,6 @@ fn add_files(edit files: [Failures], shot: Shot) {
 
   count =
     u8(if shot.availability is :verified { too_many } else { min(shot.listed_files, too_many) })
-  proof coverage.all_spans_are_in_order(shot)
   for span in shot.footprint {
     for cell in span.start..span.end { files[cell] = min(files[cell] + count, too_many) }
   }

@@ -78,9 +78,3 @@ proof fn tally_is_right(survey: Coverage, pool: Pool, cell: Int, seen: Seen) {
   first_viewpoints_are_real(survey, pool, cell, survey.shots.size)
   distinct_viewpoints_count(seen.list())
 }
-
-pub proof fn all_spans_are_in_order(shot: Shot) {
-  claim every second in 0..shot.footprint.size {
-    every first in 0..second { shot.footprint[first].end <= shot.footprint[second].start }
-  }
-}

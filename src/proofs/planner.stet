@@ -49,6 +49,12 @@ spec fn end_of(shot: Shot, count: Int) -> Int {
   if 0 < count <= shot.footprint.size { shot.footprint[count - 1].end } else { 0 }
 }
 
+proof fn all_spans_are_in_order(shot: Shot) {
+  claim every second in 0..shot.footprint.size {
+    every first in 0..second { shot.footprint[first].end <= shot.footprint[second].start }
+  }
+}
+
 proof fn span_adds_its_cells(survey: Coverage, cells: [Bool], shot: Shot, at: Int) {
   require 0 <= at < shot.footprint.size
 
@@ -69,15 +75,13 @@ proof fn no_gain_after_last_span(survey: Coverage, cells: [Bool], shot: Shot) {
 
   claim gain_in(survey, cells, shot) == gain_between(survey, cells, shot, 0, end)
 
-  coverage.all_spans_are_in_order(shot)
+  all_spans_are_in_order(shot)
 }
 
 proof fn goal_bounds_gain(survey: Coverage, cells: [Bool], shot: Shot, from: Int, to: Int) {
   require 0 <= from <= to
   claim lacking_between(survey, cells, shot, from, to)
     <= marked_between(cells, 0, to) - marked_between(cells, 0, from)
-
-  prove lacking_between(survey, cells, shot, from, to) <= marked_between(cells, from, to)
 }
 
 proof fn short_gain_is_worth(survey: Coverage, cells: [Bool], shot: Shot) {

@@ -90,17 +90,10 @@ proof fn some_photo_helps(survey: Coverage, margin: Margin, cell: Int) {
   }
 
   risk.verified_photos_are_spared(survey, margin, cell)
-  prove any viewpoint in 0..1 << 16 {
-    coverage.is_seen_from(survey, :usable, cell, viewpoint)
-      and not coverage.is_seen_from(survey, :counted, cell, viewpoint)
-  }
 
-  prove any shot in survey.shots { offers(survey, shot, cell) }
   if survey.shots.first_where(shot => offers(survey, shot, cell)) is some(shot) {
+    // The cell is among those that the photo's gains are counted over.
     prove range_list(0, survey.cell_count)[cell] == cell
-    prove planner.lacks(survey, cell, shot.viewpoint)
-    prove planner.cells_helped(survey, margin, shot) > 0
-    prove planner.worth(survey, shot) > 0
   }
 }
 

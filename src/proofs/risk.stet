@@ -142,7 +142,6 @@ proof fn unused_viewpoints_cost_nothing(survey: Coverage, cell: Int, used: Int, 
 
   if end > used {
     unused_viewpoints_cost_nothing(survey, cell, used, end - 1, n)
-    prove files_from(survey, cell, end - 1) == 0
     if n > 0 { more_places_cost_no_more(survey, cell, end - 1, n) }
   }
 }
@@ -167,12 +166,6 @@ proof fn only_holes_are_free(survey: Coverage, cell: Int, end: Int, n: Int) {
 proof fn seen_takes_a_file(survey: Coverage, cell: Int, viewpoint: Int) {
   claim (files_from(survey, cell, viewpoint) > 0)
     == coverage.is_seen_from(survey, :usable, cell, viewpoint)
-
-  prove every at, shot in survey.shots {
-    if shot.viewpoint == viewpoint {
-      files_from(survey, cell, viewpoint) >= share(survey, cell, at)
-    }
-  }
 }
 
 // ## No mishap does it with fewer files
@@ -242,7 +235,11 @@ proof fn the_rest_cost_the_least(survey: Coverage, cell: Int, end: Int, n: Int) 
   if end > 0 {
     the_rest_cost_the_least(survey, cell, end - 1, n)
     the_rest_cost_the_least(survey, cell, end - 1, n - 1)
+
+    // The last viewpoint is lost.
     toll_goes_on(survey, cell, end - 1, kept(survey, cell, end - 1, n))
+
+    // Or it's kept.
     toll_goes_on(survey, cell, end - 1, kept(survey, cell, end - 1, n - 1))
   }
 }
@@ -297,13 +294,14 @@ proof fn count_decides(survey: Coverage, margin: Margin, cell: Int) {
     if mishap.is_within(survey, margin) and mishap.opens(survey, cell) { failures <= margin }
   } by {
     none_is_cheaper(survey, cell, mishap, 1 << 16, n)
-    prove mishap.failed_before(survey, 1 << 16) == mishap.failed.sum()
   }
 
   if has_cell(survey.area, cell) and 1 <= failures <= margin {
     spared = kept(survey, cell, 1 << 16, n)
     the_rest_cost_the_least(survey, cell, 1 << 16, n)
     sparing_leaves_no_others(survey, margin, cell, spared)
+
+    // Failing the cell's files from all the other viewpoints opens it.
     prove sparing(survey, cell, spared).opens(survey, cell)
   }
 }
@@ -311,9 +309,4 @@ proof fn count_decides(survey: Coverage, margin: Margin, cell: Int) {
 pub proof fn verified_photos_are_spared(survey: Coverage, margin: Int, cell: Int) {
   require is_at_risk(survey, margin, cell)
   claim view_count(survey, :counted, cell) < survey.views
-
-  prove every mishap: Mishap {
-    view_count(survey, :counted, cell)
-      <= range_list(0, 1 << 16).count(viewpoint => mishap.spares(survey, cell, viewpoint))
-  }
 }
