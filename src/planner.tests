@@ -1,8 +1,7 @@
-import arrays
 import ./sketches { Needed, Sketch, survey_of, views_of }
 
 // The viewpoints that the area's cells are short of, added up.
-fn shortfall(area: [Bool; 6], views: Needed, photos: [Sketch]) -> Int {
+fn shortfall(area: [Bool], views: Needed, photos: [Sketch]) -> Int {
   var total = 0
   for cell in 0..6 {
     if area[cell] { total += max(views - views_of(cell, photos, [:verified]), 0) }
@@ -20,7 +19,7 @@ test "each choice is the best, until only holes are left" (
 ) {
   var photos = copy listed
   for turn in 0..=photos.size {
-    at_risk = arrays.map([0, 1, 2, 3, 4, 5], cell => {
+    at_risk = List.filled_by(6, cell => {
       area[cell] and margin is some(allowed) and sketches.is_at_risk(cell, photos, views, allowed)
     })
 
