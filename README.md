@@ -81,7 +81,7 @@ up to 256 MiB, whose outlines hold 100 million cells in all, in 2 million runs a
 the development machine, choosing a photo took about 7 ms among 3,000, and 0.2 s and 140 MB at those
 limits. A `PHOTO` took about 10 ms with 20,000 others in its viewpoint. The first to be sent to a
 survey that an older build saved reads all of that survey's photos, which took up to 0.5 s.
-With a margin of 8, `RISK` and `NEXT` each took about 10 ms among 3,000 photos, and 0.3 to 1.7 s and
+With a margin of 8, `RISK` and `NEXT` each took about 10 ms among 3,000 photos, and 0.2 to 1.9 s and
 150 MB at the limits.
 
 ## When to leave
