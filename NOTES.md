@@ -1,7 +1,12 @@
 # Notes
 
 ## Open questions about the spec
-None.
+- What should `LIMIT` do when a photo that it would make sharp is ambiguous? Say sharp photos were
+  taken at 0 and 400, the radius is 200, and a blurry one was taken at 200. Once it's sharp, it's a
+  duplicate of both, so any viewpoint for it breaks rule 8 or 9. The ticket doesn't name those rules,
+  so they win: the whole request gets `ERR ambiguous`, and changes nothing. A limit at or above that
+  photo's score may still work. The other way is to lower the limit and leave that photo out, but
+  then a listed photo above the limit wouldn't count, which rules 3 and 9 would have to allow.
 
 ## Rules that must always hold
 1. A photo counts toward coverage only once all of it has arrived, it matches its checksum, and it's
@@ -24,8 +29,11 @@ None.
 11. We're told `wait` only if that many failures, or fewer, really could open one.
 12. If we follow `NEXT` with the same margin, and nothing fails or is listed or offered again, `wait`
     ends within the files and bytes that `RISK` gave.
+13. Lowering the limit never opens a hole, or costs us a verified photo or a confirmed piece.
+14. A photo that scores at or below the limit in force is never asked for or counted.
 
-Rules 8 and 9 leave out a pair of photos that were both saved before `ERR ambiguous` existed.
+Rules 8 and 9 leave out a pair of photos that were both saved as sharp before `ERR ambiguous`
+existed. For rules 10 to 12, lowering the limit counts as listing more photos.
 
 ## Other rules that a crew would notice
 - A survey needs every cell that holds any of its area, and a photo counts only for cells that are
@@ -34,12 +42,13 @@ Rules 8 and 9 leave out a pair of photos that were both saved before `ERR ambigu
   It's asked for only if the copies before it, by name, are corrupt or lost.
 - Between photos that add as much, the smaller file is asked for, and then the first by name.
 - Photos of a hole are still asked for, since they'll count toward it after the next flight.
-- Advice is about the cells that aren't holes when it's given. A hole that later photos, or a
-  `RETRY`, turn into a waiting cell may be at risk, so ask `RISK` again after the next flight.
+- Advice is about the cells that aren't holes when it's given. A hole that later photos, a `RETRY`
+  or a `LIMIT` turn into a waiting cell may be at risk, so ask `RISK` again after any of those.
 - A survey uploads one file at a time, and finishes it even if more photos are listed meanwhile.
 - A name has up to 100 letters, digits, dots, underscores and hyphens, and doesn't start with a dot.
   A crew's or a survey's is in lower case, and two files' can't differ only in case.
-- A survey's requirements and a photo's details can't be corrected. Start a new survey instead.
+- A photo's details can't be corrected, and nor can a survey's requirements, except that its
+  sharpness limit can be lowered. Start a new survey instead.
 - Surveys and photos are never deleted. A finished upload's pieces stay until its survey's next
   `NEXT`.
 - Two of a crew's requests run at a time, however many connections it has. The rest wait their turn.
