@@ -1,5 +1,6 @@
 // Decides which photos are duplicates, from the spots that a survey's sharp photos were taken at.
 import ./ground { Coordinate, Point }
+import ./photos { Checksum }
 import ./surveys { SpotRadius }
 
 // The position in the crew's list of the first photo to have it.
@@ -56,6 +57,26 @@ pub fn viewpoint_at(
   viewpoint = spots.first_where(spot => spot.reaches(camera, radius))?.viewpoint else unused
   is_clear = spots.all(spot => (spot.viewpoint == viewpoint) == spot.reaches(camera, radius))
   if is_clear { viewpoint } else { none }
+}
+
+// Gives each photo that's becoming sharp its viewpoint, as if it were listed after `settled`. One
+// that duplicates no other keeps the viewpoint that it came with. Returns none if any is ambiguous.
+//
+// This compares every pair in memory. That takes far less than looking up each photo's neighbors
+// does, when thousands of them share a viewpoint.
+pub fn place_all(
+  newcomers: Map<Checksum, Spot>,
+  settled: [Spot],
+  radius: SpotRadius,
+) -> Map<Checksum, Spot>? {
+  var known = copy settled, placed = Map<Checksum, Spot>()
+  for checksum, spot in newcomers {
+    viewpoint = try viewpoint_at(spot.center, known, radius, spot.viewpoint)
+    known.push(Spot { ..spot, viewpoint })
+    placed[checksum] = Spot { ..spot, viewpoint }
+  }
+
+  placed
 }
 
 // Spots are looked up by the square that their center is in. One that reaches a camera may share

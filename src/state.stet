@@ -1,5 +1,5 @@
 // The stored data, and the changes to it. state_rules.stet has the rules that they all follow.
-part state_rules, state_spots
+part state_limit, state_rules, state_spots
 
 import server/saved_state
 import server/store
@@ -9,7 +9,7 @@ import ./ground { Point }
 import ./photos { Checksum, Description, Entry, File, FileName, Photo, Status }
 import ./rejection { Rejection }
 import ./spots { Spot, Viewpoint, are_one_place, is_within }
-import ./surveys { Requirements, SpotRadius, SurveyId }
+import ./surveys { Requirements, Sharpness, SpotRadius, SurveyId }
 import ./uploads { Piece, Upload }
 
 // These limit the time and the memory that planning takes. They're totals over a survey's photos.

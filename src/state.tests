@@ -1,6 +1,5 @@
 import sha256
 import ./ground { Coordinate, Outline, Point }
-import ./surveys { Sharpness }
 
 const field = SurveyId { crew: "ann", name: "field" }
 const triangle: Outline = [Point { x: 0, y: 0 }, Point { x: 9, y: 0 }, Point { x: 0, y: 9 }]
@@ -118,6 +117,87 @@ test "an older viewpoint's farthest photo is found, three radii away in any dire
   expect state.add_sample(at, at) fails :ambiguous
 }
 
+// The spot of each photo that scores above `limit`, by its checksum.
+fn State.saved_spots(self, limit: Sharpness) -> Map<Checksum, Spot> {
+  var found = Map<Checksum, Spot>()
+  for checksum, photo in @photos_of(field) {
+    if photo.description.sharpness > limit { found[checksum] = spot_of(photo) }
+  }
+
+  found
+}
+
+test "a photo that becomes sharp shares a viewpoint with its duplicates, old or new" {
+  var state = state_with_field()
+  _ = state.add_sample(0, 0)
+  for x in [5, 20, 25, 40] { _ = state.add_sample(x, 0, sharpness: 45) }
+  _ = state.add_sample(45, 0, sharpness: 40)
+  expect state.lower_limit(field, 40) == 4
+
+  sharp = state.saved_spots(40).values().sorted_by(spot => spot.center.x)
+  [a, b, c, d, e] = sharp.map(spot => spot.viewpoint) else panic("five photos are sharp")
+  expect a == 0 and b == a and d == c and Set.of([a, c, e]).size == 3
+  expect state.add_sample(22, 0) == c
+  expect state.add_sample(26, 0) fails :ambiguous
+}
+
+// This doesn't go through the photos in order, as the code does. It looks for three of them where
+// one belongs with both of the others, and those two don't belong together.
+test "a lower limit is refused only if no viewpoints would be right, among old photos or new" (
+  older: List<(Nearby, Nearby, Bool)>,
+  newer: List<(Nearby, Nearby, Bool)>,
+) {
+  var state = state_with_field()
+  _ = state.add_old_samples(
+    older.first_items(6).map(((x, y, is_sharp)) => (Point { x, y }, is_sharp))
+  )
+  for (x, y, is_sharp) in newer.first_items(6) {
+    state.restore_spots(field)
+    _ = state.add_sample(x, y, sharpness: if is_sharp { 51 } else { 50 }) catch :ambiguous { 0 }
+  }
+
+  (was_sharp, listed) = (state.saved_spots(50), state.saved_spots(49))
+  var together = Set<(Checksum, Checksum)>()
+  for a, first in listed {
+    for b, second in listed {
+      is_one = if was_sharp.has(a) and was_sharp.has(b) {
+        first.viewpoint == second.viewpoint
+      } else {
+        is_near(first.center, second.center)
+      }
+
+      if is_one { together.add((a, b)) }
+    }
+  }
+
+  if together.any(((a, b)) => listed.any((c, _) => together.has((b, c)) != together.has((a, c)))) {
+    expect state.lower_limit(field, 49) fails :ambiguous
+    return
+  }
+
+  expect state.lower_limit(field, 49) == listed.size - was_sharp.size
+  now = state.saved_spots(49)
+  for a, first in now {
+    for b, second in now {
+      expect (first.viewpoint == second.viewpoint) == together.has((a, b))
+    }
+  }
+}
+
+test "an older build's blurry photo, which has its neighbor's viewpoint, is placed like any other" {
+  var state = state_with_field()
+  (far, result) = each((3, "shared"), (-3, "refused"))
+  _ = state.add_old_samples(
+    [(0, true), (5, true), (far, false)].map(((x, is_sharp)) => (Point { x, y: 0 }, is_sharp))
+  )
+  if result == "refused" {
+    expect state.lower_limit(field, 49) fails :ambiguous
+  } else {
+    expect state.lower_limit(field, 49) == 1
+    expect state.saved_spots(49).values().map(spot => spot.viewpoint) == [0, 0, 0]
+  }
+}
+
 test "a photo that's both ambiguous and over a quota is too large" {
   var state = state_with_field()
   for x in [-5, 5] { _ = state.add_sample(x, 0) }
@@ -153,9 +233,9 @@ test "a verdict on an earlier try at a file doesn't end a later one" {
   expect state.mark_corrupt(field, first) fails :unwanted
 }
 
-type Meanwhile = nothing | listing | losing | finding
+type Meanwhile = nothing | listing | losing | finding | lowering
 
-test "a plan starts only if no file has been listed, lost or found since it was made" {
+test "a plan starts only if no file, and not the limit, has changed since it was made" {
   var state = state_with_field()
   for x in [0, 9, 18] { _ = state.add_sample(x, 0) }
   state.mark_lost(field, "photo-2")
@@ -172,6 +252,7 @@ test "a plan starts only if no file has been listed, lost or found since it was 
     }
     :losing => state.mark_lost(field, "photo-1")
     :finding => state.offer_again(field, "photo-2")
+    :lowering => _ = state.lower_limit(field, 40)
   }
 
   state.start_upload(field, planned)
@@ -203,8 +284,8 @@ test "the rules refuse a change to requirements, a photo or a verified file" {
   }))
 }
 
-// Returns the rule that this edit breaks, or "" if there's none. The survey has two photos, and
-// the server has the first `received` bytes of "photo-0", whose third piece is its last.
+// Returns the rule that this edit breaks, or "" if there's none. The survey has two sharp photos,
+// and the server has the first `received` bytes of "photo-0", whose third piece is its last.
 fn rule_broken_by(received: Size, make_edit: fn(edit State) fails Rejection) -> Text {
   var before = state_with_field()
   for x in [0, 9] { _ = before.add_sample(x, 0) }
@@ -215,9 +296,13 @@ fn rule_broken_by(received: Size, make_edit: fn(edit State) fails Rejection) -> 
     before.pieces.put((field, offset), SavedPiece { bytes: List.filled(65_536, u8(0)) })
   }
 
-  var after = copy before, tx = saved_state.fake_tx("", Moment.epoch())
+  before.rule_broken_by(make_edit)
+}
+
+fn State.rule_broken_by(self, make_edit: fn(edit State) fails Rejection) -> Text {
+  var after = copy self, tx = saved_state.fake_tx("", Moment.epoch())
   make_edit(edit after)
-  saved_state.run_rules(before, after, edit tx)
+  saved_state.run_rules(self, after, edit tx)
   if tx.broken_rule is some(rule) { rule.text() } else { "" }
 }
 
@@ -274,6 +359,38 @@ test "the rules refuse a change to the files that a plan or a report wouldn't no
 
   expect rule_broken_by(0, state => state.edit_progress(it => { it.revision -= 1 }))
     == "an upload starts only from a plan that's up to date"
+}
+
+test "the rules let only the limit change, and only downward, and not behind a plan's back" {
+  expect rule_broken_by(65_536, state => { _ = state.lower_limit(field, 40) }) == ""
+  expect rule_broken_by(0, state => {
+    _ = state.lower_limit(field, 40)
+    _ = state.surveys.update(field, it => {
+      if each(true, false) { it.sharpness_limit = 51 } else { it.spot_radius = 6 }
+    })
+  }) == "a survey's requirements change only by a lower limit"
+
+  expect rule_broken_by(0, state => {
+    _ = state.surveys.update(field, it => { it.sharpness_limit = 40 })
+  }) == "a new limit puts earlier plans out of date"
+}
+
+test "the rules let a photo change only its viewpoint, and only as it becomes sharp" {
+  var before = state_with_field()
+  for score in [51, 50, 40] { _ = before.add_sample(0, 0, sharpness: score) }
+  (name, part) = (each("photo-0", "photo-1", "photo-2"), each("viewpoint", "score", "cells"))
+  broken = before.rule_broken_by(state => {
+    _ = state.lower_limit(field, 40)
+    _ = state.photos.update((field, sha256.sha256(name)), photo => match part {
+      "viewpoint" => photo.viewpoint = 9
+      "score" => photo.description.sharpness = 99
+      else => photo.footprint = [Span { start: 0, end: 1 }]
+    })
+  })
+
+  is_fair = name == "photo-1" and part == "viewpoint"
+  expect broken
+    == if is_fair { "" } else { "a photo changes only its viewpoint, as it becomes sharp" }
 }
 
 test "the rules refuse an upload from an old plan" {

@@ -6,13 +6,23 @@ part of state
 pub State is saved_state.Stored {
   fn rules(before: State, after: State, edit tx: saved_state.Tx) {
     // **What a crew listed.**
-    requirements_are_fixed = after.surveys.all_old_rows(before.surveys, _ => false)
+    requirements_are_kept =
+      after.surveys.all_changes(before.surveys, (_, was, now) => is_same_survey(was, now))
     kept_requirements =
-      tx.keeps_rule("a survey's requirements never change", requirements_are_fixed)
+      tx.keeps_rule("a survey's requirements change only by a lower limit", requirements_are_kept)
     proved require kept_requirements
 
-    photos_are_fixed = after.photos.all_old_rows(before.photos, _ => false)
-    kept_photos = tx.keeps_rule("a photo never changes", photos_are_fixed)
+    photos_are_kept = after.photos.all_changes(before.photos, (key, was, now) => {
+      photo = was else return true
+      now is some(later)
+        and later.description == photo.description
+        and later.footprint == photo.footprint
+        and not before.is_sharp_in(key.0, photo)
+        and after.is_sharp_in(key.0, photo)
+    })
+
+    kept_photos =
+      tx.keeps_rule("a photo changes only its viewpoint, as it becomes sharp", photos_are_kept)
     proved require kept_photos
 
     spots_are_fixed = after.spots.all_old_rows(before.spots, _ => false)
@@ -56,6 +66,13 @@ pub State is saved_state.Stored {
     kept_expiry = tx.keeps_rule("a change to a file puts earlier plans out of date", plans_expire)
     proved require kept_expiry
 
+    limits_expire_plans = after.surveys.all_changes(before.surveys, (id, was, _) => {
+      was is none or has_higher_revision(before.progress.get(id), after.progress.get(id))
+    })
+
+    kept_limits = tx.keeps_rule("a new limit puts earlier plans out of date", limits_expire_plans)
+    proved require kept_limits
+
     plans_are_fresh =
       after.progress.all_changes(before.progress, (_, was, now) => follows_plan(was, now))
     kept_fresh =
@@ -90,6 +107,17 @@ pub State is saved_state.Stored {
       proved require if before.has_sound_viewpoints() { after.has_right_viewpoints_since(before) }
     }
   }
+}
+
+fn is_same_survey(was: Requirements?, now: Requirements?) -> Bool {
+  earlier = was else return true
+  later = now else return false
+  later.sharpness_limit <= earlier.sharpness_limit
+    and later == Requirements { ..earlier, sharpness_limit: later.sharpness_limit }
+}
+
+fn State.is_sharp_in(self, id: SurveyId, photo: Photo) -> Bool {
+  @surveys.get(id) is some(saved) and photo.description.sharpness > saved.sharpness_limit
 }
 
 fn is_same_file(was: File?, now: File?) -> Bool {
