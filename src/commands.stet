@@ -31,6 +31,7 @@ pub fn run(photo_folder: Path, id: SurveyId, command: Command, take body: List<u
 
   claim before State.restore_spots(_, survey) { survey == id }
   claim before State.finish_list(_, survey, count) { survey == id and command == :listed(count) }
+  claim before State.lower_limit(_, survey, limit) { survey == id and command == :limit(limit) }
   claim before State.mark_lost(_, survey, name) { survey == id and command == :lost(name) }
   claim before State.offer_again(_, survey, name) { survey == id and command == :retry(name) }
   claim before State.discard_old_pieces(_, survey) { survey == id }
@@ -59,6 +60,10 @@ pub fn run(photo_folder: Path, id: SurveyId, command: Command, take body: List<u
     :listed(count) => {
       database.change(rules.no_caller(), (state, _) => state.finish_list(id, count))
       "OK"
+    }
+    :limit(limit) => {
+      count = database.change(rules.no_caller(), (state, _) => state.lower_limit(id, limit))
+      "OK {count}"
     }
     :next(margin) => request_next(id, margin)
     :piece(header) => add_piece(photo_folder, id, header.check(body) else fail Rejection.damaged)

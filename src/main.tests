@@ -34,6 +34,13 @@ fn with_list(samples: [Sample], scenario: fn()) {
   })
 }
 
+fn lose_power_and_sign_in() {
+  power_loss()
+  start([])
+  close("ann")
+  sign_in("ann")
+}
+
 // ## Connections
 
 test "nothing is run before a crew has signed in" {
@@ -93,7 +100,7 @@ test "each crew has its own surveys" {
     sign_in("bo", "bo")
     for request in [
       "FILES field", "NEXT field", "REPORT field", "LISTED field 1", "LOST field a",
-      "RETRY field a", "RISK field 1", "NEXT field 1",
+      "RETRY field a", "RISK field 1", "NEXT field 1", "LIMIT field 40",
     ] {
       expect send(request, "bo") == "ERR missing"
     }
@@ -327,10 +334,7 @@ test "lost photos still make another ambiguous, even after a restart" {
     expect list_photo("a", "0,0") == "OK sharp"
     expect list_photo("b", "200,0") == "OK sharp"
     expect send("LOST s a\nLOST s b") == "OK\nOK"
-    power_loss()
-    start([])
-    close("ann")
-    sign_in("ann")
+    lose_power_and_sign_in()
     expect list_photo("c", "201,0") == "ERR ambiguous"
     expect list_photo("d", "401,0") == "OK sharp"
     expect send("RETRY s b\nLISTED s 3\nREPORT s") == "OK\nOK\nOK uploading 0 1 0 0"
@@ -633,10 +637,7 @@ test "an upload under way is counted and finished first, whichever NEXT began it
   with_list(photos, () => {
     expect send("NEXT field") == "SEND a 0 65536"
     expect send_bytes(photos[0].piece(0)) == "OK more"
-    power_loss()
-    start([])
-    close("ann")
-    sign_in("ann")
+    lose_power_and_sign_in()
     expect send("RISK field 1") == "OK wait 1 3 34466 1\nwatch 300,0 400,100"
     expect send("NEXT field 1") == "SEND a 65536 34464"
     expect send_bytes(photos[0].piece(65_536)) == "OK verified"
@@ -720,6 +721,153 @@ test "a long list of cells to watch counts among a crew's eight long replies" {
 
     expect send("REPORT comb").starts_with("OK uploading")
     expect send("RISK comb 1") == "ERR down"
+  })
+}
+
+// ## Lowering the limit
+
+// Photo a shows every cell, and b the first three. Only c and d, which are blurry, share the last.
+fn hazy_list() -> List<Sample> {
+  [
+    sample("a", 0),
+    sample("b", 1000, last: 2),
+    Sample { ..sample("c", 2000, first: 3), sharpness: 45 },
+    Sample { ..sample("d", 3000, first: 3), sharpness: 40 },
+  ]
+}
+
+test "a limit that's below a photo's score lets it close a hole" {
+  photos = hazy_list()
+  with_list(photos, () => {
+    upload_each("NEXT field", photos[..2])
+    expect send("NEXT field") == "DONE refly"
+    expect send("LIMIT field 45") == "OK 0"
+    expect send("REPORT field") == "OK refly 3 0 1 1\nstrip 300,0 400,100"
+    expect send("LIMIT field 40") == "OK 1"
+    expect send("REPORT field") == "OK uploading 3 1 0 0"
+    upload_each("NEXT field", [photos[2]])
+    expect send("NEXT field") == "DONE sufficient"
+    expect send("REPORT field") == "OK sufficient 4 0 0 3\nphoto a\nphoto b\nphoto c"
+  })
+}
+
+test "a limit can be repeated but not raised, and it's the survey's own after a power failure" {
+  with_list(hazy_list(), () => {
+    expect send("LIMIT field 50\nLIMIT field 51\nLIMIT field 39") == "OK 0\nERR conflict\nOK 2"
+    lose_power_and_sign_in()
+    expect send("LIMIT field 39\nLIMIT field 50") == "OK 0\nERR conflict"
+    expect send(field) == "ERR conflict"
+    expect send(field.replace(" 50 ", " 39 ")) == "OK 4"
+    expect send(hazy_list()[3].line()) == "OK sharp"
+    expect send("REPORT field") == "OK uploading 0 4 0 0"
+  })
+}
+
+test "advice follows a lower limit at once" {
+  photos = hazy_list()
+  with_list(photos, () => {
+    upload_each("NEXT field", photos[..2])
+    expect send("RISK field 1") == "OK fly 0 0 0 0"
+    expect send("LIMIT field 40") == "OK 1"
+    expect send("RISK field 1") == "OK wait 1 1 1 1\nwatch 300,0 400,100"
+    expect send("LIMIT field 0") == "OK 1"
+    expect send("RISK field 1") == "OK leave 0 0 0 0"
+    upload_each("NEXT field 1", [photos[2]])
+    expect send("NEXT field 1") == "DONE sufficient"
+  })
+}
+
+test "a photo that becomes sharp is counted once, and its lost copies stay lost" {
+  photos = hazy_list()
+  copied = Sample { ..photos[2], name: "c2" }
+  with_list(photos + [copied], () => {
+    expect send("LOST field c\nLOST field c2\nLIMIT field 40") == "OK\nOK\nOK 1"
+    expect send("REPORT field") == "OK refly 0 3 1 1\nstrip 300,0 400,100"
+    expect send("RETRY field c2") == "OK"
+    upload_each("NEXT field", [photos[0], photos[1], copied])
+    expect send("NEXT field") == "DONE sufficient"
+  })
+}
+
+test "an upload under way keeps its pieces when the limit is lowered, and is finished first" {
+  var photos = hazy_list()
+  photos[0].contents = "a".repeat(100_000)
+  photos[2].first = 0
+  with_list(photos, () => {
+    expect send("NEXT field") == "SEND a 0 65536"
+    expect send_bytes(photos[0].piece(0)) == "OK more"
+    expect send("LIMIT field 40") == "OK 1"
+    expect send("NEXT field") == "SEND a 65536 34464"
+    expect send_bytes(photos[0].piece(65_536)) == "OK verified"
+    upload_each("NEXT field", [photos[2]])
+    expect send("NEXT field") == "DONE sufficient"
+  })
+}
+
+test "the limit can be lowered before the list is complete, and applies to later photos" {
+  photos = hazy_list()
+  with_field(photos[..2], () => {
+    expect send("LIMIT field 40\nREPORT field") == "OK 0\nERR listing"
+    expect send("{photos[2].line()}\n{photos[3].line()}") == "OK sharp\nOK blurry"
+    expect send("LISTED field 4\nREPORT field") == "OK\nOK uploading 0 4 0 0"
+  })
+}
+
+test "a limit that's refused, or is another survey's, changes nothing" {
+  with_list(hazy_list(), () => {
+    for args in ["", " -1", " 40.5", " 1000000001", " 40 40"] {
+      expect send("LIMIT field{args}") == "ERR args"
+    }
+
+    sign_in("bo", "bo")
+    expect send("LIMIT field 40", "bo") == "ERR missing"
+    for line in [field] + hazy_list().map(photo => photo.line()) + ["LISTED field 4"] {
+      expect send(line.replace(" field ", " t ")).starts_with("OK")
+    }
+
+    expect send("LIMIT t 40") == "OK 1"
+    expect send("REPORT field") == "OK refly 0 3 1 1\nstrip 300,0 400,100"
+  })
+}
+
+test "a photo that becomes sharp isn't a second viewpoint beside its duplicate" {
+  score = each(90, 45)
+  with_one_cell(() => {
+    expect list_photo("a", "0,0", score: score).starts_with("OK")
+    expect list_photo("b", "200,0", score: 45) == "OK blurry"
+    expect send("LISTED s 2\nLIMIT s 40") == "OK\nOK {if score == 90 { 1 } else { 2 }}"
+    lose_power_and_sign_in()
+    expect send("REPORT s") == "OK refly 0 0 1 1\nstrip 0,0 100,100"
+    expect list_photo("c", "201,0") == "ERR ambiguous"
+    expect list_photo("d", "401,0") == "OK sharp"
+    expect send("LISTED s 3\nREPORT s") == "OK\nOK uploading 0 1 0 0"
+  })
+}
+
+test "a limit that would make a photo ambiguous is refused whole, even if that photo is lost" {
+  with_one_cell(() => {
+    expect list_photo("a", "0,0") == "OK sharp"
+    expect list_photo("b", "400,0", score: 45) == "OK blurry"
+    expect list_photo("c", "200,0", score: 40) == "OK blurry"
+    expect send("LISTED s 3\nLOST s c\nLIMIT s 39") == "OK\nOK\nERR ambiguous"
+    expect send("REPORT s") == "OK refly 0 0 1 1\nstrip 0,0 100,100"
+    expect list_photo("b", "400,0", score: 45) == "OK blurry"
+
+    expect send("LIMIT s 40\nLIMIT s 39") == "OK 1\nERR ambiguous"
+    for name in ["a", "b"] { upload_next(name) }
+    expect send("NEXT s") == "DONE sufficient"
+  })
+}
+
+test "an older survey's limit can be lowered, and its photos keep their viewpoints" {
+  with_old_data(() => {
+    expect send("LIMIT s 45\nREPORT s") == "OK 0\nOK uploading 0 1 0 0"
+    expect list_photo("d", "401,0", score: 45) == "OK blurry"
+    expect list_photo("e", "100,0", score: 40) == "OK blurry"
+    expect send("LIMIT s 39\nLIMIT s 40") == "ERR ambiguous\nOK 1"
+    expect send("LISTED s 5\nLOST s c\nREPORT s") == "OK\nOK\nOK uploading 0 1 0 0"
+    expect send("LOST s a\nLOST s b\nRETRY s c") == "OK\nOK\nOK"
+    expect send("REPORT s") == "OK refly 0 0 1 1\nstrip 0,0 100,100"
   })
 }
 

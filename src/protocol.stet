@@ -13,6 +13,7 @@ pub type Command =
   | survey(Requirements)
   | photo(Entry)
   | listed(count: Size)
+  | limit(Sharpness)
   | next(Margin?)
   | piece(PieceHeader)
   | lost(FileName)
@@ -35,6 +36,7 @@ pub fn parse(line: [u8]) -> Request {
     "SURVEY" => parse_survey(args)
     "PHOTO" => parse_photo(args)
     "LISTED" => parse_count(args).map(count => :listed(count))
+    "LIMIT" => parse_limit(args).map(limit => :limit(limit))
     "NEXT" => if args.is_empty() {
       :next(none)
     } else {
@@ -97,6 +99,8 @@ fn parse_count(args: [Str]) -> Size? {
   [count] = args else return none
   Size.of(try count.to_int())
 }
+
+fn parse_limit(args: [Str]) -> Sharpness? { Sharpness.of(try parse_count(args)) }
 
 fn parse_margin(args: [Str]) -> Margin? { Margin.of(try parse_count(args)) }
 
