@@ -123,9 +123,13 @@ fn add_photo(id: SurveyId, entry: Entry) -> Text {
     database.change(rules.no_caller(), (state, _) => state.restore_spots(id))
   }
 
-  database.change(rules.no_caller(), (state, _) => state.add_file(id, entry, footprint))
+  // The limit is read again, since it may have been lowered meanwhile.
+  limit = database.change(rules.no_caller(), (state, _) => {
+    state.add_file(id, entry, footprint)
+    state.requirements(id).sharpness_limit
+  })
 
-  is_sharp = photos.is_sharp(entry.description.sharpness, requirements.sharpness_limit)
+  is_sharp = photos.is_sharp(entry.description.sharpness, limit)
   if is_sharp { "OK sharp" } else { "OK blurry" }
 }
 

@@ -1109,6 +1109,51 @@ test "whatever fails as two photos are added to an older survey, its old photos 
   })
 }
 
+test "a photo that's listed as the limit is lowered is called sharp, or else is counted by LIMIT" {
+  with_field([], () => {
+    sign_in("other")
+    (listed, lowered) = simulate(
+      only: [],
+      () => tasks.all(
+        () => send(Sample { ..sample("a", 0), sharpness: 45 }.line()),
+        () => send("LIMIT field 40", "other"),
+      ),
+    )
+    expect (listed, lowered) is ("OK sharp", "OK 0") | ("OK blurry", "OK 1")
+  })
+}
+
+test "when two limits arrive at once, the lower one stands, and no photo is counted twice" {
+  with_list(hazy_list(), () => {
+    sign_in("other")
+    replies = simulate(
+      only: [],
+      () => tasks.all(() => send("LIMIT field 40"), () => send("LIMIT field 39", "other")),
+    )
+    expect replies is ("OK 1", "OK 1") | ("ERR conflict", "OK 2")
+    expect send(field.replace(" 50 ", " 39 ")) == "OK 4"
+  })
+}
+
+test "whatever fails as the limit is lowered, it's all done or not at all, and no piece is lost" {
+  set_time_limit(120s)
+  a = Sample { ..sample("a", 0), contents: "x".repeat(65_536) + "y" }
+  with_list([a, Sample { ..sample("burst", 200), sharpness: 45 }], () => {
+    expect send_bytes("NEXT field\n{a.piece(0)}") == "SEND a 0 65536\nOK more"
+    reply = simulate(() => send("LIMIT field 40"))
+    scenarios.wait(10s)  // A request may still be saving after its connection has gone.
+
+    sign_in("again")
+    was_lowered = send(field, "again") == "ERR conflict"
+    expect was_lowered or not reply.starts_with("OK")
+    expect send("LIMIT field 40", "again") == if was_lowered { "OK 0" } else { "OK 1" }
+    expect send("REPORT field", "again") == "OK refly 0 0 4 1\nstrip 0,0 400,100"
+    expect send(sample("c", 201).line(), "again") == "ERR ambiguous"
+    expect send("NEXT field", "again") == "SEND a 65536 1"
+    expect send_bytes(a.piece(65_536), "again") == "OK verified"
+  })
+}
+
 // ## Against a plain model
 
 type Step = list | lose | find | ask | ask_with_margin | upload | misread | lose_power
