@@ -1156,7 +1156,7 @@ test "whatever fails as the limit is lowered, it's all done or not at all, and n
 
 // ## Against a plain model
 
-type Step = list | lose | find | ask | ask_with_margin | upload | misread | lose_power
+type Step = list | lower | lose | find | ask | ask_with_margin | upload | misread | lose_power
 
 // Most steps move a survey on, so that a run gets as far as a sufficient set.
 const steps: List<Step> = [
@@ -1174,6 +1174,7 @@ const steps: List<Step> = [
   :upload,
   :upload,
   :upload,
+  :lower,
   :lose,
   :find,
   :find,
@@ -1194,7 +1195,7 @@ fn draw_photo(edit rng: random.Rng, survey: Model) -> Sample {
     north: rng.below(12) * 100,
     first: rng.below(3) / 2,
     last: 3 - rng.below(5) / 2,
-    sharpness: [40, 50, 51, 90, 90, 90][rng.below(6)],
+    sharpness: [38, 40, 45, 50, 51, 51, 90, 90, 90, 90, 90, 90][rng.below(12)],
   }
 }
 
@@ -1209,6 +1210,11 @@ fn take_step(edit survey: Model, step: Step, photo: Sample, margin: Int, is_comp
       expect survey.ask("{photo.line()}\n") == survey.add(photo)
       count = survey.files.size + if is_complete { 0 } else { 1 }
       expect survey.ask("LISTED field {count}\n") == survey.finish_list(count)
+    }
+    :lower => {
+      limit = min(photo.sharpness, survey.limit + 1)  // It's often a tie, or just too high.
+      expect survey.ask("LIMIT field {limit}\n") == survey.lower_limit(limit)
+      expect send(survey.line(), survey.crew) == "OK 4"
     }
     :lose => expect survey.ask("LOST field {photo.name}\n") == survey.set_status(photo.name, "lost")
     :find =>
@@ -1311,5 +1317,31 @@ test "a wait ends within RISK's files and bytes, and then the margin opens no ho
     rng.shuffle(edit listed)
     for name in listed.first_items(margin) { expect send("LOST field {name}") == "OK" }
     expect number_in(send("REPORT field"), 4) == holes
+  })
+}
+
+// This goes only by what the server itself says, and not by the model's idea of a viewpoint.
+test "lowering the limit opens no hole, uncovers no cell, and leaves every file as it was" (
+  seed: u64,
+) {
+  set_time_limit(120s)
+  with_field([], () => {
+    var rng = random.new(seed), survey = Model { crew: "ann", name: "field", views: 2, limit: 50 }
+    for _ in 0..8 {
+      take_step(edit survey, :list, draw_photo(edit rng, survey), 1, is_complete: true)
+    }
+
+    for limit in [49, 44, 39, 0] {
+      for step in [Step.ask, :upload] {
+        take_step(edit survey, step, draw_photo(edit rng, survey), 1, is_complete: true)
+      }
+
+      (before, files) = (send("REPORT field"), send("FILES field"))
+      expect send("LIMIT field {limit}") == survey.lower_limit(limit)
+      after = send("REPORT field")
+      expect number_in(after, 2) == number_in(before, 2)
+      expect number_in(after, 4) <= number_in(before, 4)
+      expect send("FILES field") == files
+    }
   })
 }

@@ -5,7 +5,7 @@ import ./helpers { Sample }
 const cells = [0, 1, 2, 3]
 const radius = 200
 
-pub data ModelFile { photo: Sample, viewpoint: Int, status: Text = "listed" }
+pub data ModelFile { photo: Sample, status: Text = "listed" }
 
 pub data ModelUpload { photo: Sample, received: Text = "" }
 
@@ -25,16 +25,16 @@ pub fn Model.line(self) -> Text {
 
 fn is_near(a: Sample, b: Sample) -> Bool { (a.north - b.north).abs() <= radius }
 
-// Returns none if a new sharp photo would be ambiguous.
-fn Model.viewpoint_for(self, photo: Sample) -> Int? {
-  sharp = @files.filter(file => file.photo.sharpness > @limit)
-  near = sharp.filter(file => is_near(file.photo, photo))
-  first = near.first() else return @files.size
-  if near == sharp.filter(file => file.viewpoint == first.viewpoint) {
-    first.viewpoint
-  } else {
-    none
-  }
+// Whether one of these photos is a duplicate of two that aren't duplicates of each other.
+fn is_ambiguous(sharp: [Sample]) -> Bool {
+  sharp.any(photo => {
+    near = sharp.filter(other => is_near(other, photo))
+    near.any(a => near.any(b => not is_near(a, b)))
+  })
+}
+
+fn Model.photos_above(self, limit: Int) -> List<Sample> {
+  @files.map(file => file.photo).filter(photo => photo.sharpness > limit)
 }
 
 pub fn Model.add(edit self, photo: Sample) -> Text {
@@ -46,14 +46,21 @@ pub fn Model.add(edit self, photo: Sample) -> Text {
 
   is_sharp = photo.sharpness > @limit
   if not @files.any(file => file.photo.name == photo.name) {
-    viewpoint =
-      (if is_sharp { @viewpoint_for(photo) } else { @files.size }) else return "ERR ambiguous"
-    @files.push(ModelFile { photo, viewpoint })
+    if is_sharp and is_ambiguous(@photos_above(@limit) + [photo]) { return "ERR ambiguous" }
+    @files.push(ModelFile { photo })
     @files.sort_by(file => file.photo.name[..])
     @is_listed = false
   }
 
   if is_sharp { "OK sharp" } else { "OK blurry" }
+}
+
+pub fn Model.lower_limit(edit self, limit: Int) -> Text {
+  if limit > @limit { return "ERR conflict" }
+  if is_ambiguous(@photos_above(limit)) { return "ERR ambiguous" }
+  newly_sharp = @photos_above(limit).filter(photo => photo.sharpness <= @limit)
+  @limit = limit
+  "OK {Set.of(newly_sharp.map(photo => photo.contents)).size}"
 }
 
 pub fn Model.finish_list(edit self, count: Int) -> Text {
@@ -71,7 +78,7 @@ pub fn Model.set_status(edit self, name: Str, status: Str) -> Text {
 }
 
 // How many more viewpoints a cell needs, if it has these files. This goes only by the distances
-// between their cameras, and not by the viewpoints that they were given.
+// between their cameras.
 fn Model.shortfall(self, cell: Int, files: [ModelFile]) -> Int {
   showing =
     files.filter(it => it.photo.sharpness > @limit and it.photo.first <= cell <= it.photo.last)
