@@ -70,6 +70,15 @@ pub fn Link.expect_reply(edit self, line: Str, expected: Str) {
   verify(reply == expected, "{line} gets {expected}, and not {reply}")
 }
 
+// The same, for a request that can't be tried again, and has to be answered within `limit`.
+pub fn Link.expect_in_time(edit self, line: Str, expected: Str, limit: Duration) {
+  began = Clock.monotonic()
+  @expect_reply(line, expected)
+  took = Clock.monotonic() - began
+  Console.print("{line} took {took}")
+  verify(took < limit, "{line} takes under {limit}")
+}
+
 pub fn Link.send_piece(edit self, survey: Str, name: Str, offset: Int, bytes: [u8]) -> Text {
   @socket.add(concat(["PIECE {survey} {name} {offset} {bytes.size} {checksum(bytes)}\n", bytes]))
   @read_line()

@@ -165,9 +165,17 @@ fn leave_early(flown: [Photo]) {
   Console.print("{sent.size} photos decided that the crew could go")
 }
 
+// That crew then accepts its blurry photos, some of which are duplicates of each other.
+fn accept_haze(photos: [Photo]) {
+  var link = crew.sign_in("bo")
+  link.expect_in_time("LIMIT farm 19", "OK {photos.count(photo => not photo.is_sharp)}", 1s)
+  verify_strips(edit link, photos)
+}
+
 fn main() {
   var server = crew.start(), link = crew.sign_in("ann"), photos = first_flight()
   leave_early(photos)
+  accept_haze(photos)
   link.expect_reply(survey, "OK 40000")
   list(edit link, photos)
   verify_strips(edit link, photos.filter(photo => photo.is_sharp))
