@@ -59,6 +59,32 @@ pub fn viewpoint_at(
   if is_clear { viewpoint } else { none }
 }
 
+spec fn is_given_out(
+  viewpoint: Viewpoint,
+  newcomers: Map<Checksum, Spot>,
+  settled: [Spot],
+) -> Bool {
+  (any spot in settled { spot.viewpoint == viewpoint })
+    or any _, spot in newcomers { spot.viewpoint == viewpoint }
+}
+
+// Whether each newcomer shares its viewpoint with just the photos that are within the radius.
+pub spec fn are_placed(
+  placed: Map<Checksum, Spot>,
+  newcomers: Map<Checksum, Spot>,
+  settled: [Spot],
+  radius: Int,
+) -> Bool {
+  (every key: Checksum { placed.get(key)?.center == newcomers.get(key)?.center })
+    and every _, spot in placed {
+      is_given_out(spot.viewpoint, newcomers, settled)
+        and is_viewpoint_of(spot.center, settled, radius, spot.viewpoint)
+        and every _, other in placed {
+          (other.viewpoint == spot.viewpoint) == is_within(radius, other.center, spot.center)
+        }
+    }
+}
+
 // Gives each photo that's becoming sharp its viewpoint, as if it were listed after `settled`. One
 // that duplicates no other keeps the viewpoint that it came with. Returns none if any is ambiguous.
 //
@@ -69,8 +95,21 @@ pub fn place_all(
   settled: [Spot],
   radius: SpotRadius,
 ) -> Map<Checksum, Spot>? {
+  claim if result is some(placed) { are_placed(placed, newcomers, settled, radius) }
+
   var known = copy settled, placed = Map<Checksum, Spot>()
   for checksum, spot in newcomers {
+    invariant every key: Checksum {
+      placed.get(key)?.center == if _rest.has(key) { none } else { newcomers.get(key)?.center }
+    }
+
+    invariant every other in settled { known.has(other) }
+    invariant every _, other in placed { known.has(other) }
+    invariant every other in known { is_given_out(other.viewpoint, newcomers, settled) }
+    invariant every _, other in placed {
+      is_viewpoint_of(other.center, known, radius, other.viewpoint)
+    }
+
     viewpoint = try viewpoint_at(spot.center, known, radius, spot.viewpoint)
     known.push(Spot { ..spot, viewpoint })
     placed[checksum] = Spot { ..spot, viewpoint }

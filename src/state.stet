@@ -1,5 +1,5 @@
 // The stored data, and the changes to it. state_rules.stet has the rules that they all follow.
-part state_limit, state_rules, state_spots
+part state_limit, state_rules, state_spots, proofs/state_limit
 
 import server/saved_state
 import server/store

@@ -3,33 +3,162 @@ part of state
 
 // Returns how many photos have become sharp. Repeating this does nothing.
 pub fn State.lower_limit(edit self, id: SurveyId, limit: Sharpness) -> Size {
+  claim @differs_only_in(old self, id)
+  claim if succeeds and (old self).has_sound_viewpoints() {
+    @has_sound_viewpoints() and @has_right_viewpoints_since(old self)
+  }
+
+  // **The limit.** It's the one that was asked for, and only a higher one is a conflict.
+  claim if (old self).saved_survey(id) is some(saved) {
+    (fails Rejection.conflict) == (limit > saved.sharpness_limit)
+      and if succeeds {
+        @saved_survey(id) == Requirements { ..saved, sharpness_limit: limit }
+      }
+  }
+
+  claim if (old self).saved_survey(id)?.sharpness_limit == limit {
+    succeeds and result == 0 and identical(self, old self)
+  }
+
+  // **Nothing is lost.** The files, the upload and its pieces, and the list's mark stay as they
+  // were.
+  claim identical(@files, old @files) and identical(@pieces, old @pieces)
+  claim if (old self).saved_progress(id) is some(was) {
+    @saved_progress(id) is some(now) and now == Progress { ..was, revision: now.revision }
+  }
+
+  // **The photos.** Only those that become sharp change, and only in their viewpoints.
+  claim if succeeds {
+    every key: PhotoKey {
+      @photos.row(key) == (old @photos).row(key)
+        or ((old @photos).row(key) is some(was)
+          and @sharp_photo(key) is some(now)
+          and (old self).sharp_photo(key) is none
+          and now == Photo { ..was, viewpoint: now.viewpoint })
+    }
+  }
+
   requirements = @requirements(id)
   if limit > requirements.sharpness_limit { fail Rejection.conflict }
   if limit == requirements.sharpness_limit { return 0 }
 
-  radius = requirements.spot_radius
-  (sharp, newly_sharp) = @spots_above(id, limit)
-  placed = spots.place_all(newly_sharp, sharp, radius) else fail Rejection.ambiguous
+  placed = @place_photos(id, limit, requirements.spot_radius)
+  @save_places(id, placed, requirements.spot_radius)
+  progress = @progress_of(id)
+  @progress.put(id, Progress { ..progress, revision: progress.revision + 1 })
+  @surveys.put(id, Requirements { ..requirements, sharpness_limit: limit })
+  prove if (old self).has_sound_viewpoints() {
+    @has_sound_viewpoints() and @has_right_viewpoints_since(old self)
+  } by {
+    lowering_is_sound(old self, self, id, limit, placed)
+  }
+
+  placed.size
+}
+
+// Returns the spot that each photo would have, of those that a limit of `lower` makes sharp.
+fn State.place_photos(
+  self,
+  id: SurveyId,
+  lower: Sharpness,
+  radius: SpotRadius,
+) -> Map<Checksum, Spot> {
+  claim if @saved_survey(id) is not none and fails { fails Rejection.ambiguous }
+  claim if succeeds {
+    every checksum: Checksum {
+      result.get(checksum)?.center == @blurry_spot((id, checksum), lower)?.center
+    }
+  }
+
+  claim if succeeds and @has_sound_viewpoints() and @saved_survey(id)?.spot_radius == radius {
+    @can_admit(id, radius, result)
+  }
+
+  (sharp, newly_sharp) = @spots_above(id, lower)
+  spots.place_all(newly_sharp, sharp, radius) else fail Rejection.ambiguous
+}
+
+fn State.save_places(edit self, id: SurveyId, placed: Map<Checksum, Spot>, radius: SpotRadius) {
+  claim identical(self, State { ..old self, photos: @photos, spots: @spots })
+  claim @has_photos_placed(old self, id, placed) and @has_spots_placed(old self, id, radius, placed)
+
   for checksum, spot in placed {
+    invariant every key: PhotoKey {
+      if key.0 == id and placed.get(key.1) is some(done) and not _rest.has(key.1) {
+        (old @photos).row(key) is some(was)
+          and @photos.row(key) == Photo { ..was, viewpoint: done.viewpoint }
+          and @spots.row(spot_key(id, done.center, radius)) is not none
+      } else {
+        identical(@photos.row(key), (old @photos).row(key))
+      }
+    }
+
+    invariant every key: SpotKey {
+      identical(@spots.row(key), (old @spots).row(key))
+        or ((old @spots).row(key) is none
+          and @spots.row(key) is some(added)
+          and key == spot_key(id, added.center, radius)
+          and any _, other in placed { other == added })
+    }
+
     // Most photos keep the viewpoint that they were saved with, and a photo's row can be large.
-    if newly_sharp.get(checksum) != spot {
-      _ = @photos.update((id, checksum), photo => { photo.viewpoint = spot.viewpoint })
+    photo = @photos.get((id, checksum)) else panic("only a saved photo is placed")
+    if photo.viewpoint != spot.viewpoint {
+      @photos.put((id, checksum), Photo { ..photo, viewpoint: spot.viewpoint })
     }
 
     @add_spot(id, spot, radius)
   }
+}
 
-  progress = @progress_of(id)
-  @progress.put(id, Progress { ..progress, revision: progress.revision + 1 })
-  @surveys.put(id, Requirements { ..requirements, sharpness_limit: limit })
-  placed.size
+// The spot of the photo that's saved under this key, if it's blurry and scores above `lower`.
+spec fn State.blurry_spot(self, key: PhotoKey, lower: Sharpness) -> Spot? {
+  photo = try @photos.row(key)
+  if @sharp_photo(key) is none and photo.description.sharpness > lower {
+    spot_of(photo)
+  } else {
+    none
+  }
 }
 
 // Returns the spots of the sharp photos, and of the blurry ones that score above `lower`.
 fn State.spots_above(self, id: SurveyId, lower: Sharpness) -> (List<Spot>, Map<Checksum, Spot>) {
+  claim if @saved_survey(id) is not none { never fails }
+  claim if succeeds {
+    every spot in result.0 { @has_photo_from(id, spot) }
+  }
+
+  claim if succeeds {
+    every key: PhotoKey {
+      if key.0 == id and @sharp_photo(key) is some(photo) { result.0.has(spot_of(photo)) }
+    }
+  }
+
+  claim if succeeds {
+    every checksum: Checksum {
+      result.1.get(checksum) == @blurry_spot((id, checksum), lower)
+    }
+  }
+
   limit = @requirements(id).sharpness_limit
   var sharp = List<Spot>(), blurry = Map<Checksum, Spot>()
   for row in @photos.all().under(id) {
+    invariant every key: PhotoKey {
+      if _rest.rows_left().get(key) is some(photo) { key.0 == id and @photos.row(key) == photo }
+    }
+
+    invariant every spot in sharp { @has_photo_from(id, spot) }
+    invariant every key: PhotoKey {
+      if key.0 == id and @sharp_photo(key) is some(photo) {
+        _rest.rows_left().has(key) or sharp.has(spot_of(photo))
+      }
+    }
+
+    invariant every checksum: Checksum {
+      blurry.get(checksum) == @blurry_spot((id, checksum), lower)
+        or (blurry.get(checksum) is none and _rest.rows_left().has((id, checksum)))
+    }
+
     photo = row.value()
     if photos.is_sharp(photo.description.sharpness, limit) {
       sharp.push(spot_of(photo))

@@ -103,6 +103,7 @@ pub State is saved_state.Stored {
     // **Viewpoints.** These are about rows that a change doesn't touch, so they're proved and never
     // run.
     if not tx.skips_proof {
+      proved require after.keeps_photos_of(before)
       proved require if before.has_sound_viewpoints() { after.has_sound_viewpoints() }
       proved require if before.has_sound_viewpoints() { after.has_right_viewpoints_since(before) }
     }

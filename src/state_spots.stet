@@ -37,10 +37,10 @@ spec fn State.is_right_viewpoint(self, id: SurveyId, camera: Point, viewpoint: V
   }
 }
 
-// Whether that's so of every sharp photo that has been listed since `was`.
+// Whether that's so of every sharp photo that has been listed, or has become sharp, since `was`.
 spec fn State.has_right_viewpoints_since(self, was: State) -> Bool {
   every key: PhotoKey {
-    if was.photos.row(key) is none and @sharp_photo(key) is some(photo) {
+    if was.sharp_photo(key) is none and @sharp_photo(key) is some(photo) {
       @is_right_viewpoint(key.0, photo.description.camera, photo.viewpoint)
     }
   }
@@ -85,10 +85,10 @@ spec fn State.has_sound_viewpoints(self) -> Bool {
       if @photos.row(key) is not none { @surveys.row(key.0) is not none }
     })
     and (every key: PhotoKey {
-      if @sharp_photo(key) is some(photo) {
+      if @photos.row(key) is some(photo) {
         @progress.row(key.0) is some(progress)
           and photo.viewpoint < progress.file_count
-          and if progress.has_spots { @has_spot_of(key.0, photo) }
+          and if progress.has_spots and @sharp_photo(key) is not none { @has_spot_of(key.0, photo) }
       }
     })
     and every key: PhotoKey {
@@ -105,13 +105,12 @@ spec fn State.has_sound_viewpoints(self) -> Bool {
 
 pub proof fn new_state_is_sound() { claim State {}.has_sound_viewpoints() }
 
-// Whether `was` could be an earlier state, as `State.rules` never lets these rows change.
+// Whether `was` could be an earlier state. `State.rules` lets a limit go down, and nothing else
+// about a survey or a sharp photo change.
 spec fn State.keeps_photos_of(self, was: State) -> Bool {
-  (every id: SurveyId {
-    if was.surveys.row(id) is some(saved) { @surveys.row(id) == saved }
-  })
+  (every id: SurveyId { is_same_survey(was.surveys.row(id), @surveys.row(id)) })
     and every key: PhotoKey {
-      if was.photos.row(key) is some(photo) { @photos.row(key) == photo }
+      if was.sharp_photo(key) is some(photo) { @photos.row(key) == photo }
     }
 }
 
