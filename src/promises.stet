@@ -23,6 +23,10 @@ spec fn Saved.is_read_as(self, survey: Snapshot) -> Bool {
     and survey.layout == @layout
 }
 
+spec fn Saved.is_current(self) -> Bool {
+  @state.saved_survey(@id) == @requirements and @layout == grid.of(@requirements)
+}
+
 spec fn Saved.needs(self, cell: Int) -> Bool {
   0 <= cell < @layout.columns * @layout.rows
     and ground.holds_some_of(ground.edges(@requirements.area), @layout.square_of(cell))
@@ -156,6 +160,19 @@ pub proof fn choice_is_best(saved: Saved, survey: Snapshot, margin: Margin?) {
     }
   } by {
     a_copy_stands_in(saved, survey, file)
+  }
+}
+
+// **A lower limit does no harm.** It opens no hole, and a cell that was covered still is.
+// `State.lower_limit` claims what this requires of the two states.
+pub proof fn lower_limit_opens_no_hole(before: Saved, after: Saved, pool: Pool, cell: Int) {
+  require after.state.keeps_files_of(before.state) and after.id == before.id
+  require before.is_current() and after.is_current()
+  claim if after.is_short(pool, cell) { before.is_short(pool, cell) }
+
+  prove after.layout == before.layout
+  prove every viewpoint in 0..1 << 16 {
+    if before.is_seen_from(pool, cell, viewpoint) { after.is_seen_from(pool, cell, viewpoint) }
   }
 }
 

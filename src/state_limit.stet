@@ -1,6 +1,11 @@
 // Lowers a survey's sharpness limit, and gives a viewpoint to each photo that then becomes sharp.
 part of state
 
+// Whether every file, and every photo that was sharp, is as it was, and no limit is higher.
+pub spec fn State.keeps_files_of(self, was: State) -> Bool {
+  identical(@files, was.files) and @keeps_photos_of(was)
+}
+
 // Returns how many photos have become sharp. Repeating this does nothing.
 pub fn State.lower_limit(edit self, id: SurveyId, limit: Sharpness) -> Size {
   claim @differs_only_in(old self, id)
@@ -23,6 +28,7 @@ pub fn State.lower_limit(edit self, id: SurveyId, limit: Sharpness) -> Size {
   // **Nothing is lost.** The files, the upload and its pieces, and the list's mark stay as they
   // were.
   claim identical(@files, old @files) and identical(@pieces, old @pieces)
+  claim if succeeds { @keeps_files_of(old self) }
   claim if (old self).saved_progress(id) is some(was) {
     @saved_progress(id) is some(now) and now == Progress { ..was, revision: now.revision }
   }
