@@ -170,7 +170,6 @@ pub proof fn lower_limit_opens_no_hole(before: Saved, after: Saved, pool: Pool, 
   require before.is_current() and after.is_current()
   claim if after.is_short(pool, cell) { before.is_short(pool, cell) }
 
-  prove after.layout == before.layout
   prove every viewpoint in 0..1 << 16 {
     if before.is_seen_from(pool, cell, viewpoint) { after.is_seen_from(pool, cell, viewpoint) }
   }

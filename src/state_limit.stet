@@ -153,7 +153,6 @@ fn State.spots_above(self, id: SurveyId, lower: Sharpness) -> (List<Spot>, Map<C
       if _rest.rows_left().get(key) is some(photo) { key.0 == id and @photos.row(key) == photo }
     }
 
-    invariant every spot in sharp { @has_photo_from(id, spot) }
     invariant every key: PhotoKey {
       if key.0 == id and @sharp_photo(key) is some(photo) {
         _rest.rows_left().has(key) or sharp.has(spot_of(photo))

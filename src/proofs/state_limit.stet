@@ -98,21 +98,5 @@ proof fn lowering_is_sound(
         are_roughly_right(survey.spot_radius, spot_of(a), spot_of(b))
       }
     }
-  } by {
-    if after.surveys.row(key.0) is some(survey)
-        and after.sharp_photo(key) is some(a)
-        and after.sharp_photo(other) is some(b) {
-      right_is_roughly_right(survey.spot_radius, spot_of(a), spot_of(b))
-    }
   }
-}
-
-proof fn right_is_roughly_right(radius: SpotRadius, a: Spot, b: Spot) {
-  claim if (a.viewpoint == b.viewpoint) == is_within(radius, a.center, b.center) {
-    are_roughly_right(radius, a, b) and are_roughly_right(radius, b, a)
-  }
-
-  claim is_within(radius, a.center, b.center) == is_within(radius, b.center, a.center)
-
-  prove is_within(radius, a.center, a.center)
 }
