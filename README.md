@@ -7,7 +7,8 @@ The crew sends each photo's ground outline and sharpness score first. The server
 photos that add the most missing coverage, in checked pieces, and plans around corrupt files. It
 reports either a sufficient set or the strips to fly again. Holes that the list already shows are
 reported before a single photo is sent. It can also say when the crew may leave, and ask first for
-the photos that decide that.
+the photos that decide that. A crew that would sooner accept softer photos than fly again can lower
+its sharpness limit.
 
 ## Running it
 
@@ -46,6 +47,7 @@ either direction, without repeating the first. A checksum is a SHA-256 in hex.
 | `SURVEY survey cell views limit radius outline` | `OK cells` | Divides the outline into squares of size `cell`. Each needs `views` viewpoints, from photos that score above `limit`. Photos taken within `radius` of each other are one viewpoint. |
 | `PHOTO survey file size checksum score camera outline` | `OK sharp`, `OK blurry` | Lists a file. `camera` is the point that it was taken above. |
 | `LISTED survey count` | `OK` | Says that the list is complete, with `count` files in all. |
+| `LIMIT survey limit` | `OK n` | Lowers the sharpness limit. n photos have become sharp. |
 | `NEXT survey` | `SEND file offset length`, `DONE sufficient`, `DONE refly` | Asks which piece to send. |
 | `NEXT survey margin` | The same | Asks first for the photos that help cells at risk. |
 | `PIECE survey file offset length checksum`, then the bytes | `OK more`, `OK verified`, `OK corrupt` | Sends a piece, with its own checksum. |
@@ -57,7 +59,7 @@ either direction, without repeating the first. A checksum is a SHA-256 in hex.
 
 Every piece but a file's last is 65,536 bytes, so after a `SEND` a crew can stream the rest of that
 file without waiting for replies. After `ERR damaged`, `ERR unwanted` or a lost connection, `NEXT`
-says where to go on from. `SURVEY` and `PHOTO` are safe to repeat.
+says where to go on from. `SURVEY`, `PHOTO` and `LIMIT` are safe to repeat.
 
 A corrupt file is one that doesn't match its listed checksum. The server doesn't decode pictures, so
 a crew must score the same bytes that it hashes.
@@ -80,9 +82,11 @@ A survey's bounding box may have a million cells, and 10,000 on a side. It may l
 up to 256 MiB, whose outlines hold 100 million cells in all, in 2 million runs along the rows. On
 the development machine, choosing a photo took about 7 ms among 3,000, and 0.2 s and 140 MB at those
 limits. A `PHOTO` took about 10 ms with 20,000 others in its viewpoint. The first to be sent to a
-survey that an older build saved reads all of that survey's photos, which took up to 0.5 s.
-With a margin of 8, `RISK` and `NEXT` each took about 10 ms among 3,000 photos, and 0.2 to 1.9 s and
-150 MB at the limits.
+survey that an older build saved reads all of that survey's photos, which took up to 0.5 s. With a
+margin of 8, `RISK` and `NEXT` each took about 10 ms among 3,000 photos, and 0.2 to 1.9 s and 150 MB
+at the limits. `LIMIT` took 0.01 to 0.15 s among 3,000 photos. Making 20,000 sharp at once took
+about 1 s, and 2 to 3 s and 480 MB when all were duplicates with 200 corners. Other requests, of any
+crew, wait for it.
 
 ## When to leave
 
@@ -97,8 +101,8 @@ gives it.
 - `wait`: `cells` cells are at risk, and the lines are rectangles that hold just those, as
   `watch west,south east,north`. They aren't marked for another flight. `files` counts the photos
   that help and any that's being uploaded, each once, and `bytes` is what's left to send of them. If
-  the crew follows `NEXT` with the same margin, and nothing fails or is listed or offered again, the
-  wait ends within both.
+  the crew follows `NEXT` with the same margin, and nothing fails or is listed, offered again or
+  made sharp, the wait ends within both.
 - `fly`: no cell is at risk, but there's a hole. `REPORT` has the strips.
 - `leave`: no cell is at risk, and there's no hole.
 
@@ -128,6 +132,34 @@ Here the crew above starts another survey. Three photos show its west end, and o
     ask "REPORT farm"                                              # OK uploading 1 3 0 0
     ask "NEXT farm 1"                                              # SEND a 0 1
 
+## Accepting softer photos
+
+After `LIMIT`, a photo is sharp if it scores above the new limit, whenever it was listed. `NEXT`,
+`REPORT` and `RISK` go by that at once. The reply counts each photo that has become sharp once,
+however many copies it has, and even if they're all lost.
+- The limit in force gets `OK 0`, and a higher one gets `ERR conflict`. **There's no way back up.**
+- The list needn't be complete, and stays as it was. Every file keeps its status, and an upload
+  under way is finished first.
+- A repeated `PHOTO` is called sharp or blurry by the limit in force, and a repeated `SURVEY` has to
+  give that limit.
+- It counts as listing more photos for what `RISK` promises, so ask that again afterward.
+- If a photo that it would make sharp is ambiguous, as described under Duplicates, it gets
+  `ERR ambiguous` and changes nothing. A limit at or above that photo's score may still work.
+
+Here haze has spoiled the second photo of the east end.
+
+    hazy() { ask "PHOTO hill $1 1 $(sum $1) $2 $3,500 0,0 $4,0 $4,1000 0,1000"; }
+
+    ask "SURVEY hill 1000 2 50 200 0,0 4000,0 4000,1000 0,1000"    # OK 4
+    hazy a 90 1000 4000; hazy b 90 1500 3000                       # OK sharp, for each
+    hazy c 45 2000 4000                                            # OK blurry
+    ask "LISTED hill 3"                                            # OK
+    ask "REPORT hill"                                              # OK refly 0 3 1 1
+    read -r strip <&3; echo "$strip"                               # strip 3000,0 4000,1000
+    ask "LIMIT hill 40"                                            # OK 1
+    ask "REPORT hill"                                              # OK uploading 0 4 0 0
+    ask "LIMIT hill 50"                                            # ERR conflict
+
 ## Duplicates
 
 Two sharp photos are duplicates, and count as one viewpoint, when they have the same bytes or their
@@ -139,15 +171,17 @@ cameras are at most the radius apart. Height is ignored.
 
 Every listed sharp photo takes part, even if it's lost or corrupt, since it can be offered again.
 Blurry photos take no part. They're never ambiguous, and nor is a repeat or a copy of a listed file.
+The photos that a `LIMIT` makes sharp are treated as new ones, except that if any is ambiguous, it's
+the `LIMIT` that's refused.
 
 **A refused photo isn't one of the survey's usable photos,** so a cell that only it could have
 covered is flown again. The order of the list decides which is refused. A crew that needs that photo
 can start a new survey, with a smaller radius or without its neighbors.
 
-**Photos saved before this rule keep their viewpoints.** Two of them may still be close together and
-count twice, or be up to twice the radius apart and count once. Photos added to their survey follow
-the rule. A build from before the rule can't open a data folder that this one has opened, so copy
-the folder first if you may want to go back.
+**Sharp photos saved before this rule keep their viewpoints.** Two of them may still be close
+together and count twice, or be up to twice the radius apart and count once. Photos that are added
+to their survey, or become sharp, follow the rule. A build from before the rule can't open a data
+folder that this one has opened, so copy the folder first if you may want to go back.
 
 ## What's proved
 
@@ -160,16 +194,17 @@ what its tables do.
   outline. What an outline holds is defined in src/ground.stet.
 
 **From a camera to its viewpoint** (rules 2, 8 and 9, src/state_spots.stet)
-- A new sharp photo shares its viewpoint with exactly those of its survey's sharp photos that are
-  within the radius. That holds for every command, including any that's added later, and stays true
-  whatever is listed, lost or offered again afterward.
-- Only a new sharp photo is refused as ambiguous, and only if no viewpoint would do that.
+- A new sharp photo, or one that becomes sharp, shares its viewpoint with exactly those of its
+  survey's sharp photos that are within the radius. That holds for every command, including any
+  that's added later, and stays true whatever is listed, lost, offered again or made sharp
+  afterward.
+- A `PHOTO` is refused as ambiguous only if it's new and sharp, and no viewpoint would do that.
 - Even among photos saved before the rule, two sharp ones from the same point have one viewpoint,
   and two have the same viewpoint only if both are within the radius of one point. These proofs take
   that for granted of an older build's data, and that its viewpoints are positions in its list.
 
-**From the saved files to a report or a plan** (rules 1 to 5, src/promises.stet). Only files above
-the sharpness limit count, and copies of a file, or photos with one viewpoint, count once.
+**From the saved files to a report or a plan** (rules 1 to 5 and 14, src/promises.stet). Only files
+above the limit in force count, and copies of a file, or photos with one viewpoint, count once.
 - There's no report or plan unless the list is marked complete, and a new file clears that mark.
 - The verdict is `sufficient` exactly when verified files show every cell from enough viewpoints.
   The set then has only verified files, and is enough by itself.
@@ -193,12 +228,20 @@ the survey as it's read: each photo, with its number of listed files. A failure 
   is only tested.
 - `RISK` saves nothing.
 
+**Lowering the limit** (rule 13, src/state_limit.stet, src/promises.stet)
+- A `LIMIT` that succeeds saves the limit that it gave. Only a higher one is a conflict, and the one
+  in force is accepted and changes nothing.
+- Every file, the upload and its pieces, and the list's mark stay as they were. So does every photo,
+  apart from the viewpoints of those that become sharp.
+- It opens no hole, and a cell that was covered still is.
+
 **How saved data may change** (rules 1, 3, 5 and 6, src/state_rules.stet). These hold for every
 command, including any that's added later, and are also checked before each change is saved.
-- Requirements, photos, viewpoints and verified files never change. A file starts as `listed`, keeps
-  its name and checksum, and becomes `verified` or `corrupt` only at the last piece of its own
-  upload.
-- An upload starts only if no file has been listed or has changed its status since it was planned.
+- Requirements change only by a lower limit, and a photo only in its viewpoint, as it becomes sharp.
+- Verified files never change. A file starts as `listed`, keeps its name and checksum, and becomes
+  `verified` or `corrupt` only at the last piece of its own upload.
+- An upload starts only if no file has been listed or has changed its status since it was planned,
+  and the limit is the same.
 - An upload only goes forward, by a piece that's saved in the same change. It ends only when its own
   file stops being `listed`, and its pieces are kept until then.
 
@@ -232,6 +275,8 @@ an older survey's photos have been read before a new one is compared with them.
 - That only `LISTED` marks a list complete, and that losing a file ends its upload.
 - That another refusal comes before `ERR ambiguous`, that an older build's data opens, and that a
   `PHOTO` takes under a second.
+- That a lower limit is accepted unless no viewpoints would be right, the count in its reply, and
+  that it takes under a second among 3,000 photos.
 - Rules 10 and 12 from one request to the next: that each `LOST` or corrupt file takes just one file
   from its photo, and that a whole wait fits in the files and bytes that `RISK` gave.
 - That `RISK`, and `NEXT` with a margin, take under 3 s at the limits and 0.1 s among 3,000 photos.

@@ -6,7 +6,7 @@ pub type Rejection =
   | outline    // An outline is flat, or it crosses or touches itself.
   | large      // The survey would have too many cells, files or photographed cells.
   | conflict   // It contradicts what the crew said earlier.
-  | ambiguous  // A sharp photo would duplicate only part of a viewpoint, or more than one.
+  | ambiguous  // A photo that would be sharp duplicates only part of a viewpoint, or several.
   | count      // The server's list has a different number of files than the crew's.
   | listing    // The crew hasn't said that its list is complete, or has added to it since.
   | damaged    // The piece doesn't match its checksum, so it has to be sent again.
