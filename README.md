@@ -186,7 +186,8 @@ folder that this one has opened, so copy the folder first if you may want to go 
 ## What's proved
 
 The numbers are those of the rules in NOTES.md. Proofs about saved data take the store's word for
-what its tables do.
+what its tables do. They say what a change does when it's made. That a request which gets `OK` has
+made its change, and that a reply's text says what was worked out, are only tested.
 
 **From an outline to its cells** (src/grid.stet)
 - The grid holds all of a survey's area. A survey needs exactly the cells that hold some of it, and
@@ -198,14 +199,18 @@ what its tables do.
   survey's sharp photos that are within the radius. That holds for every command, including any
   that's added later, and stays true whatever is listed, lost, offered again or made sharp
   afterward.
-- A `PHOTO` is refused as ambiguous only if it's new and sharp, and no viewpoint would do that.
-- Even among photos saved before the rule, two sharp ones from the same point have one viewpoint,
-  and two have the same viewpoint only if both are within the radius of one point. These proofs take
-  that for granted of an older build's data, and that its viewpoints are positions in its list.
+- A `PHOTO` is refused as ambiguous only if it's new and sharp, and every viewpoint that it could
+  be given would break that rule.
+- Less holds of two photos that were both saved as sharp before `ERR ambiguous` existed, so they may
+  be close together and count twice. They share a viewpoint if they're from the same point, and only
+  if they're at most twice the radius apart. The proofs assume that the older build saved them so,
+  and numbered its viewpoints as this one does.
 
 **From the saved files to a report or a plan** (rules 1 to 5 and 14, src/promises.stet). Only files
-above the limit in force count, and copies of a file, or photos with one viewpoint, count once.
-- There's no report or plan unless the list is marked complete, and a new file clears that mark.
+above the limit in force count, and copies of a file, or photos with one viewpoint, count once. A
+photo that was refused doesn't count at all.
+- No report is made, and no photo is chosen, unless the list is marked complete. A new file clears
+  that mark.
 - The verdict is `sufficient` exactly when verified files show every cell from enough viewpoints.
   The set then has only verified files, and is enough by itself.
 - The strips hold exactly the cells that the verified files, and all those still to be sent,
@@ -216,21 +221,20 @@ above the limit in force count, and copies of a file, or photos with one viewpoi
 - `NEXT` says `DONE` only once the planner has stopped, and with the verdict that a report gives.
 
 **From a survey to advice** (rules 5 and 10 to 12, src/risk.stet, src/advice.stet). These are about
-the survey as it's read: each photo, with its number of listed files. A failure takes one away.
+the survey at the moment that it's asked about. A failure takes away one `listed` file.
 - After `leave` or `fly`, no choice of failures within the margin opens a new hole. `wait` is said
   only if some choice would, and `fly` rather than `leave` exactly when there's a hole.
-- `cells` and the rectangles are exactly the cells at risk. `files` and `bytes` are exactly the rest
-  of the upload under way, and the other photos that help.
+- `cells` and the rectangles are exactly the cells at risk. With `wait`, `files` and `bytes` are
+  exactly the rest of the upload under way, and the other photos that help.
 - With a margin, no photo helps more cells at risk than the planner's choice, and none that helps as
   many adds more. While a cell is at risk, the choice is a photo that helps.
 - A photo that's verified no longer helps, and makes no other photo start to.
-- A photo's number counts just its listed files, among those that were read. That none is read twice
-  is only tested.
+- Only `listed` files count as a photo's spare copies. That none is counted twice is only tested.
 - `RISK` saves nothing.
 
 **Lowering the limit** (rule 13, src/state_limit.stet, src/promises.stet)
 - A `LIMIT` that succeeds saves the limit that it gave. Only a higher one is a conflict, and the one
-  in force is accepted and changes nothing.
+  in force is accepted and changes nothing. That a lower one succeeds isn't proved.
 - Every file, the upload and its pieces, and the list's mark stay as they were. So does every photo,
   apart from the viewpoints of those that become sharp.
 - It opens no hole, and a cell that was covered still is.
@@ -238,8 +242,10 @@ the survey as it's read: each photo, with its number of listed files. A failure 
 **How saved data may change** (rules 1, 3, 5 and 6, src/state_rules.stet). These hold for every
 command, including any that's added later, and are also checked before each change is saved.
 - Requirements change only by a lower limit, and a photo only in its viewpoint, as it becomes sharp.
-- Verified files never change. A file starts as `listed`, keeps its name and checksum, and becomes
-  `verified` or `corrupt` only at the last piece of its own upload.
+- A file starts as `listed`, keeps its name and checksum, and becomes `verified` or `corrupt` only
+  at the last piece of its own upload.
+- A `verified` file stays `verified`. That's only its status: the server never reads a saved photo
+  again, so one that's later deleted or damaged on the disk still counts.
 - An upload starts only if no file has been listed or has changed its status since it was planned,
   and the limit is the same.
 - An upload only goes forward, by a piece that's saved in the same change. It ends only when its own
@@ -250,12 +256,15 @@ of its own for these.
 - A command changes only the survey that it names, of the crew whose token was accepted. Its
   report, plan or advice is made from that survey's rows alone, and its photo is saved in that
   crew's folder.
-- A file is marked `verified` or `corrupt` only by the check of its whole contents, and as lost only
-  by a `LOST` that names it. A fault in saving a file doesn't make it `corrupt`.
+- A file is marked `verified` or `corrupt` only by the check against its listed checksum, and `lost`
+  only by a `LOST` that names it. A fault in saving a file doesn't make it `corrupt`. That the check
+  is given just the bytes that were sent is only tested.
 
 **Sharing the server** (src/main.stet, src/talk.stet)
-- Reading a survey for a reply, finding an outline's cells and saving a photo all wait for a turn.
-- A reply of over 64 KiB is only sent by the one function that counts such replies.
+- Reading a survey for a reply, finding an outline's cells and saving a photo each wait for a turn.
+  A crew has two turns at a time, which is only tested.
+- Every reply of over 64 KiB goes through the code that limits how many are on their way at once.
+- Neither proves that one crew can't hold up another, and a large `LIMIT` does, for a few seconds.
 
 ## What's checked at run time
 
@@ -276,10 +285,12 @@ an older survey's photos have been read before a new one is compared with them.
 - That another refusal comes before `ERR ambiguous`, that an older build's data opens, and that a
   `PHOTO` takes under a second.
 - That a lower limit is accepted unless no viewpoints would be right, the count in its reply, and
-  that it takes under a second among 3,000 photos.
+  that it takes under a second among 3,000 photos. It can fail with `ERR down` on a survey that's at
+  nearly every limit at once (REVIEWS.md).
 - Rules 10 and 12 from one request to the next: that each `LOST` or corrupt file takes just one file
   from its photo, and that a whole wait fits in the files and bytes that `RISK` gave.
 - That `RISK`, and `NEXT` with a margin, take under 3 s at the limits and 0.1 s among 3,000 photos.
+  On a slower machine, `NEXT` took up to 5 s on the hardest survey, even with no margin (REVIEWS.md).
 - Which file wins a tie, that rectangles don't overlap, their order, and the limits on a survey's
   size.
 - That valid requests are accepted, from the first line to a sufficient set.
