@@ -1,14 +1,5 @@
 # Notes
 
-## Open questions about the spec
-- What should `LIMIT` do when a photo that it would make sharp is ambiguous? Say sharp photos were
-  taken at 0 and 400, the radius is 200, and a blurry one was taken at 200. Once it's sharp, it's a
-  duplicate of both, so any viewpoint for it breaks rule 8 or 9. The ticket doesn't name those
-  rules, so they win: the whole request gets `ERR ambiguous`, and changes nothing. A limit at or
-  above that photo's score may still work. The other way is to lower the limit and leave that photo
-  out, but then a listed photo above the limit wouldn't count, which rules 3 and 9 would have to
-  allow.
-
 ## Rules that must always hold
 1. A photo counts toward coverage only once all of it has arrived, it matches its checksum, and it's
    above the sharpness limit.

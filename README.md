@@ -144,7 +144,8 @@ however many copies it has, and even if they're all lost.
   give that limit.
 - It counts as listing more photos for what `RISK` promises, so ask that again afterward.
 - If a photo that it would make sharp is ambiguous, as described under Duplicates, it gets
-  `ERR ambiguous` and changes nothing. A limit at or above that photo's score may still work.
+  `ERR ambiguous` and changes nothing, even if that photo is lost. A limit at or above that photo's
+  score may still work.
 
 Here haze has spoiled the second photo of the east end.
 

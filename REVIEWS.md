@@ -4,6 +4,9 @@
 
 Two bugs were found, both at a survey's limits. The first makes the gate fail on some runs.
 
+### Since the review
+- The owner has settled gap 1: `LIMIT` stays as it is.
+
 ### What was tried
 All of it was against the built server.
 - 1,815 random surveys of 120 steps, with kills, against a separately written model of every request.
@@ -39,7 +42,7 @@ All of it was against the built server.
 ### Gaps for the owner to decide
 Each was seen, and the likeliest to hurt come first. The surveys have `views` 2, a limit of 50 and a
 radius of 200, and cameras are given by x.
-1. **One blurry photo can block `LIMIT` for good** (the open question in NOTES.md). Sharp photos at 0
+1. **One blurry photo can block `LIMIT` for good** (then an open question). Sharp photos at 0
    and 400 leave a hole, which two far-off photos with scores of 45 would close. A blurry one at 200
    scores 48, and shows none of the hole. `LIMIT s 40` gets `ERR ambiguous`, even after `LOST` for
    that photo, and the reply doesn't say which photo it is. The crew has to fly again or start a new

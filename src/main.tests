@@ -859,6 +859,19 @@ test "a limit that would make a photo ambiguous is refused whole, even if that p
   })
 }
 
+test "a blurry photo between two sharp ones blocks any limit below its score, lost or not" {
+  with_server(() => {
+    area = "0,0 400,0 400,100 0,100"
+    expect send("SURVEY s 100 2 50 200 {area}") == "OK 4"
+    expect send("PHOTO s a 1 {helpers.checksum("a")} 90 0,0 {area}") == "OK sharp"
+    expect send("PHOTO s b 1 {helpers.checksum("b")} 90 400,0 {area}") == "OK sharp"
+    expect send("PHOTO s c 1 {helpers.checksum("c")} 45 200,0 {area}") == "OK blurry"
+    expect send("LISTED s 3\nLIMIT s 40") == "OK\nERR ambiguous"
+    expect send("LOST s c\nLIMIT s 40") == "OK\nERR ambiguous"
+    expect send("LIMIT s 45\nREPORT s") == "OK 0\nOK uploading 0 4 0 0"
+  })
+}
+
 test "an older survey's limit can be lowered, and its photos keep their viewpoints" {
   with_old_data(() => {
     expect send("LIMIT s 45\nREPORT s") == "OK 0\nOK uploading 0 1 0 0"
