@@ -23,6 +23,7 @@
     ends within the files and bytes that `RISK` gave.
 13. Lowering the limit never opens a hole, or costs us a verified photo or a confirmed piece.
 14. A photo that scores at or below the limit in force is never asked for or counted.
+15. At a survey's limits, `RISK` and either form of `NEXT` answer in under 3 seconds.
 
 Rules 8 and 9 leave out a pair of photos that were both saved as sharp before `ERR ambiguous`
 existed. For rules 10 to 12, lowering the limit counts as listing more photos.

@@ -5,6 +5,12 @@ import net
 import settings
 import sha256
 
+// `RISK` and `NEXT` are promised to take less than this at a survey's limits.
+pub const promised_time = 3s
+
+// Times vary about twofold between runs, so a request that needs longer only keeps that by luck.
+pub const safe_time = promised_time / 2
+
 pub fn verify(holds: Bool, what: Str) {
   if holds { return }
   Console.print("this didn't hold: {what}")  // A panic's message would leave the text out.
@@ -97,13 +103,18 @@ pub fn Link.report(edit self, survey: Str) -> (Text, List<Text>) {
   @ask_for_lines("REPORT {survey}")
 }
 
-// Returns the reply's first line, which has to come within `limit`. Other scripts run at the same
+// Returns the whole reply, which has to come within `limit`. Other scripts run at the same
 // time, so it gets three tries. Any upload that it starts is ended, so that each try makes a plan.
 pub fn Link.ask_in_time(edit self, request: Str, limit: Duration) -> Text {
   [verb, survey, ..] = request.words().list() else panic("not a request: {request}")
   for _ in 0..3 {
     began = Clock.monotonic()
-    reply = if verb == "NEXT" { @ask(request) } else { @ask_for_lines(request).0 }
+    (reply, lines) = if verb == "NEXT" {
+      (@ask(request), List<Text>())
+    } else {
+      @ask_for_lines(request)
+    }
+
     took = Clock.monotonic() - began
     Console.print("{request} took {took}")
     if reply.words().list() is ["SEND", name, ..] {
@@ -111,7 +122,7 @@ pub fn Link.ask_in_time(edit self, request: Str, limit: Duration) -> Text {
       @expect_reply("RETRY {survey} {name}", "OK")
     }
 
-    if took < limit { return reply }
+    if took < limit { return ([reply] + lines).join("\n") }
   }
 
   panic("a request was too slow")

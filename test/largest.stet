@@ -15,6 +15,11 @@ fn tile_photo(survey: Str, number: Int, size: Int, camera: Int) -> Text {
   "PHOTO {survey} {number} {size} {crew.checksum("{number}")} 90 {camera},0 {outline}"
 }
 
+fn expect_soon(edit link: Link, request: Str, expected: Str) {
+  reply = link.ask_in_time(request, crew.safe_time)
+  verify(reply == expected, "{request} gets {expected}, and not {reply}")
+}
+
 fn fill_a_survey(edit link: Link) {
   link.expect_reply("SURVEY big 100 8 50 5 {whole_area}", "OK 1000000")
   for number in 0..20_000 {
@@ -24,8 +29,8 @@ fn fill_a_survey(edit link: Link) {
   link.expect_reply("PHOTO big extra 1 {crew.checksum("x")} 90 0,0 0,0 1,0 0,1", "ERR large")
   link.expect_reply("LISTED big 20000", "OK")
   link.expect_reply("REPORT big", "OK uploading 0 1000000 0 0")
-  verify(link.ask_in_time("RISK big 8", 3s) == "OK leave 0 0 0 0", "every cell has views to spare")
-  verify(link.ask_in_time("NEXT big 8", 3s) == "SEND 0 0 1", "the plan is the plain one")
+  expect_soon(edit link, "RISK big 8", "OK leave 0 0 0 0")
+  expect_soon(edit link, "NEXT big 8", "SEND 0 0 1")
   for number in 0..3 {
     link.expect_reply("NEXT big", "SEND {number} 0 1")
     verify(link.send_piece("big", "{number}", 0, "{number}") == "OK verified", "a small file")
@@ -35,28 +40,33 @@ fn fill_a_survey(edit link: Link) {
   for _ in 0..20_000 { _ = link.read_line() }
 }
 
-// The most work for a margin. Every cell has seven verified viewpoints, and nearly every photo is
-// from the last of them, so it looks as if it might help until each of its cells has been tried.
-fn fill_a_thin_survey(edit link: Link) {
-  link.expect_reply("SURVEY thin 100 8 50 5 {whole_area}", "OK 1000000")
+// Six verified photos show every cell, and a seventh has this outline. The other photos are from
+// the seventh's viewpoint, so each looks as if it might help until its cells have been tried.
+fn start_a_thin_survey(edit link: Link, survey: Str, seventh: Str) {
+  link.expect_reply("SURVEY {survey} 100 8 50 5 {whole_area}", "OK 1000000")
   for number in 0..7 {
-    name = "all{number}"
+    (name, outline) = ("all{number}", if number < 6 { whole_area } else { seventh })
     link.expect_reply(
-      "PHOTO thin {name} 4 {crew.checksum(name)} 90 {number * 10},0 {whole_area}",
+      "PHOTO {survey} {name} 4 {crew.checksum(name)} 90 {number * 10},0 {outline}",
       "OK sharp",
     )
-    link.expect_reply("LISTED thin {number + 1}", "OK")
-    link.expect_reply("NEXT thin", "SEND {name} 0 4")
-    verify(link.send_piece("thin", name, 0, name) == "OK verified", "a photo of the whole area")
+    link.expect_reply("LISTED {survey} {number + 1}", "OK")
+    link.expect_reply("NEXT {survey}", "SEND {name} 0 4")
+    verify(link.send_piece(survey, name, 0, name) == "OK verified", "{name} is verified")
   }
 
   for number in 0..17_000 {
-    link.expect_reply(tile_photo("thin", number, 1, 60), "OK sharp")
+    link.expect_reply(tile_photo(survey, number, 1, 60), "OK sharp")
   }
 
-  link.expect_reply("LISTED thin 17007", "OK")
-  verify(link.ask_in_time("RISK thin 8", 3s) == "OK fly 0 0 0 0", "every cell is a hole")
-  verify(link.ask_in_time("NEXT thin 8", 3s) == "DONE refly", "no photo adds anything")
+  link.expect_reply("LISTED {survey} 17007", "OK")
+}
+
+fn fill_a_thin_survey(edit link: Link) {
+  start_a_thin_survey(edit link, "thin", whole_area)
+  expect_soon(edit link, "RISK thin 8", "OK fly 0 0 0 0")
+  expect_soon(edit link, "NEXT thin 8", "DONE refly")
+  expect_soon(edit link, "NEXT thin", "DONE refly")
 
   // Each tile gets eight more viewpoints, of one file each.
   for number in 17_000..18_600 {
@@ -64,8 +74,24 @@ fn fill_a_thin_survey(edit link: Link) {
   }
 
   link.expect_reply("LISTED thin 18607", "OK")
-  verify(link.ask_in_time("RISK thin 8", 3s) == "OK wait 1000000 1600 3200 1", "all is at risk")
-  verify(link.ask_in_time("NEXT thin 8", 3s) == "SEND 17000 0 2", "a new viewpoint is asked for")
+  expect_soon(edit link, "RISK thin 7", "OK leave 0 0 0 0")
+  expect_soon(edit link, "RISK thin 8", "OK wait 1000000 1600 3200 1\nwatch 0,0 100000,100000")
+  expect_soon(edit link, "NEXT thin 8", "SEND 17000 0 2")
+
+  link.expect_reply("LOST thin 17000", "OK")
+  expect_soon(edit link, "RISK thin 7", "OK wait 5000 7 14 1\nwatch 0,0 5000,10000")
+  expect_soon(edit link, "NEXT thin 7", "SEND 17200 0 2")
+  link.expect_reply("LOST thin 17200", "OK")
+  link.expect_reply("RETRY thin 17200", "OK")
+  expect_soon(edit link, "NEXT thin 8", "SEND 17001 0 2")
+}
+
+// Only the northeast cell lacks the viewpoint that the tiles are from.
+fn fill_a_notched_survey(edit link: Link) {
+  notched = "0,0 100000,0 100000,99900 99900,99900 99900,100000 0,100000"
+  start_a_thin_survey(edit link, "notch", notched)
+  expect_soon(edit link, "RISK notch 8", "OK fly 0 0 0 0")
+  expect_soon(edit link, "NEXT notch 8", "SEND 10199 0 1")
 }
 
 fn send_the_largest_file(edit link: Link) {
@@ -92,6 +118,7 @@ fn main() {
   var link = crew.sign_in("ann")
   fill_a_survey(edit link)
   fill_a_thin_survey(edit link)
+  fill_a_notched_survey(edit link)
   send_the_largest_file(edit link)
   server.stop()
 }
