@@ -1,0 +1,106 @@
+// The built server on surveys that are drawn at random, and filled until it refuses another photo.
+// However the photos lie, and whichever are verified, no plan or advice may be slow.
+import random
+import ./crew { Link, verify }
+
+const cell_count = 1_000_000
+
+// Where the photos that are still to be sent were taken from.
+type Cameras =
+  | verified  // the viewpoints of the verified photos
+  | few       // those, and as many others
+  | own       // a new viewpoint each
+
+data Shape {
+  columns: Int,
+  photo_width: Int,
+  views: Int,
+  verified: Int,  // how many photos are, each of nearly the whole area
+  cameras: Cameras,
+  do_sizes_fall: Bool,  // If so, each photo wins a tie with all those before it.
+}
+
+fn Shape.rows(self) -> Int { cell_count / @columns }
+
+// Most draws give a cell as many viewpoints as it can have while it still needs another.
+fn draw_shape(edit rng: random.Rng, cameras: Cameras) -> Shape {
+  views = if rng.chance(0.75) { 8 } else { 2 + rng.below(6) }
+  Shape {
+    columns: [100, 250, 1_000][rng.below(3)],
+    photo_width: 35 + rng.below(30),  // At 50, the limits on cells and on runs are both reached.
+    views,
+    verified: if rng.chance(0.75) { views - 1 } else { 1 + rng.below(views) },
+    cameras,
+    do_sizes_fall: rng.chance(0.5),
+  }
+}
+
+fn outline(column: Int, row: Int, width: Int, height: Int) -> Text {
+  (west, south) = (column * 100, row * 100)
+  (east, north) = (west + width * 100, south + height * 100)
+  "{west},{south} {east},{south} {east},{north} {west},{north}"
+}
+
+fn send_verified_photos(edit link: Link, edit rng: random.Rng, survey: Str, shape: Shape) {
+  for number in 0..shape.verified {
+    name = "all{number}"
+    shown = outline(0, 0, shape.columns - rng.below(2), shape.rows() - rng.below(2))
+    link.expect_reply(
+      "PHOTO {survey} {name} 4 {crew.checksum(name)} 90 {number * 10},0 {shown}",
+      "OK sharp",
+    )
+    link.expect_reply("LISTED {survey} {number + 1}", "OK")
+    link.expect_reply("NEXT {survey}", "SEND {name} 0 4")
+    verify(link.send_piece(survey, name, 0, name) == "OK verified", "{name} is verified")
+  }
+}
+
+// The photos are tall, so that a few thousand reach the limits.
+fn list_until_full(edit link: Link, edit rng: random.Rng, survey: Str, shape: Shape) {
+  var count = shape.verified
+  loop {
+    viewpoint = match shape.cameras {
+      :verified => rng.below(shape.verified)
+      :few => rng.below(2 * shape.verified)
+      :own => count
+    }
+
+    (name, size) = (count.zero_pad(5), if shape.do_sizes_fall { 30_000 - count } else { 1 })
+    column = rng.below(shape.columns - shape.photo_width + 1)
+    shown = outline(column, rng.below(11), shape.photo_width, shape.rows() - 10)
+    file = "{name} {size} {crew.checksum(name)}"
+    reply = link.ask("PHOTO {survey} {file} 90 {viewpoint * 10},0 {shown}")
+    if reply == "ERR large" { break }
+    verify(reply == "OK sharp", "{name} gets OK sharp, and not {reply}")
+    count += 1
+  }
+
+  link.expect_reply("LISTED {survey} {count}", "OK")
+}
+
+fn expect_answer(edit link: Link, request: Str, limit: Duration) {
+  reply = link.ask_in_time(request, limit)
+  verify(not reply.starts_with("ERR"), "{request} is answered, and doesn't get {reply}")
+}
+
+fn main() {
+  server = crew.start()
+  var link = crew.sign_in("ann")
+  for seed in 0..9 {
+    var rng = random.new(seed)
+    (survey, shape) = ("s{seed}", draw_shape(edit rng, Cameras.all[seed % 3]))
+    Console.print("{survey} is {shape}")
+    area = outline(0, 0, shape.columns, shape.rows())
+    link.expect_reply("SURVEY {survey} 100 {shape.views} 50 5 {area}", "OK {cell_count}")
+    send_verified_photos(edit link, edit rng, survey, shape)
+    list_until_full(edit link, edit rng, survey, shape)
+
+    // A margin can double a plan's work, so a plan without one only gets half the time.
+    margin = 1 + rng.below(8)
+    expect_answer(edit link, "NEXT {survey}", crew.safe_time / 2)
+    expect_answer(edit link, "NEXT {survey} {margin}", crew.safe_time)
+    expect_answer(edit link, "RISK {survey} {margin}", crew.safe_time)
+  }
+
+  server.stop()
+}
