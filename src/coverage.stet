@@ -63,6 +63,26 @@ pub fn Coverage.includes(self, pool: Pool, shot: Shot) -> Bool {
   }
 }
 
+// Returns the positions of a pool's photos from each viewpoint. Taking one viewpoint at a time
+// saves keeping a list of them for each cell, and searching it for each photo that shows the cell.
+pub fn Coverage.by_viewpoint(self, pool: Pool) -> List<List<Int>> {
+  claim result.size <= 1 << 16 and every shot in @shots { shot.viewpoint < result.size }
+  claim every viewpoint, group in result { group == group_of(self, pool, viewpoint, @shots.size) }
+
+  var groups = List<List<Int>>()
+  for at, shot in @shots {
+    invariant groups.size <= 1 << 16
+      and every earlier in @shots[..at] { earlier.viewpoint < groups.size }
+    invariant every viewpoint, group in groups { group == group_of(self, pool, viewpoint, at) }
+
+    groups.grow_to(shot.viewpoint + 1, [])
+    prove every viewpoint, group in groups { group == group_of(self, pool, viewpoint, at) }
+    if @includes(pool, shot) { groups[shot.viewpoint].push(at) }
+  }
+
+  groups
+}
+
 // The different viewpoints that one cell has been seen from. It's an array so that a million cells
 // don't take a million allocations.
 pub type Seen { pub readonly size: u8 = 0, viewpoints: [Viewpoint; max_views] = [0; max_views] }

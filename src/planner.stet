@@ -1,7 +1,8 @@
 // Chooses the photo to upload next.
 part proofs/planner
 
-import ./coverage { Coverage, Seen, Shot, is_seen_from, view_count }
+import ./cell_set { CellSet }
+import ./coverage { Coverage, Shot, is_seen_from, view_count }
 import ./grid { has_cell }
 import ./risk { Margin }
 
@@ -74,9 +75,13 @@ pub fn choose(survey: Coverage, margin: Margin?) -> Size? {
     }
   }
 
-  counted = survey.tally(:counted)
-  short = Goal(short_cells(survey, counted))
-  at_risk = margin.map(allowed => Goal(risk.cells_at_risk(survey, allowed)))
+  gains = gains_in(survey, short_cells(survey))
+  helped = if margin is some(allowed) {
+    gains_in(survey, risk.cells_at_risk(survey, allowed))
+  } else {
+    List.filled(survey.shots.size, 0)
+  }
+
   var best: Choice? = none
   for at, shot in survey.shots {
     invariant if best is some(choice) {
@@ -93,23 +98,7 @@ pub fn choose(survey: Coverage, margin: Margin?) -> Size? {
     }
 
     if not is_candidate(survey, shot) { continue }
-    proof short_gain_is_worth(survey, short.cells, shot)
-    proof if margin is some(allowed) and at_risk is some(goal) {
-      risky_gain_is_help(survey, allowed, goal.cells, shot)
-    }
-
-    // Most photos couldn't win even with a new viewpoint, which is quick to find out.
-    var choice = Choice {
-      at,
-      helped: at_risk?.gain_at_most(survey, shot) else 0,
-      gain: short.gain_at_most(survey, shot),
-      size: shot.size,
-    }
-
-    if not choice.beats(best) { continue }
-    choice.helped = at_risk?.gain_of(survey, shot, counted) else 0
-    if not choice.beats(best) { continue }
-    choice.gain = short.gain_of(survey, shot, counted)
+    choice = Choice { at, helped: helped[at], gain: gains[at], size: shot.size }
     if choice.beats(best) { best = choice }
   }
 
@@ -129,9 +118,8 @@ pub fn helpers(survey: Coverage, cells: List<Bool>) -> List<Bool> {
     if risk.are_at_risk(survey, margin, cells) { risky_gain_is_help(survey, margin, cells, shot) }
   }
 
-  counted = survey.tally(:counted)
-  goal = Goal(cells)
-  survey.shots.map(shot => is_candidate(survey, shot) and goal.gain_of(survey, shot, counted) > 0)
+  gains = gains_in(survey, cells)
+  List.filled_by(gains.size, at => is_candidate(survey, survey.shots[at]) and gains[at] > 0)
 }
 
 fn is_candidate(survey: Coverage, shot: Shot) -> Bool {
@@ -147,70 +135,44 @@ fn Choice.beats(self, best: Choice?) -> Bool {
   (@helped, @gain, -@size) > (other.helped, other.gain, -other.size)
 }
 
-// Some cells that are short of viewpoints, with how many come before each cell, and then in all.
-type Goal { cells: List<Bool>, totals: List<Int> }
-
-fn Goal.new(take cells: List<Bool>) -> Goal {
-  claim result.cells == old cells and result.is_totaled()
-
-  var totals: List<Int> = [0]
-  for cell, is_in in cells {
-    invariant totals.size == cell + 1 and are_running_totals(cells, totals)
-
-    totals.push(totals[cell] + Int(is_in))
-  }
-
-  Goal { cells, totals }
-}
-
-fn short_cells(survey: Coverage, counted: [Seen]) -> List<Bool> {
-  proved require describes(survey, counted)
+fn short_cells(survey: Coverage) -> List<Bool> {
   claim result.size == survey.cell_count
   claim every cell, is_in in result { is_in == is_short(survey, cell) }
 
+  counted = survey.tally(:counted)
   in_area = survey.area_mask()
   List.filled_by(survey.cell_count, cell => in_area[cell] and counted[cell].size < survey.views)
 }
 
-fn Goal.gain_at_most(self, survey: Coverage, shot: Shot) -> Int {
-  proved require @cells.size == survey.cell_count and @is_totaled()
-  claim result >= gain_in(survey, @cells, shot)
-
-  var total = 0
-  for at, span in shot.footprint {
-    invariant end_of(shot, at) <= survey.cell_count
-      and total >= gain_between(survey, @cells, shot, 0, end_of(shot, at))
-
-    total += @totals[span.end] - @totals[span.start]
-    proof span_adds_its_cells(survey, @cells, shot, at)
-    proof goal_bounds_gain(survey, @cells, shot, span.start, span.end)
+// Returns how many of these cells each usable photo would give a new viewpoint.
+fn gains_in(survey: Coverage, cells: [Bool]) -> List<Int> {
+  claim result.size == survey.shots.size
+  claim every at, shot in survey.shots {
+    if can_be_sent(survey, shot) { result[at] == gain_in(survey, cells, shot) }
   }
 
-  proof no_gain_after_last_span(survey, @cells, shot)
-  total
+  goal = CellSet.of(cells)
+  verified = survey.by_viewpoint(:counted)
+  var gains = List.filled(survey.shots.size, 0), seen = CellSet.empty(survey.cell_count)
+  for viewpoint, usable in survey.by_viewpoint(:usable) {
+    set_shown(edit seen, survey, verified[viewpoint], true)
+    for at in usable { gains[at] = gain_of(survey.shots[at], goal, seen) }
+    set_shown(edit seen, survey, verified[viewpoint], false)
+  }
+
+  gains
 }
 
-// Returns how many of the goal's cells a photo would give a new viewpoint.
-fn Goal.gain_of(self, survey: Coverage, shot: Shot, counted: [Seen]) -> Int {
-  proved require describes(survey, counted) and are_short(survey, @cells)
-  claim result == gain_in(survey, @cells, shot)
-
-  var gain = 0
-  for at, span in shot.footprint {
-    invariant end_of(shot, at) <= survey.cell_count
-      and gain == gain_between(survey, @cells, shot, 0, end_of(shot, at))
-
-    spec before = gain
-    for cell in span.start..span.end {
-      invariant gain == before + lacking_between(survey, @cells, shot, span.start, cell)
-      invariant cell == span.start or cell <= survey.cell_count
-
-      if @cells[cell] and counted[cell].gains_from(shot.viewpoint, survey.views) { gain += 1 }
-    }
-
-    proof span_adds_its_cells(survey, @cells, shot, at)
+// Adds the cells that are shown by the photos at these positions, or removes them.
+fn set_shown(edit cells: CellSet, survey: Coverage, group: [Int], is_in: Bool) {
+  for at in group {
+    for span in survey.shots[at].footprint { cells.set(span, is_in) }
   }
+}
 
-  proof no_gain_after_last_span(survey, @cells, shot)
+// Returns how many of the goal's cells a photo shows, apart from those `seen` from its viewpoint.
+simd fn gain_of(shot: Shot, goal: CellSet, seen: CellSet) -> Int {
+  var gain = 0
+  for span in shot.footprint { gain += goal.count_without(seen, span) }
   gain
 }

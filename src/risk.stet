@@ -87,7 +87,7 @@ fn fewest_failures(survey: Coverage) -> List<Fewest> {
 
   var cells = List<Fewest>.filled(survey.cell_count, [0; max_views])
   var files = List<Failures>.filled(survey.cell_count, 0)
-  groups = by_viewpoint(survey)
+  groups = survey.by_viewpoint(:usable)
   for viewpoint, group in groups {
     invariant every cell, fewest in cells { is_count_of(survey, cell, viewpoint, fewest) }
 
@@ -108,25 +108,6 @@ fn fewest_failures(survey: Coverage) -> List<Fewest> {
   }
 
   cells
-}
-
-// Returns the positions of the usable photos from each viewpoint.
-fn by_viewpoint(survey: Coverage) -> List<List<Int>> {
-  claim result.size <= 1 << 16 and every shot in survey.shots { shot.viewpoint < result.size }
-  claim every viewpoint, group in result { group == group_of(survey, viewpoint, survey.shots.size) }
-
-  var groups = List<List<Int>>()
-  for at, shot in survey.shots {
-    invariant groups.size <= 1 << 16
-      and every earlier in survey.shots[..at] { earlier.viewpoint < groups.size }
-    invariant every viewpoint, group in groups { group == group_of(survey, viewpoint, at) }
-
-    groups.grow_to(shot.viewpoint + 1, [])
-    prove every viewpoint, group in groups { group == group_of(survey, viewpoint, at) }
-    if survey.includes(:usable, shot) { groups[shot.viewpoint].push(at) }
-  }
-
-  groups
 }
 
 // `files` is only room to count in, so it starts and ends as zeros.

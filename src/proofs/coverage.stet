@@ -1,6 +1,16 @@
 // Why a tally, which stops at the viewpoints that a cell needs, agrees with a full count.
 part of coverage
 
+pub spec fn is_from(survey: Coverage, pool: Pool, viewpoint: Int, at: Int) -> Bool {
+  survey.shots.get(at) is some(shot)
+    and is_in_pool(survey, pool, shot)
+    and shot.viewpoint == viewpoint
+}
+
+pub spec fn group_of(survey: Coverage, pool: Pool, viewpoint: Int, end: Int) -> [Int] {
+  range_list(0, end).filter(at => is_from(survey, pool, viewpoint, at))
+}
+
 spec fn with_viewpoint(seen: [Viewpoint], viewpoint: Viewpoint, needed: Int) -> [Viewpoint] {
   if seen.size < needed and not seen.has(viewpoint) { seen + [viewpoint] } else { seen }
 }

@@ -2,30 +2,12 @@
 // early.
 part of planner
 
-spec fn describes(survey: Coverage, counted: [Seen]) -> Bool {
-  counted.size == survey.cell_count and every cell in 0..survey.cell_count {
-    coverage.is_tally_of(survey, :counted, cell, counted[cell])
-  }
-}
-
 spec fn is_marked(cells: [Bool], cell: Int) -> Bool { 0 <= cell < cells.size and cells[cell] }
 
 spec fn are_short(survey: Coverage, cells: [Bool]) -> Bool {
   cells.size == survey.cell_count and every cell, is_in in cells {
     if is_in { is_short(survey, cell) }
   }
-}
-
-spec fn marked_between(cells: [Bool], from: Int, to: Int) -> Int {
-  range_list(from, to).count(cell => is_marked(cells, cell))
-}
-
-spec fn are_running_totals(cells: [Bool], totals: [Int]) -> Bool {
-  every cell, total in totals { total == marked_between(cells, 0, cell) }
-}
-
-spec fn Goal.is_totaled(self) -> Bool {
-  @totals.size == @cells.size + 1 and are_running_totals(@cells, @totals)
 }
 
 spec fn lacking_between(survey: Coverage, cells: [Bool], shot: Shot, from: Int, to: Int) -> Int {
@@ -76,12 +58,6 @@ proof fn no_gain_after_last_span(survey: Coverage, cells: [Bool], shot: Shot) {
   claim gain_in(survey, cells, shot) == gain_between(survey, cells, shot, 0, end)
 
   all_spans_are_in_order(shot)
-}
-
-proof fn goal_bounds_gain(survey: Coverage, cells: [Bool], shot: Shot, from: Int, to: Int) {
-  require 0 <= from <= to
-  claim lacking_between(survey, cells, shot, from, to)
-    <= marked_between(cells, 0, to) - marked_between(cells, 0, from)
 }
 
 proof fn short_gain_is_worth(survey: Coverage, cells: [Bool], shot: Shot) {

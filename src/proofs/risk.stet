@@ -88,23 +88,13 @@ spec fn is_moved(
     }
 }
 
-spec fn is_usable_from(survey: Coverage, viewpoint: Int, at: Int) -> Bool {
-  survey.shots.get(at) is some(shot)
-    and is_in_pool(survey, :usable, shot)
-    and shot.viewpoint == viewpoint
-}
-
-spec fn group_of(survey: Coverage, viewpoint: Int, end: Int) -> [Int] {
-  range_list(0, end).filter(at => is_usable_from(survey, viewpoint, at))
-}
-
 proof fn group_has_the_files(survey: Coverage, cell: Int, viewpoint: Int) {
-  claim shares(survey, cell, group_of(survey, viewpoint, survey.shots.size))
+  claim shares(survey, cell, coverage.group_of(survey, :usable, viewpoint, survey.shots.size))
     == files_from(survey, cell, viewpoint)
 
   filter_sum(
     range_list(0, survey.shots.size),
-    at => is_usable_from(survey, viewpoint, at),
+    at => coverage.is_from(survey, :usable, viewpoint, at),
     at => share(survey, cell, at),
   )
 }
