@@ -4,7 +4,7 @@ part proofs/coverage
 import ./grid { CellNumber, Span, has_cell }
 import ./photos { FileSize }
 import ./spots { Viewpoint }
-import ./surveys { Sharpness, ViewCount, max_views }
+import ./surveys { Sharpness, ViewCount }
 
 pub type Availability =
   | verified  // The server has all of it, and it matches its checksum.
@@ -83,59 +83,32 @@ pub fn Coverage.by_viewpoint(self, pool: Pool) -> List<List<Int>> {
   groups
 }
 
-// The different viewpoints that one cell has been seen from. It's an array so that a million cells
-// don't take a million allocations.
-pub type Seen { pub readonly size: u8 = 0, viewpoints: [Viewpoint; max_views] = [0; max_views] }
-  where size <= max_views
-
-pub spec fn Seen.list(self) -> [Viewpoint] { @viewpoints[..@size] }
-
-pub fn Seen.gains_from(self, viewpoint: Viewpoint, needed: ViewCount) -> Bool {
-  @size < needed and not @viewpoints[..@size].has(viewpoint)
-}
-
-fn Seen.add(edit self, viewpoint: Viewpoint, needed: ViewCount) {
-  claim @list() == with_viewpoint((old self).list(), viewpoint, needed)
-
-  if not @gains_from(viewpoint, needed) { return }
-  @viewpoints[@size] = viewpoint
-  @size += 1
-}
-
-fn add_shot(edit cells: [Seen], shot: Shot, needed: ViewCount) {
-  claim is_added(old cells, cells, shot, needed, cell => has_cell(shot.footprint, cell))
-
-  for span in shot.footprint {
-    for cell in span.start..span.end { cells[cell].add(shot.viewpoint, needed) }
-  }
-}
-
-// Whether `seen` has as many of a cell's viewpoints as it needs, or else all of them.
-pub spec fn is_tally_of(survey: Coverage, pool: Pool, cell: Int, seen: Seen) -> Bool {
-  seen.size == min(view_count(survey, pool, cell), survey.views)
-    and if seen.size < survey.views {
-      every viewpoint: Viewpoint {
-        seen.list().has(viewpoint) == is_seen_from(survey, pool, cell, viewpoint)
-      }
-    }
-}
-
-pub fn Coverage.tally(self, pool: Pool) -> List<Seen> {
+// Returns how many viewpoints each cell is seen from, up to the number that it needs.
+pub fn Coverage.tally(self, pool: Pool) -> List<u8> {
   claim result.size == @cell_count
-  claim every cell, seen in result { is_tally_of(self, pool, cell, seen) }
+  claim every cell, count in result { count == min(view_count(self, pool, cell), @views) }
 
-  var cells = List.filled(@cell_count, Seen {})
-  for at, shot in @shots {
-    invariant every cell, seen in cells { seen.list() == first_viewpoints(self, pool, cell, at) }
-
-    if @includes(pool, shot) { add_shot(edit cells, shot, @views) }
+  var counts = List<u8>.filled(@cell_count, 0), seen = List.filled(@cell_count, false)
+  for group in @by_viewpoint(pool) {
+    for at in group { add_shot(edit counts, edit seen, @shots[at], @views) }
+    for at in group { mark_spans(edit seen, @shots[at].footprint, false) }
   }
 
-  prove every cell, seen in cells { is_tally_of(self, pool, cell, seen) } by {
-    tally_is_right(self, pool, cell, seen)
-  }
+  counts
+}
 
-  cells
+// Counts a photo's viewpoint in each of its cells that hasn't been `seen` from there yet.
+simd fn add_shot(edit counts: [u8], edit seen: [Bool], shot: Shot, needed: ViewCount) {
+  for span in shot.footprint {
+    for cell in span.start..span.end {
+      counts[cell] += u8((counts[cell] < u8(needed)) & (not seen[cell]))
+      seen[cell] = true
+    }
+  }
+}
+
+fn mark_spans(edit marks: [Bool], spans: [Span], mark: Bool) {
+  for span in spans { marks[span.start..span.end].fill(mark) }
 }
 
 // Returns whether each cell is part of the survey.
@@ -144,10 +117,7 @@ pub fn Coverage.area_mask(self) -> List<Bool> {
   claim every cell, is_in in result { is_in == has_cell(@area, cell) }
 
   var in_area = List.filled(@cell_count, false)
-  for span in @area {
-    for cell in span.start..span.end { in_area[cell] = true }
-  }
-
+  mark_spans(edit in_area, @area, true)
   in_area
 }
 
@@ -176,7 +146,7 @@ pub fn Coverage.assess(self) -> List<CellState> {
   in_area = @area_mask()
 
   List.filled_by(@cell_count, cell => {
-    state_of(in_area[cell], counted[cell].size >= @views, usable[cell].size >= @views)
+    state_of(in_area[cell], counted[cell] >= @views, usable[cell] >= @views)
   })
 }
 

@@ -141,7 +141,7 @@ fn short_cells(survey: Coverage) -> List<Bool> {
 
   counted = survey.tally(:counted)
   in_area = survey.area_mask()
-  List.filled_by(survey.cell_count, cell => in_area[cell] and counted[cell].size < survey.views)
+  List.filled_by(survey.cell_count, cell => in_area[cell] and counted[cell] < survey.views)
 }
 
 // Returns how many of these cells each usable photo would give a new viewpoint.
