@@ -151,9 +151,12 @@ fn gains_in(survey: Coverage, cells: [Bool]) -> List<Int> {
     if can_be_sent(survey, shot) { result[at] == gain_in(survey, cells, shot) }
   }
 
+  var gains = List.filled(survey.shots.size, 0)
+  if not cells.has(true) { return gains }
+
   goal = CellSet.of(cells)
   verified = survey.by_viewpoint(:counted)
-  var gains = List.filled(survey.shots.size, 0), seen = CellSet.empty(survey.cell_count)
+  var seen = CellSet.empty(survey.cell_count)
   for viewpoint, usable in survey.by_viewpoint(:usable) {
     set_shown(edit seen, survey, verified[viewpoint], true)
     for at in usable { gains[at] = gain_of(survey.shots[at], goal, seen) }
