@@ -1,4 +1,6 @@
 // A set of a grid's cells, with a bit for each, so that a span's are counted 64 at a time.
+part proofs/cell_set
+
 import masks
 import ./grid { CellNumber, Span }
 
@@ -31,6 +33,11 @@ pub fn CellSet.set(edit self, span: Span, is_in: Bool) {
   }
 
   for word in span.start / 64..span.end.ceil_div(64) {
+    invariant every cell: Int {
+      @has(cell)
+        == if span.start <= cell < min(span.end, 64 * word) { is_in } else { (old self).has(cell) }
+    }
+
     bits = bits_of(span, word)
     if is_in { @words[word] |= bits } else { @words[word] &= ~bits }
   }
@@ -42,10 +49,15 @@ pub fn CellSet.count_without(self, other: CellSet, span: Span) -> Int {
 
   var count = 0
   for word in span.start / 64..span.end.ceil_div(64) {
+    invariant count == range_list(0, 64 * word).count(cell => @is_counted(other, span, cell))
+
     bits = @words[word] & ~other.words[word] & bits_of(span, word)
+    proof ones_are_cells(bits, 64 * word, 64, cell => @is_counted(other, span, cell))
+    proof ones_are_counted(bits)
     count += bits.count_ones()
   }
 
+  proof only_the_span_is_counted(self, other, span, 64 * span.end.ceil_div(64))
   count
 }
 

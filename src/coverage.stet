@@ -89,16 +89,53 @@ pub fn Coverage.tally(self, pool: Pool) -> List<u8> {
   claim every cell, count in result { count == min(view_count(self, pool, cell), @views) }
 
   var counts = List<u8>.filled(@cell_count, 0), seen = List.filled(@cell_count, false)
-  for group in @by_viewpoint(pool) {
-    for at in group { add_shot(edit counts, edit seen, @shots[at], @views) }
-    for at in group { mark_spans(edit seen, @shots[at].footprint, false) }
+  for viewpoint, group in @by_viewpoint(pool) {
+    invariant every cell, count in counts {
+      count == min(views_before(self, pool, cell, viewpoint), @views)
+    }
+
+    proof group_shows_what_is_seen(self, pool, viewpoint)
+    @add_viewpoint(edit counts, edit seen, group)
   }
 
   counts
 }
 
+// `seen` is only room to work in, so it starts and ends with no cell marked.
+fn Coverage.add_viewpoint(self, edit counts: [u8], edit seen: [Bool], group: [Int]) {
+  proved require seen.size == counts.size and every mark in seen { not mark }
+  claim every mark in seen { not mark }
+  claim every cell, count in counts {
+    count == with_view((old counts)[cell], is_shown(self, group, cell), @views)
+  }
+
+  for done, at in group {
+    invariant is_added(
+      old counts,
+      old seen,
+      counts,
+      seen,
+      @views,
+      cell => is_shown(self, group[..done], cell),
+    )
+
+    add_shot(edit counts, edit seen, @shots[at], @views)
+  }
+
+  for done, at in group {
+    invariant every cell, mark in seen {
+      mark == (is_shown(self, group, cell) and not is_shown(self, group[..done], cell))
+    }
+
+    mark_spans(edit seen, @shots[at].footprint, false)
+  }
+}
+
 // Counts a photo's viewpoint in each of its cells that hasn't been `seen` from there yet.
 simd fn add_shot(edit counts: [u8], edit seen: [Bool], shot: Shot, needed: ViewCount) {
+  proved require seen.size == counts.size
+  claim is_added(old counts, old seen, counts, seen, needed, cell => has_cell(shot.footprint, cell))
+
   for span in shot.footprint {
     for cell in span.start..span.end {
       counts[cell] += u8((counts[cell] < u8(needed)) & (not seen[cell]))
@@ -108,6 +145,10 @@ simd fn add_shot(edit counts: [u8], edit seen: [Bool], shot: Shot, needed: ViewC
 }
 
 fn mark_spans(edit marks: [Bool], spans: [Span], mark: Bool) {
+  claim every cell, now in marks {
+    now == if has_cell(spans, cell) { mark } else { (old marks)[cell] }
+  }
+
   for span in spans { marks[span.start..span.end].fill(mark) }
 }
 

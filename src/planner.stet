@@ -2,7 +2,7 @@
 part proofs/planner
 
 import ./cell_set { CellSet }
-import ./coverage { Coverage, Shot, is_seen_from, view_count }
+import ./coverage { Coverage, Shot, is_seen_from, is_shown, view_count }
 import ./grid { has_cell }
 import ./risk { Margin }
 
@@ -82,6 +82,12 @@ pub fn choose(survey: Coverage, margin: Margin?) -> Size? {
     List.filled(survey.shots.size, 0)
   }
 
+  prove every at, shot in survey.shots {
+    if can_be_sent(survey, shot) {
+      (helped[at], gains[at]) == merit(survey, margin, shot) and helped[at] <= gains[at]
+    }
+  }
+
   var best: Choice? = none
   for at, shot in survey.shots {
     invariant if best is some(choice) {
@@ -146,6 +152,7 @@ fn short_cells(survey: Coverage) -> List<Bool> {
 
 // Returns how many of these cells each usable photo would give a new viewpoint.
 fn gains_in(survey: Coverage, cells: [Bool]) -> List<Int> {
+  proved require cells.size == survey.cell_count
   claim result.size == survey.shots.size
   claim every at, shot in survey.shots {
     if can_be_sent(survey, shot) { result[at] == gain_in(survey, cells, shot) }
@@ -158,8 +165,26 @@ fn gains_in(survey: Coverage, cells: [Bool]) -> List<Int> {
   verified = survey.by_viewpoint(:counted)
   var seen = CellSet.empty(survey.cell_count)
   for viewpoint, usable in survey.by_viewpoint(:usable) {
+    invariant every cell: Int { not seen.has(cell) }
+    invariant every at, shot in survey.shots {
+      if can_be_sent(survey, shot) and shot.viewpoint < viewpoint {
+        gains[at] == gain_in(survey, cells, shot)
+      }
+    }
+
+    proof coverage.group_shows_what_is_seen(survey, :counted, viewpoint)
     set_shown(edit seen, survey, verified[viewpoint], true)
-    for at in usable { gains[at] = gain_of(survey.shots[at], goal, seen) }
+    spec before = gains
+    for done, at in usable {
+      invariant every other, shot in survey.shots {
+        gains[other]
+          == if usable[..done].has(other) { gain_in(survey, cells, shot) } else { before[other] }
+      }
+
+      gains[at] = gain_of(survey.shots[at], goal, seen)
+      proof count_is_gain(survey, cells, survey.shots[at], goal, seen)
+    }
+
     set_shown(edit seen, survey, verified[viewpoint], false)
   }
 
@@ -168,14 +193,32 @@ fn gains_in(survey: Coverage, cells: [Bool]) -> List<Int> {
 
 // Adds the cells that are shown by the photos at these positions, or removes them.
 fn set_shown(edit cells: CellSet, survey: Coverage, group: [Int], is_in: Bool) {
-  for at in group {
-    for span in survey.shots[at].footprint { cells.set(span, is_in) }
+  claim is_set(old cells, cells, is_in, cell => is_shown(survey, group, cell))
+
+  for done, at in group {
+    invariant is_set(old cells, cells, is_in, cell => is_shown(survey, group[..done], cell))
+
+    spec before = cells
+    footprint = survey.shots[at].footprint
+    for count, span in footprint {
+      invariant is_set(before, cells, is_in, cell => has_cell(footprint[..count], cell))
+
+      cells.set(span, is_in)
+    }
   }
 }
 
 // Returns how many of the goal's cells a photo shows, apart from those `seen` from its viewpoint.
 simd fn gain_of(shot: Shot, goal: CellSet, seen: CellSet) -> Int {
+  claim result == gain_between(shot, goal, seen, 0, end_of(shot, shot.footprint.size))
+
   var gain = 0
-  for span in shot.footprint { gain += goal.count_without(seen, span) }
+  for at, span in shot.footprint {
+    invariant gain == gain_between(shot, goal, seen, 0, end_of(shot, at))
+
+    gain += goal.count_without(seen, span)
+    proof span_adds_its_cells(shot, goal, seen, at)
+  }
+
   gain
 }

@@ -10,20 +10,24 @@ spec fn are_short(survey: Coverage, cells: [Bool]) -> Bool {
   }
 }
 
-spec fn lacking_between(survey: Coverage, cells: [Bool], shot: Shot, from: Int, to: Int) -> Int {
-  range_list(from, to).count(cell => is_marked(cells, cell) and lacks(survey, cell, shot.viewpoint))
-}
-
-spec fn gain_between(survey: Coverage, cells: [Bool], shot: Shot, from: Int, to: Int) -> Int {
-  range_list(from, to).count(cell => {
-    is_marked(cells, cell)
-      and has_cell(shot.footprint, cell)
-      and lacks(survey, cell, shot.viewpoint)
-  })
+// Whether each cell that `is_done` has been added, or removed, and no other has changed.
+spec fn is_set(before: CellSet, after: CellSet, is_in: Bool, is_done: fn(Int) -> Bool) -> Bool {
+  every cell: Int {
+    after.has(cell) == if is_done(cell) { is_in } else { before.has(cell) }
+  }
 }
 
 spec fn gain_in(survey: Coverage, cells: [Bool], shot: Shot) -> Int {
-  gain_between(survey, cells, shot, 0, survey.cell_count)
+  range_list(0, survey.cell_count).count(cell => {
+    is_marked(cells, cell)
+      and has_cell(shot.footprint, cell)
+      and not is_seen_from(survey, :counted, cell, shot.viewpoint)
+  })
+}
+
+spec fn gain_between(shot: Shot, goal: CellSet, seen: CellSet, from: Int, to: Int) -> Int {
+  range_list(from, to)
+    .count(cell => goal.has(cell) and has_cell(shot.footprint, cell) and not seen.has(cell))
 }
 
 // Where the first `count` spans of a footprint end.
@@ -37,33 +41,31 @@ proof fn all_spans_are_in_order(shot: Shot) {
   }
 }
 
-proof fn span_adds_its_cells(survey: Coverage, cells: [Bool], shot: Shot, at: Int) {
+proof fn span_adds_its_cells(shot: Shot, goal: CellSet, seen: CellSet, at: Int) {
   require 0 <= at < shot.footprint.size
 
   spec span = shot.footprint[at]
-  claim gain_between(survey, cells, shot, 0, span.end)
-    == gain_between(survey, cells, shot, 0, end_of(shot, at))
-      + lacking_between(survey, cells, shot, span.start, span.end)
+  spec gain = range_list(span.start, span.end).count(cell => goal.has(cell) and not seen.has(cell))
+  claim gain_between(shot, goal, seen, 0, span.end)
+    == gain_between(shot, goal, seen, 0, end_of(shot, at)) + gain
 
-  prove gain_between(survey, cells, shot, end_of(shot, at), span.start) == 0
-  prove gain_between(survey, cells, shot, span.start, span.end)
-    == lacking_between(survey, cells, shot, span.start, span.end)
+  prove gain_between(shot, goal, seen, end_of(shot, at), span.start) == 0
+  prove gain_between(shot, goal, seen, span.start, span.end) == gain
 }
 
-proof fn no_gain_after_last_span(survey: Coverage, cells: [Bool], shot: Shot) {
+proof fn count_is_gain(survey: Coverage, cells: [Bool], shot: Shot, goal: CellSet, seen: CellSet) {
   spec end = end_of(shot, shot.footprint.size)
 
-  require end <= survey.cell_count
+  require cells.size == survey.cell_count
+  require every cell: Int { goal.has(cell) == is_marked(cells, cell) }
+  require every cell: Int {
+    seen.has(cell) == is_seen_from(survey, :counted, cell, shot.viewpoint)
+  }
 
-  claim gain_in(survey, cells, shot) == gain_between(survey, cells, shot, 0, end)
+  claim gain_in(survey, cells, shot) == gain_between(shot, goal, seen, 0, end)
 
   all_spans_are_in_order(shot)
-}
-
-proof fn short_gain_is_worth(survey: Coverage, cells: [Bool], shot: Shot) {
-  require cells.size == survey.cell_count
-  require every cell, is_in in cells { is_in == is_short(survey, cell) }
-  claim gain_in(survey, cells, shot) == worth(survey, shot)
+  prove gain_in(survey, cells, shot) == gain_between(shot, goal, seen, 0, survey.cell_count)
 }
 
 proof fn risky_gain_is_help(survey: Coverage, margin: Margin, cells: [Bool], shot: Shot) {
