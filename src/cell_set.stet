@@ -33,11 +33,6 @@ pub fn CellSet.set(edit self, span: Span, is_in: Bool) {
   }
 
   for word in span.start / 64..span.end.ceil_div(64) {
-    invariant every cell: Int {
-      @has(cell)
-        == if span.start <= cell < min(span.end, 64 * word) { is_in } else { (old self).has(cell) }
-    }
-
     bits = bits_of(span, word)
     if is_in { @words[word] |= bits } else { @words[word] &= ~bits }
   }

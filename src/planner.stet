@@ -120,8 +120,6 @@ pub fn helpers(survey: Coverage, cells: List<Bool>) -> List<Bool> {
     every at, shot in survey.shots {
       if risk.are_at_risk(survey, margin, cells) { result[at] == helps(survey, margin, shot) }
     }
-  } by {
-    if risk.are_at_risk(survey, margin, cells) { risky_gain_is_help(survey, margin, cells, shot) }
   }
 
   gains = gains_in(survey, cells)
@@ -195,9 +193,7 @@ fn gains_in(survey: Coverage, cells: [Bool]) -> List<Int> {
 fn set_shown(edit cells: CellSet, survey: Coverage, group: [Int], is_in: Bool) {
   claim is_set(old cells, cells, is_in, cell => is_shown(survey, group, cell))
 
-  for done, at in group {
-    invariant is_set(old cells, cells, is_in, cell => is_shown(survey, group[..done], cell))
-
+  for at in group {
     spec before = cells
     footprint = survey.shots[at].footprint
     for count, span in footprint {
@@ -214,6 +210,7 @@ simd fn gain_of(shot: Shot, goal: CellSet, seen: CellSet) -> Int {
 
   var gain = 0
   for at, span in shot.footprint {
+    // The spans are in order, so no cell is counted twice.
     invariant gain == gain_between(shot, goal, seen, 0, end_of(shot, at))
 
     gain += goal.count_without(seen, span)

@@ -23,6 +23,7 @@ proof fn only_the_span_is_counted(cells: CellSet, other: CellSet, span: Span, en
   claim range_list(0, end).count(cell => cells.is_counted(other, span, cell))
     == range_list(span.start, span.end).count(cell => cells.has(cell) and not other.has(cell))
 
+  // Nothing is counted before the span, or after it.
   prove range_list(0, span.start).count(cell => cells.is_counted(other, span, cell)) == 0
   prove range_list(span.end, end).count(cell => cells.is_counted(other, span, cell)) == 0
   prove range_list(span.start, span.end).count(cell => cells.is_counted(other, span, cell))

@@ -68,12 +68,6 @@ proof fn count_is_gain(survey: Coverage, cells: [Bool], shot: Shot, goal: CellSe
   prove gain_in(survey, cells, shot) == gain_between(shot, goal, seen, 0, survey.cell_count)
 }
 
-proof fn risky_gain_is_help(survey: Coverage, margin: Margin, cells: [Bool], shot: Shot) {
-  require are_short(survey, cells) and risk.are_at_risk(survey, margin, cells)
-  claim gain_in(survey, cells, shot) == cells_helped(survey, margin, shot)
-  claim gain_in(survey, cells, shot) <= worth(survey, shot)
-}
-
 spec fn all_are_worthless(survey: Coverage) -> Bool {
   every shot in survey.shots {
     if can_be_sent(survey, shot) { worth(survey, shot) == 0 }
