@@ -79,14 +79,22 @@ size and a radius are from 1 to 100,000. Every cell has to be seen from several 
 "several" is 2 to 8, as each survey chooses with `views`.
 
 A survey's bounding box may have a million cells, and 10,000 on a side. It may list 20,000 files of
-up to 256 MiB, whose outlines hold 100 million cells in all, in 2 million runs along the rows. On
-the development machine, choosing a photo took about 7 ms among 3,000, and 0.2 s and 140 MB at those
-limits. A `PHOTO` took about 10 ms with 20,000 others in its viewpoint. The first to be sent to a
-survey that an older build saved reads all of that survey's photos, which took up to 0.5 s. With a
-margin of 8, `RISK` and `NEXT` each took about 10 ms among 3,000 photos, and 0.2 to 1.9 s and 150 MB
-at the limits. `LIMIT` took 0.01 to 0.15 s among 3,000 photos. Making 20,000 sharp at once took
-about 1 s, and 2 to 3 s and 480 MB when all were duplicates with 200 corners. Other requests, of any
-crew, wait for it.
+up to 256 MiB, whose outlines hold 100 million cells in all, in 2 million runs along the rows. At
+those limits, `RISK` and either form of `NEXT` answer in under 3 s. These are typical times on the
+development machine, where they vary about twofold between runs.
+
+| A survey of a million cells, with | `NEXT` | `NEXT`, margin 8 | `RISK`, margin 8 | Memory |
+|-|-|-|-|-|
+| 3,000 photos | 0.01 s | 0.03 s | 0.03 s | 30 MB |
+| 17,000 duplicates of a verified photo (test/largest.stet) | 0.2 s | 0.4 s | 0.3 s | 100 MB |
+| **the slowest list that's known** (slow/slowest.stet) | 0.7 s | 0.9 s | 1.3 s | 220 MB |
+
+The slowest has nearly 20,000 photos with 200 corners each, and 490,050 rectangles to watch.
+
+A `PHOTO` took about 10 ms with 20,000 others in its viewpoint. The first to be sent to a survey
+that an older build saved reads all of that survey's photos, which took up to 0.5 s. `LIMIT` took
+0.01 to 0.15 s among 3,000 photos. Making 20,000 sharp at once took about 1 s, and 2 to 3 s and
+480 MB when all were duplicates with 200 corners. Other requests, of any crew, wait for it.
 
 ## When to leave
 
@@ -290,8 +298,9 @@ an older survey's photos have been read before a new one is compared with them.
   nearly every limit at once (REVIEWS.md).
 - Rules 10 and 12 from one request to the next: that each `LOST` or corrupt file takes just one file
   from its photo, and that a whole wait fits in the files and bytes that `RISK` gave.
-- That `RISK`, and `NEXT` with a margin, take under 3 s at the limits and 0.1 s among 3,000 photos.
-  On a slower machine, `NEXT` took up to 5 s on the hardest survey, even with no margin (REVIEWS.md).
+- That `RISK` and either form of `NEXT` take under 3 s at the limits. test/largest.stet and
+  test/drawn.stet, which draws full surveys at random, allow half of that or less. With a margin,
+  each takes under 0.1 s among 3,000 photos.
 - Which file wins a tie, that rectangles don't overlap, their order, and the limits on a survey's
   size.
 - That valid requests are accepted, from the first line to a sufficient set.

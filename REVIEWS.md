@@ -2,10 +2,12 @@
 
 ## 2027-01-08, at 19214be
 
-Two bugs were found, both at a survey's limits. The first makes the gate fail on some runs.
+Two bugs were found, both at a survey's limits. The first made the gate fail on some runs.
 
 ### Since the review
+- Bug 1 is fixed, and README.md has today's times.
 - The owner has settled gap 1: `LIMIT` stays as it is.
+- Bug 2 and gaps 2 to 7 are still open, for the owner to decide.
 
 ### What was tried
 All of it was against the built server.
