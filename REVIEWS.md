@@ -67,3 +67,56 @@ radius of 200, and cameras are given by x.
    half, the server started with 998 of 2,000 confirmed files, and said only that it had removed 182
    bytes. That's the store's way, and could matter for a data folder that was copied in part. A table
    file that's cut short stops the server from starting.
+
+## 2027-01-08, a second review, at d6721fd
+
+One bug was found: `NEXT` can be held up for minutes. No reply was wrong, and nothing confirmed was
+lost. The numbers go on from the first review's. What README.md calls proved wasn't checked again.
+
+### What was tried
+All of it was against the built server, where the first review hadn't looked.
+- The new planner and tally: 9,050 rounds of `REPORT`, `RISK` and `NEXT` on 1,187 random surveys, with
+  rows and photos that end around multiples of 64 cells. A separately written model agreed with all.
+- Ten surveys of up to 20,000 photos beside the build at 19214be, some with photos one cell wide or
+  all blurry. The replies were the same, and no median was over 3 ms slower.
+- Four crews at once, each with a survey like slow/slowest.stet's. `RISK` took up to 2.1 s, just after
+  a restart, and `NEXT` up to 1.3 s. With memory limited to 512 MB, all four got their `RISK` in 2.4 s.
+  With 256 MB two connections were reset, and the server went on.
+- 8 GB of photos on one connection. All were whole, in under 60 MB of memory, and the store didn't
+  keep growing.
+- Writes that fail and then work again, kills while two connections finish one file, and `LOST`,
+  `RETRY` and `NEXT` while a file is being saved.
+- Every outline of 3 to 5 corners on a 3 by 3 lattice, files that look like requests or end at a
+  piece's edge, names such as `con` and `a..`, and odd paths for `--data`.
+- A full list sent with CRLF and a half-close before any reply is read, 500 silent strangers, eight
+  links that stop reading, and a refused `LIMIT` repeated during another crew's upload.
+
+### Bugs
+3. **`NEXT` on a large survey gets no reply for as long as the crew goes on reporting lost files.**
+   - Input: the survey `thin`, as far as `LISTED thin 18607`, in case 2 of the ticket at b41b328. On a
+     second connection, send `LOST thin 0` to `LOST thin 1199`, each 0.1 s after the last reply, as a
+     crew with a dead card might over a slow link. As that starts, send `NEXT thin 8` on the first.
+   - Right answer: `SEND 17000 0 2` in under 3 s, by rule 15, which makes no exception for this. A
+     crew may run two requests at once. The lost photos add nothing, so the answer is the same before
+     and after each `LOST`. Alone, the request takes 0.3 s.
+   - What it did: the right reply after **123 s**, once the last `LOST` was done, with a core busy all
+     that time. No photo could be sent meanwhile. With 100 `LOST`s it took 10.5 s, and just as long
+     when they all named one file. Plain `NEXT` took 10.7 s with 200 of them, 0.05 s apart.
+   - It needs a large survey and quick `LOST`s. With 0.5 s between them it took 0.5 s, and among 3,000
+     photos 0.02 s. `RISK` isn't held up. The build at 19214be does it too.
+
+### Gaps for the owner to decide
+Each was seen, and the likeliest to hurt come first.
+
+8. **Ground that's all been photographed enough can be flown again,** since a photo counts only for
+   whole cells. NOTES.md has that rule, but README.md doesn't warn against large cells, and a survey's
+   can't be made smaller. With cells of 1,000 and `views` 2, on an area that's 1,000 tall:
+   - The area runs from x = 0 to 4,050, and two viewpoints show all of it and 500 more on each side.
+     The report is `refly`, with `strip 4000,0 5000,1000`. All that they miss is outside the area.
+   - The area runs to 3,000. Two viewpoints show 0 to 1,900, and two more 1,100 to 3,000. The report
+     is `refly`, with `strip 1000,0 2000,1000`, though most of that was seen four times.
+9. **A token with a space in it can never sign in.** With `TOKENS='ann:correct horse battery staple'`
+   the server starts with no warning about it, and `AUTH` with that token gets `ERR auth`.
+10. **A kill during a save can leave part of a photo among the verified ones,** as a hidden file named
+    `.FILE.….saving~`. One of 64 MB was still there after `LOST`, `NEXT` and another restart. Another
+    stayed after its photo was verified, when two connections had been finishing it. It only takes room.
