@@ -364,6 +364,74 @@ test "an older survey keeps its viewpoints, and new photos are checked against a
   })
 }
 
+// ## Correcting a size
+
+const whole_field = "0,0 400,0 400,100 0,100"
+
+// Lists a photo of the whole field, from 0,0, as having `size` bytes.
+fn list_as(name: Str, contents: Str, size: Int, score: Int = 90, on: Str = "ann") -> Text {
+  send("PHOTO field {name} {size} {helpers.checksum(contents)} {score} 0,0 {whole_field}", on)
+}
+
+fn list_second_viewpoint() {
+  expect send("PHOTO field b 5 {helpers.checksum("bbbbb")} 90 400,0 {whole_field}") == "OK sharp"
+}
+
+fn send_as(name: Str, bytes: Str, offset: Int = 0) -> Text {
+  send_bytes("PIECE field {name} {offset} {bytes.size} {helpers.checksum(bytes)}\n{bytes}")
+}
+
+test "a photo that was corrupt for its wrong size can be corrected, and sent after a crash" {
+  with_field([], () => {
+    expect list_as("a", "aaa", 2) == "OK sharp"
+    list_second_viewpoint()
+    expect send("LISTED field 2\nNEXT field") == "OK\nSEND a 0 2"
+    expect list_as("a", "aaa", 3) == "ERR conflict"
+    expect send_as("a", "aa") == "OK corrupt"
+    expect list_as("a", "aaa", 3) == "OK sharp"
+    expect send("REPORT field") == "OK refly 0 0 4 1\nstrip 0,0 400,100"
+
+    lose_power_and_sign_in()
+    expect send("RETRY field a\nRISK field 1") == "OK\nOK wait 4 2 8 1\nwatch 0,0 400,100"
+    upload_each("NEXT field", [("a", "aaa"), ("b", "bbbbb")].map(((name, contents)) => {
+      Sample { name, contents, north: 0 }
+    }))
+
+    expect send("NEXT field") == "DONE sufficient"
+    expect list_as("a", "aaa", 2) == "ERR conflict"
+  })
+}
+
+test "a new copy corrects the size of every copy, once none of them is listed" {
+  with_field([], () => {
+    for name in ["a", "a2"] { expect list_as(name, "aaa", 4) == "OK sharp" }
+    list_second_viewpoint()
+    expect send("LISTED field 3\nLOST field a") == "OK\nOK"
+    expect list_as("a", "aaa", 3) == "ERR conflict"
+    expect send("LOST field a2") == "OK"
+    expect list_as("a", "aaa", 3, score: 91) == "ERR conflict"
+    expect list_as("a3", "aaa", 3) == "OK sharp"
+    expect send("NEXT field") == "ERR listing"
+    expect send("RETRY field a2\nLISTED field 4\nNEXT field") == "OK\nOK\nSEND a2 0 3"
+  })
+}
+
+test "a file whose size is corrected partway through its upload starts again" {
+  a = "0123456789".repeat(7_000)
+  with_field([], () => {
+    expect list_as("a", a, 200_000) == "OK sharp"
+    expect send("LISTED field 1\nNEXT field") == "OK\nSEND a 0 65536"
+    expect send_as("a", a[..65_536]) == "OK more"
+    expect send("LOST field a") == "OK"
+    expect list_as("a", a, 70_000) == "OK sharp"
+    expect send("RETRY field a\nNEXT field") == "OK\nSEND a 0 65536"
+    expect send_as("a", a[..65_536]) == "OK more"
+    expect send("NEXT field") == "SEND a 65536 4464"
+    expect send_as("a", a[65_536..], 65_536) == "OK verified"
+    expect read_file("data/photos/ann/field/a") == a
+  })
+}
+
 // ## Long replies
 
 // Sets up a survey with thousands of strips, and returns its report, which is more than a
