@@ -29,7 +29,13 @@ pub data Sample {
   first: Int = 0,
   last: Int = 3,
   sharpness: Int = 90,
+  size_error: Int = 0,  // what the crew adds to its true size when it lists it
 }
+
+pub fn Sample.listed_size(self) -> Int { @contents.size + @size_error }
+
+// What the crew sends when it's asked for as many bytes as it listed.
+pub fn Sample.sent_bytes(self) -> Text { @contents.pad_end(@listed_size())[..@listed_size()] }
 
 // A photo whose bytes are its name.
 pub fn sample(name: Str, north: Int, first: Int = 0, last: Int = 3) -> Sample {
@@ -41,12 +47,12 @@ pub fn checksum(bytes: [u8]) -> Text { codec.hex(sha256.sha256(bytes)) }
 pub fn Sample.line(self) -> Text {
   (west, east) = (@first * 100, @last * 100 + 100)
   outline = "{west},0 {east},0 {east},100 {west},100"
-  "PHOTO field {@name} {@contents.size} {checksum(@contents)} {@sharpness} 0,{@north} {outline}"
+  "PHOTO field {@name} {@listed_size()} {checksum(@contents)} {@sharpness} 0,{@north} {outline}"
 }
 
 // The request that sends the piece of the file that starts at `offset`.
 pub fn Sample.piece(self, offset: Int = 0) -> Text {
-  bytes = @contents[offset..min(offset + 65_536, @contents.size)]
+  bytes = @sent_bytes()[offset..min(offset + 65_536, @listed_size())]
   "PIECE field {@name} {offset} {bytes.size} {checksum(bytes)}\n{bytes}"
 }
 

@@ -1426,3 +1426,52 @@ test "lowering the limit opens no hole, uncovers no cell, and leaves every file 
     }
   })
 }
+
+// A few files of three photos, each listed with its true size or a wrong one. Now and then another
+// detail is wrong too.
+fn draw_mislisted_photo(edit rng: random.Rng) -> Sample {
+  number = rng.below(3)
+  Sample {
+    name: "{(2 * number + rng.below(3)) % 6}.jpg",
+    contents: "{number}".repeat([2, 3, 65_537][number]),
+    north: [0, 100, 900][number],
+    sharpness: if rng.below(10) == 0 { 45 } else { 90 },
+    size_error: rng.below(3) - 1,
+  }
+}
+
+test "no wrong size costs a photo that the crew has, and no correction a verified one" (seed: u64) {
+  set_time_limit(120s)
+  with_field([], () => {
+    sign_in("bo", "bo")
+    var rng = random.new(seed), survey = Model { crew: "ann", name: "field", views: 2, limit: 50 }
+    choices = [Step.list, :list, :list, :lose, :lose, :find, :ask, :upload, :upload, :lose_power]
+    for _ in 0..60 {
+      step = choices[rng.below(choices.size)]
+      take_step(edit survey, step, draw_mislisted_photo(edit rng), 1, is_complete: true)
+      expect send("FILES field\nRISK field 1") == "{survey.list_files()}\n{survey.risk(1)}"
+    }
+
+    // The crew now puts each size right, and sends what it's asked for.
+    (photos, verified) = (survey.files.map(file => file.photo), copy survey.verified())
+    unsent = photos.filter(photo => not verified.any(file => file.photo.contents == photo.contents))
+    for photo in unsent { expect send("LOST field {photo.name}") == "OK" }
+    for edit file in survey.files { file.photo.size_error = 0 }
+    for photo in unsent {
+      expect send(Sample { ..photo, size_error: 0 }.line()).starts_with("OK")
+      expect send("RETRY field {photo.name}") == "OK"
+    }
+
+    expect send("LISTED field {photos.size}\nLIMIT field 0").starts_with("OK\nOK")
+    while send("NEXT field").starts_with("SEND") {
+      expect send_piece(survey, send("NEXT field")).0 is "OK more" | "OK verified"
+    }
+
+    has_both = photos.any(photo => photo.north < 900) and photos.any(photo => photo.north == 900)
+    expect send("NEXT field") == if has_both { "DONE sufficient" } else { "DONE refly" }
+    for file in verified {
+      expect send("FILES field").contains("\n{file.photo.name} verified")
+      expect read_file("data/photos/ann/field/{file.photo.name}") == file.photo.contents
+    }
+  })
+}

@@ -40,7 +40,13 @@ fn Model.photos_above(self, limit: Int) -> List<Sample> {
 pub fn Model.add(edit self, photo: Sample) -> Text {
   for file in @files {
     is_copy = file.photo.contents == photo.contents
-    if is_copy and (Sample { ..file.photo, name: photo.name }) != photo { return "ERR conflict" }
+    expected = Sample { ..file.photo, name: photo.name }
+    is_gone = file.status is "corrupt" | "lost"
+    corrected = Sample { ..expected, size_error: photo.size_error }
+    if is_copy and photo != expected and not (is_gone and photo == corrected) {
+      return "ERR conflict"
+    }
+
     if file.photo.name == photo.name and not is_copy { return "ERR conflict" }
   }
 
@@ -50,6 +56,10 @@ pub fn Model.add(edit self, photo: Sample) -> Text {
     @files.push(ModelFile { photo })
     @files.sort_by(file => file.photo.name[..])
     @is_listed = false
+  }
+
+  for edit file in @files {
+    if file.photo.contents == photo.contents { file.photo.size_error = photo.size_error }
   }
 
   if is_sharp { "OK sharp" } else { "OK blurry" }
@@ -102,20 +112,20 @@ pub fn Model.next(edit self, margin: Int? = none) -> Text {
     useful = @files.filter(file => file.status == "listed" and @gain(file) > 0)
     at_risk = if margin is some(allowed) { @at_risk(allowed) } else { [] }
     best =
-      useful.min_by(file => (-@cells_helped(file, at_risk), -@gain(file), file.photo.contents.size))
+      useful.min_by(file => (-@cells_helped(file, at_risk), -@gain(file), file.photo.listed_size()))
     if best is some(file) { @upload = ModelUpload { photo: file.photo } }
   }
 
   upload = @upload else return "DONE {@verdict()}"
   offset = upload.received.size
-  "SEND {upload.photo.name} {offset} {min(upload.photo.contents.size - offset, 65_536)}"
+  "SEND {upload.photo.name} {offset} {min(upload.photo.listed_size() - offset, 65_536)}"
 }
 
 // Takes the next piece of the upload from `sent`, which is the photo as the crew reads it now.
 pub fn Model.receive(edit self, sent: Sample) -> Text {
   edit upload = @upload else return "ERR unwanted"
-  upload.received += sent.contents[upload.received.size..].first_bytes(65_536)
-  if upload.received.size < sent.contents.size { return "OK more" }
+  upload.received += sent.sent_bytes()[upload.received.size..].first_bytes(65_536)
+  if upload.received.size < sent.listed_size() { return "OK more" }
 
   status = if upload.received == upload.photo.contents { "verified" } else { "corrupt" }
   _ = @set_status(sent.name, status)
@@ -184,9 +194,9 @@ pub fn Model.risk(self, margin: Int) -> Text {
   }
 
   helpers = @files.filter(file => @cells_helped(file, at_risk) > 0)
-  var photos = Set.of(helpers.map(file => file.photo.contents))
-  if @upload is some(upload) { photos.add(upload.photo.contents) }
-  bytes = photos.keys().sum(contents => contents.size) - (@upload?.received.size else 0)
+  var photos = Map.of(helpers, file => (file.photo.contents, file.photo.listed_size()))
+  if @upload is some(upload) { photos[upload.photo.contents] = upload.photo.listed_size() }
+  bytes = photos.values().sum() - (@upload?.received.size else 0)
   lines = rectangles("watch", at_risk)
   "OK wait {at_risk.size} {photos.size} {bytes} {lines.size}{lines.join("")}"
 }
