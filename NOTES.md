@@ -24,6 +24,7 @@
 13. Lowering the limit never opens a hole, or costs us a verified photo or a confirmed piece.
 14. A photo that scores at or below the limit in force is never asked for or counted.
 15. At a survey's limits, `RISK` and either form of `NEXT` answer in under 3 seconds.
+16. Correcting a size never costs us a verified photo, and changes no viewpoint.
 
 Rules 8 and 9 leave out a pair of photos that were both saved as sharp before `ERR ambiguous`
 existed. For rules 10 to 12, lowering the limit counts as listing more photos.
@@ -31,8 +32,9 @@ existed. For rules 10 to 12, lowering the limit counts as listing more photos.
 ## Other rules that a crew would notice
 - A survey needs every cell that holds any of its area, and a photo counts only for cells that are
   wholly inside its outline. Cells start at the southwest corner of the area's bounding box.
-- A file with the same checksum as an earlier one has to have the same details, or it's refused.
-  It's asked for only if the copies before it, by name, are corrupt or lost.
+- A file with the same checksum as an earlier one has to have the same details, or it's refused,
+  unless it corrects the size. It's asked for only if the copies before it, by name, are corrupt or
+  lost.
 - Between photos that add as much, the smaller file is asked for, and then the first by name.
 - Photos of a hole are still asked for, since they'll count toward it after the next flight.
 - Advice is about the cells that aren't holes when it's given. A hole that later photos, a `RETRY`
@@ -40,8 +42,8 @@ existed. For rules 10 to 12, lowering the limit counts as listing more photos.
 - A survey uploads one file at a time, and finishes it even if more photos are listed meanwhile.
 - A name has up to 100 letters, digits, dots, underscores and hyphens, and doesn't start with a dot.
   A crew's or a survey's is in lower case, and two files' can't differ only in case.
-- A photo's details can't be corrected, and nor can a survey's requirements, except that its
-  sharpness limit can be lowered. Start a new survey instead.
+- Of a photo's details only its size can be corrected, and of a survey's requirements only its
+  sharpness limit can be lowered. For anything else, start a new survey.
 - Surveys and photos are never deleted. A finished upload's pieces stay until its survey's next
   `NEXT`.
 - Two of a crew's requests run at a time, however many connections it has. The rest wait their turn.

@@ -64,6 +64,11 @@ says where to go on from. `SURVEY`, `PHOTO` and `LIMIT` are safe to repeat.
 A corrupt file is one that doesn't match its listed checksum. The server doesn't decode pictures, so
 a crew must score the same bytes that it hashes.
 
+To correct a size, send the `PHOTO` again with the right one and the same other details. Every file
+of that photo has to be `corrupt` or `lost`, or it gets `ERR conflict`. The size then holds for all
+of its copies, which keep their statuses until `RETRY`. Under a new name, it's also a new copy, which
+starts as `listed` and needs `LISTED` again.
+
 A report can be asked for at any time once the list is complete. Its verdict is one of these:
 - `sufficient`: every cell is covered. The lines are the set, as `photo file`.
 - `uploading`: there's no hole so far, but the waiting cells depend on photos that could be corrupt.

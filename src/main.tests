@@ -432,6 +432,41 @@ test "a file whose size is corrected partway through its upload starts again" {
   })
 }
 
+test "a PHOTO that's refused for its name corrects nothing" {
+  with_field([], () => {
+    expect list_as("a", "aaa", 2) == "OK sharp"
+    list_second_viewpoint()
+    expect send("LISTED field 2\nLOST field a") == "OK\nOK"
+    expect list_as(each("A", "b"), "aaa", 3) == "ERR conflict"
+    expect send("RETRY field a\nNEXT field") == "OK\nSEND a 0 2"
+  })
+}
+
+test "when a size is corrected as its file is offered again, NEXT asks for the size that stands" {
+  with_field([], () => {
+    sign_in("other")
+    expect list_as("a", "aaa", 2) == "OK sharp"
+    expect send("LISTED field 1\nLOST field a") == "OK\nOK"
+    replies = simulate(
+      only: [],
+      () => tasks.all(
+        () => send("RETRY field a\nNEXT field"),
+        () => list_as("a", "aaa", 3, on: "other"),
+      ),
+    )
+    expect replies is ("OK\nSEND a 0 3", "OK sharp") | ("OK\nSEND a 0 2", "ERR conflict")
+  })
+}
+
+test "an older survey's photo keeps its viewpoint when its size is corrected" {
+  with_old_data(() => {
+    expect send("LOST s a\nLOST s c") == "OK\nOK"
+    expect send("PHOTO s c 2 {helpers.checksum("c")} 90 201,0 0,0 100,0 100,100 0,100")
+      == "OK sharp"
+    expect send("RETRY s c\nRISK s 1") == "OK\nOK wait 1 2 3 1\nwatch 0,0 100,100"
+  })
+}
+
 // ## Long replies
 
 // Sets up a survey with thousands of strips, and returns its report, which is more than a

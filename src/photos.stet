@@ -12,6 +12,8 @@ pub type Checksum = [u8; 32]  // a SHA-256
 
 pub data Description { size: FileSize, sharpness: Sharpness, camera: Point, outline: Outline }
 
+pub fn Description.with_size(self, size: FileSize) -> Description { Description { ..self, size } }
+
 // One line of a crew's list.
 pub data Entry { name: FileName, checksum: Checksum, description: Description }
 

@@ -136,7 +136,18 @@ pub fn State.photos_of(self, id: SurveyId) -> Map<Checksum, Photo> {
   found
 }
 
-// Repeating this does nothing. `footprint` is the cells that are inside the entry's outline.
+// Whether every file of this photo is corrupt or lost.
+fn State.is_photo_gone(self, id: SurveyId, checksum: Checksum) -> Bool {
+  claim result == every file: File {
+    if @has_file(id, file) and file.checksum == checksum { file.status is :corrupt | :lost }
+  }
+
+  files = @files.all().under(id).values()
+  files.all(file => file.checksum != checksum or file.status is :corrupt | :lost)
+}
+
+// Repeating this does nothing. `footprint` is the cells that are inside the entry's outline. If the
+// entry's photo is gone, and has another size, that's corrected.
 pub fn State.add_file(edit self, id: SurveyId, entry: Entry, footprint: List<Span>) {
   claim @differs_only_in(old self, id)
   claim if succeeds and (old self).has_sound_viewpoints() {
@@ -160,6 +171,12 @@ pub fn State.add_file(edit self, id: SurveyId, entry: Entry, footprint: List<Spa
       and photo.footprint == ((old self).saved_photo(id, entry.checksum)?.footprint else footprint)
   }
 
+  // **A corrected size.** A photo that was listed has the entry's details, and keeps its viewpoint
+  // and its cells.
+  claim if succeeds and (old self).saved_photo(id, entry.checksum) is some(was) {
+    @saved_photo(id, entry.checksum) == Photo { ..was, description: entry.description }
+  }
+
   // **Ambiguous.** That's said only of a new sharp photo for which no viewpoint would be right.
   claim if fails Rejection.ambiguous and (old self).has_sound_viewpoints() {
     (old self).saved_photo(id, entry.checksum) is none
@@ -170,9 +187,17 @@ pub fn State.add_file(edit self, id: SurveyId, entry: Entry, footprint: List<Spa
       }
   }
 
-  // The same bytes can't have been taken in two places, or show two pieces of ground.
   original = @photos.get((id, entry.checksum))
-  if original is some(photo) and photo.description != entry.description { fail Rejection.conflict }
+  if original is some(photo) and photo.description != entry.description {
+    // The same bytes can't have been taken in two places, or show two pieces of ground.
+    corrected = photo.description.with_size(entry.description.size)
+    if corrected != entry.description or not @is_photo_gone(id, entry.checksum) {
+      fail Rejection.conflict
+    }
+
+    // The store undoes this if the entry is refused below.
+    @photos.put((id, entry.checksum), Photo { ..photo, description: corrected })
+  }
 
   if @files.get(file_key(id, entry.name)) is some(file) {
     if file.name != entry.name or file.checksum != entry.checksum { fail Rejection.conflict }

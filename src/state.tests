@@ -375,7 +375,7 @@ test "the rules let only the limit change, and only downward, and not behind a p
   }) == "a new limit puts earlier plans out of date"
 }
 
-test "the rules let a photo change only its viewpoint, and only as it becomes sharp" {
+test "the rules let a photo's viewpoint change as it becomes sharp, but not its score or cells" {
   var before = state_with_field()
   for score in [51, 50, 40] { _ = before.add_sample(0, 0, sharpness: score) }
   (name, part) = (each("photo-0", "photo-1", "photo-2"), each("viewpoint", "score", "cells"))
@@ -390,7 +390,27 @@ test "the rules let a photo change only its viewpoint, and only as it becomes sh
 
   is_fair = name == "photo-1" and part == "viewpoint"
   expect broken
-    == if is_fair { "" } else { "a photo changes only its viewpoint, as it becomes sharp" }
+    == if is_fair {
+      ""
+    } else {
+      "a photo changes only its size, or its viewpoint as it becomes sharp"
+    }
+}
+
+test "the rules let a photo's size change only if none of its files is listed or verified" {
+  var before = state_with_field()
+  for x in [0, 9] { _ = before.add_sample(x, 0) }
+  (checksum, status) = (sha256.sha256("photo-0"), each(Status.all))
+  before.mark_lost(field, "photo-0")
+  before.files.insert((field, "spare"), File { name: "spare", checksum, status })
+  broken = before.rule_broken_by(state => {
+    _ = state.photos.update((field, checksum), photo => { photo.description.size = 2 })
+  })
+
+  expect broken == match status {
+    :corrupt | :lost => ""
+    :listed | :verified => "a photo keeps its size while a file of it is listed or verified"
+  }
 }
 
 test "the rules refuse an upload from an old plan" {

@@ -1,7 +1,8 @@
 // Lowers a survey's sharpness limit, and gives a viewpoint to each photo that then becomes sharp.
 part of state
 
-// Whether every file, and every photo that was sharp, is as it was, and no limit is higher.
+// Whether every file is as it was, every photo that was sharp counts as it did, and no limit is
+// higher.
 pub spec fn State.keeps_files_of(self, was: State) -> Bool {
   identical(@files, was.files) and @keeps_photos_of(was)
 }

@@ -15,15 +15,28 @@ pub State is saved_state.Stored {
     photos_are_kept = after.photos.all_changes(before.photos, (key, was, now) => {
       photo = was else return true
       now is some(later)
-        and later.description == photo.description
+        and later.description == photo.description.with_size(later.description.size)
         and later.footprint == photo.footprint
-        and not before.is_sharp_in(key.0, photo)
-        and after.is_sharp_in(key.0, photo)
+        and (later.viewpoint == photo.viewpoint
+          or (not before.is_sharp_in(key.0, photo) and after.is_sharp_in(key.0, photo)))
     })
 
-    kept_photos =
-      tx.keeps_rule("a photo changes only its viewpoint, as it becomes sharp", photos_are_kept)
+    kept_photos = tx.keeps_rule(
+      "a photo changes only its size, or its viewpoint as it becomes sharp",
+      photos_are_kept,
+    )
     proved require kept_photos
+
+    sizes_are_kept = after.photos.all_changes(before.photos, (key, was, now) => {
+      photo = was else return true
+      now?.description.size == photo.description.size or before.is_photo_gone(key.0, key.1)
+    })
+
+    kept_sizes = tx.keeps_rule(
+      "a photo keeps its size while a file of it is listed or verified",
+      sizes_are_kept,
+    )
+    proved require kept_sizes
 
     spots_are_fixed = after.spots.all_old_rows(before.spots, _ => false)
     kept_spots = tx.keeps_rule("a spot never changes", spots_are_fixed)

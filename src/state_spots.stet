@@ -105,12 +105,16 @@ spec fn State.has_sound_viewpoints(self) -> Bool {
 
 pub proof fn new_state_is_sound() { claim State {}.has_sound_viewpoints() }
 
-// Whether `was` could be an earlier state. `State.rules` lets a limit go down, and nothing else
-// about a survey or a sharp photo change.
+// Whether `was` could be an earlier state. `State.rules` lets a limit go down and a size be
+// corrected, and nothing else about a survey or a sharp photo change.
 spec fn State.keeps_photos_of(self, was: State) -> Bool {
   (every id: SurveyId { is_same_survey(was.surveys.row(id), @surveys.row(id)) })
     and every key: PhotoKey {
-      if was.sharp_photo(key) is some(photo) { @photos.row(key) == photo }
+      if was.sharp_photo(key) is some(photo) {
+        @photos.row(key) is some(now)
+          and now
+            == Photo { ..photo, description: photo.description.with_size(now.description.size) }
+      }
     }
 }
 
