@@ -85,6 +85,15 @@ pub fn Link.expect_in_time(edit self, line: Str, expected: Str, limit: Duration)
   verify(took < limit, "{line} takes under {limit}")
 }
 
+// Like `ask`, where the reply has to come within `limit`.
+pub fn Link.ask_once_in_time(edit self, line: Str, limit: Duration) -> Text {
+  began = Clock.monotonic()
+  reply = @ask(line)
+  took = Clock.monotonic() - began
+  verify(took < limit, "{line} takes under {limit}, and not {took}")
+  reply
+}
+
 pub fn Link.send_piece(edit self, survey: Str, name: Str, offset: Int, bytes: [u8]) -> Text {
   @socket.add(concat(["PIECE {survey} {name} {offset} {bytes.size} {checksum(bytes)}\n", bytes]))
   @read_line()

@@ -1,6 +1,7 @@
 // The built server at its limits: the most cells, files and photographed cells, and the largest
 // file.
 import io
+import tasks
 import ./crew { Link, verify }
 
 const largest_file = 256 << 20
@@ -86,6 +87,43 @@ fn fill_a_thin_survey(edit link: Link) {
   expect_soon(edit link, "NEXT thin 8", "SEND 17001 0 2")
 }
 
+// Returns the reply to `request`. Meanwhile a second connection sends `changes`, with a pause after
+// each reply.
+fn ask_during(edit link: Link, request: Str, changes: [Text], pause: Duration) -> Text {
+  (reply, _) = tasks.all(
+    () => link.ask_once_in_time(request, crew.promised_time),
+    () => {
+      var other = crew.sign_in("ann")
+      for change in changes {
+        reply = other.ask_once_in_time(change, crew.promised_time)
+        verify(
+          reply == if change.starts_with("LIMIT") { "OK 0" } else { "OK" },
+          "{change}: {reply}",
+        )
+        _ = tasks.sleep(pause)
+      }
+    },
+  )
+
+  reply
+}
+
+fn keep_changing_the_thin_survey(edit link: Link) {
+  link.expect_reply("RETRY thin 17000", "OK")
+  useless = List.filled_by(50, number => "LOST thin {number}")
+  verify(ask_during(edit link, "NEXT thin 8", useless, 100ms) == "SEND 17000 0 2", "the same photo")
+
+  // Each of these is the photo that would have been asked for.
+  link.expect_reply("LOST thin 17000", "OK")
+  best = List.filled_by(199, number => "LOST thin {17_001 + number}")
+  reply = ask_during(edit link, "NEXT thin 8", best, 50ms)
+  verify(List.filled_by(200, number => "SEND {17_001 + number} 0 2").has(reply), reply)
+  expect_soon(edit link, "NEXT thin 8", "SEND 17200 0 2")
+
+  limits = List.filled_by(50, step => "LIMIT thin {49 - step}")
+  verify(ask_during(edit link, "NEXT thin", limits, 100ms) == "SEND 17200 0 2", "the same photo")
+}
+
 // Only the northeast cell lacks the viewpoint that the tiles are from.
 fn fill_a_notched_survey(edit link: Link) {
   notched = "0,0 100000,0 100000,99900 99900,99900 99900,100000 0,100000"
@@ -118,6 +156,7 @@ fn main() {
   var link = crew.sign_in("ann")
   fill_a_survey(edit link)
   fill_a_thin_survey(edit link)
+  keep_changing_the_thin_survey(edit link)
   fill_a_notched_survey(edit link)
   send_the_largest_file(edit link)
   server.stop()
