@@ -25,6 +25,8 @@
 14. A photo that scores at or below the limit in force is never asked for or counted.
 15. At a survey's limits, `RISK` and either form of `NEXT` answer in under 3 seconds.
 16. Correcting a size never costs us a verified photo, and changes no viewpoint.
+17. `NEXT` answers in under 3 seconds while we go on changing the survey, and never asks for a file
+    that we'd already reported lost and haven't offered again.
 
 Rules 8 and 9 leave out a pair of photos that were both saved as sharp before `ERR ambiguous`
 existed. For rules 10 to 12, lowering the limit counts as listing more photos.

@@ -61,6 +61,9 @@ Every piece but a file's last is 65,536 bytes, so after a `SEND` a crew can stre
 file without waiting for replies. After `ERR damaged`, `ERR unwanted` or a lost connection, `NEXT`
 says where to go on from. `SURVEY`, `PHOTO` and `LIMIT` are safe to repeat.
 
+A survey answers one `NEXT` at a time, and its `PHOTO`, `LIMIT`, `LOST` and `RETRY` requests wait for
+one that came before them. So however long those go on, they can't keep `NEXT` from answering.
+
 A corrupt file is one that doesn't match its listed checksum. The server doesn't decode pictures, so
 a crew must score the same bytes that it hashes.
 

@@ -134,7 +134,7 @@ fn add_photo(id: SurveyId, entry: Entry) -> Text {
 }
 
 // Planning is too slow to hold up other crews' changes for, so it works on a snapshot, and starts
-// again if the survey changed meanwhile.
+// again if the survey changed meanwhile. That's rare, since `talk` has the survey's changes wait.
 fn request_next(id: SurveyId, margin: Margin?) -> Text {
   claim before State.discard_old_pieces(_, survey) { survey == id }
 

@@ -581,6 +581,19 @@ test "NEXT answers in time, with the best file at some moment, whatever changes 
   })
 }
 
+test "a change that waits for NEXT doesn't hold up the crew's reports" {
+  with_list([sample("a", 0), sample("b", 900)], () => {
+    for name in ["next", "lost"] { sign_in(name) }
+    set_disk_fault(:slow(2s))
+    send_without_reading("NEXT field\n", "next")
+    scenarios.wait(100ms)
+    send_without_reading("LOST field a\n", "lost")
+    scenarios.wait(100ms)
+    expect write_bytes("ann", "REPORT field\n", 1s).bytes() == "OK uploading 0 4 0 0\n"
+    expect (send_bytes("", "next"), send_bytes("", "lost")) == ("SEND a 0 1", "OK")
+  })
+}
+
 // ## Uploading
 
 test "a photo counts once its last piece is verified, and spare photos aren't asked for" {
