@@ -11,6 +11,13 @@ pub const promised_time = 3s
 // Times vary about twofold between runs, so a request that needs longer only keeps that by luck.
 pub const safe_time = promised_time / 2
 
+// Of a crew or a survey.
+pub const longest_name: Literal =
+  "abcdefghijabcdefghijabcdefghijabcdefghijabcdefghijabcdefghijabcdefghijabcdefghijabcdefghijabcdefghij"
+
+// Each crew's token is its name, a hyphen and this.
+const secret: Literal = "0123456789abcdef"
+
 pub fn verify(holds: Bool, what: Str) {
   if holds { return }
   Console.print("this didn't hold: {what}")  // A panic's message would leave the text out.
@@ -27,7 +34,11 @@ pub type Server { process: exec.Child }
 pub fn start() -> Server {
   program = Env.get("PROGRAM") else panic("PROGRAM isn't set")
   command = exec.any_program(program, ["--listen", "127.0.0.1:{server_port()}"])
-  tokens = exec.EnvVar { name: "TOKENS", value: "ann:ann-0123456789abcdef,bo:bo-0123456789abcdef" }
+  tokens = exec.EnvVar {
+    name: "TOKENS",
+    value: "ann:ann-{secret},bo:bo-{secret},{longest_name}:{longest_name}-{secret}",
+  }
+
   :started(process) = exec.start(command, exec.Start {
     output: :pipe,
     error: :inherit,
@@ -48,7 +59,7 @@ pub type Link { socket: net.Conn, unread: List<u8> = [] }
 
 pub fn sign_in(crew: Str) -> Link {
   var link = Link { socket: net.connect("127.0.0.1", server_port()) }
-  link.expect_reply("AUTH {crew}-0123456789abcdef", "OK")
+  link.expect_reply("AUTH {crew}-{secret}", "OK")
   link
 }
 
