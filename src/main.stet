@@ -24,6 +24,9 @@ claim before store.read_state inside slots.run_when_free { true }
 claim before grid.Grid.cells inside slots.run_when_free { true }
 claim before archive.save inside slots.run_when_free { true }
 
+// One LIMIT may rewrite all of a survey's photos. The survey's own limits keep that to about 70 MB.
+const store_options = saved_state.Options { max_change_bytes: system.no_limit }
+
 data Options is cli.Cli {
   listen: net.Address,  // where crews connect
   data: cli.File?,      // the folder that holds the surveys and photos (data by default)
@@ -50,7 +53,7 @@ fn main() {
   }
 
   data: Path = options.data?.path() else "data"
-  with saved_state.Store = saved_state_disk.open_in(database, data) {
+  with saved_state.Store = saved_state_disk.open_in(database, data, store_options) {
     database.upkeep().run(() => run_listener(options.listen, tokens, "{data}/photos"))
   }
 }

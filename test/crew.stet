@@ -12,8 +12,7 @@ pub const promised_time = 3s
 pub const safe_time = promised_time / 2
 
 // Of a crew or a survey.
-pub const longest_name: Literal =
-  "abcdefghijabcdefghijabcdefghijabcdefghijabcdefghijabcdefghijabcdefghijabcdefghijabcdefghijabcdefghij"
+pub const longest_name: Literal = "abcdefghijabcdefghijabcdefghijabcdefghijabcdefghijabcdefghijabcdefghijabcdefghijabcdefghijabcdefghij"
 
 // Each crew's token is its name, a hyphen and this.
 const secret: Literal = "0123456789abcdef"
