@@ -1,4 +1,6 @@
 // These tests run the real main on a simulated network, disk and clock.
+import file_details
+import io
 import random
 import tasks
 import server/scenarios {
@@ -464,6 +466,55 @@ test "an older survey's photo keeps its viewpoint when its size is corrected" {
     expect send("PHOTO s c 2 {helpers.checksum("c")} 90 201,0 0,0 100,0 100,100 0,100")
       == "OK sharp"
     expect send("RETRY s c\nRISK s 1") == "OK\nOK wait 1 2 3 1\nwatch 0,0 100,100"
+  })
+}
+
+// ## Links in the data folder
+
+// Stops a server that has a sufficient set for the field, and then runs `scenario`.
+fn with_saved_photos(scenario: fn() fails io.Error) {
+  photos = [sample("a", 0), sample("b", 900)]
+  with_list(photos, () => {
+    upload_each("NEXT field", photos)
+    send_sigterm()
+    close("ann")
+    scenario()
+  })
+}
+
+// Moves a folder, and leaves a link to it. `to` is absolute, and the server runs in /here.
+fn move_and_link(folder: Path, to: Path) {
+  io.rename(folder, to)
+  file_details.make_symlink(to, folder)
+}
+
+fn expect_refusal_to_start() {
+  ended = scenarios.start_command("--listen 127.0.0.1:8090")
+  expect ended.wait_for_exit(10s) == 2
+  expect ended.stdout() == ""
+  expect ended.stderr().contains("data/photos")
+  expect ended.stderr().contains("move or link the whole data folder")
+}
+
+fn expect_to_keep_photos() {
+  start([])
+  sign_in("ann")
+  expect send("NEXT field") == "DONE sufficient"
+  requests =
+    "{field}\n{sample("c", 0).line()}\nLISTED field 1\nNEXT field\n{sample("c", 0).piece()}"
+  expect send_bytes(requests.replace(" field ", " new ").replace(" field\n", " new\n"))
+    == "OK 4\nOK sharp\nOK\nSEND c 0 1\nOK verified"
+}
+
+test "the server doesn't start with its photo folder linked elsewhere, but does with all its data" {
+  with_saved_photos(() => {
+    move_and_link("data/photos", "/here/elsewhere")
+    expect_refusal_to_start()
+
+    io.remove("data/photos")
+    io.rename("/here/elsewhere", "data/photos")
+    move_and_link("data", "/here/elsewhere")
+    expect_to_keep_photos()
   })
 }
 
