@@ -518,6 +518,42 @@ test "the server doesn't start with its photo folder linked elsewhere, but does 
   })
 }
 
+test "the server doesn't start if any folder of photos is a link out of the data folder" {
+  folder: Path = each("data/photos", "data/photos/ann", "data/photos/ann/field")
+  with_saved_photos(() => {
+    move_and_link(folder, "/here/data2")
+    if each(false, true) { io.remove_tree("data2") }  // as when its disk isn't mounted
+    expect_refusal_to_start()
+  })
+}
+
+test "a folder of photos may be a link to another beside it" {
+  (folder, beside): (Path, Path) = each(
+    ("data/photos", "/here/data/moved"),
+    ("data/photos/ann", "/here/data/photos/moved"),
+    ("data/photos/ann/field", "/here/data/photos/ann/moved"),
+  )
+
+  (a, b) = (sample("a", 0), sample("b", 900))
+  with_list([a, b], () => {
+    upload_each("NEXT field", [a])
+    send_sigterm()
+    move_and_link(folder, beside)
+    start([])
+    close("ann")
+    sign_in("ann")
+    upload_each("NEXT field", [b])
+    expect io.read_text("data/photos/ann/field/b") == "b"  // `read_file` follows no links.
+  })
+}
+
+test "a finished survey's folder may be a link to anywhere in the data folder" {
+  with_saved_photos(() => {
+    move_and_link("data/photos/ann/field", "/here/data/moved")
+    expect_to_keep_photos()
+  })
+}
+
 // ## Long replies
 
 // Sets up a survey with thousands of strips, and returns its report, which is more than a
