@@ -48,6 +48,8 @@ existed. For rules 10 to 12, lowering the limit counts as listing more photos.
   sharpness limit can be lowered. For anything else, start a new survey.
 - Surveys and photos are never deleted. A finished upload's pieces stay until its survey's next
   `NEXT`.
+- `photos` may be a link to anywhere in the data folder. A link below `photos` takes new photos only
+  if it stays in the folder that it's in. Otherwise a file's last piece gets `ERR down`.
 - Two of a crew's requests run at a time, however many connections it has. The rest wait their turn.
 - A crew may have eight replies of over 64 KiB on their way at once. A ninth gets `ERR down`.
 - A connection that's silent for five minutes is closed.

@@ -19,6 +19,10 @@ its sharpness limit.
 `data/photos/CREW/SURVEY/FILE`. The connection isn't encrypted, so use a VPN or a tunnel.
 There's no quota of disk or connections. Tokens are for crews that are trusted to share the server.
 
+**No link under the data folder may lead out of it.** To use another disk, move or link the whole
+data folder. If `photos`, or a crew's or a survey's folder in it, is such a link, the server exits
+with code 2 before it listens.
+
 This bash script plays a crew. Its field is 40 m by 10 m, and only one photo shows the east end.
 
     exec 3<>/dev/tcp/127.0.0.1/7000

@@ -2,6 +2,7 @@
 //
 // Chooses which aerial photos to upload first. TOKENS lists the crews, as `crew:token,crew:token`.
 import cli
+import io
 import net
 import system
 import tasks
@@ -44,6 +45,32 @@ fn run_listener(address: net.Address, tokens: config.Tokens, photo_folder: Path)
   if not has_listened { tasks.quit(1) }
 }
 
+// Returns the photo folder, or a crew's or a survey's in it, if that's a link out of `data`. The
+// limits in package.stet wouldn't let a photo be saved there. Any other fault is left for a save.
+fn find_link_out(data: Path, crews: [Text]) -> Path? {
+  var folders: List<Path> = ["{data}/photos"]
+  for crew in crews {
+    crew_folder = data.inside("photos/{crew}") else panic("a crew's name is a folder's")
+    folders.push(crew_folder)
+    names = io.list_names(crew_folder) catch _ { continue }
+    for name in names {
+      if data.inside("photos/{crew}/{name}") is some(folder) { folders.push(folder) }
+    }
+  }
+
+  for folder in folders {
+    _ = io.stat(folder) catch e {
+      if e.reason is :denied and is_link(folder) { return folder }
+    }
+  }
+
+  none
+}
+
+fn is_link(path: Path) -> Bool {
+  (io.stat_no_follow(path) catch _ { none })?.kind == :link
+}
+
 fn main() {
   system.private_file_modes()  // so that this machine's other users can't read what it saves
   options = cli.read<Options>("survey")
@@ -53,7 +80,16 @@ fn main() {
   }
 
   data: Path = options.data?.path() else "data"
+  photo_folder: Path = "{data}/photos"
+  if find_link_out(data, tokens.names()) is some(link) {
+    advice: Literal = "To use another disk, move or link the whole data folder."
+    fail config.exit_error(
+      2,
+      "the photo folder {photo_folder} can't be used, as {link} leads out of {data}. {advice}",
+    )
+  }
+
   with saved_state.Store = saved_state_disk.open_in(database, data, store_options) {
-    database.upkeep().run(() => run_listener(options.listen, tokens, "{data}/photos"))
+    database.upkeep().run(() => run_listener(options.listen, tokens, photo_folder))
   }
 }
