@@ -54,6 +54,30 @@ test "nothing is run before a crew has signed in" {
   })
 }
 
+// Starts a server with these tokens, and checks its reply to a connection's first line.
+fn expect_sign_in(tokens: Str, line: Str, expected: Str) {
+  scenarios.run(main, settings: ["TOKENS={tokens}", "--listen", "127.0.0.1:8090"], () => {
+    expect send(line) == expected
+  })
+}
+
+test "a token is all of the line after AUTH, without the white space around it" {
+  (line, expected) = each(
+    ("AUTH correct horse battery staple", "OK"),
+    ("AUTH correct horse battery staple\r", "OK"),
+    ("AUTH correct horse battery", "ERR auth"),
+    ("AUTH correct  horse battery staple", "ERR auth"),
+    ("AUTH bob-0123456789abcdef", "OK"),
+    ("AUTH  bob-0123456789abcdef ", "OK"),
+    (" AUTH\tbob-0123456789abcdef", "OK"),
+    ("AUTH bob-0123456789abcdef x", "ERR auth"),
+    ("AUTHbob-0123456789abcdef", "ERR auth"),
+    ("AUTH", "ERR auth"),
+  )
+
+  expect_sign_in("ann:correct horse battery staple,bob:bob-0123456789abcdef", line, expected)
+}
+
 test "the server doesn't start if a crew's name can't be a folder's" {
   tokens = "TOKENS={each("a/b", "Ann")}:0123456789abcdef"
   scenarios.run(main, autostart: false, settings: [tokens], () => {
