@@ -78,6 +78,28 @@ test "a token is all of the line after AUTH, without the white space around it" 
   expect_sign_in("ann:correct horse battery staple,bob:bob-0123456789abcdef", line, expected)
 }
 
+// The server doesn't start with a token that has a tab or a line break.
+const token_parts: List<Str> = [" ", "  ", "a", "AUTH", ":", "é", "\u{a0}", "=", " HTTP/1.1"]
+
+test "any token that the server starts with signs in, and its words spaced otherwise don't" (
+  parts: List<u8>,
+) {
+  drawn = parts.first_items(8).map(part => token_parts[part % token_parts.size]).join("")
+  token = "0123456789abcdef{drawn}".trim()
+  respaced = token.words().list().join(" ")
+  scenarios.run(main, settings: ["TOKENS=ann:{token}", "--listen", "127.0.0.1:8090"], () => {
+    expect send("AUTH {token}") == "OK"
+    expect send("AUTH\t {token} \r", "padded") == "OK"
+    expect send("AUTH {respaced}", "respaced") == if respaced == token { "OK" } else { "ERR auth" }
+  })
+}
+
+test "the longest token that can sign in has 8,187 bytes" {
+  (size, expected) = each((8_187, "OK"), (8_188, "ERR unknown"))
+  token = "x".repeat(size)
+  expect_sign_in("ann:{token}", "AUTH {token}{each("", "\r")}", expected)
+}
+
 test "the server doesn't start if a crew's name can't be a folder's" {
   tokens = "TOKENS={each("a/b", "Ann")}:0123456789abcdef"
   scenarios.run(main, autostart: false, settings: [tokens], () => {
