@@ -15,7 +15,8 @@ its sharpness limit.
     stet build
     TOKENS=ann:use-a-random-token-here tmp/main --listen 127.0.0.1:7000 --data data
 
-`TOKENS` is `crew:token` pairs, separated by commas. Verified photos are saved as
+`TOKENS` is `crew:token` pairs, separated by commas. A token may have spaces inside it, and the
+longest that can sign in is 8,187 bytes. Verified photos are saved as
 `data/photos/CREW/SURVEY/FILE`. The connection isn't encrypted, so use a VPN or a tunnel.
 There's no quota of disk or connections. Tokens are for crews that are trusted to share the server.
 
@@ -47,7 +48,7 @@ either direction, without repeating the first. A checksum is a SHA-256 in hex.
 
 | Request | Reply | What it does |
 |-|-|-|
-| `AUTH token` | `OK` | Signs the crew in. It has to be the first line. |
+| `AUTH token` | `OK` | Signs the crew in. It has to be the first line. The token is the rest of it, without the white space around it, and has to match exactly. |
 | `SURVEY survey cell views limit radius outline` | `OK cells` | Divides the outline into squares of size `cell`. Each needs `views` viewpoints, from photos that score above `limit`. Photos taken within `radius` of each other are one viewpoint. |
 | `PHOTO survey file size checksum score camera outline` | `OK sharp`, `OK blurry` | Lists a file. `camera` is the point that it was taken above. |
 | `LISTED survey count` | `OK` | Says that the list is complete, with `count` files in all. |

@@ -47,7 +47,7 @@ fn lose_power_and_sign_in() {
 
 test "nothing is run before a crew has signed in" {
   with_server(() => {
-    for line in ["AUTH wrong", "AUTH", field] {
+    for line in ["AUTH wrong", "AUTH", "POST / HTTP/1.1", field] {
       reply = write_bytes(line, "{line}\n{field}\n", 1s)
       expect reply.bytes() == "ERR auth\n" and reply.is_closed()
     }
@@ -92,6 +92,10 @@ test "any token that the server starts with signs in, and its words spaced other
     expect send("AUTH\t {token} \r", "padded") == "OK"
     expect send("AUTH {respaced}", "respaced") == if respaced == token { "OK" } else { "ERR auth" }
   })
+}
+
+test "a token can sign in though its line looks like an HTTP request's" {
+  expect_sign_in("ann:0123456789abcdef HTTP/1.1", "AUTH 0123456789abcdef HTTP/1.1", "OK")
 }
 
 test "the longest token that can sign in has 8,187 bytes" {

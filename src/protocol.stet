@@ -22,10 +22,11 @@ pub type Command =
   | report
   | risk(Margin)
 
-// Returns the token in a connection's first line.
+// Returns the token in a connection's first line, which may have spaces in it.
 pub fn parse_sign_in(line: [u8]) -> Text? {
-  ["AUTH", token] = (try line.utf8()).words().list() else return none
-  token
+  text = try line.utf8()
+  ["AUTH", _, ..] = text.words().list() else return none
+  text.trim().trim_prefix("AUTH").trim()
 }
 
 pub fn parse(line: [u8]) -> Request {

@@ -34,6 +34,9 @@ const max_short_reply = 64 << 10
 const long_replies = slots.Limit { name: "a crew's long replies", max_per_key: 8 }
 
 pub const options: listener.Options = listener.Options {
+  // A token may end as an HTTP request's line does. A web page that posts here can't sign in, so
+  // nothing that it sends is run.
+  http: true,
   idle_timeout: 5m,
   write_timeout: 5m,
   request_read_timeout: 10m,
