@@ -1,5 +1,11 @@
 # Notes
 
+## Open questions
+- **May `NEXT` wait for one very large `LIMIT`?** The store makes one change at a time, and `NEXT`
+  needs one to start an upload. Making 20,000 duplicates with 200 corners sharp takes up to 4 s, and
+  a `NEXT` that arrived just after it began took 5 s, against rules 15 and 17. Shortening that would
+  take a new layout for saved photos, with their viewpoints kept apart from their outlines.
+
 ## Rules that must always hold
 1. A photo counts toward coverage only once all of it has arrived, it matches its checksum, and it's
    above the sharpness limit.
@@ -50,6 +56,8 @@ existed. For rules 10 to 12, lowering the limit counts as listing more photos.
   `NEXT`.
 - `photos` may be a link to anywhere in the data folder. A link below `photos` takes new photos only
   if it stays in the folder that it's in. Otherwise a file's last piece gets `ERR down`.
+- A survey's `NEXT`s run one after another, so many at once that each end in `DONE` add up, for
+  them and for the changes behind them.
 - Two of a crew's requests run at a time, however many connections it has. The rest wait their turn.
 - A crew may have eight replies of over 64 KiB on their way at once. A ninth gets `ERR down`.
 - A connection that's silent for five minutes is closed.

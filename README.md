@@ -106,8 +106,10 @@ The slowest has nearly 20,000 photos with 200 corners each, and 490,050 rectangl
 
 A `PHOTO` took about 10 ms with 20,000 others in its viewpoint. The first to be sent to a survey
 that an older build saved reads all of that survey's photos, which took up to 0.5 s. `LIMIT` took
-0.01 to 0.15 s among 3,000 photos. Making 20,000 sharp at once took about 1 s, and 2 to 3 s and
-480 MB when all were duplicates with 200 corners. Other requests, of any crew, wait for it.
+0.01 to 0.15 s among 3,000 photos. Making 20,000 sharp at once took about 1 s, and 2 to 4 s and
+480 MB when all were duplicates with 200 corners. Other requests, of any crew, wait for it, so a
+`NEXT` that arrives during that largest `LIMIT` can take over 3 s. Correcting a size took 0.02 s
+among 18,600 files.
 
 ## When to leave
 
@@ -261,9 +263,15 @@ the survey at the moment that it's asked about. A failure takes away one `listed
   apart from the viewpoints of those that become sharp.
 - It opens no hole, and a cell that was covered still is.
 
-**How saved data may change** (rules 1, 3, 5 and 6, src/state_rules.stet). These hold for every
-command, including any that's added later, and are also checked before each change is saved.
-- Requirements change only by a lower limit, and a photo only in its viewpoint, as it becomes sharp.
+**Correcting a size** (rule 16, src/state.stet)
+- After a `PHOTO` that succeeds, a photo that was already listed has that request's details, and the
+  viewpoint and cells that it had. Every file that was listed keeps its status. That a correction is
+  accepted, and that a refused one changes nothing, are only tested.
+
+**How saved data may change** (rules 1, 3, 5, 6 and 16, src/state_rules.stet). These hold for
+every command, including any that's added later, and are also checked before each change is saved.
+- Requirements change only by a lower limit. A photo changes only in its viewpoint, as it becomes
+  sharp, or in its size, when every file of it was `corrupt` or `lost`.
 - A file starts as `listed`, keeps its name and checksum, and becomes `verified` or `corrupt` only
   at the last piece of its own upload.
 - A `verified` file stays `verified`. That's only its status: the server never reads a saved photo
@@ -307,13 +315,15 @@ an older survey's photos have been read before a new one is compared with them.
 - That another refusal comes before `ERR ambiguous`, that an older build's data opens, and that a
   `PHOTO` takes under a second.
 - That a lower limit is accepted unless no viewpoints would be right, the count in its reply, and
-  that it takes under a second among 3,000 photos. It can fail with `ERR down` on a survey that's at
-  nearly every limit at once (REVIEWS.md).
+  that it takes under a second among 3,000 photos. test/haze.stet lowers it on the largest survey.
 - Rules 10 and 12 from one request to the next: that each `LOST` or corrupt file takes just one file
   from its photo, and that a whole wait fits in the files and bytes that `RISK` gave.
 - That `RISK` and either form of `NEXT` take under 3 s at the limits. test/largest.stet and
   test/drawn.stet, which draws full surveys at random, allow half of that or less. With a margin,
   each takes under 0.1 s among 3,000 photos.
+- Rule 17: that `NEXT` answers in time while its survey goes on changing, that those changes wait
+  for under 3 s, and that its reply never names a file that had been lost.
+- Signing in, and refusing to start with a link out of the data folder.
 - Which file wins a tie, that rectangles don't overlap, their order, and the limits on a survey's
   size.
 - That valid requests are accepted, from the first line to a sufficient set.

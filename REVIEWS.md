@@ -7,7 +7,8 @@ Two bugs were found, both at a survey's limits. The first made the gate fail on 
 ### Since the review
 - Bug 1 is fixed, and README.md has today's times.
 - The owner has settled gap 1: `LIMIT` stays as it is.
-- Bug 2 and gaps 2 to 7 are still open, for the owner to decide.
+- Bug 2 and gap 5 are fixed. For gap 6, the server now refuses to start.
+- Gaps 2 to 4 and 7 are still open, for the owner to decide.
 
 ### What was tried
 All of it was against the built server.
@@ -72,6 +73,10 @@ radius of 200, and cameras are given by x.
 
 One bug was found: `NEXT` can be held up for minutes. No reply was wrong, and nothing confirmed was
 lost. The numbers go on from the first review's. What README.md calls proved wasn't checked again.
+
+### Since the review
+- Bug 3 and gap 9 are fixed.
+- Gaps 8 and 10 are still open, for the owner to decide.
 
 ### What was tried
 All of it was against the built server, where the first review hadn't looked.
