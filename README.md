@@ -265,7 +265,7 @@ the survey at the moment that it's asked about. A failure takes away one `listed
 
 **Correcting a size** (rule 16, src/state.stet)
 - After a `PHOTO` that succeeds, a photo that was already listed has that request's details, and the
-  viewpoint and cells that it had. Every file that was listed keeps its status. That a correction is
+  viewpoint and cells that it had. Every earlier file keeps its status. That a correction is
   accepted, and that a refused one changes nothing, are only tested.
 
 **How saved data may change** (rules 1, 3, 5, 6 and 16, src/state_rules.stet). These hold for
