@@ -99,7 +99,7 @@ development machine, where they vary about twofold between runs.
 | A survey of a million cells, with | `NEXT` | `NEXT`, margin 8 | `RISK`, margin 8 | Memory |
 |-|-|-|-|-|
 | 3,000 photos | 0.01 s | 0.03 s | 0.03 s | 30 MB |
-| 17,000 duplicates of a verified photo (test/largest.stet) | 0.2 s | 0.4 s | 0.3 s | 100 MB |
+| 17,000 duplicates of a verified photo (test/thin.stet) | 0.2 s | 0.4 s | 0.3 s | 100 MB |
 | **the slowest list that's known** (slow/slowest.stet) | 0.7 s | 0.9 s | 1.3 s | 220 MB |
 
 The slowest has nearly 20,000 photos with 200 corners each, and 490,050 rectangles to watch.
@@ -318,9 +318,9 @@ an older survey's photos have been read before a new one is compared with them.
   that it takes under a second among 3,000 photos. test/haze.stet lowers it on the largest survey.
 - Rules 10 and 12 from one request to the next: that each `LOST` or corrupt file takes just one file
   from its photo, and that a whole wait fits in the files and bytes that `RISK` gave.
-- That `RISK` and either form of `NEXT` take under 3 s at the limits. test/largest.stet and
-  test/drawn.stet, which draws full surveys at random, allow half of that or less. With a margin,
-  each takes under 0.1 s among 3,000 photos.
+- That `RISK` and either form of `NEXT` take under 3 s at the limits. test/largest.stet,
+  test/thin.stet and test/drawn.stet, which draws full surveys at random, allow half of that or less
+  on a survey at rest. With a margin, each takes under 0.1 s among 3,000 photos.
 - Rule 17: that `NEXT` answers in time while its survey goes on changing, that those changes wait
   for under 3 s, and that its reply never names a file that had been lost.
 - Signing in, and refusing to start with a link out of the data folder.
