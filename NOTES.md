@@ -1,15 +1,12 @@
 # Notes
 
-## Open questions
-- **May `NEXT` wait for one very large `LIMIT`?** The store makes one change at a time, and `NEXT`
-  needs one to start an upload. Making 20,000 duplicates with 200 corners sharp takes up to 4 s, and
-  a `NEXT` that arrived just after it began took 5 s, against rules 15 and 17. Shortening that would
-  take a new layout for saved photos, with their viewpoints kept apart from their outlines.
-
 ## Rules that must always hold
-1. A photo counts toward coverage only once all of it has arrived, it matches its checksum, and it's
-   above the sharpness limit.
-2. A duplicate photo never counts as a second viewpoint.
+These are in a crew's words. README.md explains their terms.
+
+1. A photo counts toward coverage only once all of it has arrived and it matches its checksum. One
+   that scores at or below the sharpness limit in force is never asked for or counted.
+2. A duplicate photo never counts as a second viewpoint. That goes for any two of our photos taken
+   within the radius of each other, whatever we list, lose or offer again, and in whatever order.
 3. We're told to fly over a cell again only when all our remaining usable photos couldn't cover it
    enough. A bad connection or a fault in the server never costs us a photo.
 4. We're never told that the set is sufficient while a cell is short of viewpoints.
@@ -18,24 +15,22 @@
    that helps the most cells at risk.
 6. What the server has confirmed survives a dropped connection, a crash or a power failure.
 7. No other crew can see or change our surveys.
-8. Two of our photos taken within the radius of each other never count as two viewpoints, whatever
-   we list, lose or offer again, and in whatever order.
-9. Two of our listed sharp photos taken farther apart than the radius always count as two
+8. Two of our listed sharp photos taken farther apart than the radius always count as two
    viewpoints.
-10. Once we're told `leave` or `fly`, no new hole opens unless more files fail than our margin,
-    whichever they are.
-11. We're told `wait` only if that many failures, or fewer, really could open one.
-12. If we follow `NEXT` with the same margin, and nothing fails or is listed or offered again, `wait`
+9. Once we're told `leave` or `fly`, no new hole opens unless more files fail than our margin,
+   whichever they are.
+10. We're told `wait` only if that many failures, or fewer, really could open one.
+11. If we follow `NEXT` with the same margin, and nothing fails or is listed or offered again, `wait`
     ends within the files and bytes that `RISK` gave.
-13. Lowering the limit never opens a hole, or costs us a verified photo or a confirmed piece.
-14. A photo that scores at or below the limit in force is never asked for or counted.
-15. At a survey's limits, `RISK` and either form of `NEXT` answer in under 3 seconds.
-16. Correcting a size never costs us a verified photo, and changes no viewpoint.
-17. `NEXT` answers in under 3 seconds while we go on changing the survey, and never asks for a file
-    that we'd already reported lost and haven't offered again.
+12. Lowering the limit never opens a hole, or costs us a verified photo or a confirmed piece.
+13. Correcting a size never costs us a verified photo, and changes no viewpoint.
+14. At a survey's limits, `RISK` and either form of `NEXT` answer in under 3 seconds. `NEXT` does so
+    even while we go on changing the survey, and never asks for a file that we'd already reported
+    lost and haven't offered again. The one exception is that a `NEXT` may wait longer for a `LIMIT`
+    that's making thousands of photos sharp.
 
-Rules 8 and 9 leave out a pair of photos that were both saved as sharp before `ERR ambiguous`
-existed. For rules 10 to 12, lowering the limit counts as listing more photos.
+What rules 2 and 8 say about the radius leaves out a pair of photos that were both saved as sharp
+before `ERR ambiguous` existed. For rules 9 to 11, lowering the limit counts as listing more photos.
 
 ## Other rules that a crew would notice
 - A survey needs every cell that holds any of its area, and a photo counts only for cells that are

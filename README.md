@@ -218,7 +218,7 @@ made its change, and that a reply's text says what was worked out, are only test
   a new photo is saved with its listed details and exactly the cells that are wholly inside its
   outline. What an outline holds is defined in src/ground.stet.
 
-**From a camera to its viewpoint** (rules 2, 8 and 9, src/state_spots.stet)
+**From a camera to its viewpoint** (rules 2 and 8, src/state_spots.stet)
 - A new sharp photo, or one that becomes sharp, shares its viewpoint with exactly those of its
   survey's sharp photos that are within the radius. That holds for every command, including any
   that's added later, and stays true whatever is listed, lost, offered again or made sharp
@@ -230,7 +230,7 @@ made its change, and that a reply's text says what was worked out, are only test
   if they're at most twice the radius apart. The proofs assume that the older build saved them so,
   and numbered its viewpoints as this one does.
 
-**From the saved files to a report or a plan** (rules 1 to 5 and 14, src/promises.stet). Only files
+**From the saved files to a report or a plan** (rules 1 to 5, src/promises.stet). Only files
 above the limit in force count, and copies of a file, or photos with one viewpoint, count once. A
 photo that was refused doesn't count at all.
 - No report is made, and no photo is chosen, unless the list is marked complete. A new file clears
@@ -244,7 +244,7 @@ photo that was refused doesn't count at all.
   is covered or a hole.
 - `NEXT` says `DONE` only once the planner has stopped, and with the verdict that a report gives.
 
-**From a survey to advice** (rules 5 and 10 to 12, src/risk.stet, src/advice.stet). These are about
+**From a survey to advice** (rules 5 and 9 to 11, src/risk.stet, src/advice.stet). These are about
 the survey at the moment that it's asked about. A failure takes away one `listed` file.
 - After `leave` or `fly`, no choice of failures within the margin opens a new hole. `wait` is said
   only if some choice would, and `fly` rather than `leave` exactly when there's a hole.
@@ -256,19 +256,19 @@ the survey at the moment that it's asked about. A failure takes away one `listed
 - Only `listed` files count as a photo's spare copies. That none is counted twice is only tested.
 - `RISK` saves nothing.
 
-**Lowering the limit** (rule 13, src/state_limit.stet, src/promises.stet)
+**Lowering the limit** (rule 12, src/state_limit.stet, src/promises.stet)
 - A `LIMIT` that succeeds saves the limit that it gave. Only a higher one is a conflict, and the one
   in force is accepted and changes nothing. That a lower one succeeds isn't proved.
 - Every file, the upload and its pieces, and the list's mark stay as they were. So does every photo,
   apart from the viewpoints of those that become sharp.
 - It opens no hole, and a cell that was covered still is.
 
-**Correcting a size** (rule 16, src/state.stet)
+**Correcting a size** (rule 13, src/state.stet)
 - After a `PHOTO` that succeeds, a photo that was already listed has that request's details, and the
   viewpoint and cells that it had. Every earlier file keeps its status. That a correction is
   accepted, and that a refused one changes nothing, are only tested.
 
-**How saved data may change** (rules 1, 3, 5, 6 and 16, src/state_rules.stet). These hold for
+**How saved data may change** (rules 1, 3, 5, 6 and 13, src/state_rules.stet). These hold for
 every command, including any that's added later, and are also checked before each change is saved.
 - Requirements change only by a lower limit. A photo changes only in its viewpoint, as it becomes
   sharp, or in its size, when every file of it was `corrupt` or `lost`.
@@ -316,12 +316,12 @@ an older survey's photos have been read before a new one is compared with them.
   `PHOTO` takes under a second.
 - That a lower limit is accepted unless no viewpoints would be right, the count in its reply, and
   that it takes under a second among 3,000 photos. test/haze.stet lowers it on the largest survey.
-- Rules 10 and 12 from one request to the next: that each `LOST` or corrupt file takes just one file
+- Rules 9 and 11 from one request to the next: that each `LOST` or corrupt file takes just one file
   from its photo, and that a whole wait fits in the files and bytes that `RISK` gave.
 - That `RISK` and either form of `NEXT` take under 3 s at the limits. test/largest.stet,
   test/thin.stet and test/drawn.stet, which draws full surveys at random, allow half of that or less
   on a survey at rest. With a margin, each takes under 0.1 s among 3,000 photos.
-- Rule 17: that `NEXT` answers in time while its survey goes on changing, that those changes wait
+- Rule 14: that `NEXT` answers in time while its survey goes on changing, that those changes wait
   for under 3 s, and that its reply never names a file that had been lost.
 - Signing in, and refusing to start with a link out of the data folder.
 - Which file wins a tie, that rectangles don't overlap, their order, and the limits on a survey's
