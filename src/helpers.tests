@@ -18,11 +18,15 @@ pub fn send_bytes(bytes: [u8], connection: Str = "ann") -> Text {
   write_bytes(connection, bytes, 10s).bytes().utf8_lossy().trim_end()
 }
 
-// Four cells in a row, each 1 m square. Each needs two viewpoints, and a score above 50.
-pub const field = "SURVEY field 100 2 50 200 0,0 400,0 400,100 0,100"
+// The field is four cells in a row, each 1 m square, and its radius is 200. Unless this says
+// otherwise, each cell needs two viewpoints, and a score above 50.
+pub fn field_line(survey: Str = "field", views: Int = 2, limit: Int = 50) -> Text {
+  "SURVEY {survey} 100 {views} {limit} 200 0,0 400,0 400,100 0,100"
+}
 
 // A photo of the field's cells from `first` to `last`, taken `north` centimeters north of it.
 pub data Sample {
+  survey: Text = "field",
   name: Text,
   contents: Text,
   north: Int,
@@ -47,13 +51,14 @@ pub fn checksum(bytes: [u8]) -> Text { codec.hex(sha256.sha256(bytes)) }
 pub fn Sample.line(self) -> Text {
   (west, east) = (@first * 100, @last * 100 + 100)
   outline = "{west},0 {east},0 {east},100 {west},100"
-  "PHOTO field {@name} {@listed_size()} {checksum(@contents)} {@sharpness} 0,{@north} {outline}"
+  file = "{@name} {@listed_size()} {checksum(@contents)}"
+  "PHOTO {@survey} {file} {@sharpness} 0,{@north} {outline}"
 }
 
 // The request that sends the piece of the file that starts at `offset`.
 pub fn Sample.piece(self, offset: Int = 0) -> Text {
   bytes = @sent_bytes()[offset..min(offset + 65_536, @listed_size())]
-  "PIECE field {@name} {offset} {bytes.size} {checksum(bytes)}\n{bytes}"
+  "PIECE {@survey} {@name} {offset} {bytes.size} {checksum(bytes)}\n{bytes}"
 }
 
 // A file of two whole pieces, and a third of 8 bytes.

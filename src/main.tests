@@ -6,7 +6,7 @@ import tasks
 import server/scenarios {
   checkpoint, close, power_loss, read_file, send_sigterm, set_disk_fault, start, write_bytes,
 }
-import ./helpers { Sample, field, large_sample, sample, send, send_bytes, sign_in }
+import ./helpers { Sample, field_line, large_sample, sample, send, send_bytes, sign_in }
 import ./model { Model }
 
 with scenarios
@@ -22,7 +22,7 @@ fn with_server(scenario: fn()) {
 // The same, once the crew has set up the field and sent these photos' details.
 fn with_field(samples: [Sample], scenario: fn()) {
   with_server(() => {
-    expect send(field) == "OK 4"
+    expect send(field_line()) == "OK 4"
     for photo in samples { expect send(photo.line()).starts_with("OK") }
     scenario()
   })
@@ -47,8 +47,8 @@ fn lose_power_and_sign_in() {
 
 test "nothing is run before a crew has signed in" {
   with_server(() => {
-    for line in ["AUTH wrong", "AUTH", "POST / HTTP/1.1", field] {
-      reply = write_bytes(line, "{line}\n{field}\n", 1s)
+    for line in ["AUTH wrong", "AUTH", "POST / HTTP/1.1", field_line()] {
+      reply = write_bytes(line, "{line}\n{field_line()}\n", 1s)
       expect reply.bytes() == "ERR auth\n" and reply.is_closed()
     }
   })
@@ -120,7 +120,7 @@ test "the server doesn't start if two crews have the same token" {
 
 test "a line that isn't a command closes the connection" {
   with_server(() => {
-    reply = write_bytes("ann", "{each("HELLO", "", "x".repeat(9_000))}\n{field}\n", 1s)
+    reply = write_bytes("ann", "{each("HELLO", "", "x".repeat(9_000))}\n{field_line()}\n", 1s)
     expect reply.bytes() == "ERR unknown\n" and reply.is_closed()
   })
 }
@@ -138,12 +138,12 @@ test "a shutdown doesn't wait for an idle crew" {
 
 test "a survey can be sent again, but not changed, even after a power failure" {
   with_server(() => {
-    expect send(field) == "OK 4"
+    expect send(field_line()) == "OK 4"
     power_loss()
     start([])
     sign_in("again")
-    expect send(field.replace(" 50 ", " 40 "), "again") == "ERR conflict"
-    expect send(field, "again") == "OK 4"
+    expect send(field_line(limit: 40), "again") == "ERR conflict"
+    expect send(field_line(), "again") == "OK 4"
   })
 }
 
@@ -159,7 +159,7 @@ test "each crew has its own surveys" {
 
     expect send_bytes(sample("a", 0).piece(), "bo") == "ERR missing"
     expect send(sample("b", 0).line(), "bo") == "ERR missing"
-    expect send(field.replace(" 50 ", " 40 "), "bo") == "OK 4"
+    expect send(field_line(limit: 40), "bo") == "OK 4"
     expect send("FILES field", "bo") == "OK 0"
   })
 }
@@ -172,7 +172,7 @@ test "another crew's photo with the same names doesn't replace ours" {
     expect send_bytes(ours.piece()) == "OK verified"
 
     sign_in("bo", "bo")
-    expect send("{field}\n{theirs.line()}\nLISTED field 1\nNEXT field", "bo")
+    expect send("{field_line()}\n{theirs.line()}\nLISTED field 1\nNEXT field", "bo")
       == "OK 4\nOK sharp\nOK\nSEND a 0 1"
     expect send_bytes(theirs.piece(), "bo") == "OK verified"
     expect read_file("data/photos/ann/field/a") == "a"
@@ -550,9 +550,8 @@ fn expect_to_keep_photos() {
   start([])
   sign_in("ann")
   expect send("NEXT field") == "DONE sufficient"
-  requests =
-    "{field}\n{sample("c", 0).line()}\nLISTED field 1\nNEXT field\n{sample("c", 0).piece()}"
-  expect send_bytes(requests.replace(" field ", " new ").replace(" field\n", " new\n"))
+  c = Sample { ..sample("c", 0), survey: "new" }
+  expect send_bytes("{field_line("new")}\n{c.line()}\nLISTED new 1\nNEXT new\n{c.piece()}")
     == "OK 4\nOK sharp\nOK\nSEND c 0 1\nOK verified"
 }
 
@@ -1055,8 +1054,8 @@ test "a limit can be repeated but not raised, and it's the survey's own after a 
     expect send("LIMIT field 50\nLIMIT field 51\nLIMIT field 39") == "OK 0\nERR conflict\nOK 2"
     lose_power_and_sign_in()
     expect send("LIMIT field 39\nLIMIT field 50") == "OK 0\nERR conflict"
-    expect send(field) == "ERR conflict"
-    expect send(field.replace(" 50 ", " 39 ")) == "OK 4"
+    expect send(field_line()) == "ERR conflict"
+    expect send(field_line(limit: 39)) == "OK 4"
     expect send(hazy_list()[3].line()) == "OK sharp"
     expect send("REPORT field") == "OK uploading 0 4 0 0"
   })
@@ -1120,10 +1119,12 @@ test "a limit that's refused, or is another survey's, changes nothing" {
 
     sign_in("bo", "bo")
     expect send("LIMIT field 40", "bo") == "ERR missing"
-    for line in [field] + hazy_list().map(photo => photo.line()) + ["LISTED field 4"] {
-      expect send(line.replace(" field ", " t ")).starts_with("OK")
+    expect send(field_line("t")) == "OK 4"
+    for photo in hazy_list() {
+      expect send(Sample { ..photo, survey: "t" }.line()).starts_with("OK")
     }
 
+    expect send("LISTED t 4") == "OK"
     expect send("LIMIT t 40") == "OK 1"
     expect send("REPORT field") == "OK refly 0 3 1 1\nstrip 300,0 400,100"
   })
@@ -1333,7 +1334,7 @@ test "clearing away our pieces, while another crew uploads the same file, leaves
   a = large_sample("a", 0)
   with_list([a], () => {
     sign_in("bo", "bo")
-    expect send("{field}\n{a.line()}\nLISTED field 1", "bo") == "OK 4\nOK sharp\nOK"
+    expect send("{field_line()}\n{a.line()}\nLISTED field 1", "bo") == "OK 4\nOK sharp\nOK"
     for crew in ["ann", "bo"] {
       expect send_bytes("NEXT field\n{a.piece(0)}", crew) == "SEND a 0 65536\nOK more"
     }
@@ -1443,7 +1444,7 @@ test "when two limits arrive at once, the lower one stands, and no photo is coun
       () => tasks.all(() => send("LIMIT field 40"), () => send("LIMIT field 39", "other")),
     )
     expect replies is ("OK 1", "OK 1") | ("ERR conflict", "OK 2")
-    expect send(field.replace(" 50 ", " 39 ")) == "OK 4"
+    expect send(field_line(limit: 39)) == "OK 4"
   })
 }
 
@@ -1456,7 +1457,7 @@ test "whatever fails as the limit is lowered, it's all done or not at all, and n
     scenarios.wait(10s)  // A request may still be saving after its connection has gone.
 
     sign_in("again")
-    was_lowered = send(field, "again") == "ERR conflict"
+    was_lowered = send(field_line(), "again") == "ERR conflict"
     expect was_lowered or not reply.starts_with("OK")
     expect send("LIMIT field 40", "again") == if was_lowered { "OK 0" } else { "OK 1" }
     expect send("REPORT field", "again") == "OK refly 0 0 4 1\nstrip 0,0 400,100"
@@ -1495,13 +1496,14 @@ const steps: List<Step> = [
 ]
 
 // There are few names and contents, so that surveys share them, and some files are copies.
-fn draw_photo(edit rng: random.Rng, survey: Model) -> Sample {
+fn draw_photo(edit rng: random.Rng, model: Model) -> Sample {
   name = "{rng.below(10)}.jpg"
-  if rng.below(4) == 0 and rng.choice(survey.files) is some(original) {
+  if rng.below(4) == 0 and rng.choice(model.files) is some(original) {
     return Sample { ..original.photo, name }
   }
 
   Sample {
+    survey: model.name,
     name,
     contents: "{rng.below(10)}".repeat([1, 1, 2, 2, 3, 65_537][rng.below(6)]),
     north: rng.below(12) * 100,
@@ -1511,32 +1513,32 @@ fn draw_photo(edit rng: random.Rng, survey: Model) -> Sample {
   }
 }
 
-// Sends a request that's written for "field" to this survey.
-fn Model.ask(self, request: Str) -> Text {
-  send_bytes(request.replace(" field", " {@name}"), @crew)
-}
+// Sends a line as the crew whose survey this is.
+fn Model.ask(self, line: Str) -> Text { send(line, @crew) }
 
-fn take_step(edit survey: Model, step: Step, photo: Sample, margin: Int, is_complete: Bool) {
+fn take_step(edit model: Model, step: Step, photo: Sample, margin: Int, is_complete: Bool) {
   match step {
     :list => {
-      expect survey.ask("{photo.line()}\n") == survey.add(photo)
-      count = survey.files.size + if is_complete { 0 } else { 1 }
-      expect survey.ask("LISTED field {count}\n") == survey.finish_list(count)
+      expect model.ask(photo.line()) == model.add(photo)
+      count = model.files.size + if is_complete { 0 } else { 1 }
+      expect model.ask("LISTED {model.name} {count}") == model.finish_list(count)
     }
     :lower => {
-      limit = min(photo.sharpness, survey.limit + 1)  // It's often a tie, or just too high.
-      expect survey.ask("LIMIT field {limit}\n") == survey.lower_limit(limit)
-      expect send(survey.line(), survey.crew) == "OK 4"
+      limit = min(photo.sharpness, model.limit + 1)  // It's often a tie, or just too high.
+      expect model.ask("LIMIT {model.name} {limit}") == model.lower_limit(limit)
+      expect model.ask(model.line()) == "OK 4"
     }
-    :lose => expect survey.ask("LOST field {photo.name}\n") == survey.set_status(photo.name, "lost")
+    :lose =>
+      expect model.ask("LOST {model.name} {photo.name}") == model.set_status(photo.name, "lost")
     :find =>
-      expect survey.ask("RETRY field {photo.name}\n") == survey.set_status(photo.name, "listed")
-    :ask => expect survey.ask("NEXT field\n") == survey.next()
-    :ask_with_margin => expect survey.ask("NEXT field {margin}\n") == survey.next(margin)
+      expect model.ask("RETRY {model.name} {photo.name}") == model.set_status(photo.name, "listed")
+    :ask => expect model.ask("NEXT {model.name}") == model.next()
+    :ask_with_margin => expect model.ask("NEXT {model.name} {margin}") == model.next(margin)
     :upload | :misread => {
-      var sent = copy survey.upload?.photo else photo
+      var sent = copy model.upload?.photo else photo
       if step is :misread { sent.contents = "?".repeat(sent.contents.size) }
-      expect survey.ask(sent.piece(survey.upload?.received.size else 0)) == survey.receive(sent)
+      piece = sent.piece(model.upload?.received.size else 0)
+      expect send_bytes(piece, model.crew) == model.receive(sent)
     }
     :lose_power => {
       power_loss()
@@ -1555,32 +1557,33 @@ test "every reply and every saved photo agrees with a plain model of its survey"
   with_server(() => {
     sign_in("bo", "bo")
     var rng = random.new(seed)
-    var fields = [
+    var models = [
       Model { crew: "ann", name: "field", views: 2, limit: 50 },
       Model { crew: "bo", name: "field", views: 2, limit: 40 },
       Model { crew: "ann", name: "field2", views: 3, limit: 39 },
     ]
-    for survey in fields { expect send(survey.line(), survey.crew) == "OK 4" }
+    for model in models { expect model.ask(model.line()) == "OK 4" }
 
     for _ in 0..150 {
-      edit survey = fields[rng.below(5) / 2]
-      photo = draw_photo(edit rng, survey)
+      edit model = models[rng.below(5) / 2]
+      photo = draw_photo(edit rng, model)
       margin = [1, 1, 2, 2, 3, 8][rng.below(6)]
       take_step(
-        edit survey,
+        edit model,
         steps[rng.below(steps.size)],
         photo,
         margin,
         is_complete: rng.below(8) > 0,
       )
-      expect survey.ask("FILES field\nREPORT field\n") == "{survey.list_files()}\n{survey.report()}"
-      expect survey.ask("RISK field {margin}\n") == survey.risk(margin)
+      expect model.ask("FILES {model.name}\nREPORT {model.name}")
+        == "{model.list_files()}\n{model.report()}"
+      expect model.ask("RISK {model.name} {margin}") == model.risk(margin)
     }
 
     power_loss()
-    for survey in fields {
-      for file in survey.files {
-        kept = read_file("data/photos/{survey.crew}/{survey.name}/{file.photo.name}")
+    for model in models {
+      for file in model.files {
+        kept = read_file("data/photos/{model.crew}/{model.name}/{file.photo.name}")
         expect kept == if file.status == "verified" { file.photo.contents } else { none }
       }
     }
@@ -1588,9 +1591,9 @@ test "every reply and every saved photo agrees with a plain model of its survey"
 }
 
 // Sends the piece that `request` names, and returns the server's reply and the piece's size.
-fn send_piece(survey: Model, request: Str) -> (Text, Int) {
+fn send_piece(model: Model, request: Str) -> (Text, Int) {
   ["SEND", name, offset, length] = request.words().list() else panic("nothing was asked for")
-  file = survey.files.first_where(file => file.photo.name == name) else panic("it isn't listed")
+  file = model.files.first_where(file => file.photo.name == name) else panic("it isn't listed")
   (send_bytes(file.photo.piece(number_in(offset, 0))), number_in(length, 0))
 }
 
@@ -1602,21 +1605,21 @@ fn number_in(reply: Str, at: Int) -> Int {
 test "a wait ends within RISK's files and bytes, and then the margin opens no hole" (seed: u64) {
   set_time_limit(120s)
   with_field([], () => {
-    var rng = random.new(seed), survey = Model { crew: "ann", name: "field", views: 2, limit: 50 }
+    var rng = random.new(seed), model = Model { crew: "ann", name: "field", views: 2, limit: 50 }
     margin = 1 + rng.below(3)
     for _ in 0..12 {
-      take_step(edit survey, :list, draw_photo(edit rng, survey), margin, is_complete: true)
+      take_step(edit model, :list, draw_photo(edit rng, model), margin, is_complete: true)
     }
 
     for _ in 0..rng.below(3) {
       request = send("NEXT field")
-      if request.starts_with("SEND") { _ = send_piece(survey, request) }
+      if request.starts_with("SEND") { _ = send_piece(model, request) }
     }
 
     advice = send("RISK field {margin}")
     var files = number_in(advice, 3), bytes = number_in(advice, 4)
     while send("RISK field {margin}").starts_with("OK wait") {
-      (reply, size) = send_piece(survey, send("NEXT field {margin}"))
+      (reply, size) = send_piece(model, send("NEXT field {margin}"))
       files -= Int(reply == "OK verified")
       bytes -= size
       expect files >= 0 and bytes >= 0
@@ -1638,18 +1641,18 @@ test "lowering the limit opens no hole, uncovers no cell, and leaves every file 
 ) {
   set_time_limit(120s)
   with_field([], () => {
-    var rng = random.new(seed), survey = Model { crew: "ann", name: "field", views: 2, limit: 50 }
+    var rng = random.new(seed), model = Model { crew: "ann", name: "field", views: 2, limit: 50 }
     for _ in 0..8 {
-      take_step(edit survey, :list, draw_photo(edit rng, survey), 1, is_complete: true)
+      take_step(edit model, :list, draw_photo(edit rng, model), 1, is_complete: true)
     }
 
     for limit in [49, 44, 39, 0] {
       for step in [Step.ask, :upload] {
-        take_step(edit survey, step, draw_photo(edit rng, survey), 1, is_complete: true)
+        take_step(edit model, step, draw_photo(edit rng, model), 1, is_complete: true)
       }
 
       (before, files) = (send("REPORT field"), send("FILES field"))
-      expect send("LIMIT field {limit}") == survey.lower_limit(limit)
+      expect send("LIMIT field {limit}") == model.lower_limit(limit)
       after = send("REPORT field")
       expect number_in(after, 2) == number_in(before, 2)
       expect number_in(after, 4) <= number_in(before, 4)
@@ -1675,19 +1678,19 @@ test "no wrong size costs a photo that the crew has, and no correction a verifie
   set_time_limit(120s)
   with_field([], () => {
     sign_in("bo", "bo")
-    var rng = random.new(seed), survey = Model { crew: "ann", name: "field", views: 2, limit: 50 }
+    var rng = random.new(seed), model = Model { crew: "ann", name: "field", views: 2, limit: 50 }
     choices = [Step.list, :list, :list, :lose, :lose, :find, :ask, :upload, :upload, :lose_power]
     for _ in 0..60 {
       step = choices[rng.below(choices.size)]
-      take_step(edit survey, step, draw_mislisted_photo(edit rng), 1, is_complete: true)
-      expect send("FILES field\nRISK field 1") == "{survey.list_files()}\n{survey.risk(1)}"
+      take_step(edit model, step, draw_mislisted_photo(edit rng), 1, is_complete: true)
+      expect send("FILES field\nRISK field 1") == "{model.list_files()}\n{model.risk(1)}"
     }
 
     // The crew now puts each size right, and sends what it's asked for.
-    (photos, verified) = (survey.files.map(file => file.photo), copy survey.verified())
+    (photos, verified) = (model.files.map(file => file.photo), copy model.verified())
     unsent = photos.filter(photo => not verified.any(file => file.photo.contents == photo.contents))
     for photo in unsent { expect send("LOST field {photo.name}") == "OK" }
-    for edit file in survey.files { file.photo.size_error = 0 }
+    for edit file in model.files { file.photo.size_error = 0 }
     for photo in unsent {
       expect send(Sample { ..photo, size_error: 0 }.line()).starts_with("OK")
       expect send("RETRY field {photo.name}") == "OK"
@@ -1695,7 +1698,7 @@ test "no wrong size costs a photo that the crew has, and no correction a verifie
 
     expect send("LISTED field {photos.size}\nLIMIT field 0").starts_with("OK\nOK")
     while send("NEXT field").starts_with("SEND") {
-      expect send_piece(survey, send("NEXT field")).0 is "OK more" | "OK verified"
+      expect send_piece(model, send("NEXT field")).0 is "OK more" | "OK verified"
     }
 
     has_both = photos.any(photo => photo.north < 900) and photos.any(photo => photo.north == 900)

@@ -19,9 +19,7 @@ pub data Model {
   upload: ModelUpload? = none,
 }
 
-pub fn Model.line(self) -> Text {
-  "SURVEY {@name} 100 {@views} {@limit} {radius} 0,0 400,0 400,100 0,100"
-}
+pub fn Model.line(self) -> Text { helpers.field_line(@name, @views, @limit) }
 
 fn is_near(a: Sample, b: Sample) -> Bool { (a.north - b.north).abs() <= radius }
 
