@@ -24,12 +24,13 @@ pub fn field_line(survey: Str = "field", views: Int = 2, limit: Int = 50) -> Tex
   "SURVEY {survey} 100 {views} {limit} 200 0,0 400,0 400,100 0,100"
 }
 
-// A photo of the field's cells from `first` to `last`, taken `north` centimeters north of it.
+// A photo of the field's cells from `first` to `last`. Its camera is at `east`,`north`.
 pub data Sample {
   survey: Text = "field",
   name: Text,
   contents: Text,
-  north: Int,
+  east: Int = 0,
+  north: Int = 0,
   first: Int = 0,
   last: Int = 3,
   sharpness: Int = 90,
@@ -46,13 +47,18 @@ pub fn sample(name: Str, north: Int, first: Int = 0, last: Int = 3) -> Sample {
   Sample { name, contents: name, north, first, last }
 }
 
+// The same, for the survey "s", which has only the field's first cell.
+pub fn cell_sample(name: Str, east: Int, north: Int = 0, sharpness: Int = 90) -> Sample {
+  Sample { survey: "s", name, contents: name, east, north, last: 0, sharpness }
+}
+
 pub fn checksum(bytes: [u8]) -> Text { codec.hex(sha256.sha256(bytes)) }
 
 pub fn Sample.line(self) -> Text {
   (west, east) = (@first * 100, @last * 100 + 100)
   outline = "{west},0 {east},0 {east},100 {west},100"
   file = "{@name} {@listed_size()} {checksum(@contents)}"
-  "PHOTO {@survey} {file} {@sharpness} 0,{@north} {outline}"
+  "PHOTO {@survey} {file} {@sharpness} {@east},{@north} {outline}"
 }
 
 // The request that sends the piece of the file that starts at `offset`.
@@ -64,4 +70,17 @@ pub fn Sample.piece(self, offset: Int = 0) -> Text {
 // A file of two whole pieces, and a third of 8 bytes.
 pub fn large_sample(name: Str, north: Int) -> Sample {
   Sample { name, contents: "{name}123456789".repeat(14_000).first_bytes(131_080), north }
+}
+
+// Expects `request` to ask for each of these small photos in turn, and sends them.
+pub fn upload_each(request: Str, photos: [Sample]) {
+  for photo in photos {
+    expect send(request) == "SEND {photo.name} 0 {photo.contents.size}"
+    expect send_bytes(photo.piece()) == "OK verified"
+  }
+}
+
+// Returns a reply's word at this position, counting from 0.
+pub fn number_in(reply: Str, at: Int) -> Int {
+  reply.words().get(at)?.to_int() else panic("that word isn't a number")
 }

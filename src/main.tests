@@ -6,7 +6,10 @@ import tasks
 import server/scenarios {
   checkpoint, close, power_loss, read_file, send_sigterm, set_disk_fault, start, write_bytes,
 }
-import ./helpers { Sample, field_line, large_sample, sample, send, send_bytes, sign_in }
+import ./helpers {
+  Sample, cell_sample, field_line, large_sample, number_in, sample, send, send_bytes, sign_in,
+  upload_each,
+}
 import ./model { Model }
 
 with scenarios
@@ -290,27 +293,16 @@ fn with_one_cell(scenario: fn()) {
   })
 }
 
-// Lists a photo of that cell. Its one byte is its name, unless another is given.
-fn list_photo(name: Str, camera: Str, score: Int = 90, byte: Str? = none, on: Str = "ann") -> Text {
-  checksum = helpers.checksum(byte else name)
-  send("PHOTO s {name} 1 {checksum} {score} {camera} 0,0 100,0 100,100 0,100", on)
-}
-
-fn upload_next(name: Str) {
-  expect send("NEXT s") == "SEND {name} 0 1"
-  expect send_bytes("PIECE s {name} 0 1 {helpers.checksum(name)}\n{name}") == "OK verified"
-}
-
 test "a photo just past the edge of a viewpoint isn't a second one" {
   with_one_cell(() => {
-    expect list_photo("a", "0,0") == "OK sharp"
-    expect list_photo("b", "200,0") == "OK sharp"
-    expect list_photo("c", "201,0") == "ERR ambiguous"
+    expect send(cell_sample("a", east: 0).line()) == "OK sharp"
+    expect send(cell_sample("b", east: 200).line()) == "OK sharp"
+    expect send(cell_sample("c", east: 201).line()) == "ERR ambiguous"
     expect send("FILES s") == "OK 2\na listed\nb listed"
     expect send("LISTED s 3") == "ERR count"
     expect send("LISTED s 2") == "OK"
     expect send("LOST s a") == "OK"
-    upload_next("b")
+    upload_each("NEXT s", [cell_sample("b", east: 200)])
     expect send("NEXT s") == "DONE refly"
     expect send("REPORT s") == "OK refly 0 0 1 1\nstrip 0,0 100,100"
   })
@@ -318,39 +310,39 @@ test "a photo just past the edge of a viewpoint isn't a second one" {
 
 test "photos on opposite sides of an earlier one aren't made one viewpoint" {
   with_one_cell(() => {
-    expect list_photo("a", "0,0") == "OK sharp"
-    expect list_photo("b", "-200,0") == "OK sharp"
-    expect list_photo("c", "200,0") == "ERR ambiguous"
+    expect send(cell_sample("a", east: 0).line()) == "OK sharp"
+    expect send(cell_sample("b", east: -200).line()) == "OK sharp"
+    expect send(cell_sample("c", east: 200).line()) == "ERR ambiguous"
   })
 }
 
 test "without the photo between them, they're two viewpoints" {
   with_one_cell(() => {
-    expect list_photo("b", "-200,0") == "OK sharp"
-    expect list_photo("c", "200,0") == "OK sharp"
+    expect send(cell_sample("b", east: -200).line()) == "OK sharp"
+    expect send(cell_sample("c", east: 200).line()) == "OK sharp"
     expect send("LISTED s 2") == "OK"
-    for name in ["b", "c"] { upload_next(name) }
+    upload_each("NEXT s", [cell_sample("b", east: -200), cell_sample("c", east: 200)])
     expect send("REPORT s") == "OK sufficient 1 0 0 2\nphoto b\nphoto c"
   })
 }
 
 test "a photo between two viewpoints is refused, and the list stays complete" {
   with_one_cell(() => {
-    expect list_photo("a", "-200,0") == "OK sharp"
-    expect list_photo("b", "200,0") == "OK sharp"
+    expect send(cell_sample("a", east: -200).line()) == "OK sharp"
+    expect send(cell_sample("b", east: 200).line()) == "OK sharp"
     expect send("LISTED s 2") == "OK"
-    expect list_photo("c", "0,0") == "ERR ambiguous"
+    expect send(cell_sample("c", east: 0).line()) == "ERR ambiguous"
     expect send("REPORT s") == "OK uploading 0 1 0 0"
   })
 }
 
 test "a photo has to be within the radius of every photo of its viewpoint" {
   with_one_cell(() => {
-    expect list_photo("a", "0,0") == "OK sharp"
-    expect list_photo("b", "120,160") == "OK sharp"
-    expect list_photo("c", "60,80") == "OK sharp"
-    expect list_photo("d", "-1,0") == "ERR ambiguous"
-    expect list_photo("e", "121,160") == "ERR ambiguous"
+    expect send(cell_sample("a", east: 0).line()) == "OK sharp"
+    expect send(cell_sample("b", east: 120, north: 160).line()) == "OK sharp"
+    expect send(cell_sample("c", east: 60, north: 80).line()) == "OK sharp"
+    expect send(cell_sample("d", east: -1).line()) == "ERR ambiguous"
+    expect send(cell_sample("e", east: 121, north: 160).line()) == "ERR ambiguous"
     expect send("LISTED s 3") == "OK"
     expect send("REPORT s") == "OK refly 0 0 1 1\nstrip 0,0 100,100"
   })
@@ -358,13 +350,13 @@ test "a photo has to be within the radius of every photo of its viewpoint" {
 
 test "a blurry photo, a repeat, a copy or a conflict is never ambiguous" {
   with_one_cell(() => {
-    expect list_photo("a", "0,0") == "OK sharp"
-    expect list_photo("b", "400,0") == "OK sharp"
-    expect list_photo("c", "200,0", score: 50) == "OK blurry"
-    expect list_photo("d", "100,0") == "OK sharp"
-    expect list_photo("a", "0,0") == "OK sharp"
-    expect list_photo("a2", "0,0", byte: "a") == "OK sharp"
-    expect list_photo("a", "200,0", byte: "?") == "ERR conflict"
+    expect send(cell_sample("a", east: 0).line()) == "OK sharp"
+    expect send(cell_sample("b", east: 400).line()) == "OK sharp"
+    expect send(cell_sample("c", east: 200, sharpness: 50).line()) == "OK blurry"
+    expect send(cell_sample("d", east: 100).line()) == "OK sharp"
+    expect send(cell_sample("a", east: 0).line()) == "OK sharp"
+    expect send(Sample { ..cell_sample("a2", east: 0), contents: "a" }.line()) == "OK sharp"
+    expect send(Sample { ..cell_sample("a", east: 200), contents: "?" }.line()) == "ERR conflict"
   })
 }
 
@@ -372,23 +364,23 @@ test "in a line of close photos, only those that would stretch a viewpoint are r
   with_one_cell(() => {
     for step, name in ["a", "b", "c", "d", "e", "f"] {
       expected = if name is "c" | "f" { "ERR ambiguous" } else { "OK sharp" }
-      expect list_photo(name, "{step * 150},0") == expected
+      expect send(cell_sample(name, east: step * 150).line()) == expected
     }
 
     expect send("LISTED s 4") == "OK"
-    for name in ["a", "d"] { upload_next(name) }
+    upload_each("NEXT s", [cell_sample("a", east: 0), cell_sample("d", east: 450)])
     expect send("NEXT s") == "DONE sufficient"
   })
 }
 
 test "lost photos still make another ambiguous, even after a restart" {
   with_one_cell(() => {
-    expect list_photo("a", "0,0") == "OK sharp"
-    expect list_photo("b", "200,0") == "OK sharp"
+    expect send(cell_sample("a", east: 0).line()) == "OK sharp"
+    expect send(cell_sample("b", east: 200).line()) == "OK sharp"
     expect send("LOST s a\nLOST s b") == "OK\nOK"
     lose_power_and_sign_in()
-    expect list_photo("c", "201,0") == "ERR ambiguous"
-    expect list_photo("d", "401,0") == "OK sharp"
+    expect send(cell_sample("c", east: 201).line()) == "ERR ambiguous"
+    expect send(cell_sample("d", east: 401).line()) == "OK sharp"
     expect send("RETRY s b\nLISTED s 3\nREPORT s") == "OK\nOK\nOK uploading 0 1 0 0"
   })
 }
@@ -409,10 +401,10 @@ fn with_old_data(scenario: fn()) {
 test "an older survey keeps its viewpoints, and new photos are checked against all of them" {
   with_old_data(() => {
     expect send("REPORT s") == "OK uploading 0 1 0 0"
-    expect list_photo("d", "100,0") == "ERR ambiguous"
-    expect list_photo("e", "-100,0") == "ERR ambiguous"
+    expect send(cell_sample("d", east: 100).line()) == "ERR ambiguous"
+    expect send(cell_sample("e", east: -100).line()) == "ERR ambiguous"
     expect send("REPORT s") == "OK uploading 0 1 0 0"
-    expect list_photo("f", "401,0") == "OK sharp"
+    expect send(cell_sample("f", east: 401).line()) == "OK sharp"
   })
 }
 
@@ -852,14 +844,6 @@ fn usual_list() -> List<Sample> {
   ]
 }
 
-// Expects `request` to ask for each of these photos in turn, and sends them.
-fn upload_each(request: Str, photos: [Sample]) {
-  for photo in photos {
-    expect send(request) == "SEND {photo.name} 0 {photo.contents.size}"
-    expect send_bytes(photo.piece()) == "OK verified"
-  }
-}
-
 test "a larger margin puts more cells at risk, and asking changes no plan" {
   with_list(usual_list(), () => {
     expect send("RISK field 2") == "OK wait 4 5 5 1\nwatch 0,0 400,100"
@@ -1133,50 +1117,48 @@ test "a limit that's refused, or is another survey's, changes nothing" {
 test "a photo that becomes sharp isn't a second viewpoint beside its duplicate" {
   score = each(90, 45)
   with_one_cell(() => {
-    expect list_photo("a", "0,0", score: score).starts_with("OK")
-    expect list_photo("b", "200,0", score: 45) == "OK blurry"
+    expect send(cell_sample("a", east: 0, sharpness: score).line()).starts_with("OK")
+    expect send(cell_sample("b", east: 200, sharpness: 45).line()) == "OK blurry"
     expect send("LISTED s 2\nLIMIT s 40") == "OK\nOK {if score == 90 { 1 } else { 2 }}"
     lose_power_and_sign_in()
     expect send("REPORT s") == "OK refly 0 0 1 1\nstrip 0,0 100,100"
-    expect list_photo("c", "201,0") == "ERR ambiguous"
-    expect list_photo("d", "401,0") == "OK sharp"
+    expect send(cell_sample("c", east: 201).line()) == "ERR ambiguous"
+    expect send(cell_sample("d", east: 401).line()) == "OK sharp"
     expect send("LISTED s 3\nREPORT s") == "OK\nOK uploading 0 1 0 0"
   })
 }
 
 test "a limit that would make a photo ambiguous is refused whole, even if that photo is lost" {
   with_one_cell(() => {
-    expect list_photo("a", "0,0") == "OK sharp"
-    expect list_photo("b", "400,0", score: 45) == "OK blurry"
-    expect list_photo("c", "200,0", score: 40) == "OK blurry"
+    expect send(cell_sample("a", east: 0).line()) == "OK sharp"
+    expect send(cell_sample("b", east: 400, sharpness: 45).line()) == "OK blurry"
+    expect send(cell_sample("c", east: 200, sharpness: 40).line()) == "OK blurry"
     expect send("LISTED s 3\nLOST s c\nLIMIT s 39") == "OK\nOK\nERR ambiguous"
     expect send("REPORT s") == "OK refly 0 0 1 1\nstrip 0,0 100,100"
-    expect list_photo("b", "400,0", score: 45) == "OK blurry"
+    expect send(cell_sample("b", east: 400, sharpness: 45).line()) == "OK blurry"
 
     expect send("LIMIT s 40\nLIMIT s 39") == "OK 1\nERR ambiguous"
-    for name in ["a", "b"] { upload_next(name) }
+    upload_each("NEXT s", [cell_sample("a", east: 0), cell_sample("b", east: 400)])
     expect send("NEXT s") == "DONE sufficient"
   })
 }
 
 test "a blurry photo between two sharp ones blocks any limit below its score, lost or not" {
-  with_server(() => {
-    area = "0,0 400,0 400,100 0,100"
-    expect send("SURVEY s 100 2 50 200 {area}") == "OK 4"
-    expect send("PHOTO s a 1 {helpers.checksum("a")} 90 0,0 {area}") == "OK sharp"
-    expect send("PHOTO s b 1 {helpers.checksum("b")} 90 400,0 {area}") == "OK sharp"
-    expect send("PHOTO s c 1 {helpers.checksum("c")} 45 200,0 {area}") == "OK blurry"
-    expect send("LISTED s 3\nLIMIT s 40") == "OK\nERR ambiguous"
-    expect send("LOST s c\nLIMIT s 40") == "OK\nERR ambiguous"
-    expect send("LIMIT s 45\nREPORT s") == "OK 0\nOK uploading 0 4 0 0"
+  (a, b) = (sample("a", 0), Sample { ..sample("b", 0), east: 400 })
+  with_field([], () => {
+    for photo in [a, b] { expect send(photo.line()) == "OK sharp" }
+    expect send(Sample { ..sample("c", 0), east: 200, sharpness: 45 }.line()) == "OK blurry"
+    expect send("LISTED field 3\nLIMIT field 40") == "OK\nERR ambiguous"
+    expect send("LOST field c\nLIMIT field 40") == "OK\nERR ambiguous"
+    expect send("LIMIT field 45\nREPORT field") == "OK 0\nOK uploading 0 4 0 0"
   })
 }
 
 test "an older survey's limit can be lowered, and its photos keep their viewpoints" {
   with_old_data(() => {
     expect send("LIMIT s 45\nREPORT s") == "OK 0\nOK uploading 0 1 0 0"
-    expect list_photo("d", "401,0", score: 45) == "OK blurry"
-    expect list_photo("e", "100,0", score: 40) == "OK blurry"
+    expect send(cell_sample("d", east: 401, sharpness: 45).line()) == "OK blurry"
+    expect send(cell_sample("e", east: 100, sharpness: 40).line()) == "OK blurry"
     expect send("LIMIT s 39\nLIMIT s 40") == "ERR ambiguous\nOK 1"
     expect send("LISTED s 5\nLOST s c\nREPORT s") == "OK\nOK\nOK uploading 0 1 0 0"
     expect send("LOST s a\nLOST s b\nRETRY s c") == "OK\nOK\nOK"
@@ -1409,15 +1391,18 @@ test "whatever fails as two photos are added to an older survey, its old photos 
   with_old_data(() => {
     sign_in("other")
     replies = simulate(
-      () => tasks.all(() => list_photo("e", "-100,0"), () => list_photo("f", "401,0", on: "other"))
+      () => tasks.all(
+        () => send(cell_sample("e", east: -100).line()),
+        () => send(cell_sample("f", east: 401).line(), "other"),
+      )
     )
     scenarios.wait(10s)  // A request may still be saving after its connection has gone.
     expect not replies.0.starts_with("OK") and replies.1 != "ERR ambiguous"
 
     sign_in("again")
-    expect list_photo("e", "-100,0", on: "again") == "ERR ambiguous"
-    expect list_photo("f", "401,0", on: "again") == "OK sharp"
-    expect list_photo("g", "402,0", on: "again") == "ERR ambiguous"
+    expect send(cell_sample("e", east: -100).line(), "again") == "ERR ambiguous"
+    expect send(cell_sample("f", east: 401).line(), "again") == "OK sharp"
+    expect send(cell_sample("g", east: 402).line(), "again") == "ERR ambiguous"
     expect send("LISTED s 4\nREPORT s", "again") == "OK\nOK uploading 0 1 0 0"
   })
 }
@@ -1595,10 +1580,6 @@ fn send_piece(model: Model, request: Str) -> (Text, Int) {
   ["SEND", name, offset, length] = request.words().list() else panic("nothing was asked for")
   file = model.files.first_where(file => file.photo.name == name) else panic("it isn't listed")
   (send_bytes(file.photo.piece(number_in(offset, 0))), number_in(length, 0))
-}
-
-fn number_in(reply: Str, at: Int) -> Int {
-  reply.words().get(at)?.to_int() else panic("that word isn't a number")
 }
 
 // This goes only by what the server itself says, and not by the model's idea of risk.

@@ -21,6 +21,7 @@ pub data Model {
 
 pub fn Model.line(self) -> Text { helpers.field_line(@name, @views, @limit) }
 
+// Its photos are all taken along one line, so only `north` varies.
 fn is_near(a: Sample, b: Sample) -> Bool { (a.north - b.north).abs() <= radius }
 
 // Whether one of these photos is a duplicate of two that aren't duplicates of each other.
