@@ -37,6 +37,11 @@ pub data Sample {
   size_error: Int = 0,  // what the crew adds to its true size when it lists it
 }
 
+// The same photo, which the crew lists as having `size` bytes.
+pub fn Sample.with_size(self, size: Int) -> Sample {
+  Sample { ..self, size_error: size - @contents.size }
+}
+
 pub fn Sample.listed_size(self) -> Int { @contents.size + @size_error }
 
 // What the crew sends when it's asked for as many bytes as it listed.
@@ -54,9 +59,10 @@ pub fn cell_sample(name: Str, east: Int, north: Int = 0, sharpness: Int = 90) ->
 
 pub fn checksum(bytes: [u8]) -> Text { codec.hex(sha256.sha256(bytes)) }
 
-pub fn Sample.line(self) -> Text {
+// The request that lists it, with the outline of its cells unless another is given.
+pub fn Sample.line(self, other_outline: Str? = none) -> Text {
   (west, east) = (@first * 100, @last * 100 + 100)
-  outline = "{west},0 {east},0 {east},100 {west},100"
+  outline = other_outline else "{west},0 {east},0 {east},100 {west},100"
   file = "{@name} {@listed_size()} {checksum(@contents)}"
   "PHOTO {@survey} {file} {@sharpness} {@east},{@north} {outline}"
 }

@@ -223,7 +223,7 @@ test "a copy of a file has to be described as the original was" {
 
 test "a photo whose corners are out of order is refused" {
   with_field([], () => {
-    expect send(sample("a", 0).line().replace("400,0 400,100", "400,100 400,0")) == "ERR outline"
+    expect send(sample("a", 0).line("0,0 400,100 400,0 0,100")) == "ERR outline"
     expect send("FILES field") == "OK 0"
   })
 }
@@ -256,7 +256,7 @@ test "a sliver of the area needs its whole cell, and a photo of part of a cell d
   with_server(() => {
     expect send("SURVEY field 100 2 50 200 0,0 301,0 301,100 0,100") == "OK 4"
     expect send(sample("a", 0).line()) == "OK sharp"
-    expect send(sample("b", 900).line().replace("400,", "399,")) == "OK sharp"
+    expect send(sample("b", 900).line("0,0 399,0 399,100 0,100")) == "OK sharp"
     expect send("LISTED field 2") == "OK"
     expect send("REPORT field") == "OK refly 0 3 1 1\nstrip 300,0 400,100"
   })
@@ -410,93 +410,84 @@ test "an older survey keeps its viewpoints, and new photos are checked against a
 
 // ## Correcting a size
 
-const whole_field = "0,0 400,0 400,100 0,100"
-
-// Lists a photo of the whole field, from 0,0, as having `size` bytes.
-fn list_as(name: Str, contents: Str, size: Int, score: Int = 90, on: Str = "ann") -> Text {
-  send("PHOTO field {name} {size} {helpers.checksum(contents)} {score} 0,0 {whole_field}", on)
-}
-
-fn list_second_viewpoint() {
-  expect send("PHOTO field b 5 {helpers.checksum("bbbbb")} 90 400,0 {whole_field}") == "OK sharp"
-}
-
-fn send_as(name: Str, bytes: Str, offset: Int = 0) -> Text {
-  send_bytes("PIECE field {name} {offset} {bytes.size} {helpers.checksum(bytes)}\n{bytes}")
+// Two photos of the whole field, from different viewpoints.
+fn two_photos() -> (Sample, Sample) {
+  (Sample { name: "a", contents: "aaa" }, Sample { name: "b", contents: "bbbbb", east: 400 })
 }
 
 test "a photo that was corrupt for its wrong size can be corrected, and sent after a crash" {
+  (a, b) = two_photos()
   with_field([], () => {
-    expect list_as("a", "aaa", 2) == "OK sharp"
-    list_second_viewpoint()
+    expect send(a.with_size(2).line()) == "OK sharp"
+    expect send(b.line()) == "OK sharp"
     expect send("LISTED field 2\nNEXT field") == "OK\nSEND a 0 2"
-    expect list_as("a", "aaa", 3) == "ERR conflict"
-    expect send_as("a", "aa") == "OK corrupt"
-    expect list_as("a", "aaa", 3) == "OK sharp"
+    expect send(a.line()) == "ERR conflict"
+    expect send_bytes(a.with_size(2).piece()) == "OK corrupt"
+    expect send(a.line()) == "OK sharp"
     expect send("REPORT field") == "OK refly 0 0 4 1\nstrip 0,0 400,100"
 
     lose_power_and_sign_in()
     expect send("RETRY field a\nRISK field 1") == "OK\nOK wait 4 2 8 1\nwatch 0,0 400,100"
-    upload_each("NEXT field", [("a", "aaa"), ("b", "bbbbb")].map(((name, contents)) => {
-      Sample { name, contents, north: 0 }
-    }))
-
+    upload_each("NEXT field", [a, b])
     expect send("NEXT field") == "DONE sufficient"
-    expect list_as("a", "aaa", 2) == "ERR conflict"
+    expect send(a.with_size(2).line()) == "ERR conflict"
   })
 }
 
 test "a new copy corrects the size of every copy, once none of them is listed" {
+  (a, b) = two_photos()
   with_field([], () => {
-    for name in ["a", "a2"] { expect list_as(name, "aaa", 4) == "OK sharp" }
-    list_second_viewpoint()
+    for name in ["a", "a2"] {
+      expect send(Sample { ..a, name }.with_size(4).line()) == "OK sharp"
+    }
+
+    expect send(b.line()) == "OK sharp"
     expect send("LISTED field 3\nLOST field a") == "OK\nOK"
-    expect list_as("a", "aaa", 3) == "ERR conflict"
+    expect send(a.line()) == "ERR conflict"
     expect send("LOST field a2") == "OK"
-    expect list_as("a", "aaa", 3, score: 91) == "ERR conflict"
-    expect list_as("a3", "aaa", 3) == "OK sharp"
+    expect send(Sample { ..a, sharpness: 91 }.line()) == "ERR conflict"
+    expect send(Sample { ..a, name: "a3" }.line()) == "OK sharp"
     expect send("NEXT field") == "ERR listing"
     expect send("RETRY field a2\nLISTED field 4\nNEXT field") == "OK\nOK\nSEND a2 0 3"
   })
 }
 
 test "a file whose size is corrected partway through its upload starts again" {
-  a = "0123456789".repeat(7_000)
+  a = Sample { name: "a", contents: "0123456789".repeat(7_000) }
   with_field([], () => {
-    expect list_as("a", a, 200_000) == "OK sharp"
+    expect send(a.with_size(200_000).line()) == "OK sharp"
     expect send("LISTED field 1\nNEXT field") == "OK\nSEND a 0 65536"
-    expect send_as("a", a[..65_536]) == "OK more"
+    expect send_bytes(a.piece(0)) == "OK more"
     expect send("LOST field a") == "OK"
-    expect list_as("a", a, 70_000) == "OK sharp"
+    expect send(a.line()) == "OK sharp"
     expect send("RETRY field a\nNEXT field") == "OK\nSEND a 0 65536"
-    expect send_as("a", a[..65_536]) == "OK more"
+    expect send_bytes(a.piece(0)) == "OK more"
     expect send("NEXT field") == "SEND a 65536 4464"
-    expect send_as("a", a[65_536..], 65_536) == "OK verified"
-    expect read_file("data/photos/ann/field/a") == a
+    expect send_bytes(a.piece(65_536)) == "OK verified"
+    expect read_file("data/photos/ann/field/a") == a.contents
   })
 }
 
 test "a PHOTO that's refused for its name corrects nothing" {
+  (a, b) = two_photos()
   with_field([], () => {
-    expect list_as("a", "aaa", 2) == "OK sharp"
-    list_second_viewpoint()
+    expect send(a.with_size(2).line()) == "OK sharp"
+    expect send(b.line()) == "OK sharp"
     expect send("LISTED field 2\nLOST field a") == "OK\nOK"
-    expect list_as(each("A", "b"), "aaa", 3) == "ERR conflict"
+    expect send(Sample { ..a, name: each("A", "b") }.line()) == "ERR conflict"
     expect send("RETRY field a\nNEXT field") == "OK\nSEND a 0 2"
   })
 }
 
 test "when a size is corrected as its file is offered again, NEXT asks for the size that stands" {
+  (a, _) = two_photos()
   with_field([], () => {
     sign_in("other")
-    expect list_as("a", "aaa", 2) == "OK sharp"
+    expect send(a.with_size(2).line()) == "OK sharp"
     expect send("LISTED field 1\nLOST field a") == "OK\nOK"
     replies = simulate(
       only: [],
-      () => tasks.all(
-        () => send("RETRY field a\nNEXT field"),
-        () => list_as("a", "aaa", 3, on: "other"),
-      ),
+      () => tasks.all(() => send("RETRY field a\nNEXT field"), () => send(a.line(), "other")),
     )
     expect replies is ("OK\nSEND a 0 3", "OK sharp") | ("OK\nSEND a 0 2", "ERR conflict")
   })
@@ -505,8 +496,7 @@ test "when a size is corrected as its file is offered again, NEXT asks for the s
 test "an older survey's photo keeps its viewpoint when its size is corrected" {
   with_old_data(() => {
     expect send("LOST s a\nLOST s c") == "OK\nOK"
-    expect send("PHOTO s c 2 {helpers.checksum("c")} 90 201,0 0,0 100,0 100,100 0,100")
-      == "OK sharp"
+    expect send(cell_sample("c", east: 201).with_size(2).line()) == "OK sharp"
     expect send("RETRY s c\nRISK s 1") == "OK\nOK wait 1 2 3 1\nwatch 0,0 100,100"
   })
 }
@@ -986,12 +976,11 @@ test "an older survey's risk goes by the viewpoints that it was saved with" {
 }
 
 test "a long list of cells to watch counts among a crew's eight long replies" {
+  everywhere = "0,0 1000000000,0 1000000000,1000000000 0,1000000000"
   with_server(() => {
     strips = add_comb("ann").lines()[1..].join("\n")
-    for name, camera in Map.of_pairs([("a", "0,0"), ("b", "900,0")]) {
-      outline = "0,0 1000000000,0 1000000000,1000000000 0,1000000000"
-      expect send("PHOTO comb {name} 1 {helpers.checksum(name)} 90 {camera} {outline}")
-        == "OK sharp"
+    for photo in [sample("a", 0), Sample { ..sample("b", 0), east: 900 }] {
+      expect send(Sample { ..photo, survey: "comb" }.line(everywhere)) == "OK sharp"
     }
 
     expect send("LISTED comb 2") == "OK"
@@ -1575,11 +1564,11 @@ test "every reply and every saved photo agrees with a plain model of its survey"
   })
 }
 
-// Sends the piece that `request` names, and returns the server's reply and the piece's size.
-fn send_piece(model: Model, request: Str) -> (Text, Int) {
-  ["SEND", name, offset, length] = request.words().list() else panic("nothing was asked for")
-  file = model.files.first_where(file => file.photo.name == name) else panic("it isn't listed")
-  (send_bytes(file.photo.piece(number_in(offset, 0))), number_in(length, 0))
+// Returns the piece that a `SEND` reply asks for.
+fn Model.piece_for(self, reply: Str) -> Text {
+  ["SEND", name, _, _] = reply.words().list() else panic("nothing was asked for")
+  file = @files.first_where(file => file.photo.name == name) else panic("it isn't listed")
+  file.photo.piece(number_in(reply, 2))
 }
 
 // This goes only by what the server itself says, and not by the model's idea of risk.
@@ -1594,15 +1583,15 @@ test "a wait ends within RISK's files and bytes, and then the margin opens no ho
 
     for _ in 0..rng.below(3) {
       request = send("NEXT field")
-      if request.starts_with("SEND") { _ = send_piece(model, request) }
+      if request.starts_with("SEND") { _ = send_bytes(model.piece_for(request)) }
     }
 
     advice = send("RISK field {margin}")
     var files = number_in(advice, 3), bytes = number_in(advice, 4)
     while send("RISK field {margin}").starts_with("OK wait") {
-      (reply, size) = send_piece(model, send("NEXT field {margin}"))
-      files -= Int(reply == "OK verified")
-      bytes -= size
+      request = send("NEXT field {margin}")
+      files -= Int(send_bytes(model.piece_for(request)) == "OK verified")
+      bytes -= number_in(request, 3)
       expect files >= 0 and bytes >= 0
     }
 
@@ -1679,7 +1668,7 @@ test "no wrong size costs a photo that the crew has, and no correction a verifie
 
     expect send("LISTED field {photos.size}\nLIMIT field 0").starts_with("OK\nOK")
     while send("NEXT field").starts_with("SEND") {
-      expect send_piece(model, send("NEXT field")).0 is "OK more" | "OK verified"
+      expect send_bytes(model.piece_for(send("NEXT field"))) is "OK more" | "OK verified"
     }
 
     has_both = photos.any(photo => photo.north < 900) and photos.any(photo => photo.north == 900)
