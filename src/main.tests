@@ -6,44 +6,18 @@ import tasks
 import server/scenarios {
   checkpoint, close, power_loss, read_file, send_sigterm, set_disk_fault, start, write_bytes,
 }
-import ./helpers {
-  Sample, cell_sample, field_line, large_sample, number_in, sample, send, send_bytes, sign_in,
-  upload_each,
+import ./scenes/helpers {
+  Sample, add_comb, cell_sample, field_line, hazy_list, large_sample, lose_power_and_sign_in,
+  number_in, sample, send, send_bytes, send_without_reading, sign_in, upload_each, with_field,
+  with_list, with_one_cell, with_server,
 }
-import ./model { Model }
+import ./scenes/model { Model }
 
 with scenarios
 
-// Starts the server, with Ann's crew signed in on the connection "ann".
-fn with_server(scenario: fn()) {
-  scenarios.run(main, settings: helpers.settings, () => {
-    sign_in("ann")
-    scenario()
-  })
-}
-
-// The same, once the crew has set up the field and sent these photos' details.
-fn with_field(samples: [Sample], scenario: fn()) {
-  with_server(() => {
-    expect send(field_line()) == "OK 4"
-    for photo in samples { expect send(photo.line()).starts_with("OK") }
-    scenario()
-  })
-}
-
-// The same, once it has said that those are all.
-fn with_list(samples: [Sample], scenario: fn()) {
-  with_field(samples, () => {
-    expect send("LISTED field {samples.size}") == "OK"
-    scenario()
-  })
-}
-
-fn lose_power_and_sign_in() {
-  power_loss()
-  start([])
-  close("ann")
-  sign_in("ann")
+// Only this file can name `main`, so the scenes in other files run it through this.
+pub fn run_scene(settings: [Str], autostart: Bool = true, scene: fn()) {
+  scenarios.run(main, autostart: autostart, settings: settings, scene)
 }
 
 // ## Connections
@@ -137,161 +111,7 @@ test "a shutdown doesn't wait for an idle crew" {
   })
 }
 
-// ## Surveys
-
-test "a survey can be sent again, but not changed, even after a power failure" {
-  with_server(() => {
-    expect send(field_line()) == "OK 4"
-    power_loss()
-    start([])
-    sign_in("again")
-    expect send(field_line(limit: 40), "again") == "ERR conflict"
-    expect send(field_line(), "again") == "OK 4"
-  })
-}
-
-test "each crew has its own surveys" {
-  with_field([sample("a", 0)], () => {
-    sign_in("bo", "bo")
-    for request in [
-      "FILES field", "NEXT field", "REPORT field", "LISTED field 1", "LOST field a",
-      "RETRY field a", "RISK field 1", "NEXT field 1", "LIMIT field 40",
-    ] {
-      expect send(request, "bo") == "ERR missing"
-    }
-
-    expect send_bytes(sample("a", 0).piece(), "bo") == "ERR missing"
-    expect send(sample("b", 0).line(), "bo") == "ERR missing"
-    expect send(field_line(limit: 40), "bo") == "OK 4"
-    expect send("FILES field", "bo") == "OK 0"
-  })
-}
-
-test "another crew's photo with the same names doesn't replace ours" {
-  ours = sample("a", 0)
-  theirs = Sample { ..ours, contents: "?" }
-  with_list([ours], () => {
-    expect send("NEXT field") == "SEND a 0 1"
-    expect send_bytes(ours.piece()) == "OK verified"
-
-    sign_in("bo", "bo")
-    expect send("{field_line()}\n{theirs.line()}\nLISTED field 1\nNEXT field", "bo")
-      == "OK 4\nOK sharp\nOK\nSEND a 0 1"
-    expect send_bytes(theirs.piece(), "bo") == "OK verified"
-    expect read_file("data/photos/ann/field/a") == "a"
-    expect read_file("data/photos/bo/field/a") == "?"
-  })
-}
-
-test "a survey's area can be any simple polygon that isn't too large" {
-  with_server(() => {
-    expect send("SURVEY ell 100 2 50 200 0,0 300,0 300,100 100,100 100,201 0,201") == "OK 5"
-    expect send("SURVEY bow 100 2 50 200 0,0 300,0 0,300 300,300") == "ERR outline"
-    expect send("SURVEY big 1 2 50 200 0,0 2000,0 0,2000") == "ERR large"
-  })
-}
-
-// ## Listing photos
-
-test "a photo is sharp only above the limit, and can be listed again" {
-  with_field([], () => {
-    for _ in 0..2 {
-      expect send(Sample { ..sample("b", 0), sharpness: 51 }.line()) == "OK sharp"
-      expect send(Sample { ..sample("A", 0), sharpness: 50 }.line()) == "OK blurry"
-    }
-
-    expect send("FILES field") == "OK 2\nA listed\nb listed"
-  })
-}
-
-test "a name can't be used for other bytes, or again in another case" {
-  with_field([sample("a", 0)], () => {
-    expect send(Sample { ..sample("a", 0), contents: "other" }.line()) == "ERR conflict"
-    expect send(Sample { ..sample("a", 0), name: "A" }.line()) == "ERR conflict"
-  })
-}
-
-test "a copy of a file has to be described as the original was" {
-  with_field([sample("a", 0)], () => {
-    backup = Sample { ..sample("a", 0), name: "backup" }
-    expect send(Sample { ..backup, north: 900 }.line()) == "ERR conflict"
-    expect send(Sample { ..backup, last: 2 }.line()) == "ERR conflict"
-    expect send(Sample { ..backup, sharpness: 99 }.line()) == "ERR conflict"
-    expect send(backup.line()) == "OK sharp"
-  })
-}
-
-test "a photo whose corners are out of order is refused" {
-  with_field([], () => {
-    expect send(sample("a", 0).line("0,0 400,100 400,0 0,100")) == "ERR outline"
-    expect send("FILES field") == "OK 0"
-  })
-}
-
-// ## Reports
-
-test "nothing is called a hole until the list is complete" {
-  with_field([sample("a", 0)], () => {
-    expect send("LISTED field 2") == "ERR count"
-    expect send("REPORT field") == "ERR listing"
-    expect send("LISTED field 1") == "OK"
-    expect send(sample("a", 0).line()) == "OK sharp"
-    expect send("REPORT field") == "OK refly 0 0 4 1\nstrip 0,0 400,100"
-
-    expect send(sample("b", 900).line()) == "OK sharp"
-    expect send("REPORT field") == "ERR listing"
-    expect send("LISTED field 2") == "OK"
-    expect send("REPORT field") == "OK uploading 0 4 0 0"
-  })
-}
-
-test "holes that the list shows are reported before anything is uploaded" {
-  blurry = Sample { ..sample("blurry", 1800), sharpness: 50 }
-  with_list([sample("a", 0), sample("b", 900, first: 1, last: 1), blurry], () => {
-    expect send("REPORT field") == "OK refly 0 1 3 2\nstrip 0,0 100,100\nstrip 200,0 400,100"
-  })
-}
-
-test "a sliver of the area needs its whole cell, and a photo of part of a cell doesn't count" {
-  with_server(() => {
-    expect send("SURVEY field 100 2 50 200 0,0 301,0 301,100 0,100") == "OK 4"
-    expect send(sample("a", 0).line()) == "OK sharp"
-    expect send(sample("b", 900).line("0,0 399,0 399,100 0,100")) == "OK sharp"
-    expect send("LISTED field 2") == "OK"
-    expect send("REPORT field") == "OK refly 0 3 1 1\nstrip 300,0 400,100"
-  })
-}
-
-test "a copy of a photo, or another from the same spot, isn't a second viewpoint" {
-  copied = Sample { ..sample("a", 0), name: "copy" }
-  with_list([sample("a", 0), copied, sample("edited", 0), sample("burst", -200)], () => {
-    expect send("REPORT field") == "OK refly 0 0 4 1\nstrip 0,0 400,100"
-  })
-}
-
-test "a lost file leaves a hole only if there's no copy, and until it's found" {
-  copied = Sample { ..sample("a", 0), name: "copy" }
-  with_list([sample("a", 0), copied, sample("b", 201)], () => {
-    expect send("LOST field A") == "ERR missing"
-    expect send("LOST field a") == "OK"
-    expect send("REPORT field") == "OK uploading 0 4 0 0"
-    expect send("LOST field copy") == "OK"
-    expect send("REPORT field") == "OK refly 0 0 4 1\nstrip 0,0 400,100"
-    expect send("RETRY field a") == "OK"
-    expect send("REPORT field") == "OK uploading 0 4 0 0"
-    expect send("FILES field") == "OK 3\na listed\nb listed\ncopy lost"
-  })
-}
-
 // ## Viewpoints
-
-// One cell, which needs two viewpoints. The radius is 200.
-fn with_one_cell(scenario: fn()) {
-  with_server(() => {
-    expect send("SURVEY s 100 2 50 200 0,0 100,0 100,100 0,100") == "OK 1"
-    scenario()
-  })
-}
 
 test "a photo just past the edge of a viewpoint isn't a second one" {
   with_one_cell(() => {
@@ -586,23 +406,6 @@ test "a finished survey's folder may be a link to anywhere in the data folder" {
 }
 
 // ## Long replies
-
-// Sets up a survey with thousands of strips, and returns its report, which is more than a
-// connection can hold unread.
-fn add_comb(crew: Str) -> Text {
-  far = 900_000_000
-  teeth = List.filled_by(81, i => "{far + 4 * i + i % 2 * 100},{far + 1 + i % 2 * 100}").join(" ")
-  outline = "{teeth} {far + 320},{far} {far},{far}"
-  expect send("SURVEY comb 1 2 50 200 {outline}", crew).starts_with("OK")
-  expect send("LISTED comb 0", crew) == "OK"
-  report = send("REPORT comb", crew)
-  expect report.size > 2 * 65_536
-  report
-}
-
-fn send_without_reading(bytes: [u8], connection: Str) {
-  expect scenarios.write_bytes_until(connection, bytes, 0s, _ => true).bytes() == ""
-}
 
 test "a crew can leave only eight long replies unread, and other crews still get theirs" {
   with_server(() => {
@@ -996,16 +799,6 @@ test "a long list of cells to watch counts among a crew's eight long replies" {
 }
 
 // ## Lowering the limit
-
-// Photo a shows every cell, and b the first three. Only c and d, which are blurry, share the last.
-fn hazy_list() -> List<Sample> {
-  [
-    sample("a", 0),
-    sample("b", 1000, last: 2),
-    Sample { ..sample("c", 2000, first: 3), sharpness: 45 },
-    Sample { ..sample("d", 3000, first: 3), sharpness: 40 },
-  ]
-}
 
 test "a limit that's below a photo's score lets it close a hole" {
   photos = hazy_list()
