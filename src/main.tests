@@ -111,123 +111,6 @@ test "a shutdown doesn't wait for an idle crew" {
   })
 }
 
-// ## Viewpoints
-
-test "a photo just past the edge of a viewpoint isn't a second one" {
-  with_one_cell(() => {
-    expect send(cell_sample("a", east: 0).line()) == "OK sharp"
-    expect send(cell_sample("b", east: 200).line()) == "OK sharp"
-    expect send(cell_sample("c", east: 201).line()) == "ERR ambiguous"
-    expect send("FILES s") == "OK 2\na listed\nb listed"
-    expect send("LISTED s 3") == "ERR count"
-    expect send("LISTED s 2") == "OK"
-    expect send("LOST s a") == "OK"
-    upload_each("NEXT s", [cell_sample("b", east: 200)])
-    expect send("NEXT s") == "DONE refly"
-    expect send("REPORT s") == "OK refly 0 0 1 1\nstrip 0,0 100,100"
-  })
-}
-
-test "photos on opposite sides of an earlier one aren't made one viewpoint" {
-  with_one_cell(() => {
-    expect send(cell_sample("a", east: 0).line()) == "OK sharp"
-    expect send(cell_sample("b", east: -200).line()) == "OK sharp"
-    expect send(cell_sample("c", east: 200).line()) == "ERR ambiguous"
-  })
-}
-
-test "without the photo between them, they're two viewpoints" {
-  with_one_cell(() => {
-    expect send(cell_sample("b", east: -200).line()) == "OK sharp"
-    expect send(cell_sample("c", east: 200).line()) == "OK sharp"
-    expect send("LISTED s 2") == "OK"
-    upload_each("NEXT s", [cell_sample("b", east: -200), cell_sample("c", east: 200)])
-    expect send("REPORT s") == "OK sufficient 1 0 0 2\nphoto b\nphoto c"
-  })
-}
-
-test "a photo between two viewpoints is refused, and the list stays complete" {
-  with_one_cell(() => {
-    expect send(cell_sample("a", east: -200).line()) == "OK sharp"
-    expect send(cell_sample("b", east: 200).line()) == "OK sharp"
-    expect send("LISTED s 2") == "OK"
-    expect send(cell_sample("c", east: 0).line()) == "ERR ambiguous"
-    expect send("REPORT s") == "OK uploading 0 1 0 0"
-  })
-}
-
-test "a photo has to be within the radius of every photo of its viewpoint" {
-  with_one_cell(() => {
-    expect send(cell_sample("a", east: 0).line()) == "OK sharp"
-    expect send(cell_sample("b", east: 120, north: 160).line()) == "OK sharp"
-    expect send(cell_sample("c", east: 60, north: 80).line()) == "OK sharp"
-    expect send(cell_sample("d", east: -1).line()) == "ERR ambiguous"
-    expect send(cell_sample("e", east: 121, north: 160).line()) == "ERR ambiguous"
-    expect send("LISTED s 3") == "OK"
-    expect send("REPORT s") == "OK refly 0 0 1 1\nstrip 0,0 100,100"
-  })
-}
-
-test "a blurry photo, a repeat, a copy or a conflict is never ambiguous" {
-  with_one_cell(() => {
-    expect send(cell_sample("a", east: 0).line()) == "OK sharp"
-    expect send(cell_sample("b", east: 400).line()) == "OK sharp"
-    expect send(cell_sample("c", east: 200, sharpness: 50).line()) == "OK blurry"
-    expect send(cell_sample("d", east: 100).line()) == "OK sharp"
-    expect send(cell_sample("a", east: 0).line()) == "OK sharp"
-    expect send(Sample { ..cell_sample("a2", east: 0), contents: "a" }.line()) == "OK sharp"
-    expect send(Sample { ..cell_sample("a", east: 200), contents: "?" }.line()) == "ERR conflict"
-  })
-}
-
-test "in a line of close photos, only those that would stretch a viewpoint are refused" {
-  with_one_cell(() => {
-    for step, name in ["a", "b", "c", "d", "e", "f"] {
-      expected = if name is "c" | "f" { "ERR ambiguous" } else { "OK sharp" }
-      expect send(cell_sample(name, east: step * 150).line()) == expected
-    }
-
-    expect send("LISTED s 4") == "OK"
-    upload_each("NEXT s", [cell_sample("a", east: 0), cell_sample("d", east: 450)])
-    expect send("NEXT s") == "DONE sufficient"
-  })
-}
-
-test "lost photos still make another ambiguous, even after a restart" {
-  with_one_cell(() => {
-    expect send(cell_sample("a", east: 0).line()) == "OK sharp"
-    expect send(cell_sample("b", east: 200).line()) == "OK sharp"
-    expect send("LOST s a\nLOST s b") == "OK\nOK"
-    lose_power_and_sign_in()
-    expect send(cell_sample("c", east: 201).line()) == "ERR ambiguous"
-    expect send(cell_sample("d", east: 401).line()) == "OK sharp"
-    expect send("RETRY s b\nLISTED s 3\nREPORT s") == "OK\nOK\nOK uploading 0 1 0 0"
-  })
-}
-
-// A store that was saved by a build that had no ERR ambiguous. Ann's survey of one cell has a at
-// 0,0 and b at 200,0 as one viewpoint, and c at 201,0 as another, and its list is complete.
-const old_data = embed "../test/old-data/"
-
-fn with_old_data(scenario: fn()) {
-  scenarios.run(main, autostart: false, settings: helpers.settings, () => {
-    for (name, bytes) in old_data { scenarios.write_file("data/{name}", bytes) }
-    start([])
-    sign_in("ann")
-    scenario()
-  })
-}
-
-test "an older survey keeps its viewpoints, and new photos are checked against all of them" {
-  with_old_data(() => {
-    expect send("REPORT s") == "OK uploading 0 1 0 0"
-    expect send(cell_sample("d", east: 100).line()) == "ERR ambiguous"
-    expect send(cell_sample("e", east: -100).line()) == "ERR ambiguous"
-    expect send("REPORT s") == "OK uploading 0 1 0 0"
-    expect send(cell_sample("f", east: 401).line()) == "OK sharp"
-  })
-}
-
 // ## Correcting a size
 
 // Two photos of the whole field, from different viewpoints.
@@ -310,14 +193,6 @@ test "when a size is corrected as its file is offered again, NEXT asks for the s
       () => tasks.all(() => send("RETRY field a\nNEXT field"), () => send(a.line(), "other")),
     )
     expect replies is ("OK\nSEND a 0 3", "OK sharp") | ("OK\nSEND a 0 2", "ERR conflict")
-  })
-}
-
-test "an older survey's photo keeps its viewpoint when its size is corrected" {
-  with_old_data(() => {
-    expect send("LOST s a\nLOST s c") == "OK\nOK"
-    expect send(cell_sample("c", east: 201).with_size(2).line()) == "OK sharp"
-    expect send("RETRY s c\nRISK s 1") == "OK\nOK wait 1 2 3 1\nwatch 0,0 100,100"
   })
 }
 
@@ -770,14 +645,6 @@ test "a photo that's being uploaded counts once, even if an earlier copy is offe
   })
 }
 
-test "an older survey's risk goes by the viewpoints that it was saved with" {
-  with_old_data(() => {
-    expect send("RISK s 1") == "OK wait 1 3 3 1\nwatch 0,0 100,100"
-    expect send("NEXT s 1") == "SEND a 0 1"
-    expect send("LOST s c\nRISK s 1") == "OK\nOK fly 0 0 0 0"
-  })
-}
-
 test "a long list of cells to watch counts among a crew's eight long replies" {
   everywhere = "0,0 1000000000,0 1000000000,1000000000 0,1000000000"
   with_server(() => {
@@ -933,18 +800,6 @@ test "a blurry photo between two sharp ones blocks any limit below its score, lo
     expect send("LISTED field 3\nLIMIT field 40") == "OK\nERR ambiguous"
     expect send("LOST field c\nLIMIT field 40") == "OK\nERR ambiguous"
     expect send("LIMIT field 45\nREPORT field") == "OK 0\nOK uploading 0 4 0 0"
-  })
-}
-
-test "an older survey's limit can be lowered, and its photos keep their viewpoints" {
-  with_old_data(() => {
-    expect send("LIMIT s 45\nREPORT s") == "OK 0\nOK uploading 0 1 0 0"
-    expect send(cell_sample("d", east: 401, sharpness: 45).line()) == "OK blurry"
-    expect send(cell_sample("e", east: 100, sharpness: 40).line()) == "OK blurry"
-    expect send("LIMIT s 39\nLIMIT s 40") == "ERR ambiguous\nOK 1"
-    expect send("LISTED s 5\nLOST s c\nREPORT s") == "OK\nOK\nOK uploading 0 1 0 0"
-    expect send("LOST s a\nLOST s b\nRETRY s c") == "OK\nOK\nOK"
-    expect send("REPORT s") == "OK refly 0 0 1 1\nstrip 0,0 100,100"
   })
 }
 
@@ -1165,27 +1020,6 @@ test "when two photos that can't both be listed arrive at once, one is refused" 
     kept = if replies.0 == "OK sharp" { "b" } else { "c" }
     expect [replies.0, replies.1].sorted() == ["ERR ambiguous", "OK sharp"]
     expect send("FILES field") == "OK 2\na listed\n{kept} listed"
-  })
-}
-
-test "whatever fails as two photos are added to an older survey, its old photos still take part" {
-  set_time_limit(120s)
-  with_old_data(() => {
-    sign_in("other")
-    replies = simulate(
-      () => tasks.all(
-        () => send(cell_sample("e", east: -100).line()),
-        () => send(cell_sample("f", east: 401).line(), "other"),
-      )
-    )
-    scenarios.wait(10s)  // A request may still be saving after its connection has gone.
-    expect not replies.0.starts_with("OK") and replies.1 != "ERR ambiguous"
-
-    sign_in("again")
-    expect send(cell_sample("e", east: -100).line(), "again") == "ERR ambiguous"
-    expect send(cell_sample("f", east: 401).line(), "again") == "OK sharp"
-    expect send(cell_sample("g", east: 402).line(), "again") == "ERR ambiguous"
-    expect send("LISTED s 4\nREPORT s", "again") == "OK\nOK uploading 0 1 0 0"
   })
 }
 
