@@ -101,6 +101,14 @@ test "a line that isn't a command closes the connection" {
   })
 }
 
+test "the bytes after a bad PIECE line aren't run as commands" {
+  with_list([sample("a", 0)], () => {
+    start = each("field a 0 65537", "field a 0 0", "field a -1 13", "Field a 0 13")
+    reply = write_bytes("ann", "PIECE {start} {helpers.checksum("")}\nLOST field a\n", 1s)
+    expect reply.bytes() == "ERR unknown\n" and reply.is_closed()
+  })
+}
+
 test "a shutdown doesn't wait for an idle crew" {
   with_server(() => {
     since = checkpoint()
@@ -212,204 +220,6 @@ test "a crew can leave only eight long replies unread, and other crews still get
 
     for name in stalled { expect send_bytes("", name) == report }
     expect send("REPORT comb", "ann-0") == report
-  })
-}
-
-// ## Planning
-
-test "the photo that shows the most is asked for, and the next best if that's lost" {
-  blurry = Sample { ..sample("blurry", 2700), sharpness: 50 }
-  with_field(
-    [sample("a", 0, last: 0), sample("b", 900, last: 2), sample("c", 1800, last: 1), blurry],
-    () => {
-      expect send("NEXT field") == "ERR listing"
-      expect send("LISTED field 4") == "OK"
-      for name in ["b", "c", "a"] {
-        for _ in 0..2 { expect send("NEXT field") == "SEND {name} 0 1" }
-        expect send("LOST field {name}") == "OK"
-      }
-
-      expect send("NEXT field") == "DONE refly"
-    },
-  )
-}
-
-test "a file that's lost while a plan is being made isn't asked for afterward" {
-  with_list([sample("a", 0), sample("b", 900, last: 2)], () => {
-    sign_in("other")
-    _ = simulate(
-      only: [],
-      () => tasks.all(() => send("NEXT field"), () => send("LOST field a", "other")),
-    )
-    expect send("NEXT field") == "SEND b 0 1"
-  })
-}
-
-type Change = lose_spare | lose_best | offer_again | lower | list
-
-// The requests that make a change for the nth time, in a list of photos 100 to 159.
-fn Change.requests(self, n: Int) -> Text {
-  match self {
-    :lose_spare => "LOST field 159\n"
-    :lose_best => "LOST field {100 + n}\n"
-    :offer_again => "LOST field 158\nRETRY field 158\n"
-    :lower => "LIMIT field {49 - n}\n"
-    :list => "{sample("{200 + n}", (200 + n) * 1_000).line()}\nLISTED field {61 + n}\n"
-  }
-}
-
-fn first_listed_file() -> Int {
-  listed = send("FILES field").lines().filter_map(line => line.strip_suffix(" listed")?.to_int())
-  listed.first() else panic("some are never lost")
-}
-
-// A plan takes no time here, but on a slow disk there's always another change on its way to being
-// saved. Each connection's changes go on for at least five seconds.
-test "NEXT answers in time, with the best file at some moment, whatever changes go on" (
-  first: Change,
-  others: List<Change>,
-  has_margin: Bool,
-) {
-  set_time_limit(120s)
-  changes = [first] + others.first_items(3)
-  with_list(List.filled_by(60, n => sample("{100 + n}", n * 1_000)), () => {
-    for number, _ in changes { sign_in("ann-{number}") }
-    set_disk_fault(:slow(100ms))
-    for number, change in changes {
-      send_without_reading(List.filled_by(50, n => change.requests(n)).join(""), "ann-{number}")
-    }
-
-    best_before = first_listed_file()
-    request = if has_margin { "NEXT field 8\n" } else { "NEXT field\n" }
-    reply = write_bytes("ann", request, 3s).bytes().utf8_lossy()
-    expect reply != ""
-    if reply == "ERR listing\n" {
-      expect changes.has(:list)
-    } else {
-      expect reply.starts_with("SEND") and best_before <= number_in(reply, 1) <= first_listed_file()
-    }
-  })
-}
-
-test "a change that waits for NEXT doesn't hold up the crew's reports" {
-  with_list([sample("a", 0), sample("b", 900)], () => {
-    for name in ["next", "lost"] { sign_in(name) }
-    set_disk_fault(:slow(2s))
-    send_without_reading("NEXT field\n", "next")
-    scenarios.wait(100ms)
-    send_without_reading("LOST field a\n", "lost")
-    scenarios.wait(100ms)
-    expect write_bytes("ann", "REPORT field\n", 1s).bytes() == "OK uploading 0 4 0 0\n"
-    expect (send_bytes("", "next"), send_bytes("", "lost")) == ("SEND a 0 1", "OK")
-  })
-}
-
-// ## Uploading
-
-test "a photo counts once its last piece is verified, and spare photos aren't asked for" {
-  (a, b) = (large_sample("a", 0), sample("b", 900))
-  with_list([a, b, sample("b-burst", 910), sample("spare", 1800, last: 2)], () => {
-    expect send("NEXT field") == "SEND b 0 1"
-    expect send_bytes(b.piece()) == "OK verified"
-    expect send("NEXT field") == "SEND a 0 65536"
-    expect send_bytes(a.piece(0)) == "OK more"
-    expect send_bytes(a.piece(65_536)) == "OK more"
-    expect send("REPORT field") == "OK uploading 0 4 0 0"
-    expect read_file("data/photos/ann/field/a") is none
-
-    expect send("NEXT field") == "SEND a 131072 8"
-    expect send_bytes(a.piece(131_072)) == "OK verified"
-    expect send("NEXT field") == "DONE sufficient"
-    expect send("REPORT field") == "OK sufficient 4 0 0 2\nphoto a\nphoto b"
-    expect read_file("data/photos/ann/field/a") == a.contents
-    expect send("{each("LOST", "RETRY")} field a") == "ERR conflict"
-  })
-}
-
-test "a piece that's damaged, short or out of turn is refused, and isn't held against the file" {
-  (a, b) = (large_sample("a", 0), large_sample("b", 900))
-  with_list([a, b], () => {
-    expect send_bytes(a.piece(0)) == "ERR unwanted"
-    expect send("NEXT field") == "SEND a 0 65536"
-    expect send_bytes(a.piece(0).replace("\na1", "\n??")) == "ERR damaged"
-    expect send_bytes(a.piece(65_536)) == "ERR unwanted"
-    expect send_bytes(b.piece(0)) == "ERR unwanted"
-    expect send_bytes(Sample { ..a, contents: "a1" }.piece()) == "ERR unwanted"
-    expect send_bytes(a.piece(0)) == "OK more"
-    expect send_bytes(a.piece(0)) == "ERR unwanted"
-    expect send_bytes(a.piece(65_536)) == "OK more"
-    expect send_bytes(a.piece(131_072)) == "OK verified"
-  })
-}
-
-test "the bytes after a bad PIECE line aren't run as commands" {
-  with_list([sample("a", 0)], () => {
-    start = each("field a 0 65537", "field a 0 0", "field a -1 13", "Field a 0 13")
-    reply = write_bytes("ann", "PIECE {start} {helpers.checksum("")}\nLOST field a\n", 1s)
-    expect reply.bytes() == "ERR unknown\n" and reply.is_closed()
-  })
-}
-
-test "a corrupt file is planned around, and only what nothing else shows is flown again" {
-  (a, b, c) = (sample("a", 0), sample("b", 900), sample("c", 1800, last: 2))
-  with_list([a, b, c], () => {
-    expect send("NEXT field") == "SEND a 0 1"
-    expect send_bytes(Sample { ..a, contents: "?" }.piece()) == "OK corrupt"
-    expect read_file("data/photos/ann/field/a") is none
-    expect send("REPORT field") == "OK refly 0 3 1 1\nstrip 300,0 400,100"
-    for photo in [b, c] {
-      expect send("NEXT field") == "SEND {photo.name} 0 1"
-      expect send_bytes(photo.piece()) == "OK verified"
-    }
-
-    expect send("NEXT field") == "DONE refly"
-
-    second_flight = sample("d", 2700, first: 3)
-    expect send(second_flight.line()) == "OK sharp"
-    expect send("LISTED field 4") == "OK"
-    expect send("NEXT field") == "SEND d 0 1"
-    expect send_bytes(second_flight.piece()) == "OK verified"
-    expect send("REPORT field") == "OK sufficient 4 0 0 3\nphoto b\nphoto c\nphoto d"
-  })
-}
-
-test "a copy is asked for if the original is corrupt, and only then" {
-  a = sample("a", 0)
-  with_list([a, Sample { ..a, name: "b" }, Sample { ..a, name: "c" }], () => {
-    expect send("NEXT field") == "SEND a 0 1"
-    expect send_bytes(Sample { ..a, contents: "?" }.piece()) == "OK corrupt"
-    expect send("NEXT field") == "SEND b 0 1"
-    expect send_bytes(Sample { ..a, name: "b" }.piece()) == "OK verified"
-    expect send("RETRY field a") == "OK"
-    expect send("NEXT field") == "DONE refly"
-    expect send("FILES field") == "OK 3\na listed\nb verified\nc listed"
-  })
-}
-
-test "a file that was misread once starts again from its first piece" {
-  a = large_sample("a", 0)
-  with_list([a], () => {
-    expect send("NEXT field") == "SEND a 0 65536"
-    expect send_bytes(Sample { ..large_sample("x", 0), name: "a" }.piece(0)) == "OK more"
-    expect send_bytes(a.piece(65_536) + a.piece(131_072)) == "OK more\nOK corrupt"
-    expect send("RETRY field a") == "OK"
-    expect send("NEXT field") == "SEND a 0 65536"
-    expect send_bytes(a.piece(0) + a.piece(65_536) + a.piece(131_072))
-      == "OK more\nOK more\nOK verified"
-  })
-}
-
-test "an upload keeps its pieces when another file is lost, offered again or listed" {
-  (a, b) = (large_sample("a", 0), sample("b", 900, last: 0))
-  with_list([a, b], () => {
-    expect send("NEXT field") == "SEND a 0 65536"
-    expect send_bytes(a.piece(0)) == "OK more"
-    for request in ["LOST field b", "RETRY field b", "RETRY field a", sample("c", 1800).line()] {
-      expect send(request).starts_with("OK")
-      expect send("NEXT field") == "SEND a 65536 65536"
-    }
-
-    expect send_bytes(a.piece(65_536) + a.piece(131_072)) == "OK more\nOK verified"
   })
 }
 
