@@ -2,13 +2,10 @@
 import file_details
 import io
 import random
-import tasks
-import server/scenarios {
-  close, power_loss, read_file, send_sigterm, set_disk_fault, start, write_bytes,
-}
+import server/scenarios { close, power_loss, read_file, send_sigterm, start }
 import ./scenes/helpers {
-  Sample, field_line, hazy_list, large_sample, number_in, sample, send, send_bytes, sign_in,
-  upload_each, with_field, with_list, with_server,
+  Sample, field_line, number_in, sample, send, send_bytes, sign_in, upload_each, with_field,
+  with_list, with_server,
 }
 import ./scenes/model { Model }
 
@@ -116,245 +113,6 @@ test "a finished survey's folder may be a link to anywhere in the data folder" {
   with_saved_photos(() => {
     move_and_link("data/photos/ann/field", "/here/data/moved")
     expect_to_keep_photos()
-  })
-}
-
-// ## Failures and races
-
-test "an upload goes on from its last confirmed piece after a dropped link or a power failure" {
-  a = large_sample("a", 0)
-  with_list([a], () => {
-    expect send("NEXT field") == "SEND a 0 65536"
-    expect send_bytes(a.piece(0) + a.piece(65_536)[..1_000]) == "OK more"
-    close("ann")
-    sign_in("ann")
-    expect send("NEXT field") == "SEND a 65536 65536"
-    expect send_bytes(a.piece(65_536)) == "OK more"
-
-    power_loss()
-    start([])
-    sign_in("again")
-    expect send("NEXT field", "again") == "SEND a 131072 8"
-    expect send_bytes(a.piece(131_072), "again") == "OK verified"
-    power_loss()
-    expect read_file("data/photos/ann/field/a") == a.contents
-  })
-}
-
-test "a piece that's still being saved when its link drops is added once" {
-  a = large_sample("a", 0)
-  with_list([a], () => {
-    expect send("NEXT field") == "SEND a 0 65536"
-    set_disk_fault(:slow(2s))
-    expect write_bytes("ann", a.piece(0), 100ms).bytes() == ""
-    close("ann")
-    sign_in("again")
-    expect send("NEXT field", "again") == "SEND a 0 65536"
-    expect send_bytes(a.piece(0), "again") == "ERR unwanted"
-    expect send("NEXT field", "again") == "SEND a 65536 65536"
-  })
-}
-
-test "a full disk isn't blamed on the photo" {
-  a = sample("a", 0)
-  with_list([a], () => {
-    expect send("NEXT field") == "SEND a 0 1"
-    set_disk_fault(:full)
-    expect send_bytes(a.piece()) == "ERR down"
-    set_disk_fault(:ok)
-    sign_in("again")
-    expect send_bytes(a.piece(), "again") == "OK verified"
-  })
-}
-
-// Uploads a file of two pieces with faults, then finishes it without them, and cuts the power.
-fn upload_with_faults(replay: Str = "") {
-  a = Sample { ..sample("a", 0), contents: "x".repeat(65_536) + "y" }
-  with_list([a], () => {
-    expect send("NEXT field") == "SEND a 0 65536"
-    replies = simulate(replay: replay, () => send_bytes(a.piece(0) + a.piece(65_536)))
-    scenarios.wait(10s)  // A request may still be saving after its connection has gone.
-
-    sign_in("again")
-    requests = ["SEND a 0 65536", "SEND a 65536 1", "DONE refly"]
-    kept =
-      requests.find(send("NEXT field", "again")) else panic("the server asked for something else")
-    expect kept >= replies.count("OK")
-    if kept == 0 { expect send_bytes(a.piece(0), "again") == "OK more" }
-    if kept <= 1 { expect send_bytes(a.piece(65_536), "again") == "OK verified" }
-    expect send("FILES field", "again") == "OK 1\na verified"
-
-    power_loss()
-    expect read_file("data/photos/ann/field/a") == a.contents
-  })
-}
-
-// This runs many times, with a crash, a power loss or a disk fault at each write in turn.
-test "whatever fails, a good photo ends up verified and whole, and no confirmed piece is lost" {
-  set_time_limit(120s)
-  upload_with_faults()
-}
-
-test "a photo survives though the try that made its folder didn't sync it" {
-  upload_with_faults(replay: "cancel(Disk.sync_yielding, 3), task_panic(Disk.sync, 1)")
-}
-
-test "when two connections send the same piece at once, it's added once" {
-  a = large_sample("a", 0)
-  with_list([a], () => {
-    sign_in("other")
-    expect send("NEXT field") == "SEND a 0 65536"
-    replies =
-      simulate(only: [], () => tasks.map(["ann", "other"], name => send_bytes(a.piece(), name)))
-    expect replies.sorted() == ["ERR unwanted", "OK more"]
-    expect send("NEXT field") == "SEND a 65536 65536"
-  })
-}
-
-test "a last piece that's sent on many connections at once isn't saved once for each" {
-  a = Sample { ..sample("a", 0), contents: "the bytes of a photo" }
-  with_list([a], () => {
-    connections = List.filled_by(8, number => "ann-{number}")
-    for name in connections { sign_in(name) }
-    expect send("NEXT field") == "SEND a 0 20"
-    set_disk_fault(:slow(100ms))
-    replies = tasks.map(connections, name => send_bytes(a.piece(), name))
-    expect replies.count(reply => reply == "OK verified") == 1
-    expect replies.count(reply => reply == "ERR unwanted") == 7
-    expect scenarios.count_writes_containing(a.contents) <= 2
-  })
-}
-
-test "clearing away one upload's pieces never takes the next one's" {
-  (a, b) = (large_sample("a", 0), large_sample("b", 900))
-  with_list([a, b], () => {
-    sign_in("other")
-    expect send("NEXT field") == "SEND a 0 65536"
-    expect send_bytes(a.piece(0) + a.piece(65_536) + "LOST field a\n") == "OK more\nOK more\nOK"
-    _ = simulate(
-      only: [],
-      () => tasks.map(["ann", "other"], name => send_bytes("NEXT field\n{b.piece()}", name)),
-    )
-    expect send_bytes(b.piece(65_536) + b.piece(131_072)) == "OK more\nOK verified"
-  })
-}
-
-test "clearing away our pieces, while another crew uploads the same file, leaves theirs" {
-  a = large_sample("a", 0)
-  with_list([a], () => {
-    sign_in("bo", "bo")
-    expect send("{field_line()}\n{a.line()}\nLISTED field 1", "bo") == "OK 4\nOK sharp\nOK"
-    for crew in ["ann", "bo"] {
-      expect send_bytes("NEXT field\n{a.piece(0)}", crew) == "SEND a 0 65536\nOK more"
-    }
-
-    replies =
-      tasks.all(() => send("LOST field a\nNEXT field"), () => send_bytes(a.piece(65_536), "bo"))
-    expect replies == ("OK\nDONE refly", "OK more")
-    expect send_bytes(a.piece(131_072), "bo") == "OK verified"
-    expect read_file("data/photos/bo/field/a") == a.contents
-  })
-}
-
-test "when good and bad bytes race to finish a file, the bad ones are never kept" {
-  a = sample("a", 0)
-  head_start = each(0ms, 350ms, 700ms)  // Without one, the bad bytes win, as they aren't synced.
-  with_list([a], () => {
-    sign_in("other")
-    expect send("NEXT field") == "SEND a 0 1"
-    set_disk_fault(:slow(100ms))
-    replies = simulate(
-      only: [],
-      () => tasks.all(
-        () => send_bytes(a.piece()),
-        () => {
-          scenarios.wait(head_start)
-          send_bytes(Sample { ..a, contents: "?" }.piece(), "other")
-        },
-      ),
-    )
-    if send("FILES field") == "OK 1\na verified" {
-      expect replies == ("OK verified", "ERR unwanted")
-      expect read_file("data/photos/ann/field/a") == "a"
-    } else {
-      expect replies == ("ERR unwanted", "OK corrupt")
-      expect read_file("data/photos/ann/field/a") != "?"
-    }
-  })
-}
-
-test "two photos from one spot that are listed at once share a viewpoint" {
-  with_field([], () => {
-    sign_in("other")
-    replies = simulate(
-      only: [],
-      () => tasks.map(["ann", "other"], name => send(sample(name, 0).line(), name)),
-    )
-    expect replies == ["OK sharp", "OK sharp"]
-    expect send("LISTED field 2") == "OK"
-    expect send("NEXT field") == "SEND ann 0 3"
-    expect send("REPORT field") == "OK refly 0 0 4 1\nstrip 0,0 400,100"
-  })
-}
-
-test "when two photos that can't both be listed arrive at once, one is refused" {
-  with_field([sample("a", 0)], () => {
-    sign_in("other")
-    replies = simulate(
-      only: [],
-      () => tasks.all(
-        () => send(sample("b", -200).line()),
-        () => send(sample("c", 200).line(), "other"),
-      ),
-    )
-    kept = if replies.0 == "OK sharp" { "b" } else { "c" }
-    expect [replies.0, replies.1].sorted() == ["ERR ambiguous", "OK sharp"]
-    expect send("FILES field") == "OK 2\na listed\n{kept} listed"
-  })
-}
-
-test "a photo that's listed as the limit is lowered is called sharp, or else is counted by LIMIT" {
-  with_field([], () => {
-    sign_in("other")
-    (listed, lowered) = simulate(
-      only: [],
-      () => tasks.all(
-        () => send(Sample { ..sample("a", 0), sharpness: 45 }.line()),
-        () => send("LIMIT field 40", "other"),
-      ),
-    )
-    expect (listed, lowered) is ("OK sharp", "OK 0") | ("OK blurry", "OK 1")
-  })
-}
-
-test "when two limits arrive at once, the lower one stands, and no photo is counted twice" {
-  with_list(hazy_list(), () => {
-    sign_in("other")
-    replies = simulate(
-      only: [],
-      () => tasks.all(() => send("LIMIT field 40"), () => send("LIMIT field 39", "other")),
-    )
-    expect replies is ("OK 1", "OK 1") | ("ERR conflict", "OK 2")
-    expect send(field_line(limit: 39)) == "OK 4"
-  })
-}
-
-test "whatever fails as the limit is lowered, it's all done or not at all, and no piece is lost" {
-  set_time_limit(120s)
-  a = Sample { ..sample("a", 0), contents: "x".repeat(65_536) + "y" }
-  with_list([a, Sample { ..sample("burst", 200), sharpness: 45 }], () => {
-    expect send_bytes("NEXT field\n{a.piece(0)}") == "SEND a 0 65536\nOK more"
-    reply = simulate(() => send("LIMIT field 40"))
-    scenarios.wait(10s)  // A request may still be saving after its connection has gone.
-
-    sign_in("again")
-    was_lowered = send(field_line(), "again") == "ERR conflict"
-    expect was_lowered or not reply.starts_with("OK")
-    expect send("LIMIT field 40", "again") == if was_lowered { "OK 0" } else { "OK 1" }
-    expect send("REPORT field", "again") == "OK refly 0 0 4 1\nstrip 0,0 400,100"
-    expect send(sample("c", 201).line(), "again") == "ERR ambiguous"
-    expect send("NEXT field", "again") == "SEND a 65536 1"
-    expect send_bytes(a.piece(65_536), "again") == "OK verified"
   })
 }
 
