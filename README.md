@@ -334,5 +334,5 @@ an older survey's photos have been read before a new one is compared with them.
   with those, and that a link may go quiet for five minutes.
 - That what was confirmed survives a dropped connection, a crash, a power failure or a race.
 
-src/main.tests compares every reply and saved photo with a plain model (src/scenes/model.tests), as two
+src/scenes/random_runs.tests compares every reply and saved photo with a plain model (src/scenes/model.tests), as two
 crews take random steps through power failures.
