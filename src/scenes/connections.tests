@@ -2,8 +2,8 @@
 import server/scenarios { checkpoint, send_sigterm, write_bytes }
 import ../main
 import ./helpers {
-  Sample, add_comb, field_line, sample, send, send_bytes, send_without_reading, sign_in, with_list,
-  with_server,
+  Sample, add_comb, field_line, sample, send, send_bytes, send_without_reading, sign_in, with_field,
+  with_list, with_server,
 }
 
 with scenarios
@@ -74,6 +74,13 @@ test "the longest token that can sign in has 8,187 bytes" {
 test "a line that isn't a command closes the connection" {
   with_server(() => {
     reply = write_bytes("ann", "{each("HELLO", "", "x".repeat(9_000))}\n{field_line()}\n", 1s)
+    expect reply.bytes() == "ERR unknown\n" and reply.is_closed()
+  })
+}
+
+test "a second AUTH, or a command in lower case, isn't a command" {
+  with_field([], () => {
+    reply = write_bytes("ann", "{each("AUTH bo-0123456789abcdef", "files field")}\n", 1s)
     expect reply.bytes() == "ERR unknown\n" and reply.is_closed()
   })
 }

@@ -96,3 +96,25 @@ test "a photo whose corners are out of order is refused" {
     expect send("FILES field") == "OK 0"
   })
 }
+
+test "an outline that's repeated has to start at the same corner, and go the same way round" {
+  a = Sample { name: "a", contents: "aaa" }
+  outline = each("400,0 400,100 0,100 0,0", "0,100 400,100 400,0 0,0")
+  with_field([a], () => {
+    expect send(a.line(outline)) == "ERR conflict"
+    expect send("SURVEY field 100 2 50 200 {outline}") == "ERR conflict"
+  })
+}
+
+test "a checksum in upper case is the same checksum" {
+  a = Sample { name: "a", contents: "aaa" }
+  (lower, upper) = (helpers.checksum("aaa"), helpers.checksum("aaa").upper_ascii())
+  with_field([a], () => {
+    copied = Sample { ..a, name: "a2" }
+    expect send(Sample { ..copied, east: 400 }.line().replace(lower, upper)) == "ERR conflict"
+    expect send(copied.line().replace(lower, upper)) == "OK sharp"
+    expect send("LISTED field 2\nNEXT field") == "OK\nSEND a 0 3"
+    expect send_bytes(a.piece().replace(lower, upper)) == "OK verified"
+    expect send("NEXT field") == "DONE refly"
+  })
+}

@@ -36,6 +36,25 @@ test "a sliver of the area needs its whole cell, and a photo of part of a cell d
   })
 }
 
+test "ground that was photographed enough is flown again if its cell is too large for the photos" {
+  (cell, cells, report) = each(
+    (1000, "OK 3", "OK refly 0 2 1 1\nstrip 1000,0 2000,1000"),
+    (100, "OK 300", "OK uploading 0 300 0 0"),
+  )
+
+  (western, eastern) = ("0,0 1900,0 1900,1000 0,1000", "1100,0 3000,0 3000,1000 1100,1000")
+  with_server(() => {
+    expect send("SURVEY field {cell} 2 50 200 0,0 3000,0 3000,1000 0,1000") == cells
+    for number, outline in [western, western, eastern, eastern] {
+      expect send(Sample { ..sample("{number}", 0), east: number * 400 }.line(outline))
+        == "OK sharp"
+    }
+
+    expect send("LISTED field 4") == "OK"
+    expect send("REPORT field") == report
+  })
+}
+
 test "a copy of a photo, or another from the same spot, isn't a second viewpoint" {
   copied = Sample { ..sample("a", 0), name: "copy" }
   with_list([sample("a", 0), copied, sample("edited", 0), sample("burst", -200)], () => {

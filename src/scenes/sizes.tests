@@ -2,7 +2,7 @@
 import tasks
 import server/scenarios { read_file }
 import ./helpers {
-  Sample, lose_power_and_sign_in, send, send_bytes, sign_in, upload_each, with_field,
+  Sample, lose_power_and_sign_in, send, send_bytes, sign_in, upload_each, with_field, with_list,
 }
 
 with scenarios
@@ -87,5 +87,30 @@ test "when a size is corrected as its file is offered again, NEXT asks for the s
       () => tasks.all(() => send("RETRY field a\nNEXT field"), () => send(a.line(), "other")),
     )
     expect replies is ("OK\nSEND a 0 3", "OK sharp") | ("OK\nSEND a 0 2", "ERR conflict")
+  })
+}
+
+test "a blurry photo's size can be corrected twice, and it stays lost as it becomes sharp" {
+  (sharp_a, b) = two_photos()
+  a = Sample { ..sharp_a, sharpness: 45 }
+  with_field([], () => {
+    expect send("{a.with_size(9).line()}\n{b.line()}") == "OK blurry\nOK sharp"
+    expect send("LISTED field 2\nLOST field a") == "OK\nOK"
+    for size in [7, 3] { expect send(a.with_size(size).line()) == "OK blurry" }
+    expect send("LIMIT field 40") == "OK 1"
+    expect send("FILES field") == "OK 2\na lost\nb listed"
+    expect send("RETRY field a\nNEXT field") == "OK\nSEND a 0 3"
+  })
+}
+
+test "a size can be corrected while another file is being uploaded, which keeps its pieces" {
+  (a, small_b) = two_photos()
+  b = Sample { ..small_b, contents: "b".repeat(70_000) }
+  with_list([a.with_size(2), b], () => {
+    expect send("LOST field a\nNEXT field") == "OK\nSEND b 0 65536"
+    expect send_bytes(b.piece(0)) == "OK more"
+    expect send(a.line()) == "OK sharp"
+    expect send("RETRY field a\nRISK field 1") == "OK\nOK wait 4 2 4467 1\nwatch 0,0 400,100"
+    expect send("NEXT field") == "SEND b 65536 4464"
   })
 }
