@@ -81,8 +81,8 @@ fn State.place_photos(
     @can_admit(id, radius, result)
   }
 
-  (sharp, newly_sharp) = @spots_above(id, lower)
-  spots.place_all(newly_sharp, sharp, radius) else fail Rejection.ambiguous
+  found = @spots_of_photos(id, lower)
+  spots.place_all(found.newly_sharp, found.sharp, radius) else fail Rejection.ambiguous
 }
 
 fn State.save_places(edit self, id: SurveyId, placed: Map<Checksum, Spot>, radius: SpotRadius) {
@@ -116,62 +116,4 @@ fn State.save_places(edit self, id: SurveyId, placed: Map<Checksum, Spot>, radiu
 
     @add_spot(id, spot, radius)
   }
-}
-
-// The spot of the photo that's saved under this key, if it's blurry and scores above `lower`.
-spec fn State.blurry_spot(self, key: PhotoKey, lower: Sharpness) -> Spot? {
-  photo = try @photos.row(key)
-  if @sharp_photo(key) is none and photo.description.sharpness > lower {
-    spot_of(photo)
-  } else {
-    none
-  }
-}
-
-// Returns the spots of the sharp photos, and of the blurry ones that score above `lower`.
-fn State.spots_above(self, id: SurveyId, lower: Sharpness) -> (List<Spot>, Map<Checksum, Spot>) {
-  claim if @saved_survey(id) is not none { never fails }
-  claim if succeeds {
-    every spot in result.0 { @has_photo_from(id, spot) }
-  }
-
-  claim if succeeds {
-    every key: PhotoKey {
-      if key.0 == id and @sharp_photo(key) is some(photo) { result.0.has(spot_of(photo)) }
-    }
-  }
-
-  claim if succeeds {
-    every checksum: Checksum {
-      result.1.get(checksum) == @blurry_spot((id, checksum), lower)
-    }
-  }
-
-  limit = @requirements(id).sharpness_limit
-  var sharp = List<Spot>(), blurry = Map<Checksum, Spot>()
-  for row in @photos.all().under(id) {
-    invariant every key: PhotoKey {
-      if _rest.rows_left().get(key) is some(photo) { key.0 == id and @photos.row(key) == photo }
-    }
-
-    invariant every key: PhotoKey {
-      if key.0 == id and @sharp_photo(key) is some(photo) {
-        _rest.rows_left().has(key) or sharp.has(spot_of(photo))
-      }
-    }
-
-    invariant every checksum: Checksum {
-      blurry.get(checksum) == @blurry_spot((id, checksum), lower)
-        or (blurry.get(checksum) is none and _rest.rows_left().has((id, checksum)))
-    }
-
-    photo = row.value()
-    if photos.is_sharp(photo.description.sharpness, limit) {
-      sharp.push(spot_of(photo))
-    } else if photos.is_sharp(photo.description.sharpness, lower) {
-      blurry[row.key().1] = spot_of(photo)
-    }
-  }
-
-  (sharp, blurry)
 }

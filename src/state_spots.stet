@@ -249,8 +249,9 @@ pub fn State.restore_spots(edit self, id: SurveyId) {
   claim identical(self, State { ..old self, spots: @spots, progress: @progress })
   claim if succeeds and (old self).has_sound_viewpoints() { @has_sound_viewpoints() }
 
-  radius = @requirements(id).spot_radius
-  found = @spots_of_photos(id)
+  requirements = @requirements(id)
+  radius = requirements.spot_radius
+  found = @spots_of_photos(id, requirements.sharpness_limit).sharp
   for done, spot in found {
     invariant every key: SpotKey {
       identical(@spots.row(key), (old @spots).row(key))
@@ -270,20 +271,43 @@ pub fn State.restore_spots(edit self, id: SurveyId) {
   @progress.put(id, Progress { ..@progress_of(id), has_spots: true })
 }
 
-// The photos are read one at a time, since their outlines and footprints can be large.
-fn State.spots_of_photos(self, id: SurveyId) -> List<Spot> {
+// The spot of the photo that's saved under this key, if it's blurry and scores above `lower`.
+spec fn State.blurry_spot(self, key: PhotoKey, lower: Sharpness) -> Spot? {
+  photo = try @photos.row(key)
+  if @sharp_photo(key) is none and photo.description.sharpness > lower {
+    spot_of(photo)
+  } else {
+    none
+  }
+}
+
+data PhotoSpots {
+  sharp: List<Spot>,
+  newly_sharp: Map<Checksum, Spot>,  // of the blurry photos that a lower limit would make sharp
+}
+
+// Finds a survey's spots from its photos, and not from the table of spots. The photos are read one
+// at a time, since their outlines and footprints can be large.
+fn State.spots_of_photos(self, id: SurveyId, lower: Sharpness) -> PhotoSpots {
+  claim if @saved_survey(id) is not none { never fails }
   claim if succeeds {
-    every spot in result { @has_photo_from(id, spot) }
+    every spot in result.sharp { @has_photo_from(id, spot) }
   }
 
   claim if succeeds {
     every key: PhotoKey {
-      if key.0 == id and @sharp_photo(key) is some(photo) { result.has(spot_of(photo)) }
+      if key.0 == id and @sharp_photo(key) is some(photo) { result.sharp.has(spot_of(photo)) }
+    }
+  }
+
+  claim if succeeds {
+    every checksum: Checksum {
+      result.newly_sharp.get(checksum) == @blurry_spot((id, checksum), lower)
     }
   }
 
   limit = @requirements(id).sharpness_limit
-  var found = List<Spot>()
+  var sharp = List<Spot>(), newly_sharp = Map<Checksum, Spot>()
   for row in @photos.all().under(id) {
     invariant every key: PhotoKey {
       if _rest.rows_left().get(key) is some(photo) { key.0 == id and @photos.row(key) == photo }
@@ -291,15 +315,24 @@ fn State.spots_of_photos(self, id: SurveyId) -> List<Spot> {
 
     invariant every key: PhotoKey {
       if key.0 == id and @sharp_photo(key) is some(photo) {
-        _rest.rows_left().has(key) or found.has(spot_of(photo))
+        _rest.rows_left().has(key) or sharp.has(spot_of(photo))
       }
     }
 
+    invariant every checksum: Checksum {
+      newly_sharp.get(checksum) == @blurry_spot((id, checksum), lower)
+        or (newly_sharp.get(checksum) is none and _rest.rows_left().has((id, checksum)))
+    }
+
     photo = row.value()
-    if photos.is_sharp(photo.description.sharpness, limit) { found.push(spot_of(photo)) }
+    if photos.is_sharp(photo.description.sharpness, limit) {
+      sharp.push(spot_of(photo))
+    } else if photos.is_sharp(photo.description.sharpness, lower) {
+      newly_sharp[row.key().1] = spot_of(photo)
+    }
   }
 
-  found
+  PhotoSpots { sharp, newly_sharp }
 }
 
 // Returns the spots in a camera's square and the eight around it.
