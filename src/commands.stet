@@ -118,10 +118,7 @@ fn add_photo(id: SurveyId, entry: Entry) -> Text {
   footprint = cores.compute(() => grid.of(requirements).cells(:inside, entry.description.outline))
     else fail NoAnswer {}
 
-  // This is a change of its own, or each ambiguous photo would undo it and the next repeat it.
-  if not store.read_state(database.state(), state => state.progress_of(id).has_spots) {
-    database.change(rules.no_caller(), (state, _) => state.restore_spots(id))
-  }
+  restore_older_spots(id)
 
   // The limit is read again, since it may have been lowered meanwhile.
   limit = database.change(rules.no_caller(), (state, _) => {
@@ -131,6 +128,14 @@ fn add_photo(id: SurveyId, entry: Entry) -> Text {
 
   is_sharp = photos.is_sharp(entry.description.sharpness, limit)
   if is_sharp { "OK sharp" } else { "OK blurry" }
+}
+
+// Only a survey from the older build needs this (see state_older.stet). It's a change of its own,
+// or each ambiguous photo would undo it and the next repeat it.
+fn restore_older_spots(id: SurveyId) {
+  if store.read_state(database.state(), state => state.lacks_spots(id)) {
+    database.change(rules.no_caller(), (state, _) => state.restore_spots(id))
+  }
 }
 
 // Planning is too slow to hold up other crews' changes for, so it works on a snapshot, and starts

@@ -13,7 +13,7 @@ pub spec fn is_within(radius: Int, a: Point, b: Point) -> Bool {
   (a.x - b.x) * (a.x - b.x) + (a.y - b.y) * (a.y - b.y) <= radius * radius
 }
 
-pub spec fn are_one_place(radius: Int, a: Point, b: Point) -> Bool {
+pub spec fn are_near_one_point(radius: Int, a: Point, b: Point) -> Bool {
   any center: Point {
     is_within(radius, center, a) and is_within(radius, center, b)
   }
@@ -118,8 +118,8 @@ pub fn place_all(
   placed
 }
 
-// Spots are looked up by the square that their center is in. One that reaches a camera may share
-// its viewpoint with another that's two radii farther off, if an older build gave it out.
+// Spots are saved and looked up by the square that they're in, so its size can't change. It's three
+// radii because an older viewpoint can be two radii across (see state_older.stet).
 pub fn square_of(point: Point, radius: SpotRadius) -> (Int, Int) {
   (point.x.floor_div(3 * radius), point.y.floor_div(3 * radius))
 }
@@ -127,7 +127,7 @@ pub fn square_of(point: Point, radius: SpotRadius) -> (Int, Int) {
 // If a spot reaches a camera, every spot of its viewpoint is in the camera's own square, or one of
 // the eight around it.
 pub proof fn nearby_squares_suffice(camera: Point, near: Point, far: Point, radius: SpotRadius) {
-  require is_within(radius, near, camera), near == far or are_one_place(radius, near, far)
+  require is_within(radius, near, camera), near == far or are_near_one_point(radius, near, far)
   claim (square_of(far, radius).0 - square_of(camera, radius).0).abs() <= 1
   claim (square_of(far, radius).1 - square_of(camera, radius).1).abs() <= 1
 

@@ -1,5 +1,5 @@
 // The stored data, and the changes to it. state_rules.stet has the rules that they all follow.
-part state_limit, state_rules, state_spots, proofs/state_limit
+part state_limit, state_older, state_rules, state_spots, proofs/state_limit
 
 import server/saved_state
 import server/store
@@ -8,7 +8,7 @@ import ./grid { Span }
 import ./ground { Point }
 import ./photos { Checksum, Description, Entry, File, FileName, Photo, Status }
 import ./rejection { Rejection }
-import ./spots { Spot, Viewpoint, are_one_place, is_within }
+import ./spots { Spot, Viewpoint, are_near_one_point, is_within }
 import ./surveys { Requirements, Sharpness, SpotRadius, SurveyId }
 import ./uploads { Piece, Upload }
 
@@ -24,7 +24,7 @@ pub data Progress {
   footprint_spans: Size = 0,
   revision: Size = 0,  // goes up whenever a plan that was made earlier could be wrong
   upload: Upload? = none,
-  has_spots: Bool = false,  // false in a survey from an older build, until `restore_spots` has run
+  has_spots: Bool = false,  // whether `spots` has all of its spots (see state_older.stet)
 }
 
 data SavedPiece { bytes: List<u8> }
@@ -40,12 +40,6 @@ pub type State {
   // The pieces of each survey's latest upload, by offset. They're here and not in a file of their
   // own so that neither a crash nor a second connection can put them out of step with `progress`.
   pieces: store.Table<(SurveyId, Int), SavedPiece, store.OnDisk> = store.Table(),
-}
-
-// An older build saved only the first spot of each viewpoint, in squares of another size.
-pub State is store.Tables {
-  removed = ["spots"]
-  spots as "all_spots"
 }
 
 pub const database = saved_state.Database<State>.new()

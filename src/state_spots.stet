@@ -1,4 +1,5 @@
-// Gives each photo its viewpoint, from the spots that its survey has so far.
+// Gives each photo its viewpoint, from the spots that its survey has so far. state_older.stet says
+// why less holds of the photos that an older build listed.
 part of state
 
 type PhotoKey = (SurveyId, Checksum)
@@ -26,8 +27,8 @@ spec fn State.sharp_photo(self, key: PhotoKey) -> Photo? {
   if photo.description.sharpness > (try @surveys.row(key.0)).sharpness_limit { photo } else { none }
 }
 
-// Whether a photo from `camera` that had this viewpoint would share it with just those of the
-// survey's sharp photos that are within the radius.
+// The rule for duplicates: whether a photo from `camera` that had this viewpoint would share it
+// with just those of the survey's sharp photos that are within the radius.
 spec fn State.is_right_viewpoint(self, id: SurveyId, camera: Point, viewpoint: Viewpoint) -> Bool {
   every key: PhotoKey {
     if key.0 == id and @sharp_photo(key) is some(other) and @surveys.row(id) is some(saved) {
@@ -66,15 +67,6 @@ spec fn State.are_spots_filed(self) -> Bool {
 spec fn State.has_spot_of(self, id: SurveyId, photo: Photo) -> Bool {
   @surveys.row(id) is some(saved)
     and @spots.row(spot_key(id, photo.description.camera, saved.spot_radius)) == spot_of(photo)
-}
-
-// What holds even of two sharp photos that an older build listed.
-spec fn are_roughly_right(radius: Int, a: Spot, b: Spot) -> Bool {
-  if a.viewpoint == b.viewpoint {
-    are_one_place(radius, a.center, b.center)
-  } else {
-    a.center != b.center
-  }
 }
 
 // This is true of a new server and of an older build's data, and `State.rules` proves that every
@@ -124,35 +116,6 @@ pub proof fn viewpoints_stay_right(first: State, before: State, after: State) {
   require before.has_sound_viewpoints() and before.has_right_viewpoints_since(first)
   require after.keeps_photos_of(before) and after.has_right_viewpoints_since(before)
   claim after.has_right_viewpoints_since(first)
-}
-
-pub proof fn viewpoints_are_places(
-  state: State,
-  id: SurveyId,
-  requirements: Requirements,
-  a: Checksum,
-  b: Checksum,
-  first: Photo,
-  second: Photo,
-) {
-  require state.has_sound_viewpoints() and state.saved_survey(id) == requirements
-  require state.saved_photo(id, a) == first and state.saved_photo(id, b) == second
-  require min(first.description.sharpness, second.description.sharpness)
-    > requirements.sharpness_limit
-
-  // **Duplicates.** Two sharp photos from the same point have one viewpoint, whatever was listed
-  // between them.
-  claim if first.description.camera == second.description.camera {
-    first.viewpoint == second.viewpoint
-  }
-
-  // **Different places.** Two sharp photos share a viewpoint only if both are near one point.
-  claim if first.viewpoint == second.viewpoint {
-    any center: Point {
-      is_within(requirements.spot_radius, center, first.description.camera)
-        and is_within(requirements.spot_radius, center, second.description.camera)
-    }
-  }
 }
 
 // Returns the viewpoint of the sharp photos that a new one duplicates, or else `unused`. Returns
@@ -228,7 +191,7 @@ fn State.assign_viewpoint(
 ) -> Viewpoint {
   requirements = @requirements(id)
   if not photos.is_sharp(photo.sharpness, requirements.sharpness_limit) { return unused }
-  if not @progress_of(id).has_spots {
+  if @lacks_spots(id) {
     panic("a survey's spots are restored before a photo is added")
   }
 
@@ -241,34 +204,6 @@ fn State.assign_viewpoint(
 fn State.add_spot(edit self, id: SurveyId, spot: Spot, radius: SpotRadius) {
   key = spot_key(id, spot.center, radius)
   if not @spots.has(key) { @spots.insert(key, spot) }
-}
-
-// Saves the spots of the photos that an older build listed, with the viewpoints that it gave them.
-pub fn State.restore_spots(edit self, id: SurveyId) {
-  claim @differs_only_in(old self, id)
-  claim identical(self, State { ..old self, spots: @spots, progress: @progress })
-  claim if succeeds and (old self).has_sound_viewpoints() { @has_sound_viewpoints() }
-
-  requirements = @requirements(id)
-  radius = requirements.spot_radius
-  found = @spots_of_photos(id, requirements.sharpness_limit).sharp
-  for done, spot in found {
-    invariant every key: SpotKey {
-      identical(@spots.row(key), (old @spots).row(key))
-        or ((old @spots).row(key) is none
-          and @spots.row(key) is some(added)
-          and found.has(added)
-          and key == spot_key(id, added.center, radius))
-    }
-
-    invariant every earlier in found[..done] {
-      @spots.row(spot_key(id, earlier.center, radius)) is not none
-    }
-
-    @add_spot(id, spot, radius)
-  }
-
-  @progress.put(id, Progress { ..@progress_of(id), has_spots: true })
 }
 
 // The spot of the photo that's saved under this key, if it's blurry and scores above `lower`.

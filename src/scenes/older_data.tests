@@ -1,4 +1,4 @@
-// A survey that was saved before `ERR ambiguous` existed.
+// A survey that was saved before `ERR ambiguous` existed (see src/state_older.stet).
 import tasks
 import server/scenarios { start }
 import ../main
