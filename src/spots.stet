@@ -1,4 +1,5 @@
 // Decides which photos are duplicates, from the spots that a survey's sharp photos were taken at.
+import server/store
 import ./ground { Coordinate, Point }
 import ./photos { Checksum }
 import ./surveys { SpotRadius }
@@ -7,7 +8,9 @@ import ./surveys { SpotRadius }
 pub type Viewpoint = u16
 
 // Where a sharp photo's camera was, and the viewpoint that it was given.
-pub data Spot { viewpoint: Viewpoint, center: Point }
+pub data Spot { viewpoint: Viewpoint, camera: Point }
+
+pub Spot is store.Row { camera as "center" }  // That's its name in data that's already saved.
 
 pub spec fn is_within(radius: Int, a: Point, b: Point) -> Bool {
   (a.x - b.x) * (a.x - b.x) + (a.y - b.y) * (a.y - b.y) <= radius * radius
@@ -19,10 +22,10 @@ pub spec fn are_near_one_point(radius: Int, a: Point, b: Point) -> Bool {
   }
 }
 
-fn Spot.reaches(self, camera: Point, radius: SpotRadius) -> Bool {
-  claim result == is_within(radius, @center, camera)
+fn Spot.reaches(self, point: Point, radius: SpotRadius) -> Bool {
+  claim result == is_within(radius, @camera, point)
 
-  (east, north) = (camera.x - @center.x, camera.y - @center.y)
+  (east, north) = (point.x - @camera.x, point.y - @camera.y)
   east * east + north * north <= radius * radius
 }
 
@@ -33,7 +36,7 @@ pub spec fn is_viewpoint_of(
   viewpoint: Viewpoint,
 ) -> Bool {
   every spot in spots {
-    (spot.viewpoint == viewpoint) == is_within(radius, spot.center, camera)
+    (spot.viewpoint == viewpoint) == is_within(radius, spot.camera, camera)
   }
 }
 
@@ -75,12 +78,12 @@ pub spec fn are_placed(
   settled: [Spot],
   radius: Int,
 ) -> Bool {
-  (every key: Checksum { placed.get(key)?.center == newcomers.get(key)?.center })
+  (every key: Checksum { placed.get(key)?.camera == newcomers.get(key)?.camera })
     and every _, spot in placed {
       is_given_out(spot.viewpoint, newcomers, settled)
-        and is_viewpoint_of(spot.center, settled, radius, spot.viewpoint)
+        and is_viewpoint_of(spot.camera, settled, radius, spot.viewpoint)
         and every _, other in placed {
-          (other.viewpoint == spot.viewpoint) == is_within(radius, other.center, spot.center)
+          (other.viewpoint == spot.viewpoint) == is_within(radius, other.camera, spot.camera)
         }
     }
 }
@@ -100,17 +103,17 @@ pub fn place_all(
   var known = copy settled, placed = Map<Checksum, Spot>()
   for checksum, spot in newcomers {
     invariant every key: Checksum {
-      placed.get(key)?.center == if _rest.has(key) { none } else { newcomers.get(key)?.center }
+      placed.get(key)?.camera == if _rest.has(key) { none } else { newcomers.get(key)?.camera }
     }
 
     invariant every other in settled { known.has(other) }
     invariant every _, other in placed { known.has(other) }
     invariant every other in known { is_given_out(other.viewpoint, newcomers, settled) }
     invariant every _, other in placed {
-      is_viewpoint_of(other.center, known, radius, other.viewpoint)
+      is_viewpoint_of(other.camera, known, radius, other.viewpoint)
     }
 
-    viewpoint = try viewpoint_at(spot.center, known, radius, spot.viewpoint)
+    viewpoint = try viewpoint_at(spot.camera, known, radius, spot.viewpoint)
     known.push(Spot { ..spot, viewpoint })
     placed[checksum] = Spot { ..spot, viewpoint }
   }

@@ -64,8 +64,8 @@ fn is_near(a: Point, b: Point) -> Bool { (a.x - b.x).pow(2) + (a.y - b.y).pow(2)
 fn State.add_old_samples(edit self, cameras: [(Point, Bool)]) -> List<Spot> {
   var firsts = List<Spot>(), sharp = List<Spot>()
   for number, (camera, is_sharp) in cameras {
-    earlier = copy firsts.first_where(first => is_near(first.center, camera))?.viewpoint
-    spot = Spot { viewpoint: earlier else Viewpoint(number), center: camera }
+    earlier = copy firsts.first_where(first => is_near(first.camera, camera))?.viewpoint
+    spot = Spot { viewpoint: earlier else Viewpoint(number), camera }
     if is_sharp and earlier is none { firsts.push(spot) }
     if is_sharp { sharp.push(spot) }
 
@@ -95,12 +95,12 @@ test "viewpoints and refusals agree with a search of every earlier photo, old or
   var listed = state.add_old_samples(older.map(((x, y, is_sharp)) => (Point { x, y }, is_sharp)))
   state.restore_spots(field)
   for (x, y) in cameras {
-    center = Point { x, y }
-    near = listed.filter(spot => is_near(spot.center, center))
+    camera = Point { x, y }
+    near = listed.filter(spot => is_near(spot.camera, camera))
     viewpoint = near.first()?.viewpoint else Viewpoint(state.progress_of(field).file_count)
     if near == listed.filter(spot => spot.viewpoint == viewpoint) {
       expect state.add_sample(x, y) == viewpoint
-      listed.push(Spot { viewpoint, center })
+      listed.push(Spot { viewpoint, camera })
     } else {
       expect state.add_sample(x, y) fails :ambiguous
     }
@@ -134,7 +134,7 @@ test "a photo that becomes sharp shares a viewpoint with its duplicates, old or 
   _ = state.add_sample(45, 0, sharpness: 40)
   expect state.lower_limit(field, 40) == 4
 
-  sharp = state.saved_spots(40).values().sorted_by(spot => spot.center.x)
+  sharp = state.saved_spots(40).values().sorted_by(spot => spot.camera.x)
   [a, b, c, d, e] = sharp.map(spot => spot.viewpoint) else panic("five photos are sharp")
   expect a == 0 and b == a and d == c and Set.of([a, c, e]).size == 3
   expect state.add_sample(22, 0) == c
@@ -163,7 +163,7 @@ test "a lower limit is refused only if no viewpoints would be right, among old p
       is_one = if was_sharp.has(a) and was_sharp.has(b) {
         first.viewpoint == second.viewpoint
       } else {
-        is_near(first.center, second.center)
+        is_near(first.camera, second.camera)
       }
 
       if is_one { together.add((a, b)) }

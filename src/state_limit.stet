@@ -73,7 +73,7 @@ fn State.place_photos(
   claim if @saved_survey(id) is not none and fails { fails Rejection.ambiguous }
   claim if succeeds {
     every checksum: Checksum {
-      result.get(checksum)?.center == @blurry_spot((id, checksum), lower)?.center
+      result.get(checksum)?.camera == @blurry_spot((id, checksum), lower)?.camera
     }
   }
 
@@ -94,7 +94,7 @@ fn State.save_places(edit self, id: SurveyId, placed: Map<Checksum, Spot>, radiu
       if key.0 == id and placed.get(key.1) is some(done) and not _rest.has(key.1) {
         (old @photos).row(key) is some(was)
           and @photos.row(key) == Photo { ..was, viewpoint: done.viewpoint }
-          and @spots.row(spot_key(id, done.center, radius)) is not none
+          and @spots.row(spot_key(id, done.camera, radius)) is not none
       } else {
         identical(@photos.row(key), (old @photos).row(key))
       }
@@ -104,7 +104,7 @@ fn State.save_places(edit self, id: SurveyId, placed: Map<Checksum, Spot>, radiu
       identical(@spots.row(key), (old @spots).row(key))
         or ((old @spots).row(key) is none
           and @spots.row(key) is some(added)
-          and key == spot_key(id, added.center, radius)
+          and key == spot_key(id, added.camera, radius)
           and any _, other in placed { other == added })
     }
 

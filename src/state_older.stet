@@ -24,9 +24,9 @@ pub State is store.Tables {
 // stronger `State.is_right_viewpoint`.
 spec fn are_roughly_right(radius: Int, a: Spot, b: Spot) -> Bool {
   if a.viewpoint == b.viewpoint {
-    are_near_one_point(radius, a.center, b.center)
+    are_near_one_point(radius, a.camera, b.camera)
   } else {
-    a.center != b.center
+    a.camera != b.camera
   }
 }
 
@@ -79,11 +79,11 @@ pub fn State.restore_spots(edit self, id: SurveyId) {
         or ((old @spots).row(key) is none
           and @spots.row(key) is some(added)
           and found.has(added)
-          and key == spot_key(id, added.center, radius))
+          and key == spot_key(id, added.camera, radius))
     }
 
     invariant every earlier in found[..done] {
-      @spots.row(spot_key(id, earlier.center, radius)) is not none
+      @spots.row(spot_key(id, earlier.camera, radius)) is not none
     }
 
     @add_spot(id, spot, radius)

@@ -4,16 +4,16 @@ part of state
 
 type PhotoKey = (SurveyId, Checksum)
 
-// The square that a spot is in, and then its center. Photos from one point have one spot.
+// The square that a spot is in, and then its camera. Photos from one point have one spot.
 type SpotKey = (SurveyId, Int, Int, Int, Int)
 
-fn spot_key(id: SurveyId, center: Point, radius: SpotRadius) -> SpotKey {
-  (column, row) = spots.square_of(center, radius)
-  (id, column, row, center.x, center.y)
+fn spot_key(id: SurveyId, camera: Point, radius: SpotRadius) -> SpotKey {
+  (column, row) = spots.square_of(camera, radius)
+  (id, column, row, camera.x, camera.y)
 }
 
 fn spot_of(photo: Photo) -> Spot {
-  Spot { viewpoint: photo.viewpoint, center: photo.description.camera }
+  Spot { viewpoint: photo.viewpoint, camera: photo.description.camera }
 }
 
 spec fn State.has_spot(self, id: SurveyId, spot: Spot) -> Bool {
@@ -59,7 +59,7 @@ spec fn State.are_spots_filed(self) -> Bool {
     if @spots.row(key) is some(spot) {
       @has_photo_from(key.0, spot)
         and @surveys.row(key.0) is some(saved)
-        and key == spot_key(key.0, spot.center, saved.spot_radius)
+        and key == spot_key(key.0, spot.camera, saved.spot_radius)
     }
   }
 }
@@ -168,13 +168,13 @@ fn State.viewpoint_for(
           and key.0 == id
           and @sharp_photo(key) is some(photo)
           and photo.viewpoint == spot.viewpoint
-          and is_within(radius, spot.center, camera) {
+          and is_within(radius, spot.camera, camera) {
         nearby.has(spot_of(photo))
       }
     }
   } by {
     if @sharp_photo(key) is some(photo) {
-      spots.nearby_squares_suffice(camera, spot.center, photo.description.camera, radius)
+      spots.nearby_squares_suffice(camera, spot.camera, photo.description.camera, radius)
     }
   }
 
@@ -197,12 +197,12 @@ fn State.assign_viewpoint(
 
   radius = requirements.spot_radius
   viewpoint = @viewpoint_for(id, photo.camera, radius, unused) else fail Rejection.ambiguous
-  @add_spot(id, Spot { viewpoint, center: photo.camera }, radius)
+  @add_spot(id, Spot { viewpoint, camera: photo.camera }, radius)
   viewpoint
 }
 
 fn State.add_spot(edit self, id: SurveyId, spot: Spot, radius: SpotRadius) {
-  key = spot_key(id, spot.center, radius)
+  key = spot_key(id, spot.camera, radius)
   if not @spots.has(key) { @spots.insert(key, spot) }
 }
 

@@ -12,9 +12,9 @@ spec fn State.can_admit(
   every _, spot in placed {
     @progress.row(id) is some(progress)
       and spot.viewpoint < progress.file_count
-      and @is_right_viewpoint(id, spot.center, spot.viewpoint)
+      and @is_right_viewpoint(id, spot.camera, spot.viewpoint)
       and every _, other in placed {
-        (other.viewpoint == spot.viewpoint) == is_within(radius, other.center, spot.center)
+        (other.viewpoint == spot.viewpoint) == is_within(radius, other.camera, spot.camera)
       }
   }
 }
@@ -44,12 +44,12 @@ spec fn State.has_spots_placed(
   radius: SpotRadius,
   placed: Map<Checksum, Spot>,
 ) -> Bool {
-  (every _, spot in placed { @spots.row(spot_key(id, spot.center, radius)) is not none })
+  (every _, spot in placed { @spots.row(spot_key(id, spot.camera, radius)) is not none })
     and every key: SpotKey {
       identical(@spots.row(key), was.spots.row(key))
         or (was.spots.row(key) is none
           and @spots.row(key) is some(added)
-          and key == spot_key(id, added.center, radius)
+          and key == spot_key(id, added.camera, radius)
           and any _, other in placed { other == added })
     }
 }
@@ -63,7 +63,7 @@ proof fn lowering_is_sound(
 ) {
   require before.has_sound_viewpoints() and after.differs_only_in(before, id)
   require every checksum: Checksum {
-    placed.get(checksum)?.center == before.blurry_spot((id, checksum), limit)?.center
+    placed.get(checksum)?.camera == before.blurry_spot((id, checksum), limit)?.camera
   }
 
   require after.has_photos_placed(before, id, placed)
