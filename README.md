@@ -265,8 +265,8 @@ the survey at the moment that it's asked about. A failure takes away one `listed
 
 **Correcting a size** (rule 13, src/state.stet)
 - After a `PHOTO` that succeeds, a photo that was already listed has that request's details, and the
-  viewpoint and cells that it had. Every earlier file keeps its status. That a correction is
-  accepted, and that a refused one changes nothing, are only tested.
+  viewpoint and cells that it had. Every earlier file keeps its status. A `PHOTO` that's refused
+  corrects nothing. That a correction is accepted is only tested.
 
 **How saved data may change** (rules 1, 3, 5, 6 and 13, src/state_rules.stet). These hold for
 every command, including any that's added later, and are also checked before each change is saved.

@@ -140,10 +140,14 @@ fn State.is_photo_gone(self, id: SurveyId, checksum: Checksum) -> Bool {
   files.all(file => file.checksum != checksum or file.status is :corrupt | :lost)
 }
 
-// Repeating this does nothing. `footprint` is the cells that are inside the entry's outline. If the
-// entry's photo is gone, and has another size, that's corrected.
+// Puts an entry on the list, as a new photo or a copy of one, unless it's a repeat. A copy or a
+// repeat may correct its photo's size. `footprint` is the cells that are inside its outline.
+//
+// The first refusal that fits is given, of `conflict`, `large` and `ambiguous`, and nothing is
+// written until none does.
 pub fn State.add_file(edit self, id: SurveyId, entry: Entry, footprint: List<Span>) {
   claim @differs_only_in(old self, id)
+  claim if fails { identical(self, old self) }
   claim if succeeds and (old self).has_sound_viewpoints() {
     @has_sound_viewpoints() and @has_right_viewpoints_since(old self)
   }
@@ -181,47 +185,72 @@ pub fn State.add_file(edit self, id: SurveyId, entry: Entry, footprint: List<Spa
       }
   }
 
+  namesake = @files.get(file_key(id, entry.name))
   original = @photos.get((id, entry.checksum))
-  if original is some(photo) and photo.description != entry.description {
-    // The same bytes can't have been taken in two places, or show two pieces of ground.
-    corrected = photo.description.with_size(entry.description.size)
-    if corrected != entry.description or not @is_photo_gone(id, entry.checksum) {
-      fail Rejection.conflict
-    }
+  if namesake is some(file) and not is_repeat_of(entry, file) { fail Rejection.conflict }
+  if original is some(photo) and not @can_describe(id, entry, photo) { fail Rejection.conflict }
 
-    // The store undoes this if the entry is refused below.
-    @photos.put((id, entry.checksum), Photo { ..photo, description: corrected })
+  if namesake is none {
+    if original is none { @add_new_photo(id, entry, footprint) } else { @add_copy(id, entry) }
   }
 
-  if @files.get(file_key(id, entry.name)) is some(file) {
-    if file.name != entry.name or file.checksum != entry.checksum { fail Rejection.conflict }
-    return
-  }
+  if original is some(photo) { @correct_size(id, entry, photo) }
+}
 
-  var progress = @progress_of(id)
-  position = Viewpoint(progress.file_count)
-  if original is none {
-    progress.footprint_cells += grid.count_cells(footprint)
-    progress.footprint_spans += footprint.size
-  }
+fn is_repeat_of(entry: Entry, file: File) -> Bool {
+  entry.name == file.name and entry.checksum == file.checksum
+}
 
-  progress.file_count += 1
-  progress.is_listed = false
-  progress.revision += 1
-  if progress.is_over_limits() { fail Rejection.large }
+// The same bytes can't have been taken in two places, or show two pieces of ground. Only the size
+// may differ, and only once no file of the photo is left that has the old one.
+fn State.can_describe(self, id: SurveyId, entry: Entry, photo: Photo) -> Bool {
+  entry.description == photo.description
+    or (entry.description == photo.description.with_size(entry.description.size)
+      and @is_photo_gone(id, entry.checksum))
+}
 
-  // This comes last, so that a photo is ambiguous only if nothing else is wrong with it.
-  if original is none {
-    viewpoint = @assign_viewpoint(id, entry.description, position)
-    @photos.insert((id, entry.checksum), Photo {
-      description: entry.description,
-      viewpoint,
-      footprint,
-    })
-  }
+fn State.add_new_photo(edit self, id: SurveyId, entry: Entry, footprint: List<Span>) {
+  before = @progress_of(id)
+  progress = before.with_file(footprint)
+  viewpoint = @assign_viewpoint(id, entry.description, Viewpoint(before.file_count))
+  @photos.insert((id, entry.checksum), Photo {
+    description: entry.description,
+    viewpoint,
+    footprint,
+  })
 
+  @save_file(id, entry, progress)
+}
+
+// A photo's cells count toward the limits once, however many copies it has.
+fn State.add_copy(edit self, id: SurveyId, entry: Entry) {
+  @save_file(id, entry, @progress_of(id).with_file([]))
+}
+
+fn State.save_file(edit self, id: SurveyId, entry: Entry, progress: Progress) {
   @files.insert(file_key(id, entry.name), File { name: entry.name, checksum: entry.checksum })
   @progress.put(id, progress)
+}
+
+fn State.correct_size(edit self, id: SurveyId, entry: Entry, photo: Photo) {
+  if entry.description.size == photo.description.size { return }
+  corrected = photo.description.with_size(entry.description.size)
+  @photos.put((id, entry.checksum), Photo { ..photo, description: corrected })
+}
+
+// Counts one more file, which adds this footprint. Fails if the survey would be too large.
+fn Progress.with_file(self, footprint: [Span]) -> Progress {
+  progress = Progress {
+    ..self,
+    is_listed: false,
+    file_count: @file_count + 1,
+    footprint_cells: @footprint_cells + grid.count_cells(footprint),
+    footprint_spans: @footprint_spans + footprint.size,
+    revision: @revision + 1,
+  }
+
+  if progress.is_over_limits() { fail Rejection.large }
+  progress
 }
 
 fn Progress.is_over_limits(self) -> Bool {
