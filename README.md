@@ -290,7 +290,7 @@ of its own for these.
   only by a `LOST` that names it. A fault in saving a file doesn't make it `corrupt`. That the check
   is given just the bytes that were sent is only tested.
 
-**Sharing the server** (src/main.stet, src/talk.stet)
+**Sharing the server** (src/main.stet, src/talk.stet, src/waiting.stet)
 - Reading a survey for a reply, finding an outline's cells and saving a photo each wait for a turn.
   A crew has two turns at a time, which is only tested.
 - Every reply of over 64 KiB goes through the code that limits how many are on their way at once.

@@ -139,7 +139,7 @@ fn restore_older_spots(id: SurveyId) {
 }
 
 // Planning is too slow to hold up other crews' changes for, so it works on a snapshot, and starts
-// again if the survey changed meanwhile. That's rare, since `talk` has the survey's changes wait.
+// again if the survey changed meanwhile. That's rare, since `NEXT` holds the survey's lock.
 fn request_next(id: SurveyId, margin: Margin?) -> Text {
   claim before State.discard_old_pieces(_, survey) { survey == id }
 

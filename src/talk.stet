@@ -11,23 +11,9 @@ import ./protocol { Command }
 import ./rejection { Rejection }
 import ./surveys { SurveyId }
 import ./uploads
+import ./waiting
 
 const max_line_size = 8_192
-
-// How many of a crew's requests run at once. With two, a report needn't wait for a photo's save.
-const turns_per_crew = 2
-
-// Each survey has this many shares, which is enough for any number of changes at once.
-const all_shares = 1 << 30
-
-// A plan is made again if its survey has changed, so `NEXT` needs the survey to itself. A piece
-// needs no share, since none is accepted between uploads, which is when plans are made.
-table shares_needed(command: Command) -> Size {
-  :next(_)                                        => all_shares
-  :photo(_) or :limit(_) or :lost(_) or :retry(_) => 1
-  :survey(_) or :listed(_) or :piece(_)           => 0
-  :files or :report or :risk(_)                   => 0
-}
 
 // A reply stays in memory until the crew reads it. Each connection has room for one of this size.
 const max_short_reply = 64 << 10
@@ -118,24 +104,16 @@ fn respond(edit connection: listener.Connection, crew: Str, photo_folder: Path) 
   request = protocol.parse(connection.read_line(max_line_size))
   body = connection.read_exact(request.body_size())
   id = SurveyId { crew, name: request.survey }
-
-  // A turn never waits for the network, so a slow or dead link can't keep one. The shares come
-  // first, so that a request that's waiting for them leaves its turn to another.
-  with_shares(id, shares_needed(request.command), () => {
-    slots.run_when_free("crew {crew}", () => turns_per_crew, forever, () => {
-      if request.command is :next(_) | :report | :risk(_) {
-        connection.reserve_memory(commands.planning_memory(id))
-      }
-
-      commands.run(photo_folder, id, request.command, body)
-    }) else fail NoAnswer {}
+  waiting.with_lock_and_turn(id, request.command, () => {
+    reserve_planning_memory(edit connection, id, request.command)
+    commands.run(photo_folder, id, request.command, body)
   })
 }
 
-fn with_shares<E>(id: SurveyId, shares: Size, run: fn() -> Text fails E | NoAnswer) -> Text {
-  if shares == 0 { return run() }
-  slots.run_when_free_by_size("survey {id.crew}/{id.name}", shares, all_shares, forever, run)
-    else fail NoAnswer {}
+fn reserve_planning_memory(edit connection: listener.Connection, id: SurveyId, command: Command) {
+  if command is :next(_) | :report | :risk(_) {
+    connection.reserve_memory(commands.planning_memory(id))
+  }
 }
 
 pub fn send_goodbye(socket: net.Conn, reason: listener.EndReason) {
