@@ -58,27 +58,33 @@ pub fn run(photo_folder: Path, id: SurveyId, command: Command, take body: List<u
     :survey(requirements) => add_survey(id, requirements)
     :photo(entry) => add_photo(id, entry)
     :listed(count) => {
-      database.change(rules.no_caller(), (state, _) => state.finish_list(id, count))
+      change((state, _) => state.finish_list(id, count))
       "OK"
     }
     :limit(limit) => {
-      count = database.change(rules.no_caller(), (state, _) => state.lower_limit(id, limit))
+      count = change((state, _) => state.lower_limit(id, limit))
       "OK {count}"
     }
     :next(margin) => request_next(id, margin)
     :piece(header) => add_piece(photo_folder, id, header.check(body) else fail Rejection.damaged)
     :lost(name) => {
-      database.change(rules.no_caller(), (state, _) => state.mark_lost(id, name))
+      change((state, _) => state.mark_lost(id, name))
       "OK"
     }
     :retry(name) => {
-      database.change(rules.no_caller(), (state, _) => state.offer_again(id, name))
+      change((state, _) => state.offer_again(id, name))
       "OK"
     }
     :files => list_files(id)
     :report => make_report(id)
     :risk(margin) => give_advice(id, margin)
   }
+}
+
+// Makes one change, and returns once it's on disk. The store has no caller to check, since `talk`
+// has signed the crew in.
+inline fn change<T: Copy + Owned, E: Copy + Owned>(make: saved_state.Edit<State, T, E>) -> T {
+  database.change(rules.no_caller(), make)
 }
 
 // Returns about the most bytes that a plan, a report or advice for this survey takes.
@@ -94,7 +100,7 @@ fn add_survey(id: SurveyId, requirements: Requirements) -> Text {
   if not ground.is_simple(requirements.area) { fail Rejection.outline }
   layout = grid.around(requirements.area, requirements.cell_size) else fail Rejection.large
   area = cores.compute(() => layout.cells(:overlapping, requirements.area)) else fail NoAnswer {}
-  database.change(rules.no_caller(), (state, _) => state.add_survey(id, requirements))
+  change((state, _) => state.add_survey(id, requirements))
   "OK {grid.count_cells(area)}"
 }
 
@@ -121,7 +127,7 @@ fn add_photo(id: SurveyId, entry: Entry) -> Text {
   restore_older_spots(id)
 
   // The limit is read again, since it may have been lowered meanwhile.
-  limit = database.change(rules.no_caller(), (state, _) => {
+  limit = change((state, _) => {
     state.add_file(id, entry, footprint)
     state.requirements(id).sharpness_limit
   })
@@ -134,7 +140,7 @@ fn add_photo(id: SurveyId, entry: Entry) -> Text {
 // or each ambiguous photo would undo it and the next repeat it.
 fn restore_older_spots(id: SurveyId) {
   if store.read_state(database.state(), state => state.lacks_spots(id)) {
-    database.change(rules.no_caller(), (state, _) => state.restore_spots(id))
+    change((state, _) => state.restore_spots(id))
   }
 }
 
@@ -176,7 +182,7 @@ fn request_next(id: SurveyId, margin: Margin?) -> Text {
     progress = store.read_state(saved, state => state.progress_of(id))
     if progress.upload is some(upload) { return upload.request() }
     if store.read_state(saved, state => state.has_pieces(id)) {
-      database.change(rules.no_caller(), (state, tx) => {
+      change((state, tx) => {
         tx.allow_when_full()
         state.discard_old_pieces(id)
       })
@@ -197,7 +203,7 @@ fn request_next(id: SurveyId, margin: Margin?) -> Text {
       size: survey.coverage.shots[at].size,
     }
 
-    database.change(rules.no_caller(), (state, _) => state.start_upload(id, planned))
+    change((state, _) => state.start_upload(id, planned))
   }
 }
 
@@ -205,17 +211,17 @@ fn add_piece(photo_folder: Path, id: SurveyId, piece: Piece) -> Text {
   saved = database.state()
   upload = store.read_state(saved, state => state.upload_wanting(id, piece))
   if not upload.is_at_last_piece() {
-    database.change(rules.no_caller(), (state, _) => state.add_piece(id, upload, piece))
+    change((state, _) => state.add_piece(id, upload, piece))
     return "OK more"
   }
 
   // The file is saved first. After a crash between the two, the last piece is asked for again.
   verified = archive.save(photo_folder, saved, id, upload, piece) else {
-    database.change(rules.no_caller(), (state, _) => state.mark_corrupt(id, upload))
+    change((state, _) => state.mark_corrupt(id, upload))
     return "OK corrupt"
   }
 
-  database.change(rules.no_caller(), (state, _) => state.mark_verified(verified))
+  change((state, _) => state.mark_verified(verified))
   "OK verified"
 }
 
