@@ -41,38 +41,38 @@ spec fn bytes_needed(survey: Snapshot, helps: [Bool], end: Int) -> Int {
 }
 
 pub fn of(survey: Snapshot, margin: Margin) -> Outlook {
-  spec shots = survey.coverage
+  spec coverage = survey.coverage
   spec columns = survey.layout.columns
-  spec helps = shots.shots.map(shot => planner.helps(shots, margin, shot))
+  spec helps = coverage.shots.map(shot => planner.helps(coverage, margin, shot))
   require survey.coverage.cell_count == survey.layout.cell_count()
 
   // **Safe to go.** After `leave` or `fly`, no choice of that many files opens a hole.
   claim if result.advice is not :wait {
     every mishap: risk.Mishap {
-      every cell in 0..shots.cell_count {
-        not (mishap.is_within(shots, margin) and mishap.opens(shots, cell))
+      every cell in 0..coverage.cell_count {
+        not (mishap.is_within(coverage, margin) and mishap.opens(coverage, cell))
       }
     }
   }
 
   // **No needless wait.** Some choice would.
   claim if result.advice is :wait {
-    any cell in 0..shots.cell_count { is_at_risk(shots, margin, cell) }
+    any cell in 0..coverage.cell_count { is_at_risk(coverage, margin, cell) }
   }
 
   claim if result.advice is not :wait {
     (result.advice is :fly)
-      == any cell in 0..shots.cell_count { report.is_short(shots, :usable, cell) }
+      == any cell in 0..coverage.cell_count { report.is_short(coverage, :usable, cell) }
   }
 
   claim result.cells
-    == range_list(0, shots.cell_count).count(cell => is_at_risk(shots, margin, cell))
+    == range_list(0, coverage.cell_count).count(cell => is_at_risk(coverage, margin, cell))
   claim every row: Size {
     every column: Size {
       strips.has_square(result.watch, column, row)
         == (column < columns
-          and row * columns + column < shots.cell_count
-          and is_at_risk(shots, margin, row * columns + column))
+          and row * columns + column < coverage.cell_count
+          and is_at_risk(coverage, margin, row * columns + column))
     }
   }
 
@@ -91,7 +91,7 @@ pub fn of(survey: Snapshot, margin: Margin) -> Outlook {
   unsent = unsent_sizes(survey, helpers)
   Outlook {
     advice: :wait,
-    cells: at_risk.count(is_at_risk => is_at_risk),
+    cells: at_risk.count(is_in => is_in),
     files: unsent.size,
     bytes: unsent.sum(),
     watch: strips.find(at_risk, survey.layout.columns),

@@ -35,22 +35,22 @@ pub data Coverage {
 // Which photos to count: those that count today, or all that still could.
 pub type Pool = counted | usable
 
-pub spec fn is_in_pool(survey: Coverage, pool: Pool, shot: Shot) -> Bool {
-  shot.sharpness > survey.sharpness_limit
+pub spec fn is_in_pool(coverage: Coverage, pool: Pool, shot: Shot) -> Bool {
+  shot.sharpness > coverage.sharpness_limit
     and (shot.availability is :verified or (pool is :usable and shot.availability is :pending))
 }
 
-pub spec fn is_seen_from(survey: Coverage, pool: Pool, cell: Int, viewpoint: Int) -> Bool {
-  any shot in survey.shots {
-    is_in_pool(survey, pool, shot)
+pub spec fn is_seen_from(coverage: Coverage, pool: Pool, cell: Int, viewpoint: Int) -> Bool {
+  any shot in coverage.shots {
+    is_in_pool(coverage, pool, shot)
       and has_cell(shot.footprint, cell)
       and shot.viewpoint == viewpoint
   }
 }
 
 // This counts viewpoints and not photos, so a second photo from one adds nothing.
-pub spec fn view_count(survey: Coverage, pool: Pool, cell: Int) -> Int {
-  range_list(0, 1 << 16).count(viewpoint => is_seen_from(survey, pool, cell, viewpoint))
+pub spec fn view_count(coverage: Coverage, pool: Pool, cell: Int) -> Int {
+  range_list(0, 1 << 16).count(viewpoint => is_seen_from(coverage, pool, cell, viewpoint))
 }
 
 pub fn Coverage.includes(self, pool: Pool, shot: Shot) -> Bool {

@@ -1,4 +1,4 @@
-import ./sketches { Needed, Sketch, survey_of, views_of }
+import ./sketches { Needed, Sketch, coverage_of, views_of }
 
 fn shot(
   viewpoint: Viewpoint,
@@ -33,7 +33,7 @@ test "each cell's state agrees with a plain count" (
   views: Needed,
   sketches: List<Sketch>,
 ) {
-  for cell, state in survey_of(area, views, sketches).assess() {
+  for cell, state in coverage_of(area, views, sketches).assess() {
     expect (state is :outside) == not area[cell]
     expect (state is :covered) == (area[cell] and views_of(cell, sketches, [:verified]) >= views)
     expect (state is :hole)

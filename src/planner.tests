@@ -1,4 +1,4 @@
-import ./sketches { Needed, Sketch, survey_of, views_of }
+import ./sketches { Needed, Sketch, coverage_of, views_of }
 
 // The viewpoints that the area's cells are short of, added up.
 fn shortfall(area: [Bool], views: Needed, photos: [Sketch]) -> Int {
@@ -32,11 +32,11 @@ test "each choice is the best, until only holes are left" (
       if change < 0 { ranking.push((change_at_risk, change, photo.size, at)) }
     }
 
-    choice = choose(survey_of(area, views, photos), margin)
+    choice = choose(coverage_of(area, views, photos), margin)
     expect choice == ranking.min().map(best => best.3)
     at = choice else break
     photos[at].availability = if ((arrivals >> (turn % 64)) & 1) == 0 { :verified } else { :gone }
   }
 
-  expect not survey_of(area, views, photos).assess().has(:waiting)
+  expect not coverage_of(area, views, photos).assess().has(:waiting)
 }

@@ -2,7 +2,7 @@
 // calls this code. It joins the claims on `snapshot.read` to those on the report and the planner.
 part proofs/promises
 
-import ./coverage { Coverage, Pool, Shot }
+import ./coverage { Coverage, Pool, Shot, is_seen_from, view_count }
 import ./grid { has_cell }
 import ./ground
 import ./photos { File, Photo }
@@ -178,13 +178,13 @@ pub proof fn lower_limit_opens_no_hole(before: Saved, after: Saved, pool: Pool, 
 // ## Why a wait ends
 
 // **A helper comes next.** While any cell is at risk, the planner asks for a photo that helps.
-pub proof fn choice_helps(survey: Coverage, margin: Margin, cell: Int) {
-  require 0 <= cell < survey.cell_count and risk.is_at_risk(survey, margin, cell)
-  claim if planner.choose(survey, margin) returns choice {
-    choice is some(at) and planner.helps(survey, margin, survey.shots[at])
+pub proof fn choice_helps(coverage: Coverage, margin: Margin, cell: Int) {
+  require 0 <= cell < coverage.cell_count and risk.is_at_risk(coverage, margin, cell)
+  claim if planner.choose(coverage, margin) returns choice {
+    choice is some(at) and planner.helps(coverage, margin, coverage.shots[at])
   }
 
-  some_photo_helps(survey, margin, cell)
+  some_photo_helps(coverage, margin, cell)
 }
 
 // Whether one file of the photo at `at` has been verified, and nothing else has changed.

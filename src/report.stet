@@ -1,5 +1,5 @@
 // Tells a crew whether it has a sufficient set of photos, or which strips to fly again.
-import ./coverage { CellState, Coverage, Pool }
+import ./coverage { CellState, Coverage, Pool, view_count }
 import ./grid
 import ./photos { FileName }
 import ./snapshot { Snapshot }
@@ -27,39 +27,40 @@ pub data Report {
   strips: List<Strip>,
 }
 
-pub spec fn is_short(survey: Coverage, pool: Pool, cell: Int) -> Bool {
-  0 <= cell < survey.cell_count
-    and grid.has_cell(survey.area, cell)
-    and coverage.view_count(survey, pool, cell) < survey.views
+pub spec fn is_short(coverage: Coverage, pool: Pool, cell: Int) -> Bool {
+  0 <= cell < coverage.cell_count
+    and grid.has_cell(coverage.area, cell)
+    and view_count(coverage, pool, cell) < coverage.views
 }
 
 // Returns a report's verdict, without finding its strips or its set.
-pub fn verdict_of(survey: Coverage) -> Verdict {
+pub fn verdict_of(coverage: Coverage) -> Verdict {
   claim (result is :sufficient)
-    == every cell in 0..survey.cell_count { not is_short(survey, :counted, cell) }
-  claim (result is :refly) == any cell in 0..survey.cell_count { is_short(survey, :usable, cell) }
+    == every cell in 0..coverage.cell_count { not is_short(coverage, :counted, cell) }
+  claim (result is :refly)
+    == any cell in 0..coverage.cell_count { is_short(coverage, :usable, cell) }
 
-  verdict(survey.assess())
+  verdict(coverage.assess())
 }
 
 pub fn of(survey: Snapshot) -> Report {
-  spec shots = survey.coverage
+  spec coverage = survey.coverage
   spec columns = survey.layout.columns
   require survey.coverage.cell_count == survey.layout.cell_count()
 
   claim (result.verdict is :sufficient)
-    == every cell in 0..shots.cell_count { not is_short(shots, :counted, cell) }
+    == every cell in 0..coverage.cell_count { not is_short(coverage, :counted, cell) }
   claim (result.verdict is :refly)
-    == any cell in 0..shots.cell_count { is_short(shots, :usable, cell) }
+    == any cell in 0..coverage.cell_count { is_short(coverage, :usable, cell) }
   claim every row: Size {
     every column: Size {
       strips.has_square(result.strips, column, row)
-        == (column < columns and is_short(shots, :usable, row * columns + column))
+        == (column < columns and is_short(coverage, :usable, row * columns + column))
     }
   }
 
   claim result.holes
-    == range_list(0, shots.cell_count).count(cell => is_short(shots, :usable, cell))
+    == range_list(0, coverage.cell_count).count(cell => is_short(coverage, :usable, cell))
   claim every name in result.set {
     any file in survey.files { file.name == name and file.status is :verified }
   }
@@ -72,8 +73,8 @@ pub fn of(survey: Snapshot) -> Report {
 
   cells = survey.coverage.assess()
   prove every cell, state in cells {
-    (state is :hole) == is_short(shots, :usable, cell)
-      and (state is :covered | :outside) == not is_short(shots, :counted, cell)
+    (state is :hole) == is_short(coverage, :usable, cell)
+      and (state is :covered | :outside) == not is_short(coverage, :counted, cell)
   }
 
   outcome = verdict(cells)

@@ -1,7 +1,7 @@
 // Finds the cells that a few failed files could turn into holes.
 part proofs/risk
 
-import ./coverage { Coverage, Shot, is_in_pool, view_count }
+import ./coverage { Coverage, Shot, group_of, is_from, is_in_pool, is_seen_from, view_count }
 import ./grid { has_cell }
 import ./surveys { ViewCount, max_views }
 
@@ -20,16 +20,16 @@ type Fewest = [Failures; max_views]
 // A choice of files to fail: how many of each shot's listed files do.
 pub spec data Mishap { failed: List<Int> }
 
-pub spec fn Mishap.is_within(self, survey: Coverage, margin: Int) -> Bool {
-  @failed.size == survey.shots.size
-    and (every at, count in @failed { 0 <= count <= survey.shots[at].listed_files })
+pub spec fn Mishap.is_within(self, coverage: Coverage, margin: Int) -> Bool {
+  @failed.size == coverage.shots.size
+    and (every at, count in @failed { 0 <= count <= coverage.shots[at].listed_files })
     and @failed.sum() <= margin
 }
 
 // Whether a photo that's verified, or still has a file to send, shows the cell from there.
-pub spec fn Mishap.spares(self, survey: Coverage, cell: Int, viewpoint: Int) -> Bool {
-  any at, shot in survey.shots {
-    is_in_pool(survey, :usable, shot)
+pub spec fn Mishap.spares(self, coverage: Coverage, cell: Int, viewpoint: Int) -> Bool {
+  any at, shot in coverage.shots {
+    is_in_pool(coverage, :usable, shot)
       and (shot.availability is :verified or (@failed.get(at) else 0) < shot.listed_files)
       and has_cell(shot.footprint, cell)
       and shot.viewpoint == viewpoint
@@ -37,73 +37,74 @@ pub spec fn Mishap.spares(self, survey: Coverage, cell: Int, viewpoint: Int) -> 
 }
 
 // Whether a cell that isn't a hole now would be one.
-pub spec fn Mishap.opens(self, survey: Coverage, cell: Int) -> Bool {
-  has_cell(survey.area, cell)
-    and view_count(survey, :usable, cell) >= survey.views
-    and range_list(0, 1 << 16).count(viewpoint => @spares(survey, cell, viewpoint)) < survey.views
+pub spec fn Mishap.opens(self, coverage: Coverage, cell: Int) -> Bool {
+  has_cell(coverage.area, cell)
+    and view_count(coverage, :usable, cell) >= coverage.views
+    and range_list(0, 1 << 16).count(viewpoint => @spares(coverage, cell, viewpoint))
+      < coverage.views
 }
 
-pub spec fn is_at_risk(survey: Coverage, margin: Int, cell: Int) -> Bool {
+pub spec fn is_at_risk(coverage: Coverage, margin: Int, cell: Int) -> Bool {
   any mishap: Mishap {
-    mishap.is_within(survey, margin) and mishap.opens(survey, cell)
+    mishap.is_within(coverage, margin) and mishap.opens(coverage, cell)
   }
 }
 
-pub spec fn are_at_risk(survey: Coverage, margin: Int, cells: [Bool]) -> Bool {
-  cells.size == survey.cell_count
-    and every cell, is_in in cells { is_in == is_at_risk(survey, margin, cell) }
+pub spec fn are_at_risk(coverage: Coverage, margin: Int, cells: [Bool]) -> Bool {
+  cells.size == coverage.cell_count
+    and every cell, is_in in cells { is_in == is_at_risk(coverage, margin, cell) }
 }
 
 // Returns whether each cell is waiting now, and would be a hole if some `margin` files failed.
-pub fn cells_at_risk(survey: Coverage, margin: Margin) -> List<Bool> {
+pub fn cells_at_risk(coverage: Coverage, margin: Margin) -> List<Bool> {
   // **At risk.** They're exactly the cells that some choice of that many files would make holes.
-  claim are_at_risk(survey, margin, result) by {
-    prove every cell, is_in in result { is_in == is_at_risk(survey, margin, cell) } by {
-      count_decides(survey, margin, cell)
+  claim are_at_risk(coverage, margin, result) by {
+    prove every cell, is_in in result { is_in == is_at_risk(coverage, margin, cell) } by {
+      count_decides(coverage, margin, cell)
     }
   }
 
   // A covered cell never is, and nor is one outside the area.
   claim every cell, is_in in result {
     if is_in {
-      has_cell(survey.area, cell) and view_count(survey, :counted, cell) < survey.views
+      has_cell(coverage.area, cell) and view_count(coverage, :counted, cell) < coverage.views
     }
   }
 
-  cells = fewest_failures(survey)
-  in_area = survey.area_mask()
+  cells = fewest_failures(coverage)
+  in_area = coverage.area_mask()
 
   // A cell that takes no failures is a hole already, and one that's covered takes too many.
-  List.filled_by(survey.cell_count, cell => {
-    in_area[cell] and 1 <= cells[cell][survey.views - 1] <= margin
+  List.filled_by(coverage.cell_count, cell => {
+    in_area[cell] and 1 <= cells[cell][coverage.views - 1] <= margin
   })
 }
 
 // A cell loses a viewpoint only if all the files that show it from there fail, so this adds those
 // up for one viewpoint at a time.
-fn fewest_failures(survey: Coverage) -> List<Fewest> {
-  claim result.size == survey.cell_count
-  claim every cell, fewest in result { is_count_of(survey, cell, 1 << 16, fewest) }
+fn fewest_failures(coverage: Coverage) -> List<Fewest> {
+  claim result.size == coverage.cell_count
+  claim every cell, fewest in result { is_count_of(coverage, cell, 1 << 16, fewest) }
 
-  var cells = List<Fewest>.filled(survey.cell_count, [0; max_views])
-  var files = List<Failures>.filled(survey.cell_count, 0)
-  groups = survey.by_viewpoint(:usable)
+  var cells = List<Fewest>.filled(coverage.cell_count, [0; max_views])
+  var files = List<Failures>.filled(coverage.cell_count, 0)
+  groups = coverage.by_viewpoint(:usable)
   for viewpoint, group in groups {
-    invariant every cell, fewest in cells { is_count_of(survey, cell, viewpoint, fewest) }
+    invariant every cell, fewest in cells { is_count_of(coverage, cell, viewpoint, fewest) }
 
     spec before = cells
-    add_viewpoint(edit files, edit cells, survey, group)
-    prove every cell, fewest in cells { is_count_of(survey, cell, viewpoint + 1, fewest) } by {
-      group_has_the_files(survey, cell, viewpoint)
-      count_goes_on(survey, cell, viewpoint, before[cell], fewest)
+    add_viewpoint(edit files, edit cells, coverage, group)
+    prove every cell, fewest in cells { is_count_of(coverage, cell, viewpoint + 1, fewest) } by {
+      group_has_the_files(coverage, cell, viewpoint)
+      count_goes_on(coverage, cell, viewpoint, before[cell], fewest)
     }
   }
 
-  prove every cell, fewest in cells { is_count_of(survey, cell, 1 << 16, fewest) } by {
+  prove every cell, fewest in cells { is_count_of(coverage, cell, 1 << 16, fewest) } by {
     prove every n in 0..max_views {
-      least(survey, cell, 1 << 16, n) == least(survey, cell, groups.size, n)
+      least(coverage, cell, 1 << 16, n) == least(coverage, cell, groups.size, n)
     } by {
-      unused_viewpoints_cost_nothing(survey, cell, groups.size, 1 << 16, n)
+      unused_viewpoints_cost_nothing(coverage, cell, groups.size, 1 << 16, n)
     }
   }
 
@@ -111,24 +112,24 @@ fn fewest_failures(survey: Coverage) -> List<Fewest> {
 }
 
 // `files` is only room to count in, so it starts and ends as zeros.
-fn add_viewpoint(edit files: [Failures], edit cells: [Fewest], survey: Coverage, group: [Int]) {
+fn add_viewpoint(edit files: [Failures], edit cells: [Fewest], coverage: Coverage, group: [Int]) {
   proved require files.size == cells.size and every count in files { count == 0 }
   proved require every at in group {
-    survey.shots.get(at) is some(shot) and is_in_pool(survey, :usable, shot)
+    coverage.shots.get(at) is some(shot) and is_in_pool(coverage, :usable, shot)
   }
 
   claim every count in files { count == 0 }
   claim every cell, fewest in cells {
-    count = min(shares(survey, cell, group), too_many)
+    count = min(shares(coverage, cell, group), too_many)
     if count > 0 { is_step((old cells)[cell], count, fewest) } else { fewest == (old cells)[cell] }
   }
 
   for done, at in group {
     invariant every cell, count in files {
-      count == min(shares(survey, cell, group[..done]), too_many)
+      count == min(shares(coverage, cell, group[..done]), too_many)
     }
 
-    add_files(edit files, survey.shots[at])
+    add_files(edit files, coverage.shots[at])
   }
 
   spec counted = files
@@ -138,10 +139,10 @@ fn add_viewpoint(edit files: [Failures], edit cells: [Fewest], survey: Coverage,
       old cells,
       files,
       cells,
-      cell => shares(survey, cell, group[..done]) > 0,
+      cell => shares(coverage, cell, group[..done]) > 0,
     )
 
-    move_files(edit files, edit cells, survey.shots[at])
+    move_files(edit files, edit cells, coverage.shots[at])
   }
 }
 

@@ -1,6 +1,6 @@
 import ./coverage { Availability }
 import ./grid { Span }
-import ./sketches { Needed, Sketch, survey_of }
+import ./sketches { Needed, Sketch, coverage_of }
 import ./spots { Viewpoint }
 
 fn listed(viewpoint: Viewpoint, files: Size = 1) -> Shot {
@@ -13,8 +13,8 @@ fn verified(viewpoint: Viewpoint) -> Shot { Shot { ..listed(viewpoint), availabi
 // The smallest margin at which a survey's only cell is at risk.
 fn first_margin(shots: [Shot], views: ViewCount = 2) -> Int? {
   area = [Span { start: 0, end: 1 }]
-  survey = Coverage { cell_count: 1, area, views, sharpness_limit: 50, shots }
-  [1, 2, 3, 4, 5, 6, 7, 8].first_where(margin => cells_at_risk(survey, margin)[0])
+  coverage = Coverage { cell_count: 1, area, views, sharpness_limit: 50, shots }
+  [1, 2, 3, 4, 5, 6, 7, 8].first_where(margin => cells_at_risk(coverage, margin)[0])
 }
 
 test "a covered cell or a hole is never at risk" {
@@ -49,6 +49,6 @@ test "the cells at risk agree with a trial of each set of viewpoints" (
   photos: List<Sketch>,
   margin: Margin,
 ) {
-  expect cells_at_risk(survey_of(area, views, photos), margin)
+  expect cells_at_risk(coverage_of(area, views, photos), margin)
     == List.filled_by(6, cell => area[cell] and sketches.is_at_risk(cell, photos, views, margin))
 }

@@ -30,7 +30,7 @@ fn spans_of(cells: [Bool]) -> List<Span> {
   spans
 }
 
-pub fn survey_of(area: [Bool; 6], views: Needed, sketches: [Sketch]) -> Coverage {
+pub fn coverage_of(area: [Bool; 6], views: Needed, sketches: [Sketch]) -> Coverage {
   shots = sketches.map(sketch => Shot {
     availability: sketch.availability,
     listed_files: sketch.listed_files(),

@@ -1,32 +1,32 @@
 // Why taking the photos one viewpoint at a time finds all that each cell is seen from.
 part of coverage
 
-pub spec fn is_from(survey: Coverage, pool: Pool, viewpoint: Int, at: Int) -> Bool {
-  survey.shots.get(at) is some(shot)
-    and is_in_pool(survey, pool, shot)
+pub spec fn is_from(coverage: Coverage, pool: Pool, viewpoint: Int, at: Int) -> Bool {
+  coverage.shots.get(at) is some(shot)
+    and is_in_pool(coverage, pool, shot)
     and shot.viewpoint == viewpoint
 }
 
-pub spec fn group_of(survey: Coverage, pool: Pool, viewpoint: Int, end: Int) -> [Int] {
-  range_list(0, end).filter(at => is_from(survey, pool, viewpoint, at))
+pub spec fn group_of(coverage: Coverage, pool: Pool, viewpoint: Int, end: Int) -> [Int] {
+  range_list(0, end).filter(at => is_from(coverage, pool, viewpoint, at))
 }
 
 // Whether a photo at one of these positions shows the cell.
-pub spec fn is_shown(survey: Coverage, group: [Int], cell: Int) -> Bool {
+pub spec fn is_shown(coverage: Coverage, group: [Int], cell: Int) -> Bool {
   any at in group {
-    survey.shots.get(at) is some(shot) and has_cell(shot.footprint, cell)
+    coverage.shots.get(at) is some(shot) and has_cell(shot.footprint, cell)
   }
 }
 
-pub proof fn group_shows_what_is_seen(survey: Coverage, pool: Pool, viewpoint: Int) {
-  spec group = group_of(survey, pool, viewpoint, survey.shots.size)
+pub proof fn group_shows_what_is_seen(coverage: Coverage, pool: Pool, viewpoint: Int) {
+  spec group = group_of(coverage, pool, viewpoint, coverage.shots.size)
   claim every cell: Int {
-    is_shown(survey, group, cell) == is_seen_from(survey, pool, cell, viewpoint)
+    is_shown(coverage, group, cell) == is_seen_from(coverage, pool, cell, viewpoint)
   }
 }
 
-spec fn views_before(survey: Coverage, pool: Pool, cell: Int, end: Int) -> Int {
-  range_list(0, end).count(viewpoint => is_seen_from(survey, pool, cell, viewpoint))
+spec fn views_before(coverage: Coverage, pool: Pool, cell: Int, end: Int) -> Int {
+  range_list(0, end).count(viewpoint => is_seen_from(coverage, pool, cell, viewpoint))
 }
 
 spec fn with_view(count: Int, is_new: Bool, needed: Int) -> Int {

@@ -4,9 +4,9 @@ part of planner
 
 spec fn is_marked(cells: [Bool], cell: Int) -> Bool { 0 <= cell < cells.size and cells[cell] }
 
-spec fn are_short(survey: Coverage, cells: [Bool]) -> Bool {
-  cells.size == survey.cell_count and every cell, is_in in cells {
-    if is_in { is_short(survey, cell) }
+spec fn are_short(coverage: Coverage, cells: [Bool]) -> Bool {
+  cells.size == coverage.cell_count and every cell, is_in in cells {
+    if is_in { is_short(coverage, cell) }
   }
 }
 
@@ -17,11 +17,11 @@ spec fn is_set(before: CellSet, after: CellSet, is_in: Bool, is_done: fn(Int) ->
   }
 }
 
-spec fn gain_in(survey: Coverage, cells: [Bool], shot: Shot) -> Int {
-  range_list(0, survey.cell_count).count(cell => {
+spec fn gain_in(coverage: Coverage, cells: [Bool], shot: Shot) -> Int {
+  range_list(0, coverage.cell_count).count(cell => {
     is_marked(cells, cell)
       and has_cell(shot.footprint, cell)
-      and not is_seen_from(survey, :counted, cell, shot.viewpoint)
+      and not is_seen_from(coverage, :counted, cell, shot.viewpoint)
   })
 }
 
@@ -53,31 +53,37 @@ proof fn span_adds_its_cells(shot: Shot, goal: CellSet, seen: CellSet, at: Int) 
   prove gain_between(shot, goal, seen, span.start, span.end) == gain
 }
 
-proof fn count_is_gain(survey: Coverage, cells: [Bool], shot: Shot, goal: CellSet, seen: CellSet) {
+proof fn count_is_gain(
+  coverage: Coverage,
+  cells: [Bool],
+  shot: Shot,
+  goal: CellSet,
+  seen: CellSet,
+) {
   spec end = end_of(shot, shot.footprint.size)
 
-  require cells.size == survey.cell_count
+  require cells.size == coverage.cell_count
   require every cell: Int { goal.has(cell) == is_marked(cells, cell) }
   require every cell: Int {
-    seen.has(cell) == is_seen_from(survey, :counted, cell, shot.viewpoint)
+    seen.has(cell) == is_seen_from(coverage, :counted, cell, shot.viewpoint)
   }
 
-  claim gain_in(survey, cells, shot) == gain_between(shot, goal, seen, 0, end)
+  claim gain_in(coverage, cells, shot) == gain_between(shot, goal, seen, 0, end)
 
   all_spans_are_in_order(shot)
-  prove gain_in(survey, cells, shot) == gain_between(shot, goal, seen, 0, survey.cell_count)
+  prove gain_in(coverage, cells, shot) == gain_between(shot, goal, seen, 0, coverage.cell_count)
 }
 
-spec fn all_are_worthless(survey: Coverage) -> Bool {
-  every shot in survey.shots {
-    if can_be_sent(survey, shot) { worth(survey, shot) == 0 }
+spec fn all_are_worthless(coverage: Coverage) -> Bool {
+  every shot in coverage.shots {
+    if can_be_sent(coverage, shot) { worth(coverage, shot) == 0 }
   }
 }
 
-proof fn nothing_is_left(survey: Coverage) {
-  claim every cell in 0..survey.cell_count {
-    if all_are_worthless(survey) and is_short(survey, cell) {
-      view_count(survey, :usable, cell) < survey.views
+proof fn nothing_is_left(coverage: Coverage) {
+  claim every cell in 0..coverage.cell_count {
+    if all_are_worthless(coverage) and is_short(coverage, cell) {
+      view_count(coverage, :usable, cell) < coverage.views
     }
   }
 }

@@ -3,7 +3,7 @@ part of promises
 
 proof fn same_viewpoints(saved: Saved, survey: Snapshot, pool: Pool, cell: Int, viewpoint: Int) {
   require saved.is_read_as(survey)
-  claim coverage.is_seen_from(survey.coverage, pool, cell, viewpoint)
+  claim is_seen_from(survey.coverage, pool, cell, viewpoint)
     == saved.is_seen_from(pool, cell, viewpoint)
   claim saved.is_seen_from(pool, cell, viewpoint)
     == any file in survey.files { is_in(pool, file) and saved.shows(file, cell, viewpoint) }
@@ -13,10 +13,10 @@ proof fn same_count(saved: Saved, survey: Snapshot, pool: Pool, cell: Int) {
   require saved.is_read_as(survey) and 0 <= cell < survey.coverage.cell_count
   claim saved.is_short(pool, cell)
     == (has_cell(survey.coverage.area, cell)
-      and coverage.view_count(survey.coverage, pool, cell) < survey.coverage.views)
+      and view_count(survey.coverage, pool, cell) < survey.coverage.views)
 
   prove every viewpoint in 0..1 << 16 {
-    coverage.is_seen_from(survey.coverage, pool, cell, viewpoint)
+    is_seen_from(survey.coverage, pool, cell, viewpoint)
       == saved.is_seen_from(pool, cell, viewpoint)
   }
 }
@@ -76,24 +76,24 @@ proof fn a_copy_stands_in(saved: Saved, survey: Snapshot, file: File) {
   }
 }
 
-spec fn offers(survey: Coverage, shot: Shot, cell: Int) -> Bool {
-  planner.can_be_sent(survey, shot)
+spec fn offers(coverage: Coverage, shot: Shot, cell: Int) -> Bool {
+  planner.can_be_sent(coverage, shot)
     and has_cell(shot.footprint, cell)
-    and not coverage.is_seen_from(survey, :counted, cell, shot.viewpoint)
+    and not is_seen_from(coverage, :counted, cell, shot.viewpoint)
 }
 
 // A cell at risk has more usable viewpoints than verified ones.
-proof fn some_photo_helps(survey: Coverage, margin: Margin, cell: Int) {
-  require 0 <= cell < survey.cell_count and risk.is_at_risk(survey, margin, cell)
-  claim any shot in survey.shots {
-    planner.helps(survey, margin, shot) and planner.worth(survey, shot) > 0
+proof fn some_photo_helps(coverage: Coverage, margin: Margin, cell: Int) {
+  require 0 <= cell < coverage.cell_count and risk.is_at_risk(coverage, margin, cell)
+  claim any shot in coverage.shots {
+    planner.helps(coverage, margin, shot) and planner.worth(coverage, shot) > 0
   }
 
-  risk.verified_photos_are_spared(survey, margin, cell)
+  risk.verified_photos_are_spared(coverage, margin, cell)
 
-  if survey.shots.first_where(shot => offers(survey, shot, cell)) is some(shot) {
+  if coverage.shots.first_where(shot => offers(coverage, shot, cell)) is some(shot) {
     // The cell is among those that the photo's gains are counted over.
-    prove range_list(0, survey.cell_count)[cell] == cell
+    prove range_list(0, coverage.cell_count)[cell] == cell
   }
 }
 
@@ -109,8 +109,7 @@ proof fn arrival_adds_no_risk(
   claim risk.is_at_risk(before, margin, cell)
 
   prove every viewpoint in 0..1 << 16 {
-    coverage.is_seen_from(after, :usable, cell, viewpoint)
-      == coverage.is_seen_from(before, :usable, cell, viewpoint)
+    is_seen_from(after, :usable, cell, viewpoint) == is_seen_from(before, :usable, cell, viewpoint)
   }
 
   prove every mishap: risk.Mishap {

@@ -4,11 +4,11 @@ part of risk
 // ## The count
 
 // What the shot at `at` adds to the files that would have to fail in a cell.
-spec fn share(survey: Coverage, cell: Int, at: Int) -> Int {
+spec fn share(coverage: Coverage, cell: Int, at: Int) -> Int {
   claim result >= 0
 
-  shot = survey.shots.get(at) else return 0
-  if is_in_pool(survey, :usable, shot) and has_cell(shot.footprint, cell) {
+  shot = coverage.shots.get(at) else return 0
+  if is_in_pool(coverage, :usable, shot) and has_cell(shot.footprint, cell) {
     weight(shot)
   } else {
     0
@@ -19,36 +19,36 @@ spec fn weight(shot: Shot) -> Int {
   if shot.availability is :verified { too_many } else { shot.listed_files }
 }
 
-spec fn shares(survey: Coverage, cell: Int, positions: [Int]) -> Int {
+spec fn shares(coverage: Coverage, cell: Int, positions: [Int]) -> Int {
   claim result >= 0
 
-  positions.sum(at => share(survey, cell, at))
+  positions.sum(at => share(coverage, cell, at))
 }
 
-spec fn viewpoint_at(survey: Coverage, at: Int) -> Int {
-  shot = survey.shots.get(at) else return 0
+spec fn viewpoint_at(coverage: Coverage, at: Int) -> Int {
+  shot = coverage.shots.get(at) else return 0
   shot.viewpoint
 }
 
-spec fn files_from(survey: Coverage, cell: Int, viewpoint: Int) -> Int {
+spec fn files_from(coverage: Coverage, cell: Int, viewpoint: Int) -> Int {
   claim result >= 0
 
-  range_list(0, survey.shots.size)
-    .sum(at => if viewpoint_at(survey, at) == viewpoint { share(survey, cell, at) } else { 0 })
+  range_list(0, coverage.shots.size)
+    .sum(at => if viewpoint_at(coverage, at) == viewpoint { share(coverage, cell, at) } else { 0 })
 }
 
 // The fewest failures that leave a cell at most `n` of the viewpoints before `end`.
-spec fn least(survey: Coverage, cell: Int, end: Int, n: Int) -> Int {
+spec fn least(coverage: Coverage, cell: Int, end: Int, n: Int) -> Int {
   claim result >= 0
   decreases end
 
   if end <= 0 { return 0 }
-  if_lost = least(survey, cell, end - 1, n) + files_from(survey, cell, end - 1)
-  if n <= 0 { if_lost } else { min(if_lost, least(survey, cell, end - 1, n - 1)) }
+  if_lost = least(coverage, cell, end - 1, n) + files_from(coverage, cell, end - 1)
+  if n <= 0 { if_lost } else { min(if_lost, least(coverage, cell, end - 1, n - 1)) }
 }
 
-spec fn is_count_of(survey: Coverage, cell: Int, end: Int, fewest: Fewest) -> Bool {
-  every n in 0..max_views { fewest[n] == min(least(survey, cell, end, n), too_many) }
+spec fn is_count_of(coverage: Coverage, cell: Int, end: Int, fewest: Fewest) -> Bool {
+  every n in 0..max_views { fewest[n] == min(least(coverage, cell, end, n), too_many) }
 }
 
 spec fn is_step(before: Fewest, files: Int, after: Fewest) -> Bool {
@@ -88,149 +88,165 @@ spec fn is_moved(
     }
 }
 
-proof fn group_has_the_files(survey: Coverage, cell: Int, viewpoint: Int) {
-  claim shares(survey, cell, coverage.group_of(survey, :usable, viewpoint, survey.shots.size))
-    == files_from(survey, cell, viewpoint)
+proof fn group_has_the_files(coverage: Coverage, cell: Int, viewpoint: Int) {
+  claim shares(coverage, cell, group_of(coverage, :usable, viewpoint, coverage.shots.size))
+    == files_from(coverage, cell, viewpoint)
 
   filter_sum(
-    range_list(0, survey.shots.size),
-    at => coverage.is_from(survey, :usable, viewpoint, at),
-    at => share(survey, cell, at),
+    range_list(0, coverage.shots.size),
+    at => is_from(coverage, :usable, viewpoint, at),
+    at => share(coverage, cell, at),
   )
 }
 
-proof fn more_places_cost_no_more(survey: Coverage, cell: Int, end: Int, n: Int) {
+proof fn more_places_cost_no_more(coverage: Coverage, cell: Int, end: Int, n: Int) {
   require n > 0
-  claim least(survey, cell, end, n) <= least(survey, cell, end, n - 1)
+  claim least(coverage, cell, end, n) <= least(coverage, cell, end, n - 1)
   decreases end
 
   if end > 0 {
-    more_places_cost_no_more(survey, cell, end - 1, n)
-    if n > 1 { more_places_cost_no_more(survey, cell, end - 1, n - 1) }
+    more_places_cost_no_more(coverage, cell, end - 1, n)
+    if n > 1 { more_places_cost_no_more(coverage, cell, end - 1, n - 1) }
   }
 }
 
-proof fn count_goes_on(survey: Coverage, cell: Int, viewpoint: Int, before: Fewest, after: Fewest) {
-  spec files = min(files_from(survey, cell, viewpoint), too_many)
+proof fn count_goes_on(
+  coverage: Coverage,
+  cell: Int,
+  viewpoint: Int,
+  before: Fewest,
+  after: Fewest,
+) {
+  spec files = min(files_from(coverage, cell, viewpoint), too_many)
 
-  require viewpoint >= 0 and is_count_of(survey, cell, viewpoint, before)
+  require viewpoint >= 0 and is_count_of(coverage, cell, viewpoint, before)
   require if files > 0 { is_step(before, files, after) } else { after == before }
 
-  claim is_count_of(survey, cell, viewpoint + 1, after)
+  claim is_count_of(coverage, cell, viewpoint + 1, after)
 
   prove every n in 0..max_views {
-    after[n] == min(least(survey, cell, viewpoint + 1, n), too_many)
+    after[n] == min(least(coverage, cell, viewpoint + 1, n), too_many)
   } by {
-    if n > 0 { more_places_cost_no_more(survey, cell, viewpoint, n) }
+    if n > 0 { more_places_cost_no_more(coverage, cell, viewpoint, n) }
   }
 }
 
-proof fn unused_viewpoints_cost_nothing(survey: Coverage, cell: Int, used: Int, end: Int, n: Int) {
-  require 0 <= used <= end and every shot in survey.shots { shot.viewpoint < used }
-  claim least(survey, cell, end, n) == least(survey, cell, used, n)
+proof fn unused_viewpoints_cost_nothing(
+  coverage: Coverage,
+  cell: Int,
+  used: Int,
+  end: Int,
+  n: Int,
+) {
+  require 0 <= used <= end and every shot in coverage.shots { shot.viewpoint < used }
+  claim least(coverage, cell, end, n) == least(coverage, cell, used, n)
   decreases end
 
   if end > used {
-    unused_viewpoints_cost_nothing(survey, cell, used, end - 1, n)
-    if n > 0 { more_places_cost_no_more(survey, cell, end - 1, n) }
+    unused_viewpoints_cost_nothing(coverage, cell, used, end - 1, n)
+    if n > 0 { more_places_cost_no_more(coverage, cell, end - 1, n) }
   }
 }
 
 // ## A hole takes no failures
 
-proof fn only_holes_are_free(survey: Coverage, cell: Int, end: Int, n: Int) {
+proof fn only_holes_are_free(coverage: Coverage, cell: Int, end: Int, n: Int) {
   require n >= 0 and end >= 0
-  claim (least(survey, cell, end, n) == 0)
-    == (range_list(0, end)
-        .count(viewpoint => coverage.is_seen_from(survey, :usable, cell, viewpoint))
+  claim (least(coverage, cell, end, n) == 0)
+    == (range_list(0, end).count(viewpoint => is_seen_from(coverage, :usable, cell, viewpoint))
       <= n)
   decreases end
 
   if end > 0 {
-    only_holes_are_free(survey, cell, end - 1, n)
-    if n > 0 { only_holes_are_free(survey, cell, end - 1, n - 1) }
-    seen_takes_a_file(survey, cell, end - 1)
+    only_holes_are_free(coverage, cell, end - 1, n)
+    if n > 0 { only_holes_are_free(coverage, cell, end - 1, n - 1) }
+    seen_takes_a_file(coverage, cell, end - 1)
   }
 }
 
-proof fn seen_takes_a_file(survey: Coverage, cell: Int, viewpoint: Int) {
-  claim (files_from(survey, cell, viewpoint) > 0)
-    == coverage.is_seen_from(survey, :usable, cell, viewpoint)
+proof fn seen_takes_a_file(coverage: Coverage, cell: Int, viewpoint: Int) {
+  claim (files_from(coverage, cell, viewpoint) > 0)
+    == is_seen_from(coverage, :usable, cell, viewpoint)
 }
 
 // ## No mishap does it with fewer files
 
-spec fn Mishap.failed_before(self, survey: Coverage, end: Int) -> Int {
-  range_list(0, survey.shots.size)
-    .sum(at => if viewpoint_at(survey, at) < end { @failed.get(at) else 0 } else { 0 })
+spec fn Mishap.failed_before(self, coverage: Coverage, end: Int) -> Int {
+  range_list(0, coverage.shots.size)
+    .sum(at => if viewpoint_at(coverage, at) < end { @failed.get(at) else 0 } else { 0 })
 }
 
-proof fn losing_takes_every_file(survey: Coverage, cell: Int, mishap: Mishap, viewpoint: Int) {
+proof fn losing_takes_every_file(coverage: Coverage, cell: Int, mishap: Mishap, viewpoint: Int) {
   require every count in mishap.failed { count >= 0 }
-  claim mishap.failed_before(survey, viewpoint + 1)
-    >= mishap.failed_before(survey, viewpoint)
-      + if mishap.spares(survey, cell, viewpoint) { 0 } else { files_from(survey, cell, viewpoint) }
+  claim mishap.failed_before(coverage, viewpoint + 1)
+    >= mishap.failed_before(coverage, viewpoint)
+      + if mishap.spares(coverage, cell, viewpoint) {
+        0
+      } else {
+        files_from(coverage, cell, viewpoint)
+      }
 }
 
-proof fn none_is_cheaper(survey: Coverage, cell: Int, mishap: Mishap, end: Int, n: Int) {
+proof fn none_is_cheaper(coverage: Coverage, cell: Int, mishap: Mishap, end: Int, n: Int) {
   require end >= 0 and every count in mishap.failed { count >= 0 }
-  require range_list(0, end).count(viewpoint => mishap.spares(survey, cell, viewpoint)) <= n
-  claim least(survey, cell, end, n) <= mishap.failed_before(survey, end)
+  require range_list(0, end).count(viewpoint => mishap.spares(coverage, cell, viewpoint)) <= n
+  claim least(coverage, cell, end, n) <= mishap.failed_before(coverage, end)
   decreases end
 
   if end > 0 {
-    losing_takes_every_file(survey, cell, mishap, end - 1)
-    left = if mishap.spares(survey, cell, end - 1) { n - 1 } else { n }
-    none_is_cheaper(survey, cell, mishap, end - 1, left)
+    losing_takes_every_file(coverage, cell, mishap, end - 1)
+    left = if mishap.spares(coverage, cell, end - 1) { n - 1 } else { n }
+    none_is_cheaper(coverage, cell, mishap, end - 1, left)
   }
 }
 
 // ## One mishap does it with just that many
 
 // The viewpoints that the fewest failures leave.
-spec fn kept(survey: Coverage, cell: Int, end: Int, n: Int) -> [Int] {
+spec fn kept(coverage: Coverage, cell: Int, end: Int, n: Int) -> [Int] {
   claim result.size <= max(n, 0) and every viewpoint in result { viewpoint < end }
   decreases end
 
   if end <= 0 { return [] }
-  if n > 0 and least(survey, cell, end, n) == least(survey, cell, end - 1, n - 1) {
-    kept(survey, cell, end - 1, n - 1) + [end - 1]
+  if n > 0 and least(coverage, cell, end, n) == least(coverage, cell, end - 1, n - 1) {
+    kept(coverage, cell, end - 1, n - 1) + [end - 1]
   } else {
-    kept(survey, cell, end - 1, n)
+    kept(coverage, cell, end - 1, n)
   }
 }
 
-spec fn toll(survey: Coverage, cell: Int, end: Int, spared: [Int], at: Int) -> Int {
-  viewpoint = viewpoint_at(survey, at)
-  if viewpoint < end and not spared.has(viewpoint) { share(survey, cell, at) } else { 0 }
+spec fn toll(coverage: Coverage, cell: Int, end: Int, spared: [Int], at: Int) -> Int {
+  viewpoint = viewpoint_at(coverage, at)
+  if viewpoint < end and not spared.has(viewpoint) { share(coverage, cell, at) } else { 0 }
 }
 
-spec fn total_toll(survey: Coverage, cell: Int, end: Int, spared: [Int]) -> Int {
-  range_list(0, survey.shots.size).sum(at => toll(survey, cell, end, spared, at))
+spec fn total_toll(coverage: Coverage, cell: Int, end: Int, spared: [Int]) -> Int {
+  range_list(0, coverage.shots.size).sum(at => toll(coverage, cell, end, spared, at))
 }
 
-proof fn toll_goes_on(survey: Coverage, cell: Int, viewpoint: Int, spared: [Int]) {
+proof fn toll_goes_on(coverage: Coverage, cell: Int, viewpoint: Int, spared: [Int]) {
   require not spared.has(viewpoint)
 
-  spec so_far = total_toll(survey, cell, viewpoint, spared)
-  claim total_toll(survey, cell, viewpoint + 1, spared + [viewpoint]) == so_far
-  claim total_toll(survey, cell, viewpoint + 1, spared)
-    == so_far + files_from(survey, cell, viewpoint)
+  spec so_far = total_toll(coverage, cell, viewpoint, spared)
+  claim total_toll(coverage, cell, viewpoint + 1, spared + [viewpoint]) == so_far
+  claim total_toll(coverage, cell, viewpoint + 1, spared)
+    == so_far + files_from(coverage, cell, viewpoint)
 }
 
-proof fn the_rest_cost_the_least(survey: Coverage, cell: Int, end: Int, n: Int) {
-  claim total_toll(survey, cell, end, kept(survey, cell, end, n)) == least(survey, cell, end, n)
+proof fn the_rest_cost_the_least(coverage: Coverage, cell: Int, end: Int, n: Int) {
+  claim total_toll(coverage, cell, end, kept(coverage, cell, end, n))
+    == least(coverage, cell, end, n)
   decreases end
 
   if end > 0 {
-    the_rest_cost_the_least(survey, cell, end - 1, n)
-    the_rest_cost_the_least(survey, cell, end - 1, n - 1)
+    the_rest_cost_the_least(coverage, cell, end - 1, n)
+    the_rest_cost_the_least(coverage, cell, end - 1, n - 1)
 
     // The last viewpoint is lost.
-    toll_goes_on(survey, cell, end - 1, kept(survey, cell, end - 1, n))
+    toll_goes_on(coverage, cell, end - 1, kept(coverage, cell, end - 1, n))
 
     // Or it's kept.
-    toll_goes_on(survey, cell, end - 1, kept(survey, cell, end - 1, n - 1))
+    toll_goes_on(coverage, cell, end - 1, kept(coverage, cell, end - 1, n - 1))
   }
 }
 
@@ -251,52 +267,52 @@ proof fn count_is_at_most_size(viewpoints: [Int]) {
   }
 }
 
-spec fn sparing(survey: Coverage, cell: Int, spared: [Int]) -> Mishap {
+spec fn sparing(coverage: Coverage, cell: Int, spared: [Int]) -> Mishap {
   Mishap {
-    failed: range_list(0, survey.shots.size).map(at => toll(survey, cell, 1 << 16, spared, at)),
+    failed: range_list(0, coverage.shots.size).map(at => toll(coverage, cell, 1 << 16, spared, at)),
   }
 }
 
-proof fn sparing_leaves_no_others(survey: Coverage, margin: Margin, cell: Int, spared: [Int]) {
-  require total_toll(survey, cell, 1 << 16, spared) <= margin
+proof fn sparing_leaves_no_others(coverage: Coverage, margin: Margin, cell: Int, spared: [Int]) {
+  require total_toll(coverage, cell, 1 << 16, spared) <= margin
 
-  spec mishap = sparing(survey, cell, spared)
-  claim mishap.is_within(survey, margin)
-  claim range_list(0, 1 << 16).count(viewpoint => mishap.spares(survey, cell, viewpoint))
+  spec mishap = sparing(coverage, cell, spared)
+  claim mishap.is_within(coverage, margin)
+  claim range_list(0, 1 << 16).count(viewpoint => mishap.spares(coverage, cell, viewpoint))
     <= spared.size
 
-  prove every at in 0..survey.shots.size { toll(survey, cell, 1 << 16, spared, at) <= margin }
+  prove every at in 0..coverage.shots.size { toll(coverage, cell, 1 << 16, spared, at) <= margin }
   prove every viewpoint in 0..1 << 16 {
-    if mishap.spares(survey, cell, viewpoint) { spared.has(viewpoint) }
+    if mishap.spares(coverage, cell, viewpoint) { spared.has(viewpoint) }
   }
 
   count_is_at_most_size(spared)
 }
 
-proof fn count_decides(survey: Coverage, margin: Margin, cell: Int) {
-  spec n = survey.views - 1
-  spec failures = least(survey, cell, 1 << 16, n)
-  claim is_at_risk(survey, margin, cell)
-    == (has_cell(survey.area, cell) and 1 <= failures <= margin)
+proof fn count_decides(coverage: Coverage, margin: Margin, cell: Int) {
+  spec n = coverage.views - 1
+  spec failures = least(coverage, cell, 1 << 16, n)
+  claim is_at_risk(coverage, margin, cell)
+    == (has_cell(coverage.area, cell) and 1 <= failures <= margin)
 
-  only_holes_are_free(survey, cell, 1 << 16, n)
+  only_holes_are_free(coverage, cell, 1 << 16, n)
   prove every mishap: Mishap {
-    if mishap.is_within(survey, margin) and mishap.opens(survey, cell) { failures <= margin }
+    if mishap.is_within(coverage, margin) and mishap.opens(coverage, cell) { failures <= margin }
   } by {
-    none_is_cheaper(survey, cell, mishap, 1 << 16, n)
+    none_is_cheaper(coverage, cell, mishap, 1 << 16, n)
   }
 
-  if has_cell(survey.area, cell) and 1 <= failures <= margin {
-    spared = kept(survey, cell, 1 << 16, n)
-    the_rest_cost_the_least(survey, cell, 1 << 16, n)
-    sparing_leaves_no_others(survey, margin, cell, spared)
+  if has_cell(coverage.area, cell) and 1 <= failures <= margin {
+    spared = kept(coverage, cell, 1 << 16, n)
+    the_rest_cost_the_least(coverage, cell, 1 << 16, n)
+    sparing_leaves_no_others(coverage, margin, cell, spared)
 
     // Failing the cell's files from all the other viewpoints opens it.
-    prove sparing(survey, cell, spared).opens(survey, cell)
+    prove sparing(coverage, cell, spared).opens(coverage, cell)
   }
 }
 
-pub proof fn verified_photos_are_spared(survey: Coverage, margin: Int, cell: Int) {
-  require is_at_risk(survey, margin, cell)
-  claim view_count(survey, :counted, cell) < survey.views
+pub proof fn verified_photos_are_spared(coverage: Coverage, margin: Int, cell: Int) {
+  require is_at_risk(coverage, margin, cell)
+  claim view_count(coverage, :counted, cell) < coverage.views
 }
