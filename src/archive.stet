@@ -8,7 +8,7 @@ import ./surveys { SurveyId }
 import ./uploads { Piece, Upload, piece_size }
 
 // Only `save` can make one, and a file can't be marked as verified without it.
-pub check Verified { pub survey: SurveyId, pub upload: Upload, contents: ProofOnly<List<u8>> }
+pub check Verified { pub id: SurveyId, pub upload: Upload, contents: ProofOnly<List<u8>> }
 
 data Mismatch {}
 
@@ -37,9 +37,9 @@ fn Written.checksum(self) -> Checksum {
 }
 
 // Only the claim below calls this, so that a slip in `save` can't change both.
-fn place_of(folder: Path, survey: SurveyId, name: FileName) -> Path {
-  of_crew: Path = "{folder}/{survey.crew}"
-  of_survey: Path = "{of_crew}/{survey.name}"
+fn place_of(folder: Path, id: SurveyId, name: FileName) -> Path {
+  of_crew: Path = "{folder}/{id.crew}"
+  of_survey: Path = "{of_crew}/{id.name}"
   "{of_survey}/{name}"
 }
 
@@ -48,7 +48,7 @@ fn place_of(folder: Path, survey: SurveyId, name: FileName) -> Path {
 pub fn save(
   folder: Path,
   saved: Frozen<State>,
-  survey: SurveyId,
+  id: SurveyId,
   upload: Upload,
   last: Piece,
 ) -> Verified? {
@@ -56,7 +56,7 @@ pub fn save(
 
   // **Verified.** What was written matches the checksum that the crew listed.
   claim if succeeds and result is some(verified) {
-    verified.survey == survey
+    verified.id == id
       and verified.upload == upload
       and sha256.sha256_of(verified.contents) == upload.file.checksum
   }
@@ -69,11 +69,11 @@ pub fn save(
   // **Our own folder.** Nothing else is saved, and the save is one that survives a power failure.
   claim never uses files except [io.make_folders, io.save_with, store.DiskReads.got]
   claim before io.save_with(path, is_durable, _) {
-    is_durable and path == place_of(folder, survey, upload.file.name)
+    is_durable and path == place_of(folder, id, upload.file.name)
   }
 
-  crew_folder: Path = "{folder}/{survey.crew}"
-  survey_folder: Path = "{crew_folder}/{survey.name}"
+  crew_folder: Path = "{folder}/{id.crew}"
+  survey_folder: Path = "{crew_folder}/{id.name}"
 
   // Each is made by itself, since only the deepest is synced if they're already there. A try that
   // was cut short may have left the others unsynced, to be lost in a power failure.
@@ -82,7 +82,7 @@ pub fn save(
   var written = Written {}
   io.save_with("{survey_folder}/{upload.file.name}", write => {
     for offset in 0..upload.received by piece_size {
-      written.add(store.read_state(saved, state => state.piece_at(survey, offset)), write)
+      written.add(store.read_state(saved, state => state.piece_at(id, offset)), write)
     }
 
     written.add(last.bytes, write)
@@ -91,5 +91,5 @@ pub fn save(
     return none
   }
 
-  Verified { survey, upload, contents: written.contents }
+  Verified { id, upload, contents: written.contents }
 }

@@ -13,7 +13,7 @@ import ./protocol { Command }
 import ./rejection { Rejection }
 import ./report
 import ./risk { Margin }
-import ./snapshot
+import ./snapshots
 import ./state { State, database }
 import ./surveys { Requirements, SurveyId }
 import ./uploads { Piece, Upload }
@@ -21,35 +21,35 @@ import ./uploads { Piece, Upload }
 // `body` is the bytes that came after the command's line.
 pub fn run(photo_folder: Path, id: SurveyId, command: Command, take body: List<u8>) -> Text {
   // **Our own survey.** Each change is to the survey that was named, with what the crew sent.
-  claim before State.add_survey(_, survey, saved) {
-    survey == id and command is :survey(sent) and saved == sent
+  claim before State.add_survey(_, named, saved) {
+    named == id and command is :survey(sent) and saved == sent
   }
 
-  claim before State.add_file(_, survey, saved, _) {
-    survey == id and command is :photo(sent) and saved == sent
+  claim before State.add_file(_, named, saved, _) {
+    named == id and command is :photo(sent) and saved == sent
   }
 
-  claim before State.restore_spots(_, survey) { survey == id }
-  claim before State.finish_list(_, survey, count) { survey == id and command == :listed(count) }
-  claim before State.lower_limit(_, survey, limit) { survey == id and command == :limit(limit) }
-  claim before State.mark_lost(_, survey, name) { survey == id and command == :lost(name) }
-  claim before State.offer_again(_, survey, name) { survey == id and command == :retry(name) }
-  claim before State.discard_old_pieces(_, survey) { survey == id }
-  claim before State.start_upload(_, survey, _) { survey == id }
-  claim before State.add_piece(_, survey, _, _) { survey == id }
-  claim before State.mark_verified(_, verified) { verified.survey == id }
-  claim before State.mark_corrupt(_, survey, _) { survey == id }
-  claim before archive.save(folder, _, survey, _, _) { folder == photo_folder and survey == id }
+  claim before State.restore_spots(_, named) { named == id }
+  claim before State.finish_list(_, named, count) { named == id and command == :listed(count) }
+  claim before State.lower_limit(_, named, limit) { named == id and command == :limit(limit) }
+  claim before State.mark_lost(_, named, name) { named == id and command == :lost(name) }
+  claim before State.offer_again(_, named, name) { named == id and command == :retry(name) }
+  claim before State.discard_old_pieces(_, named) { named == id }
+  claim before State.start_upload(_, named, _) { named == id }
+  claim before State.add_piece(_, named, _, _) { named == id }
+  claim before State.mark_verified(_, verified) { verified.id == id }
+  claim before State.mark_corrupt(_, named, _) { named == id }
+  claim before archive.save(folder, _, named, _, _) { folder == photo_folder and named == id }
 
   // **Our own margin.**
-  claim before request_next(survey, margin) { survey == id and command == :next(margin) }
-  claim before give_advice(survey, margin) { survey == id and command == :risk(margin) }
+  claim before request_next(named, margin) { named == id and command == :next(margin) }
+  claim before give_advice(named, margin) { named == id and command == :risk(margin) }
 
   // **Verified or corrupt.** Only the check of a whole file decides that.
-  claim before State.set_status(_, survey, file, status) {
+  claim before State.set_status(_, named, file, status) {
     if status is :verified | :corrupt {
       any archive.save(_, _, checked, upload, _) returned outcome {
-        checked == survey and upload.file == file and (outcome is none) == (status is :corrupt)
+        checked == named and upload.file == file and (outcome is none) == (status is :corrupt)
       }
     }
   }
@@ -106,8 +106,8 @@ fn add_survey(id: SurveyId, requirements: Requirements) -> Text {
 
 fn add_photo(id: SurveyId, entry: Entry) -> Text {
   // A photo counts only for the cells that it shows whole.
-  claim before State.add_file(_, survey, listed, footprint) {
-    survey == id
+  claim before State.add_file(_, named, listed, footprint) {
+    named == id
       and listed == entry
       and any State.requirements(_, asked) returned saved {
         asked == id and any grid.Grid.cells(layout, fit, outline) returned cells {
@@ -147,17 +147,17 @@ fn restore_older_spots(id: SurveyId) {
 // Planning is too slow to hold up other crews' changes for, so it works on a snapshot, and starts
 // again if the survey changed meanwhile. That's rare, since `NEXT` holds the survey's lock.
 fn request_next(id: SurveyId, margin: Margin?) -> Text {
-  claim before State.discard_old_pieces(_, survey) { survey == id }
+  claim before State.discard_old_pieces(_, named) { named == id }
 
   // An upload is the planner's choice, and has the revision of the state that it was chosen in.
-  claim before State.start_upload(_, survey_id, upload) {
-    survey_id == id and any snapshot.read(_, asked) returned survey {
+  claim before State.start_upload(_, named, upload) {
+    named == id and any snapshots.read(_, asked) returned snapshot {
       asked == id
-        and survey.revision == upload.planned_at
+        and snapshot.revision == upload.planned_at
         and any planner.choose(coverage, allowed) returned some(at) {
-          identical(coverage, survey.coverage)
+          identical(coverage, snapshot.coverage)
             and allowed == margin
-            and survey.files.get(at) == upload.file
+            and snapshot.files.get(at) == upload.file
             and coverage.shots.get(at)?.size == upload.size
         }
     }
@@ -166,13 +166,13 @@ fn request_next(id: SurveyId, margin: Margin?) -> Text {
   // **Done.** A crew is told that only once the planner has stopped, and with a report's verdict.
   claim if succeeds {
     (any Upload.request(_) returned request { request == result })
-      or any snapshot.read(_, asked) returned survey {
+      or any snapshots.read(_, asked) returned snapshot {
         asked == id
           and (any planner.choose(coverage, _) returned none {
-            identical(coverage, survey.coverage)
+            identical(coverage, snapshot.coverage)
           })
           and any report.verdict_of(coverage) returned verdict {
-            identical(coverage, survey.coverage) and result == "DONE {verdict.name}"
+            identical(coverage, snapshot.coverage) and result == "DONE {verdict.name}"
           }
       }
   }
@@ -190,17 +190,17 @@ fn request_next(id: SurveyId, margin: Margin?) -> Text {
       continue
     }
 
-    survey = store.read_state(saved, state => snapshot.read(state, id))
-    choice = cores.compute(() => planner.choose(survey.coverage, margin)) else fail NoAnswer {}
+    snapshot = store.read_state(saved, state => snapshots.read(state, id))
+    choice = cores.compute(() => planner.choose(snapshot.coverage, margin)) else fail NoAnswer {}
     at = choice else {
-      verdict = cores.compute(() => report.verdict_of(survey.coverage)) else fail NoAnswer {}
+      verdict = cores.compute(() => report.verdict_of(snapshot.coverage)) else fail NoAnswer {}
       return "DONE {verdict.name}"
     }
 
     planned = Upload {
-      planned_at: survey.revision,
-      file: survey.files[at],
-      size: survey.coverage.shots[at].size,
+      planned_at: snapshot.revision,
+      file: snapshot.files[at],
+      size: snapshot.coverage.shots[at].size,
     }
 
     change((state, _) => state.start_upload(id, planned))
@@ -234,26 +234,27 @@ fn list_files(id: SurveyId) -> Text {
 
 fn make_report(id: SurveyId) -> Text {
   claim if succeeds {
-    any snapshot.read(_, asked) returned survey {
-      asked == id
-        and any report.reply(about) returned reply { identical(about, survey) and reply == result }
+    any snapshots.read(_, asked) returned snapshot {
+      asked == id and any report.reply(about) returned reply {
+        identical(about, snapshot) and reply == result
+      }
     }
   }
 
-  survey = store.read_state(database.state(), state => snapshot.read(state, id))
-  cores.compute(() => report.reply(survey)) else fail NoAnswer {}
+  snapshot = store.read_state(database.state(), state => snapshots.read(state, id))
+  cores.compute(() => report.reply(snapshot)) else fail NoAnswer {}
 }
 
 fn give_advice(id: SurveyId, margin: Margin) -> Text {
   claim saved_state.Database.change never called
   claim if succeeds {
-    any snapshot.read(_, asked) returned survey {
+    any snapshots.read(_, asked) returned snapshot {
       asked == id and any advice.reply(about, allowed) returned reply {
-        identical(about, survey) and allowed == margin and reply == result
+        identical(about, snapshot) and allowed == margin and reply == result
       }
     }
   }
 
-  survey = store.read_state(database.state(), state => snapshot.read(state, id))
-  cores.compute(() => advice.reply(survey, margin)) else fail NoAnswer {}
+  snapshot = store.read_state(database.state(), state => snapshots.read(state, id))
+  cores.compute(() => advice.reply(snapshot, margin)) else fail NoAnswer {}
 }

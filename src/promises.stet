@@ -1,5 +1,5 @@
 // What a report and a plan say about a survey, in terms of its saved files and its outline. Nothing
-// calls this code. It joins the claims on `snapshot.read` to those on the report and the planner.
+// calls this code. It joins the claims on `snapshots.read` to those on the report and the planner.
 part proofs/promises
 
 import ./coverage { Coverage, Pool, Shot, is_seen_from, view_count }
@@ -9,7 +9,7 @@ import ./photos { File, Photo }
 import ./planner
 import ./report
 import ./risk { Margin }
-import ./snapshot { Snapshot }
+import ./snapshots { Snapshot }
 import ./state { State }
 import ./strips
 import ./surveys { Requirements, SurveyId }
@@ -17,10 +17,10 @@ import ./surveys { Requirements, SurveyId }
 // One survey, as it's saved.
 pub spec data Saved { state: State, id: SurveyId, requirements: Requirements, layout: grid.Grid }
 
-spec fn Saved.is_read_as(self, survey: Snapshot) -> Bool {
-  survey.is_of(@state, @id)
+spec fn Saved.is_read_as(self, snapshot: Snapshot) -> Bool {
+  snapshot.is_of(@state, @id)
     and @state.saved_survey(@id) == @requirements
-    and survey.layout == @layout
+    and snapshot.layout == @layout
 }
 
 spec fn Saved.is_current(self) -> Bool {
@@ -54,20 +54,20 @@ spec fn Saved.is_short(self, pool: Pool, cell: Int) -> Bool {
       < @requirements.views
 }
 
-pub proof fn report_is_true(saved: Saved, survey: Snapshot) {
-  require saved.is_read_as(survey)
+pub proof fn report_is_true(saved: Saved, snapshot: Snapshot) {
+  require saved.is_read_as(snapshot)
 
   spec columns = saved.layout.columns
   spec cells = columns * saved.layout.rows
 
   // **The verdict.**
-  claim if report.of(survey) returns told {
+  claim if report.of(snapshot) returns told {
     (told.verdict is :sufficient) == (every cell in 0..cells { not saved.is_short(:counted, cell) })
       and (told.verdict is :refly) == any cell in 0..cells { saved.is_short(:usable, cell) }
   }
 
   // **The strips.** They're the cells that all the usable files couldn't cover enough.
-  claim if report.of(survey) returns told {
+  claim if report.of(snapshot) returns told {
     every row: Size {
       every column: Size {
         strips.has_square(told.strips, column, row)
@@ -77,7 +77,7 @@ pub proof fn report_is_true(saved: Saved, survey: Snapshot) {
   }
 
   // **The set.** It has only verified files, and by itself it has every view that was counted.
-  claim if report.of(survey) returns told {
+  claim if report.of(snapshot) returns told {
     every name in told.set {
       any file: File {
         saved.state.has_file(saved.id, file) and file.name == name and file.status is :verified
@@ -85,7 +85,7 @@ pub proof fn report_is_true(saved: Saved, survey: Snapshot) {
     }
   }
 
-  claim if report.of(survey) returns told {
+  claim if report.of(snapshot) returns told {
     every cell in 0..cells {
       every viewpoint in 0..1 << 16 {
         if told.verdict is :sufficient and saved.is_seen_from(:counted, cell, viewpoint) {
@@ -99,7 +99,7 @@ pub proof fn report_is_true(saved: Saved, survey: Snapshot) {
     }
   }
 
-  same_coverage(saved, survey)
+  same_coverage(saved, snapshot)
 }
 
 spec fn Saved.can_be_sent(self, file: File) -> Bool {
@@ -121,45 +121,46 @@ spec fn Saved.worth(self, file: File) -> Int {
   range_list(0, @layout.columns * @layout.rows).count(cell => @gains_from(photo, cell))
 }
 
-pub proof fn choice_is_best(saved: Saved, survey: Snapshot, margin: Margin?) {
-  require saved.is_read_as(survey)
+pub proof fn choice_is_best(saved: Saved, snapshot: Snapshot, margin: Margin?) {
+  require saved.is_read_as(snapshot)
 
   // **The best file.** It adds something. Without a margin, no other that the crew could send would
   // add more.
-  claim if planner.choose(survey.coverage, margin) returns some(at) {
-    at < survey.files.size
-      and saved.can_be_sent(survey.files[at])
-      and saved.worth(survey.files[at]) > 0
+  claim if planner.choose(snapshot.coverage, margin) returns some(at) {
+    at < snapshot.files.size
+      and saved.can_be_sent(snapshot.files[at])
+      and saved.worth(snapshot.files[at]) > 0
       and every file: File {
         if margin is none and saved.can_be_sent(file) {
-          saved.worth(file) <= saved.worth(survey.files[at])
+          saved.worth(file) <= saved.worth(snapshot.files[at])
         }
       }
   }
 
   // **No early stop.** Once nothing is asked for, every cell is covered or a hole.
-  claim if planner.choose(survey.coverage, margin) returns none {
+  claim if planner.choose(snapshot.coverage, margin) returns none {
     every cell in 0..saved.layout.columns * saved.layout.rows {
       if saved.is_short(:counted, cell) { saved.is_short(:usable, cell) }
     }
   }
 
-  prove every at in 0..survey.files.size {
-    saved.worth(survey.files[at]) == planner.worth(survey.coverage, survey.coverage.shots[at])
-      and saved.can_be_sent(survey.files[at])
-        == planner.can_be_sent(survey.coverage, survey.coverage.shots[at])
+  prove every at in 0..snapshot.files.size {
+    saved.worth(snapshot.files[at]) == planner.worth(snapshot.coverage, snapshot.coverage.shots[at])
+      and saved.can_be_sent(snapshot.files[at])
+        == planner.can_be_sent(snapshot.coverage, snapshot.coverage.shots[at])
   } by {
-    same_worth(saved, survey, at)
+    same_worth(saved, snapshot, at)
   }
 
   prove every file: File {
     if saved.can_be_sent(file) and saved.worth(file) > 0 {
-      any at in 0..survey.files.size {
-        saved.can_be_sent(survey.files[at]) and saved.worth(survey.files[at]) == saved.worth(file)
+      any at in 0..snapshot.files.size {
+        saved.can_be_sent(snapshot.files[at])
+          and saved.worth(snapshot.files[at]) == saved.worth(file)
       }
     }
   } by {
-    a_copy_stands_in(saved, survey, file)
+    a_copy_stands_in(saved, snapshot, file)
   }
 }
 

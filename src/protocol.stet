@@ -7,7 +7,7 @@ import ./risk { Margin }
 import ./surveys { CellSize, Requirements, Sharpness, SpotRadius, SurveyName, ViewCount }
 import ./uploads { PieceHeader, PieceLength }
 
-pub data Request { survey: SurveyName, command: Command }
+pub data Request { survey_name: SurveyName, command: Command }
 
 pub type Command =
   | survey(Requirements)
@@ -54,8 +54,8 @@ pub fn parse(line: [u8]) -> Request {
 
   // After a bad PIECE line, there's no telling where its bytes end and the next request begins.
   refusal: Rejection = if verb == "PIECE" { :unknown } else { :args }
-  survey = words.get(1) else fail refusal
-  Request { survey: SurveyName.of(survey) else fail refusal, command: command else fail refusal }
+  name = words.get(1) else fail refusal
+  Request { survey_name: SurveyName.of(name) else fail refusal, command: command else fail refusal }
 }
 
 // The number of bytes that follow the request's line.

@@ -14,7 +14,7 @@ test "a survey's settings are read in order" {
   }
 
   expect parse("SURVEY a 100 3 50 200 -1,2 3,4 5,-6")
-    == Request { survey: "a", command: :survey(requirements) }
+    == Request { survey_name: "a", command: :survey(requirements) }
 }
 
 test "a survey's settings have to be in range" {

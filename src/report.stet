@@ -2,7 +2,7 @@
 import ./coverage { CellState, Coverage, Pool, view_count }
 import ./grid
 import ./photos { FileName }
-import ./snapshot { Snapshot }
+import ./snapshots { Snapshot }
 import ./strips { Strip }
 
 pub type Verdict =
@@ -43,10 +43,10 @@ pub fn verdict_of(coverage: Coverage) -> Verdict {
   verdict(coverage.assess())
 }
 
-pub fn of(survey: Snapshot) -> Report {
-  spec coverage = survey.coverage
-  spec columns = survey.layout.columns
-  require survey.coverage.cell_count == survey.layout.cell_count()
+pub fn of(snapshot: Snapshot) -> Report {
+  spec coverage = snapshot.coverage
+  spec columns = snapshot.layout.columns
+  require snapshot.coverage.cell_count == snapshot.layout.cell_count()
 
   claim (result.verdict is :sufficient)
     == every cell in 0..coverage.cell_count { not is_short(coverage, :counted, cell) }
@@ -62,16 +62,16 @@ pub fn of(survey: Snapshot) -> Report {
   claim result.holes
     == range_list(0, coverage.cell_count).count(cell => is_short(coverage, :usable, cell))
   claim every name in result.set {
-    any file in survey.files { file.name == name and file.status is :verified }
+    any file in snapshot.files { file.name == name and file.status is :verified }
   }
 
   claim if result.verdict is :sufficient {
-    every file in survey.files {
+    every file in snapshot.files {
       if file.status is :verified { result.set.has(file.name) }
     }
   }
 
-  cells = survey.coverage.assess()
+  cells = snapshot.coverage.assess()
   prove every cell, state in cells {
     (state is :hole) == is_short(coverage, :usable, cell)
       and (state is :covered | :outside) == not is_short(coverage, :counted, cell)
@@ -84,15 +84,15 @@ pub fn of(survey: Snapshot) -> Report {
     covered: cells.count(cell => cell is :covered),
     waiting: cells.count(cell => cell is :waiting),
     holes: cells.count(cell => cell is :hole),
-    set: if outcome is :sufficient { survey.verified_names() } else { [] },
-    strips: if outcome is :refly { strips.find(holes, survey.layout.columns) } else { [] },
+    set: if outcome is :sufficient { snapshot.verified_names() } else { [] },
+    strips: if outcome is :refly { strips.find(holes, snapshot.layout.columns) } else { [] },
   }
 }
 
-pub fn reply(survey: Snapshot) -> Text {
-  report = of(survey)
+pub fn reply(snapshot: Snapshot) -> Text {
+  report = of(snapshot)
   lines = report.set.map(name => "\nphoto {name}")
-    + report.strips.map(strip => "\nstrip {strip.corners(survey.layout)}")
+    + report.strips.map(strip => "\nstrip {strip.corners(snapshot.layout)}")
   counts = "{report.covered} {report.waiting} {report.holes}"
   "OK {report.verdict.name} {counts} {lines.size}{lines.join("")}"
 }

@@ -371,12 +371,12 @@ pub fn State.piece_at(self, id: SurveyId, offset: Int) -> List<u8> {
 }
 
 pub fn State.mark_verified(edit self, verified: Verified) {
-  claim @differs_only_in(old self, verified.survey)
+  claim @differs_only_in(old self, verified.id)
   claim if succeeds {
-    @has_set_status(old self, verified.survey, verified.upload.file.name, :verified)
+    @has_set_status(old self, verified.id, verified.upload.file.name, :verified)
   }
 
-  @end_upload(verified.survey, verified.upload, :verified)
+  @end_upload(verified.id, verified.upload, :verified)
 }
 
 pub fn State.mark_corrupt(edit self, id: SurveyId, upload: Upload) {

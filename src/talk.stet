@@ -97,13 +97,13 @@ fn sign_in(edit connection: listener.Connection, tokens: config.Tokens) -> Text?
 fn respond(edit connection: listener.Connection, crew: Str, photo_folder: Path) -> Text {
   claim before commands.run(folder, id, command, _) {
     folder == photo_folder and id.crew == crew and any protocol.parse(_) returned request {
-      id.name == request.survey and command == request.command
+      id.name == request.survey_name and command == request.command
     }
   }
 
   request = protocol.parse(connection.read_line(max_line_size))
   body = connection.read_exact(request.body_size())
-  id = SurveyId { crew, name: request.survey }
+  id = SurveyId { crew, name: request.survey_name }
   waiting.with_lock_and_turn(id, request.command, () => {
     reserve_planning_memory(edit connection, id, request.command)
     commands.run(photo_folder, id, request.command, body)

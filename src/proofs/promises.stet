@@ -1,77 +1,78 @@
 // Why counting a snapshot's shots is the same as counting all of the survey's saved files.
 part of promises
 
-proof fn same_viewpoints(saved: Saved, survey: Snapshot, pool: Pool, cell: Int, viewpoint: Int) {
-  require saved.is_read_as(survey)
-  claim is_seen_from(survey.coverage, pool, cell, viewpoint)
+proof fn same_viewpoints(saved: Saved, snapshot: Snapshot, pool: Pool, cell: Int, viewpoint: Int) {
+  require saved.is_read_as(snapshot)
+  claim is_seen_from(snapshot.coverage, pool, cell, viewpoint)
     == saved.is_seen_from(pool, cell, viewpoint)
   claim saved.is_seen_from(pool, cell, viewpoint)
-    == any file in survey.files { is_in(pool, file) and saved.shows(file, cell, viewpoint) }
+    == any file in snapshot.files { is_in(pool, file) and saved.shows(file, cell, viewpoint) }
 }
 
-proof fn same_count(saved: Saved, survey: Snapshot, pool: Pool, cell: Int) {
-  require saved.is_read_as(survey) and 0 <= cell < survey.coverage.cell_count
+proof fn same_count(saved: Saved, snapshot: Snapshot, pool: Pool, cell: Int) {
+  require saved.is_read_as(snapshot) and 0 <= cell < snapshot.coverage.cell_count
   claim saved.is_short(pool, cell)
-    == (has_cell(survey.coverage.area, cell)
-      and view_count(survey.coverage, pool, cell) < survey.coverage.views)
+    == (has_cell(snapshot.coverage.area, cell)
+      and view_count(snapshot.coverage, pool, cell) < snapshot.coverage.views)
 
   prove every viewpoint in 0..1 << 16 {
-    is_seen_from(survey.coverage, pool, cell, viewpoint)
+    is_seen_from(snapshot.coverage, pool, cell, viewpoint)
       == saved.is_seen_from(pool, cell, viewpoint)
   }
 }
 
-proof fn same_coverage(saved: Saved, survey: Snapshot) {
-  require saved.is_read_as(survey)
+proof fn same_coverage(saved: Saved, snapshot: Snapshot) {
+  require saved.is_read_as(snapshot)
   claim every pool: Pool {
-    every cell in 0..survey.coverage.cell_count {
-      saved.is_short(pool, cell) == report.is_short(survey.coverage, pool, cell)
+    every cell in 0..snapshot.coverage.cell_count {
+      saved.is_short(pool, cell) == report.is_short(snapshot.coverage, pool, cell)
     }
   } by {
-    same_count(saved, survey, pool, cell)
+    same_count(saved, snapshot, pool, cell)
   }
 
-  claim every cell in 0..survey.coverage.cell_count {
+  claim every cell in 0..snapshot.coverage.cell_count {
     every viewpoint in 0..1 << 16 {
-      saved.is_seen_from(:counted, cell, viewpoint) == any file in survey.files {
+      saved.is_seen_from(:counted, cell, viewpoint) == any file in snapshot.files {
         file.status is :verified and saved.shows(file, cell, viewpoint)
       }
     }
   }
 }
 
-proof fn same_worth(saved: Saved, survey: Snapshot, at: Int) {
-  require saved.is_read_as(survey) and 0 <= at < survey.files.size
+proof fn same_worth(saved: Saved, snapshot: Snapshot, at: Int) {
+  require saved.is_read_as(snapshot) and 0 <= at < snapshot.files.size
 
-  spec shot = survey.coverage.shots[at]
-  claim saved.worth(survey.files[at]) == planner.worth(survey.coverage, shot)
-  claim saved.can_be_sent(survey.files[at]) == planner.can_be_sent(survey.coverage, shot)
+  spec shot = snapshot.coverage.shots[at]
+  claim saved.worth(snapshot.files[at]) == planner.worth(snapshot.coverage, shot)
+  claim saved.can_be_sent(snapshot.files[at]) == planner.can_be_sent(snapshot.coverage, shot)
 
-  if saved.state.saved_photo(saved.id, survey.files[at].checksum) is some(photo) {
-    prove every cell in 0..survey.coverage.cell_count {
+  if saved.state.saved_photo(saved.id, snapshot.files[at].checksum) is some(photo) {
+    prove every cell in 0..snapshot.coverage.cell_count {
       saved.gains_from(photo, cell)
-        == (has_cell(shot.footprint, cell) and planner.lacks(survey.coverage, cell, shot.viewpoint))
+        == (has_cell(shot.footprint, cell)
+          and planner.lacks(snapshot.coverage, cell, shot.viewpoint))
     } by {
-      same_count(saved, survey, :counted, cell)
-      same_viewpoints(saved, survey, :counted, cell, shot.viewpoint)
+      same_count(saved, snapshot, :counted, cell)
+      same_viewpoints(saved, snapshot, :counted, cell, shot.viewpoint)
     }
   }
 }
 
 // A file that isn't in the snapshot has a copy there, which is verified or is worth as much.
-proof fn a_copy_stands_in(saved: Saved, survey: Snapshot, file: File) {
-  require saved.is_read_as(survey) and saved.can_be_sent(file) and saved.worth(file) > 0
-  claim any at in 0..survey.files.size {
-    saved.can_be_sent(survey.files[at]) and saved.worth(survey.files[at]) == saved.worth(file)
+proof fn a_copy_stands_in(saved: Saved, snapshot: Snapshot, file: File) {
+  require saved.is_read_as(snapshot) and saved.can_be_sent(file) and saved.worth(file) > 0
+  claim any at in 0..snapshot.files.size {
+    saved.can_be_sent(snapshot.files[at]) and saved.worth(snapshot.files[at]) == saved.worth(file)
   }
 
-  prove snapshot.has_as_good_a_copy(survey.files, file)
+  prove snapshots.has_as_good_a_copy(snapshot.files, file)
 
-  if survey.files.find_where(
-    other => other.checksum == file.checksum and snapshot.rank(other.status) >= 1
+  if snapshot.files.find_where(
+    other => other.checksum == file.checksum and snapshots.rank(other.status) >= 1
   ) is some(at) and saved.state.saved_photo(saved.id, file.checksum) is some(photo) {
-    prove if survey.files[at].status is :verified {
-      every cell in 0..survey.coverage.cell_count { not saved.gains_from(photo, cell) }
+    prove if snapshot.files[at].status is :verified {
+      every cell in 0..snapshot.coverage.cell_count { not saved.gains_from(photo, cell) }
     }
   }
 }

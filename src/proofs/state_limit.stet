@@ -92,10 +92,10 @@ proof fn lowering_is_sound(
   prove every key: PhotoKey {
     every other: PhotoKey {
       if key.0 == other.0
-          and after.surveys.row(key.0) is some(survey)
+          and after.surveys.row(key.0) is some(requirements)
           and after.sharp_photo(key) is some(a)
           and after.sharp_photo(other) is some(b) {
-        are_roughly_right(survey.spot_radius, spot_of(a), spot_of(b))
+        are_roughly_right(requirements.spot_radius, spot_of(a), spot_of(b))
       }
     }
   }
