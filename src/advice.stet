@@ -1,4 +1,5 @@
 // Tells a crew whether it can leave the airfield, if it allows for a few files to fail.
+import ./coverage { is_short }
 import ./planner
 import ./report
 import ./risk { Margin, is_at_risk }
@@ -62,7 +63,7 @@ pub fn of(snapshot: Snapshot, margin: Margin) -> Outlook {
 
   claim if result.advice is not :wait {
     (result.advice is :fly)
-      == any cell in 0..coverage.cell_count { report.is_short(coverage, :usable, cell) }
+      == any cell in 0..coverage.cell_count { is_short(coverage, :usable, cell) }
   }
 
   claim result.cells

@@ -53,6 +53,13 @@ pub spec fn view_count(coverage: Coverage, pool: Pool, cell: Int) -> Int {
   range_list(0, 1 << 16).count(viewpoint => is_seen_from(coverage, pool, cell, viewpoint))
 }
 
+// Whether the survey needs this cell, and the pool's photos show it from too few viewpoints.
+pub spec fn is_short(coverage: Coverage, pool: Pool, cell: Int) -> Bool {
+  0 <= cell < coverage.cell_count
+    and has_cell(coverage.area, cell)
+    and view_count(coverage, pool, cell) < coverage.views
+}
+
 pub fn Coverage.includes(self, pool: Pool, shot: Shot) -> Bool {
   claim result == is_in_pool(self, pool, shot)
 

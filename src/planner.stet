@@ -2,7 +2,9 @@
 part proofs/planner
 
 import ./cell_set { CellSet }
-import ./coverage { Coverage, Shot, group_shows_what_is_seen, is_seen_from, is_shown, view_count }
+import ./coverage {
+  Coverage, Shot, group_shows_what_is_seen, is_seen_from, is_short, is_shown, view_count,
+}
 import ./grid { has_cell }
 import ./risk { Margin }
 
@@ -10,12 +12,8 @@ pub spec fn can_be_sent(coverage: Coverage, shot: Shot) -> Bool {
   shot.availability is :pending and shot.sharpness > coverage.sharpness_limit
 }
 
-pub spec fn is_short(coverage: Coverage, cell: Int) -> Bool {
-  has_cell(coverage.area, cell) and view_count(coverage, :counted, cell) < coverage.views
-}
-
 pub spec fn lacks(coverage: Coverage, cell: Int, viewpoint: Int) -> Bool {
-  is_short(coverage, cell) and not is_seen_from(coverage, :counted, cell, viewpoint)
+  is_short(coverage, :counted, cell) and not is_seen_from(coverage, :counted, cell, viewpoint)
 }
 
 // The missing coverage that a photo would add.
@@ -71,7 +69,7 @@ pub fn choose(coverage: Coverage, margin: Margin?) -> Size? {
   // cell.
   claim if result is none {
     every cell in 0..coverage.cell_count {
-      if is_short(coverage, cell) { view_count(coverage, :usable, cell) < coverage.views }
+      if is_short(coverage, :counted, cell) { view_count(coverage, :usable, cell) < coverage.views }
     }
   }
 
@@ -141,7 +139,7 @@ fn Choice.beats(self, best: Choice?) -> Bool {
 
 fn short_cells(coverage: Coverage) -> List<Bool> {
   claim result.size == coverage.cell_count
-  claim every cell, is_in in result { is_in == is_short(coverage, cell) }
+  claim every cell, is_in in result { is_in == is_short(coverage, :counted, cell) }
 
   counted = coverage.tally(:counted)
   in_area = coverage.area_mask()

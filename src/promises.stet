@@ -2,7 +2,7 @@
 // calls this code. It joins the claims on `snapshots.read` to those on the report and the planner.
 part proofs/promises
 
-import ./coverage { Coverage, Pool, Shot, is_seen_from, view_count }
+import ./coverage { Coverage, Pool, Shot, is_seen_from, is_short, view_count }
 import ./grid { has_cell }
 import ./ground
 import ./photos { File, Photo }

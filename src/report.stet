@@ -1,6 +1,5 @@
 // Tells a crew whether it has a sufficient set of photos, or which strips to fly again.
-import ./coverage { CellState, Coverage, Pool, view_count }
-import ./grid
+import ./coverage { CellState, Coverage, is_short }
 import ./photos { FileName }
 import ./snapshots { Snapshot }
 import ./strips { Strip }
@@ -25,12 +24,6 @@ pub data Report {
   holes: Size,
   set: List<FileName>,
   strips: List<Strip>,
-}
-
-pub spec fn is_short(coverage: Coverage, pool: Pool, cell: Int) -> Bool {
-  0 <= cell < coverage.cell_count
-    and grid.has_cell(coverage.area, cell)
-    and view_count(coverage, pool, cell) < coverage.views
 }
 
 // Returns a report's verdict, without finding its strips or its set.

@@ -6,7 +6,7 @@ spec fn is_marked(cells: [Bool], cell: Int) -> Bool { 0 <= cell < cells.size and
 
 spec fn are_short(coverage: Coverage, cells: [Bool]) -> Bool {
   cells.size == coverage.cell_count and every cell, is_in in cells {
-    if is_in { is_short(coverage, cell) }
+    if is_in { is_short(coverage, :counted, cell) }
   }
 }
 
@@ -82,7 +82,7 @@ spec fn all_are_worthless(coverage: Coverage) -> Bool {
 
 proof fn nothing_is_left(coverage: Coverage) {
   claim every cell in 0..coverage.cell_count {
-    if all_are_worthless(coverage) and is_short(coverage, cell) {
+    if all_are_worthless(coverage) and is_short(coverage, :counted, cell) {
       view_count(coverage, :usable, cell) < coverage.views
     }
   }

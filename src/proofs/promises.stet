@@ -25,7 +25,7 @@ proof fn same_coverage(saved: Saved, snapshot: Snapshot) {
   require saved.is_read_as(snapshot)
   claim every pool: Pool {
     every cell in 0..snapshot.coverage.cell_count {
-      saved.is_short(pool, cell) == report.is_short(snapshot.coverage, pool, cell)
+      saved.is_short(pool, cell) == is_short(snapshot.coverage, pool, cell)
     }
   } by {
     same_count(saved, snapshot, pool, cell)
