@@ -66,13 +66,11 @@ fn main() {
   link.expect_reply("LISTED s 19939", "OK")
 
   for request in ["NEXT s", "NEXT s 8"] {
-    verify(
-      link.ask_in_time(request, crew.promised_time).starts_with("SEND"),
-      "a photo is asked for",
-    )
+    link.time_three_tries_with_lost_and_retry(request, crew.promised_time).expect_start("SEND")
   }
 
-  advice = link.ask_in_time("RISK s 8", crew.promised_time)
-  verify(advice.starts_with("OK wait 490050 4950 495000 490050\n"), "each cell is watched alone")
+  // Each cell is watched alone.
+  advice = link.time_three_tries("RISK s 8", crew.promised_time)
+  advice.expect_start("OK wait 490050 4950 495000 490050\n")
   server.stop()
 }

@@ -86,24 +86,6 @@ pub fn Link.expect_reply(edit self, line: Str, expected: Str) {
   verify(reply == expected, "{line} gets {expected}, and not {reply}")
 }
 
-// The same, for a request that can't be tried again, and has to be answered within `limit`.
-pub fn Link.expect_in_time(edit self, line: Str, expected: Str, limit: Duration) {
-  began = Clock.monotonic()
-  @expect_reply(line, expected)
-  took = Clock.monotonic() - began
-  Console.print("{line} took {took}")
-  verify(took < limit, "{line} takes under {limit}")
-}
-
-// Like `ask`, where the reply has to come within `limit`.
-pub fn Link.ask_once_in_time(edit self, line: Str, limit: Duration) -> Text {
-  began = Clock.monotonic()
-  reply = @ask(line)
-  took = Clock.monotonic() - began
-  verify(took < limit, "{line} takes under {limit}, and not {took}")
-  reply
-}
-
 pub fn Link.send_piece(edit self, survey: Str, name: Str, offset: Int, bytes: [u8]) -> Text {
   @socket.add(concat(["PIECE {survey} {name} {offset} {bytes.size} {checksum(bytes)}\n", bytes]))
   @read_line()
@@ -122,27 +104,73 @@ pub fn Link.report(edit self, survey: Str) -> (Text, List<Text>) {
   @ask_for_lines("REPORT {survey}")
 }
 
-// Returns the whole reply, which has to come within `limit`. Other scripts run at the same
-// time, so it gets three tries. Any upload that it starts is ended, so that each try makes a plan.
-pub fn Link.ask_in_time(edit self, request: Str, limit: Duration) -> Text {
-  [verb, survey, ..] = request.words().list() else panic("not a request: {request}")
-  for _ in 0..3 {
-    began = Clock.monotonic()
-    (reply, lines) = if verb == "NEXT" {
-      (@ask(request), List<Text>())
-    } else {
-      @ask_for_lines(request)
-    }
+// ## Timing a request
 
-    took = Clock.monotonic() - began
-    Console.print("{request} took {took}")
+// A request that was answered in time. Its reply has any lines that came after the first.
+pub data Timed { request: Text, reply: Text, took: Duration }
+
+pub fn Timed.expect_reply(self, expected: Str) {
+  verify(@reply == expected, "{@request} gets {expected}, and not {@reply}")
+}
+
+pub fn Timed.expect_start(self, start: Str) {
+  verify(@reply.starts_with(start), "{@request} gets {start}…, and not {@reply.first_bytes(80)}")
+}
+
+pub fn Timed.print(self) { Console.print("{@request} took {@took}") }
+
+// For a request that can't be tried again.
+pub fn Link.time_once(edit self, request: Str, limit: Duration) -> Timed {
+  timed = @measure(request)
+  verify(timed.took < limit, "{request} takes under {limit}, and not {timed.took}")
+  timed
+}
+
+// For a request that changes nothing. A slow try is repeated, since other scripts run meanwhile.
+pub fn Link.time_three_tries(edit self, request: Str, limit: Duration = safe_time) -> Timed {
+  @try_three_times(request, limit, (_, _) => {})
+}
+
+// The same, for a `NEXT`. Any upload that a try starts, even the last, is ended by `LOST` and
+// `RETRY`, so that the `NEXT` after it has to make a plan.
+pub fn Link.time_three_tries_with_lost_and_retry(
+  edit self,
+  request: Str,
+  limit: Duration = safe_time,
+) -> Timed {
+  ["NEXT", survey, ..] = request.words().list() else panic("not a NEXT: {request}")
+  @try_three_times(request, limit, (link, reply) => {
     if reply.words().list() is ["SEND", name, ..] {
-      @expect_reply("LOST {survey} {name}", "OK")
-      @expect_reply("RETRY {survey} {name}", "OK")
+      link.expect_reply("LOST {survey} {name}", "OK")
+      link.expect_reply("RETRY {survey} {name}", "OK")
     }
+  })
+}
 
-    if took < limit { return ([reply] + lines).join("\n") }
+fn Link.try_three_times<E>(
+  edit self,
+  request: Str,
+  limit: Duration,
+  after_each: fn(edit Link, Str) fails E,
+) -> Timed {
+  for _ in 0..3 {
+    timed = @measure(request)
+    timed.print()
+    after_each(edit self, timed.reply)
+    if timed.took < limit { return timed }
   }
 
   panic("a request was too slow")
+}
+
+fn Link.measure(edit self, request: Str) -> Timed {
+  began = Clock.monotonic()
+  (first, lines) = if request.words().first() is some("REPORT" | "RISK") {
+    @ask_for_lines(request)
+  } else {
+    (@ask(request), List<Text>())
+  }
+
+  took = Clock.monotonic() - began
+  Timed { request, reply: ([first] + lines).join("\n"), took }
 }

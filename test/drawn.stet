@@ -78,11 +78,6 @@ fn list_until_full(edit link: Link, edit rng: random.Rng, survey: Str, shape: Sh
   link.expect_reply("LISTED {survey} {count}", "OK")
 }
 
-fn expect_answer(edit link: Link, request: Str, limit: Duration) {
-  reply = link.ask_in_time(request, limit)
-  verify(not reply.starts_with("ERR"), "{request} is answered, and doesn't get {reply}")
-}
-
 fn main() {
   server = crew.start()
   var link = crew.sign_in("ann")
@@ -97,9 +92,13 @@ fn main() {
 
     // A margin can double a plan's work, so a plan without one only gets half the time.
     margin = 1 + rng.below(8)
-    expect_answer(edit link, "NEXT {survey}", crew.safe_time / 2)
-    expect_answer(edit link, "NEXT {survey} {margin}", crew.safe_time)
-    expect_answer(edit link, "RISK {survey} {margin}", crew.safe_time)
+    for timed in [
+      link.time_three_tries_with_lost_and_retry("NEXT {survey}", crew.safe_time / 2),
+      link.time_three_tries_with_lost_and_retry("NEXT {survey} {margin}"),
+      link.time_three_tries("RISK {survey} {margin}"),
+    ] {
+      verify(not timed.reply.starts_with("ERR"), "{timed.request} doesn't get {timed.reply}")
+    }
   }
 
   server.stop()

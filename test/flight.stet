@@ -142,8 +142,8 @@ fn leave_early(flown: [Photo]) {
   var link = crew.sign_in("bo"), photos = flown.map(photo => Photo { ..photo, is_corrupt: false })
   link.expect_reply(survey, "OK 40000")
   list(edit link, photos)
-  verify(link.ask_in_time("RISK farm 8", 100ms).starts_with("OK wait"), "some cells are at risk")
-  verify(link.ask_in_time("NEXT farm 8", 100ms).starts_with("SEND"), "a photo is asked for")
+  link.time_three_tries("RISK farm 8", 100ms).expect_start("OK wait")
+  link.time_three_tries_with_lost_and_retry("NEXT farm 8", 100ms).expect_start("SEND")
 
   (summary, watched) = link.ask_for_lines("RISK farm 1")
   [cells, files, bytes, _] =
@@ -168,7 +168,9 @@ fn leave_early(flown: [Photo]) {
 // That crew then accepts its blurry photos, some of which are duplicates of each other.
 fn accept_haze(photos: [Photo]) {
   var link = crew.sign_in("bo")
-  link.expect_in_time("LIMIT farm 19", "OK {photos.count(photo => not photo.is_sharp)}", 1s)
+  lowered = link.time_once("LIMIT farm 19", 1s)
+  lowered.expect_reply("OK {photos.count(photo => not photo.is_sharp)}")
+  lowered.print()
   verify_strips(edit link, photos)
 }
 

@@ -28,7 +28,9 @@ fn main() {
   }
 
   link.expect_reply("LISTED {survey} 20000", "OK")
-  link.expect_in_time("LIMIT {survey} 40", "OK 20000", 20s)
+  lowered = link.time_once("LIMIT {survey} 40", 20s)
+  lowered.expect_reply("OK 20000")
+  lowered.print()
 
   server.kill()
   server = crew.start()

@@ -2,7 +2,7 @@
 // file.
 import io
 import ./crew { Link, verify }
-import ./tiles { expect_soon, start_a_thin_survey, tile_photo, whole_area }
+import ./tiles { start_a_thin_survey, tile_photo, whole_area }
 
 const largest_file = 256 << 20
 const piece_size = 64 << 10
@@ -16,8 +16,8 @@ fn fill_a_survey(edit link: Link) {
   link.expect_reply("PHOTO big extra 1 {crew.checksum("x")} 90 0,0 0,0 1,0 0,1", "ERR large")
   link.expect_reply("LISTED big 20000", "OK")
   link.expect_reply("REPORT big", "OK uploading 0 1000000 0 0")
-  expect_soon(edit link, "RISK big 8", "OK leave 0 0 0 0")
-  expect_soon(edit link, "NEXT big 8", "SEND 0 0 1")
+  link.time_three_tries("RISK big 8").expect_reply("OK leave 0 0 0 0")
+  link.time_three_tries_with_lost_and_retry("NEXT big 8").expect_reply("SEND 0 0 1")
   for number in 0..3 {
     link.expect_reply("NEXT big", "SEND {number} 0 1")
     verify(link.send_piece("big", "{number}", 0, "{number}") == "OK verified", "a small file")
@@ -31,8 +31,8 @@ fn fill_a_survey(edit link: Link) {
 fn fill_a_notched_survey(edit link: Link) {
   notched = "0,0 100000,0 100000,99900 99900,99900 99900,100000 0,100000"
   start_a_thin_survey(edit link, "notch", notched)
-  expect_soon(edit link, "RISK notch 8", "OK fly 0 0 0 0")
-  expect_soon(edit link, "NEXT notch 8", "SEND 10199 0 1")
+  link.time_three_tries("RISK notch 8").expect_reply("OK fly 0 0 0 0")
+  link.time_three_tries_with_lost_and_retry("NEXT notch 8").expect_reply("SEND 10199 0 1")
 }
 
 fn send_the_largest_file(edit link: Link) {

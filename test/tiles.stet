@@ -11,11 +11,6 @@ pub fn tile_photo(survey: Str, number: Int, size: Int, camera: Int) -> Text {
   "PHOTO {survey} {number} {size} {crew.checksum("{number}")} 90 {camera},0 {outline}"
 }
 
-pub fn expect_soon(edit link: Link, request: Str, expected: Str) {
-  reply = link.ask_in_time(request, crew.safe_time)
-  verify(reply == expected, "{request} gets {expected}, and not {reply}")
-}
-
 // Six verified photos show every cell, and a seventh has this outline. The other photos are from
 // the seventh's viewpoint, so each looks as if it might help until its cells have been tried.
 pub fn start_a_thin_survey(edit link: Link, survey: Str, seventh: Str) {
