@@ -5,7 +5,7 @@
 //     stet build && stet build slow/slowest.stet
 //     PROGRAM=$PWD/tmp/main PORT=7001 env -C "$(mktemp -d)" $PWD/tmp/slowest
 import random
-import /test/crew { Link, verify }
+import /test/crew { Link }
 
 // The grid has 100 columns and 10,000 rows, where numbers take the most room.
 const cell = 1_000
@@ -35,14 +35,15 @@ fn block(edit rng: random.Rng) -> Text {
   "{south_side.join(" ")} {point(east, south)} {point(east, north)} {point(west, north)}"
 }
 
-// Returns the file's name, which is also its contents.
-fn list(edit link: Link, number: Int, viewpoint: Int, outline: Str) -> Text {
-  name = crew.checksum("{number}").pad_start(100, 'x')
+// It's as long as a name can be, and is also the file's contents.
+fn file_name(number: Int) -> Text { crew.checksum("{number}").pad_start(100, 'x') }
+
+fn list(edit link: Link, number: Int, viewpoint: Int, outline: Str) {
+  name = file_name(number)
   link.expect_reply(
     "PHOTO s {name} 100 {crew.checksum(name)} 90 {viewpoint * 10},0 {outline}",
     "OK sharp",
   )
-  name
 }
 
 fn main() {
@@ -50,19 +51,14 @@ fn main() {
   var link = crew.sign_in("ann"), rng = random.new(1)
   link.expect_reply("SURVEY s {cell} 8 50 5 {zigzag()}", "OK 990001")
   whole = "{point(0, 0)} {point(width, 0)} {point(width, height)} {point(0, height)}"
-  for number in 0..7 {
-    name = list(edit link, number, number, whole)
-    link.expect_reply("LISTED s {number + 1}", "OK")
-    link.expect_reply("NEXT s", "SEND {name} 0 100")
-    verify(link.send_piece("s", name, 0, name) == "OK verified", "a photo of the whole area")
-  }
+  link.upload_first_photos("s", List.filled_by(7, number => (file_name(number), whole)))
 
   // The diagonals give every other cell its eighth viewpoint, and the blocks add nothing.
   for number in 7..4_957 {
-    _ = list(edit link, number, number, diagonal(2 * (number - 7) * cell))
+    list(edit link, number, number, diagonal(2 * (number - 7) * cell))
   }
 
-  for number in 4_957..19_939 { _ = list(edit link, number, number % 7, block(edit rng)) }
+  for number in 4_957..19_939 { list(edit link, number, number % 7, block(edit rng)) }
   link.expect_reply("LISTED s 19939", "OK")
 
   for request in ["NEXT s", "NEXT s 8"] {

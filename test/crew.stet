@@ -91,6 +91,18 @@ pub fn Link.send_piece(edit self, survey: Str, name: Str, offset: Int, bytes: [u
   @read_line()
 }
 
+// Lists and uploads the first photos of an empty survey, one at a time. Each is a name, which is
+// also its contents, and an outline. Their cameras are at 0,0 and 10,0 and so on.
+pub fn Link.upload_first_photos(edit self, survey: Str, photos: [(Text, Text)]) {
+  for number, (name, outline) in photos {
+    file = "{name} {name.size} {checksum(name)}"
+    @expect_reply("PHOTO {survey} {file} 90 {number * 10},0 {outline}", "OK sharp")
+    @expect_reply("LISTED {survey} {number + 1}", "OK")
+    @expect_reply("NEXT {survey}", "SEND {name} 0 {name.size}")
+    verify(@send_piece(survey, name, 0, name) == "OK verified", "{name} is verified")
+  }
+}
+
 // Returns the first line of a report or of advice, and the lines after it.
 pub fn Link.ask_for_lines(edit self, request: Str) -> (Text, List<Text>) {
   summary = @ask(request)

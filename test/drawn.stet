@@ -41,18 +41,11 @@ fn outline(column: Int, row: Int, width: Int, height: Int) -> Text {
   "{west},{south} {east},{south} {east},{north} {west},{north}"
 }
 
-fn send_verified_photos(edit link: Link, edit rng: random.Rng, survey: Str, shape: Shape) {
-  for number in 0..shape.verified {
-    name = "all{number}"
-    shown = outline(0, 0, shape.columns - rng.below(2), shape.rows() - rng.below(2))
-    link.expect_reply(
-      "PHOTO {survey} {name} 4 {crew.checksum(name)} 90 {number * 10},0 {shown}",
-      "OK sharp",
-    )
-    link.expect_reply("LISTED {survey} {number + 1}", "OK")
-    link.expect_reply("NEXT {survey}", "SEND {name} 0 4")
-    verify(link.send_piece(survey, name, 0, name) == "OK verified", "{name} is verified")
-  }
+// Returns the name and the outline of each photo that's to be verified.
+fn draw_first_photos(edit rng: random.Rng, shape: Shape) -> List<(Text, Text)> {
+  List.filled_by(shape.verified, number => {
+    ("all{number}", outline(0, 0, shape.columns - rng.below(2), shape.rows() - rng.below(2)))
+  })
 }
 
 // The photos are tall, so that a few thousand reach the limits.
@@ -87,7 +80,7 @@ fn main() {
     Console.print("{survey} is {shape}")
     area = outline(0, 0, shape.columns, shape.rows())
     link.expect_reply("SURVEY {survey} 100 {shape.views} 50 5 {area}", "OK {cell_count}")
-    send_verified_photos(edit link, edit rng, survey, shape)
+    link.upload_first_photos(survey, draw_first_photos(edit rng, shape))
     list_until_full(edit link, edit rng, survey, shape)
 
     // A margin can double a plan's work, so a plan without one only gets half the time.

@@ -1,5 +1,5 @@
 // Surveys of a million cells, for the scripts that run at the limits.
-import ./crew { Link, verify }
+import ./crew { Link }
 
 pub const whole_area = "0,0 100000,0 100000,100000 0,100000"
 
@@ -15,16 +15,9 @@ pub fn tile_photo(survey: Str, number: Int, size: Int, camera: Int) -> Text {
 // the seventh's viewpoint, so each looks as if it might help until its cells have been tried.
 pub fn start_a_thin_survey(edit link: Link, survey: Str, seventh: Str) {
   link.expect_reply("SURVEY {survey} 100 8 50 5 {whole_area}", "OK 1000000")
-  for number in 0..7 {
-    (name, outline) = ("all{number}", if number < 6 { whole_area } else { seventh })
-    link.expect_reply(
-      "PHOTO {survey} {name} 4 {crew.checksum(name)} 90 {number * 10},0 {outline}",
-      "OK sharp",
-    )
-    link.expect_reply("LISTED {survey} {number + 1}", "OK")
-    link.expect_reply("NEXT {survey}", "SEND {name} 0 4")
-    verify(link.send_piece(survey, name, 0, name) == "OK verified", "{name} is verified")
-  }
+  link.upload_first_photos(survey, List.filled_by(7, number => {
+    ("all{number}", if number < 6 { whole_area } else { seventh })
+  }))
 
   for number in 0..17_000 {
     link.expect_reply(tile_photo(survey, number, 1, 60), "OK sharp")
