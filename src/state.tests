@@ -33,6 +33,12 @@ fn State.add_sample(
   (@photos.get((field, checksum)) else panic("it was just added")).viewpoint
 }
 
+fn State.edit_progress(edit self, make_edit: fn(edit Progress)) {
+  _ = @progress.update(field, it => make_edit(edit it))
+}
+
+// ## Viewpoints
+
 test "a viewpoint reaches as far as the radius, and a line of photos doesn't stretch it" {
   var state = state_with_field()
   expect state.add_sample(0, 0) == 0
@@ -59,8 +65,7 @@ type Nearby = Int where -12 <= it <= 12
 
 fn is_near(a: Point, b: Point) -> Bool { (a.x - b.x).pow(2) + (a.y - b.y).pow(2) <= 25 }
 
-// Saves photos as an older build did, where each sharp one had the viewpoint of the earliest
-// viewpoint's first photo to be near it. Returns the sharp ones.
+// Saves photos as the older build did (see state_older.stet). Returns the sharp ones' spots.
 fn State.add_old_samples(edit self, cameras: [(Point, Bool)]) -> List<Spot> {
   var firsts = List<Spot>(), sharp = List<Spot>()
   for number, (camera, is_sharp) in cameras {
@@ -198,6 +203,8 @@ test "an older build's blurry photo, which has its neighbor's viewpoint, is plac
   }
 }
 
+// ## Quotas
+
 test "a photo that's both ambiguous and over a quota is too large" {
   var state = state_with_field()
   for x in [-5, 5] { _ = state.add_sample(x, 0) }
@@ -220,6 +227,8 @@ test "a survey's photos can fill its quota of spans, and no more" {
   for _ in 0..4 { _ = state.add_sample(0, 0, footprint: stripes) }
   expect state.add_sample(0, 0, footprint: [Span { start: 0, end: 1 }]) fails :large
 }
+
+// ## Plans and uploads
 
 test "a verdict on an earlier try at a file doesn't end a later one" {
   var state = state_with_field()
@@ -259,55 +268,14 @@ test "a plan starts only if no file, and not the limit, has changed since it was
   expect state.progress_of(field).upload == if meanwhile is :nothing { planned } else { none }
 }
 
-// Returns whether the rules allow this edit, in a survey whose only file is verified.
-fn is_allowed(make_edit: fn(edit State, File) fails Rejection) -> Bool {
-  var before = state_with_field()
-  _ = before.add_sample(0, 0)
-  before.set_status(field, before.file(field, "photo-0"), :verified)
+// ## The store's rules
 
-  var after = copy before, tx = saved_state.fake_tx("", Moment.epoch())
-  make_edit(edit after, before.file(field, "photo-0"))
-  saved_state.run_rules(before, after, edit tx)
-  tx.broken_rule is none
-}
-
-test "the rules refuse a change to requirements, a photo or a verified file" {
-  expect is_allowed((state, _) => { _ = state.add_sample(9, 9) })
-  expect not is_allowed((state, _) => {
-    _ = state.surveys.update(field, it => { it.views = 3 })
-  })
-
-  expect not is_allowed((state, file) => state.photos.remove((field, file.checksum)))
-  expect not is_allowed((state, file) => state.files.put((field, file.name), File {
-    ..file,
-    status: :lost,
-  }))
-}
-
-// Returns the rule that this edit breaks, or "" if there's none. The survey has two sharp photos,
-// and the server has the first `received` bytes of "photo-0", whose third piece is its last.
-fn rule_broken_by(received: Size, make_edit: fn(edit State) fails Rejection) -> Text {
-  var before = state_with_field()
-  for x in [0, 9] { _ = before.add_sample(x, 0) }
-  file = before.file(field, "photo-0")
-  before.start_upload(field, Upload { planned_at: 2, file, size: 131_073 })
-  before.set_received(received)
-  for offset in 0..received by 65_536 {
-    before.pieces.put((field, offset), SavedPiece { bytes: List.filled(65_536, u8(0)) })
-  }
-
-  before.rule_broken_by(make_edit)
-}
-
+// Returns the rule that this edit breaks, or "" if there's none.
 fn State.rule_broken_by(self, make_edit: fn(edit State) fails Rejection) -> Text {
   var after = copy self, tx = saved_state.fake_tx("", Moment.epoch())
   make_edit(edit after)
   saved_state.run_rules(self, after, edit tx)
   if tx.broken_rule is some(rule) { rule.text() } else { "" }
-}
-
-fn State.edit_progress(edit self, make_edit: fn(edit Progress)) {
-  _ = @progress.update(field, it => make_edit(edit it))
 }
 
 fn State.set_received(edit self, received: Size) {
@@ -316,61 +284,94 @@ fn State.set_received(edit self, received: Size) {
   })
 }
 
-const last_piece = 131_072
-
-test "the rules let only the last piece of its own upload make a file verified or corrupt" {
-  status = each(Status.verified, :corrupt)
-  too_soon = "only its last piece makes a file verified or corrupt"
-  expect rule_broken_by(last_piece, state => state.judge("photo-0", status)) == ""
-  expect rule_broken_by(65_536, state => state.judge("photo-0", status)) == too_soon
-  expect rule_broken_by(last_piece, state => state.judge("photo-1", status)) == too_soon
-}
-
 fn State.judge(edit self, name: FileName, status: Status) {
   @set_status(field, @file(field, name), status)
 }
 
+const last_piece = 131_072
+
+// The survey has two sharp photos, and the server has the first `received` bytes of "photo-0",
+// whose third piece is its last.
+fn uploading(received: Size) -> State {
+  var state = state_with_field()
+  for x in [0, 9] { _ = state.add_sample(x, 0) }
+  file = state.file(field, "photo-0")
+  state.start_upload(field, Upload { planned_at: 2, file, size: 131_073 })
+  state.set_received(received)
+  for offset in 0..received by 65_536 {
+    state.pieces.put((field, offset), SavedPiece { bytes: List.filled(65_536, u8(0)) })
+  }
+
+  state
+}
+
+test "the rules refuse a change to requirements, a photo or a verified file" {
+  var before = state_with_field()
+  _ = before.add_sample(0, 0)
+  file = before.file(field, "photo-0")
+  before.judge("photo-0", :verified)
+
+  expect before.rule_broken_by(state => { _ = state.add_sample(9, 9) }) == ""
+  expect before.rule_broken_by(state => {
+    _ = state.surveys.update(field, it => { it.views = 3 })
+  }) == "a survey's requirements change only by a lower limit"
+
+  expect before.rule_broken_by(state => state.photos.remove((field, file.checksum)))
+    == "a photo changes only its size, or its viewpoint as it becomes sharp"
+  expect before.rule_broken_by(state => {
+    state.files.put((field, file.name), File { ..file, status: :lost })
+  }) == "a verified file stays verified"
+}
+
+test "the rules let only the last piece of its own upload make a file verified or corrupt" {
+  status = each(Status.verified, :corrupt)
+  too_soon = "only its last piece makes a file verified or corrupt"
+  expect uploading(last_piece).rule_broken_by(state => state.judge("photo-0", status)) == ""
+  expect uploading(65_536).rule_broken_by(state => state.judge("photo-0", status)) == too_soon
+  expect uploading(last_piece).rule_broken_by(state => state.judge("photo-1", status)) == too_soon
+}
+
 test "the rules refuse to move a spot, or to remove, swap or invent a file" {
-  expect rule_broken_by(0, state => state.spots.remove((field, 0, 0, 0, 0)))
+  expect uploading(0).rule_broken_by(state => state.spots.remove((field, 0, 0, 0, 0)))
     == "a spot never changes"
 
   as_listed = "a file starts as listed, and keeps its name and checksum"
-  expect rule_broken_by(0, state => state.files.remove((field, "photo-1"))) == as_listed
-  expect rule_broken_by(0, state => {
+  expect uploading(0).rule_broken_by(state => state.files.remove((field, "photo-1"))) == as_listed
+  expect uploading(0).rule_broken_by(state => {
     state.files.put((field, "photo-1"), File { name: "photo-1", checksum: [0; 32] })
   }) == as_listed
 
-  expect rule_broken_by(0, state => {
+  expect uploading(0).rule_broken_by(state => {
     state.files.put((field, "new"), File { name: "new", checksum: [0; 32], status: :verified })
   }) == as_listed
 }
 
 test "the rules refuse a change to the files that a plan or a report wouldn't notice" {
-  expect rule_broken_by(0, state => { _ = state.add_sample(18, 0) }) == ""
-  expect rule_broken_by(0, state => {
+  expect uploading(0).rule_broken_by(state => { _ = state.add_sample(18, 0) }) == ""
+  expect uploading(0).rule_broken_by(state => {
     _ = state.add_sample(18, 0)
     state.finish_list(field, 3)
   }) == "a new file makes the list incomplete"
 
-  expect rule_broken_by(0, state => {
+  expect uploading(0).rule_broken_by(state => {
     state.mark_lost(field, "photo-1")
     state.edit_progress(it => { it.revision -= 1 })
   }) == "a change to a file puts earlier plans out of date"
 
-  expect rule_broken_by(0, state => state.edit_progress(it => { it.revision -= 1 }))
+  expect uploading(0).rule_broken_by(state => state.edit_progress(it => { it.revision -= 1 }))
     == "an upload starts only from a plan that's up to date"
 }
 
 test "the rules let only the limit change, and only downward, and not behind a plan's back" {
-  expect rule_broken_by(65_536, state => { _ = state.lower_limit(field, 40) }) == ""
-  expect rule_broken_by(0, state => {
+  expect uploading(65_536).rule_broken_by(state => { _ = state.lower_limit(field, 40) }) == ""
+  expect uploading(0).rule_broken_by(state => {
     _ = state.lower_limit(field, 40)
     _ = state.surveys.update(field, it => {
       if each(true, false) { it.sharpness_limit = 51 } else { it.spot_radius = 6 }
     })
   }) == "a survey's requirements change only by a lower limit"
 
-  expect rule_broken_by(0, state => {
+  expect uploading(0).rule_broken_by(state => {
     _ = state.surveys.update(field, it => { it.sharpness_limit = 40 })
   }) == "a new limit puts earlier plans out of date"
 }
@@ -418,19 +419,23 @@ test "the rules refuse an upload from an old plan" {
   _ = before.add_sample(0, 0)
   planned_at = each(0, 1)
   upload = Upload { planned_at, file: before.file(field, "photo-0"), size: 1 }
+  broken = before.rule_broken_by(state => {
+    state.progress.put(field, Progress { ..state.progress_of(field), revision: 2, upload })
+  })
 
-  var after = copy before, tx = saved_state.fake_tx("", Moment.epoch())
-  after.progress.put(field, Progress { ..before.progress_of(field), revision: 2, upload })
-  saved_state.run_rules(before, after, edit tx)
-  expect (tx.broken_rule is none) == (planned_at == 1)
+  expect broken
+    == if planned_at == 1 { "" } else { "an upload starts only from a plan that's up to date" }
 }
 
 test "the rules refuse to lose a confirmed piece, or to confirm one that isn't saved" {
-  expect rule_broken_by(65_536, state => state.mark_lost(field, each("photo-0", "photo-1"))) == ""
-  expect rule_broken_by(65_536, state => state.pieces.remove((field, 0)))
+  expect uploading(65_536)
+      .rule_broken_by(state => state.mark_lost(field, each("photo-0", "photo-1")))
+    == ""
+  expect uploading(65_536).rule_broken_by(state => state.pieces.remove((field, 0)))
     == "a piece is kept until its upload has ended"
 
   forward = "an upload only goes forward, until its own file ends it"
-  expect rule_broken_by(65_536, state => state.set_received(each(0, 131_072))) == forward
-  expect rule_broken_by(65_536, state => state.edit_progress(it => { it.upload = none })) == forward
+  expect uploading(65_536).rule_broken_by(state => state.set_received(each(0, 131_072))) == forward
+  expect uploading(65_536).rule_broken_by(state => state.edit_progress(it => { it.upload = none }))
+    == forward
 }
