@@ -33,26 +33,15 @@ What rules 2 and 8 say about the radius leaves out a pair of photos that were bo
 before `ERR ambiguous` existed. For rules 9 to 11, lowering the limit counts as listing more photos.
 
 ## Other rules that a crew would notice
-- A survey needs every cell that holds any of its area, and a photo counts only for cells that are
-  wholly inside its outline. Cells start at the southwest corner of the area's bounding box.
-- A file with the same checksum as an earlier one has to have the same details, or it's refused,
-  unless it corrects the size. It's asked for only if the copies before it, by name, are corrupt or
-  lost.
+- Cells start at the southwest corner of the smallest rectangle around the area.
+- A copy is asked for only if the copies before it, by name, are corrupt or lost.
 - Between photos that add as much, the smaller file is asked for, and then the first by name.
 - Photos of a hole are still asked for, since they'll count toward it after the next flight.
 - Advice is about the cells that aren't holes when it's given. A hole that later photos, a `RETRY`
   or a `LIMIT` turn into a waiting cell may be at risk, so ask `RISK` again after any of those.
-- A survey uploads one file at a time, and finishes it even if more photos are listed meanwhile.
-- A name has up to 100 letters, digits, dots, underscores and hyphens, and doesn't start with a dot.
-  A crew's or a survey's is in lower case, and two files' can't differ only in case.
-- Of a photo's details only its size can be corrected, and of a survey's requirements only its
-  sharpness limit can be lowered. For anything else, start a new survey.
 - Surveys and photos are never deleted. A finished upload's pieces stay until its survey's next
   `NEXT`.
 - `photos` may be a link to anywhere in the data folder. A link below `photos` takes new photos only
   if it stays in the folder that it's in. Otherwise a file's last piece gets `ERR down`.
-- A survey's `NEXT`s run one after another, so many at once that each end in `DONE` add up, for
-  them and for the changes behind them.
-- Two of a crew's requests run at a time, however many connections it has. The rest wait their turn.
-- A crew may have eight replies of over 64 KiB on their way at once. A ninth gets `ERR down`.
-- A connection that's silent for five minutes is closed.
+- Many `NEXT`s at once for one survey, that each end in `DONE`, add up in time, for them and for the
+  changes behind them.
