@@ -342,10 +342,10 @@ worked out, are only tested.
   afterward.
 - A `PHOTO` is refused as ambiguous only if it's new and sharp, and every viewpoint that it could
   be given would break that rule.
-- Less holds of two photos that the older build saved as sharp, so they may
-  be close together and count twice. They share a viewpoint if they're from the same point, and only
-  if they're at most twice the radius apart. The proofs assume that the older build saved them so,
-  and numbered its viewpoints as this one does.
+- Less holds of two photos that the older build saved as sharp, so they may be close together and
+  count twice. They share a viewpoint if they're from the same point, and only if they're at most
+  twice the radius apart. The proofs assume that the older build saved them so, and numbered its
+  viewpoints as this one does.
 
 **From the saved files to a report or a plan** (rules 1 to 5, src/promises.stet). Only files
 above the limit in force count, and copies of a file, or photos with one viewpoint, count once. A
@@ -382,8 +382,8 @@ the survey at the moment that it's asked about. A failure takes away one `listed
 
 **Correcting a size** (rule 13, src/state.stet)
 - After a `PHOTO` that succeeds, a photo that was already listed has that request's details, and the
-  viewpoint and cells that it had. Every earlier file keeps its status. A `PHOTO` that's refused
-  corrects nothing. That a correction is accepted is only tested.
+  viewpoint and cells that it had. Every earlier file keeps its status. A `PHOTO` that gets
+  `ERR conflict` or `ERR large` corrects nothing. That a correction is accepted is only tested.
 
 **How saved data may change** (rules 1, 3, 5, 6 and 13, src/state_rules.stet). These hold for
 every command, including any that's added later, and are also checked before each change is saved.
@@ -457,5 +457,6 @@ The tests check each of these on examples or on random inputs, and no proof cove
 src/scenes/random_runs.tests compares every reply and saved photo with a plain model
 (src/scenes/model.tests), as two crews take random steps through power failures.
 
-To run all the checks, use `stet prove --thorough` and then `stet test --thorough --scripts`.
-Without `--thorough`, the scripts in test/ run a slower build, and some miss their time limits.
+To run these checks, use `stet prove --thorough` and then `stet test --thorough --scripts`. Without
+`--thorough`, the scripts in test/ run a slower build, and some miss their time limits. The scripts
+in slow/ are run by hand, as slow/slowest.stet describes.
