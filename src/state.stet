@@ -210,6 +210,10 @@ fn State.can_describe(self, id: SurveyId, entry: Entry, photo: Photo) -> Bool {
 }
 
 fn State.add_new_photo(edit self, id: SurveyId, entry: Entry, footprint: List<Span>) {
+  claim if succeeds and (old self).has_sound_viewpoints() {
+    @has_sound_viewpoints() and @has_right_viewpoints_since(old self)
+  }
+
   before = @progress_of(id)
   progress = before.with_file(footprint)
   viewpoint = @assign_viewpoint(id, entry.description, Viewpoint(before.file_count))
@@ -220,6 +224,12 @@ fn State.add_new_photo(edit self, id: SurveyId, entry: Entry, footprint: List<Sp
   })
 
   @save_file(id, entry, progress)
+  prove every key: PhotoKey {
+    key == (id, entry.checksum) or @sharp_photo(key) == (old self).sharp_photo(key)
+  }
+
+  prove if (old self).has_sound_viewpoints() { @has_right_viewpoints_since(old self) }
+  prove if (old self).has_sound_viewpoints() { @are_spots_filed() }
 }
 
 // A photo's cells count toward the limits once, however many copies it has.
