@@ -195,6 +195,7 @@ fn Grid.add_row(self, edit spans: List<Span>, fit: Fit, row: Int, crossings: [Cr
 
   // An outline is closed, so the ground after the last crossing is outside it.
   prove every column in reached..@columns { not is_wanted(fit, crossings, column) } by {
+    // No edge passes through this last gap, so all of it is on one side.
     gap_is_on_one_side(fit, crossings, crossings.size, column)
   }
 }
@@ -236,8 +237,10 @@ fn Grid.crossing(self, edge: Edge, row: Int) -> Crossing? {
       and (reach.1 > @square(column, row).west)
         == ((reach.1 - @origin.x).ceil_div(@cell_size) > column)
   } by {
-    // The west end is rounded down, and the east end up.
+    // The west end is rounded down.
     columns_are_rounded(reach.0 - @origin.x, @cell_size, column)
+
+    // The east end is rounded up.
     columns_are_rounded(reach.1 - @origin.x, @cell_size, column)
   }
 
